@@ -1,0 +1,71 @@
+// Measures cells, and lines up their decimal points in a column.
+import unicode
+
+// One cell's text. `left` and `right` are its widths on screen before and from its decimal point.
+pub type Cell { pub readonly text: Text, left: Size, right: Size }
+
+pub fn Cell.new(formatted: Str) -> Cell {
+  text = printable(formatted)
+  point = decimal_point(text)
+  left = unicode.display_width(text[..point])
+  right = unicode.display_width(text[point..])
+  Cell { text, left, right }
+}
+
+// Replaces each character that could start a new line or move the cursor, since the width of text
+// that has one can't be known.
+pub fn printable(text: Str) -> Text {
+  var safe = ""
+  for char in text.chars {
+    safe.push_char(if char.is_unsafe_to_print() { '\u{fffd}' } else { char })
+  }
+
+  safe
+}
+
+// Returns the offset of the decimal point, or of where it would be. That's after the digits in
+// "1,200 kg" or "1e-7", and at the end of a word such as "NaN".
+fn decimal_point(text: Str) -> Size {
+  for at, byte in text.bytes {
+    if byte == '.' and (is_digit_at(text, at - 1) or is_digit_at(text, at + 1)) { return at }
+  }
+
+  var end = text.bytes.find_where(byte => byte.is_digit()) else return text.size
+  while is_digit_at(text, end) or (text.get(end) == ',' and is_digit_at(text, end + 1)) { end += 1 }
+  end
+}
+
+fn is_digit_at(text: Str, at: Int) -> Bool { text.get(at) is some(byte) and byte.is_digit() }
+
+// The room that a column needs on each side of its decimal points.
+pub type Column { left: Size = 0, right: Size = 0 }
+
+pub fn Column.width(self) -> Int { @left + @right }
+
+pub fn Column.has_room_for(self, cell: Cell) -> Bool { cell.left <= @left and cell.right <= @right }
+
+pub fn Column.make_room_for(edit self, cell: Cell) {
+  claim @has_room_for(cell)
+  claim @left == max(old @left, cell.left) and @right == max(old @right, cell.right)
+
+  @left = max(@left, cell.left)
+  @right = max(@right, cell.right)
+}
+
+// Pads the column on its left, so that it's at least `width` wide.
+pub fn Column.widen_to(edit self, width: Size) {
+  claim @width() == max((old self).width(), width)
+  claim @left >= old @left and @right == old @right
+
+  @left = max(@left, width - @right)
+}
+
+// Returns the cell's text, padded to the column's width with its decimal point in place.
+pub fn Column.aligned(self, cell: Cell) -> Text {
+  require @has_room_for(cell)
+
+  // Only spaces are added, and nothing is taken away.
+  claim result == " ".repeat(@left - cell.left) + cell.text + " ".repeat(@right - cell.right)
+
+  " ".repeat(@left - cell.left) + cell.text + " ".repeat(@right - cell.right)
+}

@@ -1,0 +1,43 @@
+test decimal_point {
+  "12.5"      => 2
+  "-.5"       => 1
+  "3."        => 1
+  "42"        => 2
+  "1,200 kg"  => 5
+  "1, 2"      => 1
+  "1e-7"      => 1
+  "1.5e-7"    => 1
+  "1 200.5"   => 5
+  "ca. 12.5%" => 6
+  "NaN"       => 3
+  ""          => 0
+}
+
+fn in_one_column(texts: [Str], width: Size = 0) -> List<Text> {
+  cells = texts.map(text => Cell(text))
+  var column = Column {}
+  for cell in cells { column.make_room_for(cell) }
+  column.widen_to(width)
+  cells.map(cell => column.aligned(cell))
+}
+
+test "decimal points line up, whether or not they're written" {
+  expect in_one_column(["1.25", "-30.5", "7", "NaN"]) == ["  1.25", "-30.5 ", "  7   ", "NaN   "]
+}
+
+test "a column is widened on its left, and never narrowed" {
+  expect in_one_column(["1.5", "10"], 6) == ["   1.5", "  10  "]
+  expect in_one_column(["1.5", "10"], 2) == [" 1.5", "10  "]
+}
+
+test "widths are counted in a terminal's columns" {
+  expect in_one_column(["円1.5", "€1.5"]) == ["円1.5", " €1.5"]
+}
+
+test "a cell can't start a line or move the cursor" {
+  expect Cell("1\n2\t\u{1b}[A").text == "1\u{fffd}2\u{fffd}\u{fffd}[A"
+}
+
+test "any text is kept whole in its column" (text: Text, other: Text) {
+  expect in_one_column([text, other])[0].contains(printable(text))
+}
