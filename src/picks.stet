@@ -1,0 +1,49 @@
+// Says which indexes of one axis are shown.
+
+pub type Count = Int where it >= 0
+pub type Side = head | tail
+
+// The first `head` and the last `tail` of an axis's indexes. Those in between are omitted.
+pub data Pick { size: Count, head: Count = 0, tail: Count = 0 } where head <= size - tail
+
+// One place in the output, which holds an index or the mark for all the omitted ones.
+pub type Slot = index(Count) | gap
+
+pub fn Pick.whole(size: Count) -> Pick { Pick { size, head: size } }
+
+pub fn Pick.count(self) -> Count { @head + @tail }
+pub fn Pick.is_whole(self) -> Bool { @count() == @size }
+
+// The omitted indexes are those from `gap_start` up to, but not including, `gap_end`.
+pub fn Pick.gap_start(self) -> Count { @head }
+pub fn Pick.gap_end(self) -> Count { @size - @tail }
+
+// Lists the shown indexes in order, with a gap where the others would be.
+pub fn Pick.slots(self) -> List<Slot> {
+  claim result.size == @count() + if @is_whole() { 0 } else { 1 }
+  claim every at in 0..@head { result[at] == :index(at) }
+  claim every back in 1..=@tail { result[result.size - back] == :index(@size - back) }
+  claim @is_whole() or result[@head] == :gap
+
+  var slots = List<Slot>()
+  for index in 0..@gap_start() { slots.push(:index(index)) }
+  if not @is_whole() { slots.push(:gap) }
+  for index in @gap_end()..@size { slots.push(:index(index)) }
+  slots
+}
+
+// Lists just the shown indexes, in order.
+pub fn Pick.indexes(self) -> List<Count> {
+  @slots().filter_map(slot => if slot is :index(index) { index } else { none })
+}
+
+// Grows one side until it shows `count` indexes, or meets the other.
+pub fn Pick.grow(edit self, side: Side, count: Count) {
+  // Growing never hides an index.
+  claim @size == old @size and @head >= old @head and @tail >= old @tail
+
+  match side {
+    :head => @head = max(@head, min(count, @size - @tail))
+    :tail => @tail = max(@tail, min(count, @size - @head))
+  }
+}

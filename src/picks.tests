@@ -1,0 +1,21 @@
+test "a gap stands where indexes are omitted, and nowhere else" {
+  expect Pick { size: 9, head: 2, tail: 1 }.slots() == [:index(0), :index(1), :gap, :index(8)]
+  expect Pick { size: 9, head: 1 }.slots() == [:index(0), :gap]
+  expect Pick { size: 9, tail: 1 }.slots() == [:gap, :index(8)]
+  expect Pick { size: 2, head: 1, tail: 1 }.slots() == [:index(0), :index(1)]
+  expect Pick.whole(0).slots().is_empty()
+}
+
+test "each side grows until it meets the other" {
+  var pick = Pick { size: 5 }
+  pick.grow(:tail, 2)
+  pick.grow(:tail, 1)
+  expect pick.indexes() == [3, 4]
+  pick.grow(:head, 99)
+  expect pick.indexes() == [0, 1, 2, 3, 4] and pick.is_whole()
+}
+
+test "an axis can be as long as an Int allows" {
+  size = Int.max_value()
+  expect Pick { size, head: 1, tail: 1 }.indexes() == [0, size - 1]
+}
