@@ -38,7 +38,7 @@ fn decimal_point(text: Str) -> Size {
 fn is_digit_at(text: Str, at: Int) -> Bool { text.get(at) is some(byte) and byte.is_digit() }
 
 // The room that a column needs on each side of its decimal points.
-pub type Column { left: Size = 0, right: Size = 0 }
+pub data Column { left: Size = 0, right: Size = 0 }
 
 pub fn Column.width(self) -> Int { @left + @right }
 
