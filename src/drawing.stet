@@ -2,7 +2,9 @@
 import unicode
 import ./cells { Cell }
 import ./picks { Count, Pick, Slot }
+import ./slices
 import ./tables { Labels, Layout, Table }
+import ./wrapping
 
 // The room for the output, in a terminal's columns and lines.
 pub data Screen { width: Count, height: Count }
@@ -35,17 +37,68 @@ pub fn Canvas.draw<E>(edit self, picks: [Pick], format: fn([Int]) -> Text fails 
 
   if not might_fit(picks, @screen) { return none }
   grid = Grid(picks)
-  cells = @table(grid, format)
-  layout = try Layout([cells], grid.labels(), grid.columns.size, @screen.width)
+  entries = slices.entries(picks[..max(picks.size - 2, 0)])
+  var shown = List<Table>()
+  for entry in entries {
+    if entry is :shown(slice) { shown.push(@table(slice, grid, format)) }
+  }
 
-  var lines = List<Text>()
-  for number, panel in layout.panels {
-    if number > 0 { lines.push("") }
-    layout.draw_panel(cells, panel, edit lines)
+  layout = try Layout(shown, grid.labels(), grid.columns.size, @screen.width)
+  var lines = List<Text>(), drawn = 0
+  for entry in entries {
+    match entry {
+      :shown(slice) => {
+        title = try title_lines(slice.map(index => "{index}"), @screen.width)
+        draw_slice(shown[drawn], title, layout, @screen.width, edit lines)
+        drawn += 1
+      }
+      :omitted(count) => lines.push(slices_mark(count, @screen.width))
+    }
   }
 
   // The lines themselves are measured, so no slip in laying them out can overflow the screen.
   if @screen.has_room_for(lines) { lines } else { none }
+}
+
+// Adds each panel of a slice, under its title. Panels with no title have a blank line between them.
+fn draw_slice(slice: Table, title: [Text], layout: Layout, width: Int, edit lines: List<Text>) {
+  for number, panel in layout.panels {
+    lines.extend(title)
+    if title.is_empty() {
+      if number > 0 { lines.push("") }
+    } else if layout.panels.size > 1 {
+      add_if_room(edit lines[lines.size - 1], " panel {number + 1} of {layout.panels.size}", width)
+    }
+
+    layout.draw_panel(slice, panel, edit lines)
+  }
+}
+
+// Writes a title such as "[3, 0, :, :]" on as many lines as it needs. A matrix needs no title.
+fn title_lines(labels: [Text], width: Int) -> List<Text>? {
+  if labels.is_empty() { return [] }
+  var parts = labels.map(label => "{label},") + [":,", ":]"]
+  parts[0].insert(0, "[")
+  runs = try wrapping.wrap(parts.map(part => Size(unicode.display_width(part))), 1, width)
+  runs.map(run => parts[run.start..run.end].join(" "))
+}
+
+fn slices_mark(count: Int?, width: Int) -> Text {
+  var line = "{rows_mark}"
+  if count is some(number) {
+    add_if_room(
+      edit line,
+      " {number.with_commas()} {if number == 1 { "slice" } else { "slices" }} omitted",
+      width,
+    )
+  }
+
+  line
+}
+
+// A remark has numbers in it, so it's left out whole and never cut.
+fn add_if_room(edit line: Text, remark: Str, width: Int) {
+  if unicode.display_width(line) + unicode.display_width(remark) <= width { line.add(remark) }
 }
 
 // Returns false if there are too many cells for the screen, however narrow they are. This is what
@@ -92,11 +145,12 @@ fn labels_of(slots: [Slot], mark: Str) -> List<Text> {
 }
 
 // The marks are cells like any other, so that they're given room and lined up in the same way.
-fn Canvas.table<E>(edit self, grid: Grid, format: fn([Int]) -> Text fails E) -> Table fails E {
+fn Canvas.table<E>(edit self, slice: [Int], grid: Grid, format: fn([Int]) -> Text fails E) -> Table
+    fails E {
   var rows = List<List<Cell>>()
   for row_slot in grid.rows {
     rows.push(grid.columns.map(column_slot => match (row_slot, column_slot) {
-      (:index(row), :index(column)) => @cell([row, column].last_items(grid.rank), format)
+      (:index(row), :index(column)) => @cell(slice + [row, column].last_items(grid.rank), format)
       (:index(_), :gap) => Cell(columns_mark)
       (:gap, :index(_)) => Cell(rows_mark)
       (:gap, :gap) => Cell(crossing_mark)

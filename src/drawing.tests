@@ -49,3 +49,37 @@ test "no cell is formatted twice, and none if there are plainly too many" {
 
   expect calls == 9
 }
+
+test "slices have titles, and omitted ones are counted" {
+  expect drawn([corners(2000), Pick.whole(1), Pick.whole(2)]) == """
+    [0, :, :]
+              0         1
+    0     000.5     001.5
+    ⋮ 1,998 slices omitted
+    [1999, :, :]
+              0         1
+    0  199900.5  199901.5
+    """
+}
+
+test "each panel of a slice repeats its title" {
+  expect drawn([Pick.whole(1), Pick.whole(1), Pick.whole(4)], 22) == """
+    [0, :, :] panel 1 of 2
+           0      1      2
+    0  000.5  001.5  002.5
+    [0, :, :] panel 2 of 2
+           3
+    0  003.5
+    """
+}
+
+test "a narrow screen wraps a title, and leaves out remarks" {
+  one = Pick.whole(1)
+  expect drawn([Pick { size: 50, head: 1 }, one, one, one], 9) == """
+    [0, 0, :,
+    :]
+            0
+    0  0000.5
+    ⋮
+    """
+}
