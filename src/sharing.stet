@@ -1,0 +1,71 @@
+// Shares the screen among the axes. It knows nothing of drawing, and only asks whether picks fit.
+import ./picks { Count, Pick, Side }
+
+// Lists the picks to start from, best first: the whole array, its corners, its first cell, and its
+// last. The whole array isn't reached by growing, so that it's never missed on the way.
+pub fn starts(sizes: [Count]) -> List<List<Pick>> {
+  require sizes.all(size => size > 0)
+
+  [
+    sizes.map(size => Pick.whole(size)),
+    sizes.map(size => Pick { size, head: 1, tail: min(size - 1, 1) }),
+    sizes.map(size => Pick { size, head: 1 }),
+    sizes.map(size => Pick { size, tail: 1 }),
+  ]
+}
+
+data End { axis: Size, side: Side }
+
+// Adds indexes to picks that fit, in rounds, until no more do. In each round, both ends of every
+// axis get one more, starting with the columns. An end whose next index doesn't fit drops out, and
+// the others go on.
+pub fn grow<E>(take start: List<Pick>, fits: fn([Pick]) -> Bool fails E) -> List<Pick> fails E {
+  var picks = start, open = List<End>(), round = 0
+  for axis in reverse 0..picks.size {
+    open.extend([End { axis, side: :head }, End { axis, side: :tail }])
+  }
+
+  loop {
+    open.retain(end => not picks[end.axis].is_whole())
+    last_round = open.map(end => picks[end.axis].size).max() else return picks
+
+    // The rounds in which every end fits are taken at once, since each try draws a screenful.
+    round = last_passing(round, last_round, later => fits(grown(picks, open, later)))
+    picks = grown(picks, open, round)
+    if round == last_round { return picks }
+    round += 1
+    open.retain(end => {
+      next = grown(picks, [end], round)
+      is_added = next == picks or fits(next)
+      if is_added { picks = next }
+      is_added
+    })
+  }
+}
+
+fn grown(picks: [Pick], ends: [End], round: Count) -> List<Pick> {
+  var next = copy picks
+  for end in ends { next[end.axis].grow(end.side, round) }
+  next
+}
+
+// Returns the last number from `low` to `high` that passes a test. `low` is taken to pass, and so
+// is any number below one that does. It gallops up from `low`, and so tries none that's far too
+// high.
+fn last_passing<E>(low: Count, high: Count, passes: fn(Count) -> Bool fails E) -> Count fails E {
+  require low <= high
+  claim if succeeds { low <= result <= high }
+
+  var best = low, limit = high, stride = 1
+  while best < limit {
+    step = min(stride, (limit - best).ceil_div(2))
+    if passes(best + step) {
+      best += step
+      stride = 2 * step
+    } else {
+      limit = best + step - 1
+    }
+  }
+
+  best
+}

@@ -1,0 +1,73 @@
+fn counts(picks: [Pick]) -> List<Int> { picks.map(pick => pick.count()) }
+
+fn cell_count(picks: [Pick]) -> Int {
+  var total = 1
+  for pick in picks { total *= pick.count() }
+  total
+}
+
+fn shared(sizes: [Count], most_cells: Int) -> List<Int> {
+  counts(grow(starts(sizes)[2], picks => cell_count(picks) <= most_cells))
+}
+
+test "long axes get equal shares, and a short one leaves the rest to the others" {
+  expect shared([1000, 1000, 1000], 216) == [6, 6, 6]
+  expect shared([1000, 2, 1000], 200) == [10, 2, 10]
+  expect shared([3, 4], 99) == [3, 4]
+}
+
+test "one end goes on when the other is stuck" {
+  picks = grow(starts([100])[1], tried => tried[0].head <= 2 and tried[0].count() <= 90)
+  expect picks == [Pick { size: 100, head: 2, tail: 88 }]
+}
+
+test "a large screen takes few tries" {
+  var tries = 0
+  picks = grow(starts([Int.max_value()])[1], tried => {
+    tries += 1
+    tried[0].count() <= 1_000_001
+  })
+
+  expect counts(picks) == [1_000_001] and tries < 50
+}
+
+// The plain version adds one index at a time.
+fn grow_slowly(start: [Pick], fits: fn([Pick]) -> Bool) -> List<Pick> {
+  var picks = copy start
+  for round in 1..=(start.map(pick => pick.size).max() else 0) {
+    for axis in reverse 0..picks.size {
+      for side in Side.all {
+        Pick { size, head, tail } = picks[axis]
+        if head + tail == size or (if side == :head { head } else { tail }) != round - 1 {
+          continue
+        }
+
+        var next = copy picks
+        next[axis] = if side == :head {
+          Pick { size, head: round, tail }
+        } else {
+          Pick { size, head, tail: round }
+        }
+
+        if fits(next) { picks = next }
+      }
+    }
+  }
+
+  picks
+}
+
+type Length = Int where 1 <= it <= 40
+type Start = Int where 1 <= it <= 3
+
+test "skipping rounds gives what adding one index at a time does" (
+  sizes: [Length; 3],
+  start: Start,
+  spare: u16,
+) {
+  first = starts(sizes.map(size => Count(size)))[start]
+  most_cells = 8 + Int(spare) % 5000
+  fast = grow(first, picks => cell_count(picks) <= most_cells)
+  slow = grow_slowly(first, picks => cell_count(picks) <= most_cells)
+  expect fast.map(pick => pick.slots()) == slow.map(pick => pick.slots())
+}
