@@ -1,0 +1,133 @@
+// What a user sees of arrays without labels.
+import glance { Omission, Screen }
+
+const terminal = Screen { width: 80, height: 24 }
+
+fn product(index: [Int]) -> Text {
+  var value = 0.25
+  for each in index { value *= F64(each + 1) }
+  "{value}"
+}
+
+test "a small array is shown whole" {
+  view = glance.show([2, 3], terminal, product)
+  expect view.is_whole and view.omitted.is_empty()
+  expect "{view}" == """
+          0    1     2
+    0  0.25  0.5  0.75
+    1  0.5   1    1.5
+    """
+}
+
+test "a large matrix keeps its corners" {
+  view = glance.show([1000, 1000], Screen { width: 44, height: 6 }, product)
+  expect "{view}" == """
+              0      1  …        998     999
+      0    0.25    0.5  …     249.75     250
+      1    0.5     1    …     499.5      500
+      ⋮    ⋮       ⋮    ⋱       ⋮          ⋮
+    998  249.75  499.5  …  249500.25  249750
+    999  250     500    …  249750     250000
+    """
+
+  expect not view.is_whole
+  expect view.omitted
+    == [Omission { axis: 0, start: 2, end: 998 }, Omission { axis: 1, start: 2, end: 998 }]
+}
+
+test "a long vector wraps into as many panels as there are lines for" {
+  view = glance.show([100], Screen { width: 24, height: 5 }, product)
+  expect "{view}" == """
+       0    1     2  3  …
+    0.25  0.5  0.75  1  …
+
+       96    97     98  99
+    24.25  24.5  24.75  25
+    """
+}
+
+test "slices and rows share the lines" {
+  view = glance.show([50, 50, 2], Screen { width: 30, height: 14 }, product)
+  expect "{view}" == """
+    [0, :, :]
+             0       1
+     0    0.25     0.5
+     1    0.5      1
+     ⋮    ⋮        ⋮
+    49   12.5     25
+    ⋮ 48 slices omitted
+    [49, :, :]
+             0       1
+     0   12.5     25
+     1   25       50
+     ⋮    ⋮        ⋮
+    49  625     1250
+    """
+}
+
+test "a number that's too wide is left out whole, and the other end is still shown" {
+  screen = Screen { width: 12, height: 2 }
+  for (wide_at, expected) in [(0, "…  1  2  3\n…  7  7  7"), (3, "0  1  2  …\n7  7  7  …")] {
+    view =
+      glance.show([4], screen, index => if index[0] == wide_at { "1234567890123" } else { "7" })
+    expect "{view}" == expected
+    expect view.omitted == [Omission { axis: 0, start: wide_at, end: wide_at + 1 }]
+  }
+}
+
+test "if no cell fits, there's only a mark" {
+  view = glance.show([2, 3], Screen { width: 3, height: 24 }, _ => "1234")
+  expect view.lines == ["…"] and not view.is_whole
+  expect view.omitted
+    == [Omission { axis: 0, start: 0, end: 2 }, Omission { axis: 1, start: 0, end: 3 }]
+}
+
+test "a single value is shown whole or not at all" {
+  expect glance.show([], Screen { width: 4, height: 1 }, _ => "3.14").lines == ["3.14"]
+  view = glance.show([], Screen { width: 3, height: 1 }, _ => "3.14")
+  expect view.lines == ["…"] and not view.is_whole
+}
+
+test "a screen with no room gets no lines" {
+  screen = each(Screen { width: 0, height: 24 }, Screen { width: 80, height: 0 })
+  view = glance.show([3], screen, product)
+  expect view.lines.is_empty() and view.omitted == [Omission { axis: 0, start: 0, end: 3 }]
+}
+
+test "an empty array says so, and has nothing to format or omit" {
+  view = glance.show([3, 0], terminal, _ => panic("there are no cells"))
+  expect view.lines == ["empty array of shape [3, 0]"] and view.is_whole and view.omitted.is_empty()
+  expect glance.show([3, 0], Screen { width: 9, height: 1 }, product).lines == ["[]"]
+}
+
+data Unreadable { index: List<Int> }
+
+test "the caller's failure is passed on" {
+  expect glance.show([9], terminal, index => if index == [8] {
+    fail Unreadable { index }
+  } else {
+    "1"
+  }) fails Unreadable { index: [8] }
+}
+
+test "a huge array costs a few screenfuls of cells, and none is formatted twice" {
+  var seen = Set<List<Int>>(), calls = 0
+  view = glance.show(List.filled(each(1..=6), each(1000, Int.max_value())), terminal, index => {
+    calls += 1
+    seen.add(index)
+    "1.5"
+  })
+
+  expect not view.is_whole and 0 < calls <= 1000 and calls == seen.size
+}
+
+test "a screen can be as large as an Int allows" {
+  most = Int.max_value()
+  expect glance.show([30, 30], Screen { width: most, height: most }, product).lines.size == 31
+  expect glance.show([most, 30], Screen { width: most, height: 9 }, _ => "1").lines.size == 9
+}
+
+test "an array of a hundred dimensions still shows something" {
+  view = glance.show(List.filled(100, 2), terminal, _ => "1.5")
+  expect view.lines.any(line => line == "1  1.5  1.5") and view.lines.last() == "⋮"
+}
