@@ -6,6 +6,7 @@
 
 pub module
 
+import ./src/axes
 import ./src/drawing { Canvas }
 import ./src/picks { Pick }
 import ./src/sharing
@@ -15,6 +16,9 @@ pub type Count = picks.Count
 
 // The room for the output: `width` in a terminal's columns, and `height` in lines.
 pub type Screen = drawing.Screen
+
+// One dimension of an array. Make it with `Axis.numbered`, `Axis.labeled` or `Axis.labeled_by`.
+pub type Axis = axes.Axis
 
 // The indexes of one axis from `start` up to, but not including, `end`. Axes are numbered from 0.
 pub data Omission { axis: Size, start: Int, end: Int }
@@ -34,13 +38,21 @@ pub fn show<E>(shape: [Int], screen: Screen, format: fn([Int]) -> Text fails E) 
   require shape.all(size => size >= 0)
   claim if succeeds { screen.holds(result.lines) }
 
-  sizes = shape.map(size => picks.Count(size))
+  show_labeled(shape.map(size => Axis.numbered(size)), screen, format)
+}
+
+// Does the same as `show`, for an array whose axes may have labels.
+pub fn show_labeled<E>(shape: [Axis], screen: Screen, format: fn([Int]) -> Text fails E) -> View
+    fails E {
+  claim if succeeds { screen.holds(result.lines) }
+
+  sizes = shape.map(axis => axis.size)
   if sizes.has(0) {
     lines = first_that_fits(["empty array of shape {sizes}", "[]", "∅"], screen)
     return View { lines, omitted: [], is_whole: true }
   }
 
-  var canvas = Canvas(screen)
+  var canvas = Canvas(shape, screen)
   for start in sharing.starts(sizes) {
     if canvas.draw(start, format) is none { continue }
     chosen = sharing.grow(start, tried => canvas.draw(tried, format) is not none)

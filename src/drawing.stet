@@ -1,5 +1,6 @@
 // Draws a chosen part of an array, if it fits on the screen.
 import unicode
+import ./axes { Axis }
 import ./cells { Cell }
 import ./picks { Count, Pick, Slot }
 import ./slices
@@ -24,9 +25,11 @@ pub fn Screen.has_room_for(self, lines: [Text]) -> Bool {
 }
 
 // Remembers the cells that it has drawn, so that trying many picks formats each cell only once.
-pub type Canvas { pub readonly screen: Screen, known: Map<List<Int>, Cell> }
+pub type Canvas { shape: [Axis], pub readonly screen: Screen, known: Map<List<Int>, Cell> }
 
-pub fn Canvas.new(screen: Screen) -> Canvas { Canvas { screen, known: Map() } }
+pub fn Canvas.new(shape: [Axis], screen: Screen) -> Canvas {
+  Canvas { shape, screen, known: Map() }
+}
 
 // Returns the lines that show the picked indexes, or none if they don't fit. There's a pick for
 // each axis, and each has at least one index.
@@ -43,12 +46,12 @@ pub fn Canvas.draw<E>(edit self, picks: [Pick], format: fn([Int]) -> Text fails 
     if entry is :shown(slice) { shown.push(@table(slice, grid, format)) }
   }
 
-  layout = try Layout(shown, grid.labels(), grid.columns.size, @screen.width)
+  layout = try Layout(shown, grid.labels(@shape), grid.columns.size, @screen.width)
   var lines = List<Text>(), drawn = 0
   for entry in entries {
     match entry {
       :shown(slice) => {
-        title = try title_lines(slice.map(index => "{index}"), @screen.width)
+        title = try title_lines(slice_labels(@shape, slice), @screen.width)
         draw_slice(shown[drawn], title, layout, @screen.width, edit lines)
         drawn += 1
       }
@@ -130,18 +133,22 @@ fn Grid.new(picks: [Pick]) -> Grid {
   Grid { rank, rows: rows.slots(), columns: columns.slots() }
 }
 
-fn Grid.labels(self) -> Labels {
+fn Grid.labels(self, shape: [Axis]) -> Labels {
   Labels {
-    rows: if @rank >= 2 { labels_of(@rows, rows_mark) } else { none },
-    columns: if @rank >= 1 { labels_of(@columns, columns_mark) } else { none },
+    rows: shape.get(@rank - 2).map(axis => slot_labels(axis, @rows, rows_mark)),
+    columns: shape.get(@rank - 1).map(axis => slot_labels(axis, @columns, columns_mark)),
   }
 }
 
-fn labels_of(slots: [Slot], mark: Str) -> List<Text> {
+fn slot_labels(axis: Axis, slots: [Slot], mark: Str) -> List<Text> {
   slots.map(slot => match slot {
-    :index(index) => "{index}"
+    :index(index) => axes.label(axis, index)
     :gap => "{mark}"
   })
+}
+
+fn slice_labels(shape: [Axis], slice: [Int]) -> List<Text> {
+  List.filled_by(slice.size, axis => axes.label(shape[axis], slice[axis]))
 }
 
 // The marks are cells like any other, so that they're given room and lined up in the same way.

@@ -1,7 +1,8 @@
 fn digits(index: [Int]) -> Text { index.map(each => "{each}").join("") + ".5" }
 
 fn drawn(picks: [Pick], width: Count = 80, height: Count = 24) -> Text? {
-  var canvas = Canvas(Screen { width, height })
+  shape = picks.map(pick => Axis.numbered(pick.size))
+  var canvas = Canvas(shape, Screen { width, height })
   (try canvas.draw(picks, digits)).join("\n")
 }
 
@@ -39,8 +40,10 @@ test "nothing is drawn unless all of it fits" {
 }
 
 test "no cell is formatted twice, and none if there are plainly too many" {
-  var canvas = Canvas(Screen { width: 80, height: 24 }), calls = 0
-  for pick in [corners(3), Pick.whole(3), Pick.whole(Int.max_value())] {
+  shape = List.filled(2, Axis.numbered(Int.max_value()))
+  var canvas = Canvas(shape, Screen { width: 80, height: 24 }), calls = 0
+  for head in [2, 3, Int.max_value()] {
+    pick = Pick { size: Int.max_value(), head }
     _ = canvas.draw([pick, pick], index => {
       calls += 1
       digits(index)
