@@ -7,7 +7,7 @@
 pub module
 
 import ./src/axes
-import ./src/drawing { Canvas }
+import ./src/drawing { Canvas, Style }
 import ./src/picks { Pick }
 import ./src/sharing
 
@@ -54,9 +54,11 @@ pub fn show_labeled<E>(shape: [Axis], screen: Screen, format: fn([Int]) -> Text 
 
   var canvas = Canvas(shape, screen)
   for start in sharing.starts(sizes) {
-    if canvas.draw(start, format) is none { continue }
-    chosen = sharing.grow(start, tried => canvas.draw(tried, format) is not none)
-    lines = canvas.draw(chosen, format) else panic("growing keeps to picks that fit")
+    // Labels give way before cells do.
+    style =
+      Style.all.first_where(each => canvas.draw(start, each, format) is not none) else continue
+    chosen = sharing.grow(start, tried => canvas.draw(tried, style, format) is not none)
+    lines = canvas.draw(chosen, style, format) else panic("growing keeps to picks that fit")
     omitted = omissions(chosen)
     return View { lines, omitted, is_whole: omitted.is_empty() }
   }

@@ -1,4 +1,5 @@
 // An array's axes, and the labels of their indexes.
+import unicode
 import ./cells
 import ./picks { Count }
 
@@ -19,12 +20,31 @@ pub fn Axis.labeled_by(size: Count, take label: fn(Int) -> Text) -> Axis {
   Axis { size, labeling: :computed(label) }
 }
 
-pub fn label(axis: Axis, index: Int) -> Text {
+pub fn has_labels(axis: Axis) -> Bool { axis.labeling is not :numbered }
+
+// Returns the label of an index. One that's wider than `limit` is shortened, if it can be.
+pub fn label(axis: Axis, index: Int, limit: Int) -> Text {
   require 0 <= index < axis.size
 
-  match axis.labeling {
-    :numbered => "{index}"
+  text = match axis.labeling {
+    :numbered => return "{index}"
     :listed(labels) => cells.printable(labels[index])
     :computed(compute) => cells.printable(compute(index))
   }
+
+  width = unicode.display_width(text)
+  if width <= limit { return text }
+  short = abbreviated(text, limit) else "#{index}"
+  if unicode.display_width(short) < width { short } else { text }
+}
+
+// Cuts text to a width, or returns none if nothing would be left. What's kept never ends in a word
+// with a digit, since that could be part of a longer number, such as "1 200 000".
+fn abbreviated(text: Str, limit: Int) -> Text? {
+  start = unicode.truncate(text, max(limit - 1, 0), ellipsis: "")
+  words = start.split(' ').list()
+  last = try words.find_last_where(
+    word => not word.is_empty() and not word.char_list().any(unicode.is_digit)
+  )
+  "{words[..=last].join(" ")}…"
 }

@@ -10,6 +10,15 @@ import ./wrapping
 // The room for the output, in a terminal's columns and lines.
 pub data Screen { width: Count, height: Count }
 
+// How much room the labels get. Each style gives up more than the one before, to make room for
+// cells. Labels that the caller gave are never left out, but plain index numbers may be.
+pub table Style  | shortens_labels: Bool | numbers_rows: Bool | numbers_columns: Bool {
+  full           | false                 | true               | true
+  short_labels   | true                  | true               | true
+  no_row_numbers | true                  | false              | true
+  no_numbers     | true                  | false              | false
+}
+
 pub const columns_mark = "…"
 const rows_mark = "⋮"
 const crossing_mark = "⋱"
@@ -33,8 +42,12 @@ pub fn Canvas.new(shape: [Axis], screen: Screen) -> Canvas {
 
 // Returns the lines that show the picked indexes, or none if they don't fit. There's a pick for
 // each axis, and each has at least one index.
-pub fn Canvas.draw<E>(edit self, picks: [Pick], format: fn([Int]) -> Text fails E) -> List<Text>?
-    fails E {
+pub fn Canvas.draw<E>(
+  edit self,
+  picks: [Pick],
+  style: Style,
+  format: fn([Int]) -> Text fails E,
+) -> List<Text>? fails E {
   claim @screen == old @screen
   claim if succeeds and result is some(lines) { @screen.holds(lines) }
 
@@ -46,12 +59,20 @@ pub fn Canvas.draw<E>(edit self, picks: [Pick], format: fn([Int]) -> Text fails 
     if entry is :shown(slice) { shown.push(@table(slice, grid, format)) }
   }
 
-  layout = try Layout(shown, grid.labels(@shape), grid.columns.size, @screen.width)
+  // At this width, a row's label and a column's fit side by side.
+  label_limit = if style.shortens_labels {
+    (@screen.width - tables.spacing) / 2
+  } else {
+    Int.max_value()
+  }
+
+  layout =
+    try Layout(shown, grid.labels(@shape, style, label_limit), grid.columns.size, @screen.width)
   var lines = List<Text>(), drawn = 0
   for entry in entries {
     match entry {
       :shown(slice) => {
-        title = try title_lines(slice_labels(@shape, slice), @screen.width)
+        title = try title_lines(slice_labels(@shape, slice, label_limit), @screen.width)
         draw_slice(shown[drawn], title, layout, @screen.width, edit lines)
         drawn += 1
       }
@@ -133,22 +154,28 @@ fn Grid.new(picks: [Pick]) -> Grid {
   Grid { rank, rows: rows.slots(), columns: columns.slots() }
 }
 
-fn Grid.labels(self, shape: [Axis]) -> Labels {
-  Labels {
-    rows: shape.get(@rank - 2).map(axis => slot_labels(axis, @rows, rows_mark)),
-    columns: shape.get(@rank - 1).map(axis => slot_labels(axis, @columns, columns_mark)),
+fn Grid.labels(self, shape: [Axis], style: Style, limit: Int) -> Labels {
+  var labels = Labels { rows: none, columns: none }
+  if shape.get(@rank - 2) is some(axis) and (style.numbers_rows or axes.has_labels(axis)) {
+    labels.rows = slot_labels(axis, @rows, rows_mark, limit)
   }
+
+  if shape.get(@rank - 1) is some(axis) and (style.numbers_columns or axes.has_labels(axis)) {
+    labels.columns = slot_labels(axis, @columns, columns_mark, limit)
+  }
+
+  labels
 }
 
-fn slot_labels(axis: Axis, slots: [Slot], mark: Str) -> List<Text> {
+fn slot_labels(axis: Axis, slots: [Slot], mark: Str, limit: Int) -> List<Text> {
   slots.map(slot => match slot {
-    :index(index) => axes.label(axis, index)
+    :index(index) => axes.label(axis, index, limit)
     :gap => "{mark}"
   })
 }
 
-fn slice_labels(shape: [Axis], slice: [Int]) -> List<Text> {
-  List.filled_by(slice.size, axis => axes.label(shape[axis], slice[axis]))
+fn slice_labels(shape: [Axis], slice: [Int], limit: Int) -> List<Text> {
+  List.filled_by(slice.size, axis => axes.label(shape[axis], slice[axis], limit))
 }
 
 // The marks are cells like any other, so that they're given room and lined up in the same way.

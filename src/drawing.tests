@@ -3,7 +3,7 @@ fn digits(index: [Int]) -> Text { index.map(each => "{each}").join("") + ".5" }
 fn drawn(picks: [Pick], width: Count = 80, height: Count = 24) -> Text? {
   shape = picks.map(pick => Axis.numbered(pick.size))
   var canvas = Canvas(shape, Screen { width, height })
-  (try canvas.draw(picks, digits)).join("\n")
+  (try canvas.draw(picks, :full, digits)).join("\n")
 }
 
 fn corners(size: Count) -> Pick { Pick { size, head: 1, tail: 1 } }
@@ -44,7 +44,7 @@ test "no cell is formatted twice, and none if there are plainly too many" {
   var canvas = Canvas(shape, Screen { width: 80, height: 24 }), calls = 0
   for head in [2, 3, Int.max_value()] {
     pick = Pick { size: Int.max_value(), head }
-    _ = canvas.draw([pick, pick], index => {
+    _ = canvas.draw([pick, pick], :full, index => {
       calls += 1
       digits(index)
     })

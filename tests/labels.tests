@@ -37,3 +37,22 @@ test "a label can't start a line" {
   expect glance.show_labeled(shape, Screen { width: 9, height: 9 }, _ => "5").lines
     == ["a\u{fffd}b", "  5"]
 }
+
+fn countries(width: Int) -> Text {
+  shape = [Axis.labeled(["United Kingdom of Great Britain", "Peru"]), Axis.labeled(["area"])]
+  "{glance.show_labeled(shape, Screen { width, height: 3 }, index => ["244.4", "1285.2"][index[0]])}"
+}
+
+test "a long label is shortened only when the cells need its room" {
+  expect countries(39).contains("United Kingdom of Great Britain   244.4")
+  expect countries(38) == """
+                          area
+    United Kingdom of…   244.4
+                  Peru  1285.2
+    """
+}
+
+test "labels that were given are never left out" {
+  screen = Screen { width: 80, height: 1 }
+  expect glance.show_labeled([Axis.labeled(["x", "y"])], screen, _ => "5").lines == ["…"]
+}

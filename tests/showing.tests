@@ -131,3 +131,21 @@ test "an array of a hundred dimensions still shows something" {
   view = glance.show(List.filled(100, 2), terminal, _ => "1.5")
   expect view.lines.any(line => line == "1  1.5  1.5") and view.lines.last() == "⋮"
 }
+
+test "index numbers are left out if that lets the whole array fit" {
+  expect "{glance.show([2, 2], Screen { width: 80, height: 2 }, product)}" == "0.25  0.5\n0.5   1"
+  expect "{glance.show([2, 2], Screen { width: 4, height: 7 }, product)}" == """
+       0
+    0.25
+    0.5
+
+      1
+    0.5
+    1
+    """
+}
+
+test "index numbers are left out if that keeps the corners" {
+  expect glance.show([100], Screen { width: 24, height: 1 }, product).lines
+    == ["0.25  0.5  …  24.75  25"]
+}

@@ -1,0 +1,14 @@
+fn shortened(text: Str, limit: Int) -> Text { label(Axis.labeled([text]), 0, limit) }
+
+test shortened {
+  "temperature", 11       => "temperature"
+  "temperature", 10       => "temperatu…"
+  "東京都庁舎", 6         => "東京…"
+  "sensor 12 by door", 13 => "sensor 12 by…"
+  "depth 1250 m", 10      => "depth…"
+  "lot 1 200 000", 11     => "lot…"
+  "2027-01-07", 9         => "#0"
+  "ab", 0                 => "ab"
+}
+
+expect label(Axis.numbered(100_000), 99_999, 2) == "99999"
