@@ -1,0 +1,50 @@
+// Glances at four arrays. It takes the screen's width and height as optional arguments.
+import glance { Axis, Screen }
+
+fn day(index: Int) -> Text { "day {index + 1}" }
+
+fn temperature(index: [Int]) -> Text {
+  season = -(F64(index[0]) / 58.1).cos()
+  (F64(index[1] * 7 - 2) + season * 9.0 - (F64(index[2]) / 3.8).cos() * 3.0).to_fixed(1)
+}
+
+fn print_arrays(screen: Screen) {
+  Console.print("The first 40 powers of two, wrapped into panels:")
+  Console.print("{glance.show([40], screen, index => 2.pow(index[0]).with_commas())}")
+
+  Console.print("\nA million by a million quotients:")
+  quotients = glance.show([1_000_000, 1_000_000], screen, index => {
+    "{(F64(index[0]) * 1000.0 / F64(index[1])).round() / 1000.0}"
+  })
+
+  Console.print("{quotients}")
+  for range in quotients.omitted {
+    Console.print("Axis {range.axis} omits the indexes {range.start} to {range.end - 1}.")
+  }
+
+  Console.print("\nTen years of hourly temperatures, with labels:")
+  shape = [
+    Axis.labeled_by(3652, day),
+    Axis.labeled(["Tromsø", "Lyon", "東京"]),
+    Axis.labeled(List.filled_by(24, hour => "{hour.zero_pad(2)}:00")),
+  ]
+
+  Console.print("{glance.show_labeled(shape, screen, temperature)}")
+
+  Console.print("\nFour dimensions:")
+  Console.print("{glance.show([100, 100, 100, 100], screen, index => "{F64(index.sum()) / 8.0}")}")
+}
+
+fn main() -> u8 {
+  screen = match Env.args().map(arg => arg.to_int()) {
+    [] => Screen { width: 80, height: 24 }
+    [some(width), some(height)] if width >= 0 and height >= 0 => Screen { width, height }
+    else => {
+      Log.line("usage: demo [WIDTH HEIGHT]")
+      return 2
+    }
+  }
+
+  print_arrays(screen)
+  0
+}
