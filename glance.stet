@@ -81,6 +81,15 @@ fn first_that_fits(choices: [Str], screen: Screen) -> List<Text> {
 }
 
 fn omissions(chosen: [Pick]) -> List<Omission> {
+  // Each range is just what its axis leaves out, and no axis that leaves something out is missed.
+  claim every range in result {
+    range.axis < chosen.size and is_gap_of(range, chosen[range.axis])
+  }
+
+  claim every axis, pick in chosen {
+    pick.head + pick.tail == pick.size or any range in result { range.axis == axis }
+  }
+
   var omitted = List<Omission>()
   for axis, pick in chosen {
     if not pick.is_whole() {
@@ -89,4 +98,8 @@ fn omissions(chosen: [Pick]) -> List<Omission> {
   }
 
   omitted
+}
+
+spec fn is_gap_of(range: Omission, pick: Pick) -> Bool {
+  range.start < range.end and range.start == pick.head and range.end == pick.size - pick.tail
 }

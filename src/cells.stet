@@ -65,6 +65,7 @@ pub fn Column.aligned(self, cell: Cell) -> Text {
   require @has_room_for(cell)
 
   // Only spaces are added, and nothing is taken away.
+  claim result.contains(cell.text)
   claim result == " ".repeat(@left - cell.left) + cell.text + " ".repeat(@right - cell.right)
 
   " ".repeat(@left - cell.left) + cell.text + " ".repeat(@right - cell.right)
