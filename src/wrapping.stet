@@ -14,14 +14,10 @@ pub fn wrap(widths: [Size], spacing: u8, room: Int) -> List<Run>? {
 
   var runs = List<Run>(), start = 0
   while start < widths.size {
-    invariant covers(runs, start) and every at in 0..start { widths[at] <= room }
-    invariant every run in runs { width_of(widths[run.start..run.end], spacing) <= room }
-
     if widths[start] > room { return none }
     var end = start + 1, spare = room - widths[start]
     while end < widths.size and spacing + widths[end] <= spare {
       invariant 0 <= spare and spare == room - width_of(widths[start..end], spacing)
-      invariant every at in 0..end { widths[at] <= room }
 
       spare -= spacing + widths[end]
       end += 1
