@@ -1,8 +1,8 @@
 // Prints an array of any number of dimensions within a width and a height. It keeps the corners,
 // elides the middles, and wraps wide slices into labeled panels.
 //
-// The array stays with the caller, who gives a function that formats one cell. Only about a
-// screenful of cells are ever asked for.
+// The array stays with the caller, who gives a function that formats one cell. Only a few
+// screenfuls of cells are ever asked for.
 
 pub module
 

@@ -26,6 +26,9 @@ pub fn grow<E>(take start: List<Pick>, fits: fn([Pick]) -> Bool fails E) -> List
   }
 
   loop {
+    // Every pass moves on to a later round. Users are warned of a loop that might not end.
+    decreases Int.max_value() - round
+
     open.retain(end => not picks[end.axis].is_whole())
     last_round = open.map(end => picks[end.axis].size).max() else return picks
 
