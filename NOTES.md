@@ -1,7 +1,10 @@
 # Notes
 
 ## Open questions about the spec
+- **When does an array "fit"?** Here, when all its cells fit in the layout that README.md shows, with panels, and with labels shortened and index numbers dropped if need be. Labels that the caller gave, and slices' titles, count as part of the array.
+- **What if there's no room for all the corners?** Each outer axis doubles the slices that they take, so five long axes need more than 24 lines. Then the view starts from the first cell, and adds the far end of each axis that it can, columns first. If the first cell doesn't fit, it starts from the last. If neither does, the output is a lone `…`, and every index is reported as omitted.
 - **What if the screen has no room even for a mark?** On a screen with no width or no height, "never exceeds" wins over "every omission is marked". No lines are returned, and the omitted ranges cover the array.
+- **Is a decimal comma a decimal point?** Not here. A comma between digits is taken to group them.
 
 ## Rules that must always hold
 1. The output is never wider or taller than my screen.
@@ -9,5 +12,17 @@
 3. If it doesn't, I see its corners, and as much from both ends as there's room for.
 4. Every slice shows the same rows and columns, with their decimal points lined up.
 5. Nothing is left out without a mark in its place, and the omitted ranges say exactly what's missing.
-6. A number is never cut short, and always stands under its own labels.
-7. A glance at a huge array costs no more than a glance at a screenful.
+6. A number is never cut short, and never stands under another's labels.
+7. However long my axes are, a glance costs only a few screenfuls of cells.
+
+## Other rules
+- The axes take turns: each round adds one index at both ends of each, starting with the columns. An end stops at the first index that doesn't fit, such as one with a very wide number or label, and the others go on.
+- Columns take their turns even when that opens another panel, so a large matrix may be both wrapped and elided.
+- If the whole array, or else its corners, won't fit otherwise, labels give way in this order: long ones are shortened, then the rows' index numbers are dropped, and then the columns'. Columns with no line of labels are never wrapped.
+- A label is shortened to about half the screen's width, and ends in `…`. It's never cut in or just after a word that has a digit. If that leaves nothing, it becomes its index, as in `#12`.
+- A cell's decimal point is its first `.` beside a digit. Without one, it's after the first run of digits, or at the end of a word such as `NaN`.
+- Control characters in a cell or a label are shown as `�`, so color codes don't work there.
+- A run of omitted slices has one mark, even if it spans several axes. Its count, and a title's "panel 1 of 2", are left out if they don't fit on the line. So is a count that's too large for an Int.
+- A title that's too wide continues on the next line.
+- A vector is one row, wrapped into panels. An array with no axes is its single value.
+- An array with an axis of size 0 is shown as `empty array of shape [3, 0]`, or on a narrow screen as `[]` or `∅`. It counts as whole.

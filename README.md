@@ -1,2 +1,94 @@
 # glance
-Prints an array of any number of dimensions within a width and a height. SPEC.md describes it.
+A Stet package that prints an array of any number of dimensions within a width and a height. It keeps the corners, elides the middles, lines up decimal points, and wraps wide slices into labeled panels. You give it a shape and a function that formats one cell, so the array can be stored in any way, or not at all.
+
+Add it to your project with `stet add PATH/TO/THIS/FOLDER local/glance`.
+
+```stet
+import local/glance { Screen }
+
+fn main() {
+  view = glance.show([1000, 1000], Screen { width: 50, height: 6 }, index => {
+    "{F64(index[0] * index[1]) / 8.0}"
+  })
+
+  Console.print("{view}")
+  Console.print("{view.omitted}")
+}
+```
+```text
+     0        1       2  …        998         999
+  0  0    0        0     …       0          0
+  1  0    0.125    0.25  …     124.75     124.875
+  ⋮  ⋮    ⋮        ⋮     ⋱       ⋮          ⋮
+998  0  124.75   249.5   …  124500.5   124625.25
+999  0  124.875  249.75  …  124625.25  124750.125
+[Omission { axis: 0, start: 2, end: 998 }, Omission { axis: 1, start: 3, end: 998 }]
+```
+
+The last axis gives the columns, the one before it the rows, and any others the slices. Each can have labels:
+
+```stet
+import local/glance { Axis, Screen }
+
+fn year(index: Int) -> Text { "{1900 + index}" }
+
+fn main() {
+  shape = [Axis.labeled_by(125, year), Axis.labeled(["Oslo", "Lyon"]), Axis.numbered(5)]
+  view = glance.show_labeled(shape, Screen { width: 26, height: 17 }, index => {
+    "{F64(index.sum()) / 4.0}"
+  })
+
+  for line in view.lines { Console.print(line) }
+}
+```
+```text
+[1900, :, :] panel 1 of 2
+          0      1      2
+Oslo   0      0.25   0.5
+Lyon   0.25   0.5    0.75
+[1900, :, :] panel 2 of 2
+          3      4
+Oslo   0.75   1
+Lyon   1      1.25
+⋮ 123 slices omitted
+[2024, :, :] panel 1 of 2
+          0      1      2
+Oslo  31     31.25  31.5
+Lyon  31.25  31.5   31.75
+[2024, :, :] panel 2 of 2
+          3      4
+Oslo  31.75  32
+Lyon  32     32.25
+```
+
+demo/main.stet shows four more arrays. Build it with `stet build demo/main.stet -o tmp/demo`, and run `tmp/demo`, or `tmp/demo 40 12` for another screen.
+
+## The interface
+| Name | What it is |
+|-|-|
+| `show(shape, screen, format)` | Returns a View of an array, given the size of each axis. `format` gets an index for each axis and returns plain text. It's called at most once for a cell, and may be called for one that then doesn't fit. If it fails, so does `show`. |
+| `show_labeled(axes, screen, format)` | The same, with an Axis in place of each size. |
+| `Axis.numbered(size)` | An axis whose indexes are shown as numbers, from 0. |
+| `Axis.labeled(labels)` | An axis with one index for each label. |
+| `Axis.labeled_by(size, label)` | An axis whose labels come from a named function, such as `year` or `year_from(_, 1900)`. |
+| `Screen { width, height }` | The room, in a terminal's columns and lines. Use `Int.max_value()` for no limit. |
+| `view.lines` | The lines, without line endings. `"{view}"` joins them. |
+| `view.omitted` | At most one range for each axis, from `start` up to but not including `end`. A cell is shown unless one of its indexes is in a range. |
+| `view.is_whole` | Whether every cell is shown. |
+
+A negative size, width or height is a caller's mistake, and panics. NOTES.md has the rules for cramped screens and odd cells.
+
+The time depends on the screen, and not on how long the axes are. A million by a million takes under 1 ms at 80 by 24, 13 ms at 300 by 100, and a second at 2,000 by 1,000. It does grow with the square of the number of dimensions, from 6 ms for a hundred to a second for a thousand.
+
+## What's proved and what's tested
+**Proved:**
+- The lines never exceed the width or the height, as `unicode.display_width` counts. This holds because every layout is measured, on every call, before it's accepted. The proof is checked for the formatting functions that this project passes.
+- Once the indexes of an axis are chosen, they're listed in order with one gap exactly where some are left out, and the omitted ranges are exactly those gaps. Drawing the marks from that list is only tested.
+- Splitting columns into panels puts each in exactly one panel, in order.
+- Padding a cell only adds spaces. That the padded cell reaches the output is only tested.
+
+**Only tested,** on examples and on generated arrays of up to five dimensions:
+- An array that fits is shown whole. Otherwise its corners are shown if they fit, and no further index would fit at either end of any axis. This is compared with a separate count of the lines needed, for arrays with short labels. Shortening labels and dropping index numbers are tested by examples.
+- Every slice shows the same rows and columns, decimal points line up, every number is whole and under its own labels, and every omission is marked. The tests read the output back to check these.
+- No cell or label can start a new line or move the cursor.
+- A huge array costs a few screenfuls of calls to `format`.
