@@ -56,3 +56,34 @@ test "labels that were given are never left out" {
   screen = Screen { width: 80, height: 1 }
   expect glance.show_labeled([Axis.labeled(["x", "y"])], screen, _ => "5").lines == ["…"]
 }
+
+test "nor can a label that comes from a function" {
+  shape = [Axis.labeled_by(1, two_lines)]
+  expect glance.show_labeled(shape, Screen { width: 9, height: 9 }, _ => "5").lines
+    == ["0\u{fffd}b", "  5"]
+}
+
+fn two_lines(index: Int) -> Text { "{index}\nb" }
+
+test "a column's label is shortened if that lets the whole array fit" {
+  shape = [Axis.labeled(["temperature", "precipitation"])]
+  expect "{glance.show_labeled(shape, Screen { width: 20, height: 2 }, _ => "5")}" == """
+    temperat…  precipit…
+            5          5
+    """
+}
+
+test "a label in a title is shortened if that lets the whole array fit" {
+  shape = [Axis.labeled(["United Kingdom of Great Britain"]), Axis.numbered(1), Axis.numbered(1)]
+  expect "{glance.show_labeled(shape, Screen { width: 20, height: 3 }, _ => "5")}" == """
+    [United K…, :, :]
+       0
+    0  5
+    """
+}
+
+test "a column is as wide as its label is on screen" {
+  shape = [Axis.labeled(["東京", "Re\u{301}"])]
+  expect glance.show_labeled(shape, Screen { width: 8, height: 2 }, _ => "5").lines
+    == ["東京  Re\u{301}", "   5   5"]
+}

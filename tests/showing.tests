@@ -149,3 +149,17 @@ test "index numbers are left out if that keeps the corners" {
   expect glance.show([100], Screen { width: 24, height: 1 }, product).lines
     == ["0.25  0.5  …  24.75  25"]
 }
+
+test "a line holds as many of the narrowest cells as there's room for" {
+  for width in 1..=130 {
+    screen = Screen { width, height: 1 }
+    most = (width + 2) / 3
+    expect glance.show([most], screen, _ => "7").lines == [List.filled(most, "7").join("  ")]
+    expect not glance.show([most + 1], screen, _ => "7").is_whole
+  }
+}
+
+test "a blank column keeps its place" {
+  view = glance.show([3], Screen { width: 80, height: 1 }, index => ["1", "", "3"][index[0]])
+  expect view.lines == ["1     3"]
+}
