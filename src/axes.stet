@@ -42,9 +42,14 @@ pub fn label(axis: Axis, index: Int, limit: Int) -> Text {
 // with a digit, since that could be part of a longer number, such as "1 200 000".
 fn abbreviated(text: Str, limit: Int) -> Text? {
   start = unicode.truncate(text, max(limit - 1, 0), ellipsis: "")
-  words = start.split(' ').list()
-  last = try words.find_last_where(
-    word => not word.is_empty() and not word.char_list().any(unicode.is_digit)
-  )
-  "{words[..=last].join(" ")}…"
+  kept = start.split(' ').list()
+  words = text.split(' ').list()
+  for at, part in reverse kept {
+    // The whole word is looked at, since its digits may be in the part that was cut off.
+    if not part.is_empty() and not words[at].char_list().any(unicode.is_digit) {
+      return "{kept[..=at].join(" ")}…"
+    }
+  }
+
+  none
 }

@@ -8,6 +8,9 @@ test shortened {
   "depth 1250 m", 10      => "depth…"
   "lot 1 200 000", 11     => "lot…"
   "2027-01-07", 9         => "#0"
+  "depth -1250 m", 8      => "depth…"
+  "p .0001 or less", 4    => "p…"
+  "thermometer2", 8       => "#0"
   "ab", 0                 => "ab"
 }
 
