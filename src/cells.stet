@@ -6,10 +6,10 @@ pub type Cell { pub readonly text: Text, left: Size, right: Size }
 
 pub fn Cell.new(formatted: Str) -> Cell {
   text = printable(formatted)
-  point = decimal_point(text)
-  left = unicode.display_width(text[..point])
-  right = unicode.display_width(text[point..])
-  Cell { text, left, right }
+  left = unicode.display_width(text[..decimal_point(text)])
+
+  // The right isn't measured by itself, since an emoji that starts with a digit can span the point.
+  Cell { text, left, right: unicode.display_width(text) - left }
 }
 
 // Replaces each character that could start a new line or move the cursor, since the width of text

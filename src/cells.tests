@@ -34,10 +34,44 @@ test "widths are counted in a terminal's columns" {
   expect in_one_column(["円1.5", "€1.5"]) == ["円1.5", " €1.5"]
 }
 
+test "a digit that's part of an emoji is measured with it" {
+  keycap = "1\u{fe0f}\u{20e3}"
+  expect in_one_column([keycap, "2.5"]) == ["{keycap} ", "2.5"]
+}
+
 test "a cell can't start a line or move the cursor" {
   expect Cell("1\n2\t\u{1b}[A").text == "1\u{fffd}2\u{fffd}\u{fffd}[A"
 }
 
 test "any text is kept whole in its column" (text: Text, other: Text) {
   expect in_one_column([text, other])[0].contains(printable(text))
+}
+
+// These characters join with their neighbors, or take no column or two.
+const joiners: List<Text> = [
+  "1",
+  ".",
+  "#",
+  " ",
+  "\u{fe0f}",
+  "\u{fe0e}",
+  "\u{20e3}",
+  "\u{200d}",
+  "\u{1f3fd}",
+  "👩",
+  "🇩",
+  "\u{301}",
+]
+
+test "a padded cell is as wide as its column, however its characters join" {
+  for a in joiners {
+    for b in joiners {
+      for c in joiners {
+        for d in joiners {
+          padded = in_one_column([a + b + c + d, "-100.125"])
+          expect unicode.display_width(padded[0]) == unicode.display_width(padded[1])
+        }
+      }
+    }
+  }
 }

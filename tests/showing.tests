@@ -163,3 +163,9 @@ test "a blank column keeps its place" {
   view = glance.show([3], Screen { width: 80, height: 1 }, index => ["1", "", "3"][index[0]])
   expect view.lines == ["1     3"]
 }
+
+test "cells that are emoji with a digit in them fit as any others do" {
+  keycap = "1\u{fe0f}\u{20e3}"
+  view = glance.show([3], Screen { width: 7, height: 9 }, _ => keycap)
+  expect view.lines == [" 0   1", "{keycap}  {keycap}", "", " 2", keycap]
+}
