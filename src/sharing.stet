@@ -16,11 +16,27 @@ pub fn starts(sizes: [Count]) -> List<List<Pick>> {
 
 data End { axis: Size, side: Side }
 
-// Adds indexes to picks that fit, in rounds, until no more do. In each round, both ends of every
-// axis get one more, starting with the columns. An end whose next index doesn't fit drops out, and
-// the others go on.
+// Adds indexes to picks that fit, until no more do.
 pub fn grow<E>(take start: List<Pick>, fits: fn([Pick]) -> Bool fails E) -> List<Pick> fails E {
-  var picks = start, open = List<End>(), round = 0
+  var picks = start
+
+  // An axis that becomes whole loses its marks, which may leave room for an end that had stopped.
+  // That can happen once for each axis.
+  for _ in 0..=picks.size {
+    whole_at_first_stop = grow_in_rounds(edit picks, fits) else break
+    if whole_count(picks) == whole_at_first_stop { break }
+  }
+
+  picks
+}
+
+fn whole_count(picks: [Pick]) -> Int { picks.count(pick => pick.is_whole()) }
+
+// In each round, both ends of every axis get one more index, starting with the columns. An end
+// whose next index doesn't fit drops out, and the others go on. Returns how many axes were whole
+// when the first end dropped out, if one did.
+fn grow_in_rounds<E>(edit picks: List<Pick>, fits: fn([Pick]) -> Bool fails E) -> Int? fails E {
+  var open = List<End>(), round = 0, whole_at_first_stop: Int? = none
   for axis in reverse 0..picks.size {
     open.extend([End { axis, side: :head }, End { axis, side: :tail }])
   }
@@ -30,17 +46,26 @@ pub fn grow<E>(take start: List<Pick>, fits: fn([Pick]) -> Bool fails E) -> List
     decreases Int.max_value() - round
 
     open.retain(end => not picks[end.axis].is_whole())
-    last_round = open.map(end => picks[end.axis].size).max() else return picks
+    last_round = open.map(end => picks[end.axis].size).max() else return whole_at_first_stop
 
     // The rounds in which every end fits are taken at once, since each try draws a screenful.
-    round = last_passing(round, last_round, later => fits(grown(picks, open, later)))
+    round = last_passing(round, last_round, later => {
+      next = grown(picks, open, later)
+      next == picks or fits(next)
+    })
+
     picks = grown(picks, open, round)
-    if round == last_round { return picks }
+    if round == last_round { return whole_at_first_stop }
     round += 1
     open.retain(end => {
       next = grown(picks, [end], round)
       is_added = next == picks or fits(next)
-      if is_added { picks = next }
+      if is_added {
+        picks = next
+      } else if whole_at_first_stop is none {
+        whole_at_first_stop = whole_count(picks)
+      }
+
       is_added
     })
   }

@@ -1,5 +1,5 @@
 // Generated arrays, whose cells and labels say where they belong. These helpers call nothing of the
-// package's but `show_labeled`.
+// package's but `show` and `show_labeled`.
 import glance { Axis, Screen, View }
 import random
 
@@ -8,7 +8,18 @@ type Rank = Int where 0 <= it <= 5
 type Width = Int where 1 <= it <= 70
 type Height = Int where 1 <= it <= 45
 
-pub data Sample { lengths: [Length; 5], rank: Rank, width: Width, height: Height, seed: u8 }
+pub type Labeling = short | numbered | worded | wide | dated | blank
+pub type Numbers = decimals | mixed | digits | fractions | sparse
+
+pub data Sample {
+  lengths: [Length; 5],
+  rank: Rank,
+  width: Width,
+  height: Height,
+  seed: u8,
+  labelings: [Labeling; 5] = [:short; 5],
+  numbers: Numbers = :decimals,
+}
 
 // Only the last three axes are long, so that the tests can visit every cell.
 pub fn Sample.shape(self) -> List<Int> {
@@ -19,20 +30,69 @@ pub fn Sample.shape(self) -> List<Int> {
   })
 }
 
-// A cell's whole part is its position in the array, and its fraction varies in length.
-pub fn Sample.cell(self, index: [Int]) -> Text {
+// Returns a cell's text before its decimal point, and from it on. Most cells hold their position in
+// the array, and their fractions vary in length.
+pub fn Sample.cell_parts(self, index: [Int]) -> (Text, Text) {
   var position = 0
   for axis, size in @shape() { position = position * size + index[axis] }
-  "{position}.{"5".repeat(1 + (position * 7 + Int(@seed)) % 23 / 7)}"
+  choice = (position * 7 + Int(@seed)) % 23
+  fraction = ".{"5".repeat(1 + choice / 7)}"
+  match @numbers {
+    :decimals => ("{position}", fraction)
+    :digits => ("{position % 10}", "")
+    :fractions => ("", ".{position}")
+    :sparse => (if position % 3 == Int(@seed) % 3 { "{position}" } else { "" }, "")
+    :mixed => match choice % 8 {
+      0 => ("-{position}", fraction)
+      1 => ("{position}", "")
+      2 => ("-{position}", "")
+      3 => ("NaN", "")
+      4 => ("円{position}", fraction)
+      5 => ("{position}", "e-7")
+      6 => ((position * 1000).with_commas(), " 円")
+      else => ("{position}", fraction)
+    }
+  }
 }
 
-// The first axis has a0, a1 and so on, and the second has b0, b1. None of these can be shortened.
-pub fn label(axis: Int, index: Int) -> Text { "{"abcde"[axis..=axis]}{index}" }
+pub fn Sample.cell(self, index: [Int]) -> Text {
+  (whole, fraction) = @cell_parts(index)
+  whole + fraction
+}
+
+// The first axis's labels have an "a" in them, the second's a "b", and so on.
+fn label_text(labeling: Labeling, axis: Int, index: Int) -> Text {
+  letter = "abcde"[axis..=axis]
+  match labeling {
+    :short => "{letter}{index}"
+    :numbered => "{index}"
+    :worded => "{letter}ay no{index} of {"long ".repeat(index % 4)}names"
+    :wide => "{letter}{"東京都".repeat(index % 3)}e\u{301} {index}"
+    :dated => "2027-01-{index.zero_pad(2)}{letter}"
+    :blank => ""
+  }
+}
+
+pub fn Sample.label(self, axis: Int, index: Int) -> Text {
+  label_text(@labelings[axis], axis, index)
+}
 
 pub fn Sample.view(self) -> View {
   shape = @shape()
-  axes = List.filled_by(@rank, axis => Axis.labeled_by(shape[axis], label(axis, _)))
-  glance.show_labeled(axes, Screen { width: @width, height: @height }, index => @cell(index))
+  screen = Screen { width: @width, height: @height }
+  if @labelings[..@rank].all(labeling => labeling == :numbered) {
+    return glance.show(shape, screen, index => @cell(index))
+  }
+
+  axes = List.filled_by(@rank, axis => if @labelings[axis] == :numbered {
+    Axis.numbered(shape[axis])
+  } else if (axis + Int(@seed)) % 2 == 0 {
+    Axis.labeled_by(shape[axis], label_text(@labelings[axis], axis, _))
+  } else {
+    Axis.labeled(List.filled_by(shape[axis], index => @label(axis, index)))
+  })
+
+  glance.show_labeled(axes, screen, index => @cell(index))
 }
 
 // Lists the indexes of each axis that a view doesn't say it omitted.
@@ -60,7 +120,8 @@ pub fn with_gaps<T: Copy + Equal + Owned>(items: [T], shown: [T]) -> List<T?> {
   listed
 }
 
-// Draws samples evenly, since generated numbers lean toward the ends of their ranges.
+// Draws samples evenly, since generated numbers lean toward the ends of their ranges. They all have
+// short labels and plain decimals.
 pub fn spread(rng_seed: u64, count: Int) -> List<Sample> {
   var rng = random.new(rng_seed)
   List.filled_by(count, _ => {
@@ -75,4 +136,27 @@ pub fn spread(rng_seed: u64, count: Int) -> List<Sample> {
       seed: u8(rng.below(256)),
     }
   })
+}
+
+// Draws samples with every kind of label and cell. Half have a cramped screen, and half of the axes
+// are numbered, since that's where labels give way.
+pub fn varied(rng_seed: u64, count: Int) -> List<Sample> {
+  var rng = random.new(rng_seed + 1000), drawn = spread(rng_seed, count)
+  for edit sample in drawn {
+    sample.numbers = Numbers.all[rng.below(Numbers.all.size)]
+    for edit labeling in sample.labelings {
+      labeling = if rng.below(2) == 0 {
+        :numbered
+      } else {
+        Labeling.all[rng.below(Labeling.all.size)]
+      }
+    }
+
+    if rng.below(2) == 0 {
+      sample.width = 1 + rng.below(30)
+      sample.height = 1 + rng.below(12)
+    }
+  }
+
+  drawn
 }

@@ -1,0 +1,185 @@
+// Draws chosen indexes of a sample as README.md and NOTES.md describe, slowly and plainly. It calls
+// nothing of the package's.
+import unicode { display_width }
+import ./samples { Sample }
+
+// The ways that labels give way, in order.
+pub type Look = full | shortened | no_row_numbers | no_numbers
+
+// Returns the indexes that must at least be shown, and how the labels must look.
+pub fn start(sample: Sample) -> (List<List<Int>>, Look)? {
+  shape = sample.shape()
+  whole = shape.map(samples.up_to)
+  corners = whole.map(all => all.filter(index => index == 0 or index == all.size - 1))
+  first = whole.map(all => copy all.first_items(1))
+  last = whole.map(all => copy all.last_items(1))
+  for shown in [whole, corners, first, last] {
+    if first_look(sample, shown) is some(look) { return (shown, look) }
+  }
+
+  none
+}
+
+pub fn first_look(sample: Sample, shown: [List<Int>]) -> Look? {
+  for look in Look.all {
+    if drawing(sample, shown, look) is not none { return look }
+  }
+
+  none
+}
+
+// Says whether the rows or the columns have labels.
+pub fn is_labeled(sample: Sample, axis: Int, look: Look) -> Bool {
+  if axis < 0 { return false }
+  is_dropped = look == :no_numbers or (look == :no_row_numbers and axis == sample.rank - 2)
+  sample.labelings[axis] != :numbered or not is_dropped
+}
+
+pub fn label(sample: Sample, axis: Int, index: Int, look: Look) -> Text {
+  text = sample.label(axis, index)
+  limit = (sample.width - 2) / 2
+  if look == :full or sample.labelings[axis] == :numbered or display_width(text) <= limit {
+    return text
+  }
+
+  var short = "#{index}", kept = ""
+  for word in text.split(' ') {
+    has_digit = word.bytes.any(byte => byte.is_digit())
+    for char in word.chars {
+      kept.push_char(char)
+      if not has_digit and display_width(kept) < limit { short = kept + "…" }
+    }
+
+    kept.add(" ")
+  }
+
+  if display_width(short) < display_width(text) { short } else { text }
+}
+
+// Returns the lines, or none if they don't fit on the sample's screen.
+pub fn drawing(sample: Sample, shown: [List<Int>], look: Look) -> List<Text>? {
+  rank = sample.rank
+  outer = max(rank - 2, 0)
+  all = sample.shape().map(samples.up_to)
+  slices = samples.product(shown[..outer])
+  rows: List<Int?> = if rank < 2 { [0] } else { samples.with_gaps(all[outer], shown[outer]) }
+  if slices.size * rows.size > sample.height { return none }
+
+  // Each strip is one column of the output: its label, and then its cells in every slice.
+  columns: List<Int?> = if rank < 1 {
+    [0]
+  } else {
+    samples.with_gaps(all[rank - 1], shown[rank - 1])
+  }
+
+  strips = columns.map(column => strip(sample, slices, rows, column, look))
+  margin = margin_strip(sample, rows, look)
+  panels = try wrapped(
+    strips.map(each => display_width(each[0])),
+    2,
+    sample.width - display_width(margin[0]),
+  )
+  has_header = is_labeled(sample, rank - 1, look)
+  if panels.size > 1 and not has_header { return none }
+
+  var lines = List<Text>(), omitted = 0, drawn = 0
+  for slice in samples.product(all[..outer]) {
+    if not slices.has(slice) {
+      omitted += 1
+      continue
+    }
+
+    if omitted > 0 { lines.push(slices_mark(omitted, sample.width)) }
+    omitted = 0
+    for number, panel in panels {
+      if outer > 0 {
+        lines.append(try title(sample, slice, look, number + 1, panels.size))
+      } else if number > 0 {
+        lines.push("")
+      }
+
+      for y in (if has_header { 0 } else { 1 })..=rows.size {
+        at = if y == 0 { 0 } else { drawn * rows.size + y }
+        lines.push((margin[y] + panel.map(x => strips[x][at]).join("  ")).trim_end())
+      }
+    }
+
+    drawn += 1
+  }
+
+  if omitted > 0 { lines.push(slices_mark(omitted, sample.width)) }
+  if lines.size <= sample.height { lines } else { none }
+}
+
+fn strip(
+  sample: Sample,
+  slices: [List<Int>],
+  rows: [Int?],
+  column: Int?,
+  look: Look,
+) -> List<Text> {
+  parts: List<(Text, Text)> = slices.flat_map(slice => rows.map(row => match (row, column) {
+    (some(y), some(x)) => sample.cell_parts((slice + [y, x]).last_items(sample.rank))
+    (some(_), none) => ("…", "")
+    (none, some(_)) => ("⋮", "")
+    (none, none) => ("⋱", "")
+  }))
+
+  heading: Text = if is_labeled(sample, sample.rank - 1, look) {
+    column.map(x => label(sample, sample.rank - 1, x, look)) else "…"
+  } else {
+    ""
+  }
+
+  right = widest(parts.map(part => part.1))
+  texts = [heading] + parts.map(part => part.0 + unicode.pad_end(part.1, right))
+  width = max(widest(texts), 1)
+  texts.map(text => unicode.pad_start(text, width))
+}
+
+// Returns what each line of a panel starts with, beginning with the line of the columns' labels.
+fn margin_strip(sample: Sample, rows: [Int?], look: Look) -> List<Text> {
+  axis = sample.rank - 2
+  if not is_labeled(sample, axis, look) { return List.filled(1 + rows.size, "") }
+  texts: List<Text> = [""] + rows.map(row => row.map(y => label(sample, axis, y, look)) else "⋮")
+  width = widest(texts)
+  texts.map(text => unicode.pad_start(text, width) + "  ")
+}
+
+fn title(sample: Sample, slice: [Int], look: Look, panel: Int, panels: Int) -> List<Text>? {
+  parts = List.filled_by(slice.size, axis => {
+    "{if axis == 0 { "[" } else { "" }}{label(sample, axis, slice[axis], look)},"
+  }) + [":,", ":]"]
+
+  runs = try wrapped(parts.map(part => display_width(part)), 1, sample.width)
+  var lines = runs.map(run => run.map(at => parts[at]).join(" "))
+  counted = "{lines[lines.size - 1]} panel {panel} of {panels}"
+  if panels > 1 and display_width(counted) <= sample.width { lines[lines.size - 1] = counted }
+  lines
+}
+
+fn slices_mark(count: Int, width: Int) -> Text {
+  counted = "⋮ {count.with_noun("slice", "slices")} omitted"
+  if display_width(counted) <= width { counted } else { "⋮" }
+}
+
+// Lists the positions of the items on each line, or returns none if one is too wide.
+fn wrapped(widths: [Int], spacing: Int, room: Int) -> List<List<Int>>? {
+  var lines = List<List<Int>>(), used = room
+  for at, width in widths {
+    if width > room { return none }
+    used += spacing + width
+    if used > room {
+      lines.push([])
+      used = width
+    }
+
+    lines[lines.size - 1].push(at)
+  }
+
+  lines
+}
+
+fn widest(texts: [Text]) -> Int {
+  texts.map(text => display_width(text)).max() else panic("there are none")
+}
