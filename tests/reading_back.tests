@@ -1,79 +1,119 @@
 // Reads the output as a person would, and checks it against the array and the omitted ranges.
 import glance { Axis, Screen }
 import unicode
+import ./model { Look }
 import ./samples { Sample }
 
-// `end` is the screen column just after the word.
-data Word { text: Text, end: Int }
+// A label or a cell. `end` is the screen column just after it.
+data Field { text: Text, end: Int }
 
-fn words_of(line: Str) -> List<Word> {
-  var words = List<Word>(), column = 0
-  for part in line.split(' ') {
-    column += part.char_count()
-    if not part.is_empty() { words.push(Word { text: part, end: column }) }
-    column += 1
+// Fields have at least two spaces between them, and may have single ones inside.
+fn fields_of(line: Str) -> List<Field> {
+  var fields = List<Field>(), column = 0
+  for part in line.split_text("  ") {
+    column += unicode.display_width(part)
+    if not part.is_blank() { fields.push(Field { text: part.trim_start(), end: column }) }
+    column += 2
   }
 
-  words
+  fields
 }
 
 // Takes the lines in order. It remembers where each column's decimal points were first seen.
-type Reader { lines: List<Text>, at: Size = 0, points: Map<Int, Int> = Map() }
+type Reader {
+  sample: Sample,
+  look: Look,
+  lines: List<Text>,
+  at: Size = 0,
+  points: Map<Int, Int> = Map(),
+}
 
 fn Reader.next(edit self) -> Text {
   @at += 1
   @lines[@at - 1]
 }
 
-fn Reader.expect_title(edit self, slice: [Int]) {
-  var title = @next()
-  while not title.contains("]") { title.add(" {@next()}") }
-  labels = List.filled_by(slice.size, axis => label(axis, slice[axis]))
-  expect title.cut_text(" panel ").0 == "[{labels.join(", ")}, :, :]"
+fn Reader.label_or(self, mark: Text, axis: Int, index: Int?) -> Text {
+  index.map(each => model.label(@sample, axis, each, @look)) else mark
+}
+
+// Reads a title, and returns its last line.
+fn Reader.expect_title(edit self, slice: [Int]) -> Text {
+  var parts: List<Text> = [@next()]
+  while not parts[parts.size - 1].contains("]") { parts.push(@next()) }
+  labels = List.filled_by(slice.size, axis => model.label(@sample, axis, slice[axis], @look))
+  expect parts.join(" ").cut_text(" panel ").0 == "[{labels.join(", ")}, :, :]"
+  parts[parts.size - 1]
+}
+
+// A remark is there exactly when the line has room for it.
+fn Reader.expect_remark(self, line: Str, start: Str, remark: Str) {
+  has_room = unicode.display_width(start + remark) <= @sample.width
+  expect line == if has_room { start + remark } else { start }
+}
+
+fn Reader.expect_omitted(edit self, count: Int) {
+  if count == 0 { return }
+  line = @next()
+  @expect_remark(line, "⋮", if count == 1 { " 1 slice omitted" } else { " {count} slices omitted" })
+}
+
+// Reads a slice's panels, which must hold all the columns between them.
+fn Reader.expect_slice(edit self, slice: [Int], rows: [Int?], columns: [Int?]) {
+  var done = 0, titles = List<Text>()
+  while done < columns.size {
+    if slice.size > 0 {
+      titles.push(@expect_title(slice))
+    } else if done > 0 {
+      expect @next() == ""
+    }
+
+    done += @expect_panel(slice, rows, columns[done..])
+  }
+
+  for number, title in titles {
+    remark: Text = if titles.size == 1 { "" } else { " panel {number + 1} of {titles.size}" }
+    @expect_remark(title, title.cut_text(" panel ").0, remark)
+  }
 }
 
 // Reads one panel, which must hold the next of the columns, and returns how many it holds.
-fn Reader.expect_panel(
-  edit self,
-  sample: Sample,
-  slice: [Int],
-  rows: [Int?],
-  remaining: [Int?],
-) -> Int {
-  header = words_of(@next())
-  columns = remaining[..header.size]
-  expect header.map(word => word.text)
-    == columns.map(column => label_or("…", sample.rank - 1, column))
+fn Reader.expect_panel(edit self, slice: [Int], rows: [Int?], remaining: [Int?]) -> Int {
+  rank = @sample.rank
+  has_header = model.is_labeled(@sample, rank - 1, @look)
+  header = if has_header { fields_of(@next()) } else { List<Field>() }
+  columns = if has_header { remaining[..header.size] } else { remaining }
+  for at, field in header { expect field.text == @label_or("…", rank - 1, columns[at]) }
 
   for row in rows {
-    var words = words_of(@next())
-    if sample.rank >= 2 {
-      expect words.remove(0).text == label_or("⋮", sample.rank - 2, row)
+    var fields = fields_of(@next())
+    if model.is_labeled(@sample, rank - 2, @look) and not @label_or("⋮", rank - 2, row).is_empty() {
+      expect fields.remove(0).text == @label_or("⋮", rank - 2, row)
     }
 
-    expect words.size == columns.size
-    for at, word in words {
-      expect word.end <= header[at].end and (at == 0 or word.end > header[at - 1].end)
-      match (row, columns[at]) {
-        (some(y), some(x)) => {
-          expect word.text == sample.cell((slice + [y, x]).last_items(sample.rank))
-          point = word.end - (word.text.size - word.text.cut('.').0.size)
-          expect @points.get_or_insert(x, point) == point
-        }
-        (some(_), none) => expect word.text == "…"
-        (none, some(_)) => expect word.text == "⋮"
-        (none, none) => expect word.text == "⋱"
+    for at, column in columns {
+      (whole, fraction): (Text, Text) = match (row, column) {
+        (some(y), some(x)) => @sample.cell_parts((slice + [y, x]).last_items(rank))
+        (some(_), none) => ("…", "")
+        (none, some(_)) => ("⋮", "")
+        (none, none) => ("⋱", "")
       }
+
+      if (whole + fraction).is_empty() { continue }
+      field = fields.remove(0)
+      expect field.text == whole + fraction
+      if has_header {
+        expect field.end <= header[at].end and (at == 0 or field.end > header[at - 1].end)
+      }
+
+      point = field.end - unicode.display_width(fraction)
+      expect @points.get_or_insert(column else -1, point) == point
     }
+
+    expect fields.is_empty()
   }
 
   columns.size
-}
-
-fn label(axis: Int, index: Int) -> Text { "{"abcde"[axis..=axis]}{index}" }
-
-fn label_or(mark: Text, axis: Int, index: Int?) -> Text {
-  index.map(each => label(axis, each)) else mark
 }
 
 fn expect_faithful(sample: Sample) {
@@ -81,10 +121,10 @@ fn expect_faithful(sample: Sample) {
   shape = sample.shape()
   kept = samples.kept(shape, view)
   expect view.lines.size <= sample.height
-    and view.lines.all(line => line.char_count() <= sample.width)
+    and view.lines.all(line => unicode.display_width(line) <= sample.width)
   expect view.omitted.all(range => 0 <= range.start < range.end <= shape[range.axis])
-  if view.lines == ["…"] {
-    expect not view.is_whole and kept.all(indexes => indexes.is_empty())
+  (_, look) = model.start(sample) else {
+    expect view.lines == ["…"] and not view.is_whole and kept.all(indexes => indexes.is_empty())
     return
   }
 
@@ -94,33 +134,38 @@ fn expect_faithful(sample: Sample) {
     return
   }
 
+  // Nobody could tell these columns apart, so they're only compared with the model's drawing.
+  if sample.labelings[sample.rank - 1] == :blank { return }
+
   all = shape.map(samples.up_to)
   outer = max(sample.rank - 2, 0)
   columns = samples.with_gaps(all[sample.rank - 1], kept[sample.rank - 1])
   rows: List<Int?> = if sample.rank == 1 { [0] } else { samples.with_gaps(all[outer], kept[outer]) }
-  var reader = Reader { lines: view.lines }
-  for entry in samples.with_gaps(samples.product(all[..outer]), samples.product(kept[..outer])) {
-    slice = entry else {
-      expect reader.next().starts_with("⋮")
-      continue
-    }
-
-    var done = 0
-    while done < columns.size {
-      if outer > 0 { reader.expect_title(slice) } else if done > 0 { expect reader.next() == "" }
-      done += reader.expect_panel(sample, slice, rows, columns[done..])
+  shown = samples.product(kept[..outer])
+  var reader = Reader { sample, look, lines: view.lines }, omitted = 0
+  for slice in samples.product(all[..outer]) {
+    if shown.has(slice) {
+      reader.expect_omitted(replace(edit omitted, 0))
+      reader.expect_slice(slice, rows, columns)
+    } else {
+      omitted += 1
     }
   }
 
+  reader.expect_omitted(omitted)
   expect reader.at == view.lines.size
 }
 
 test "every cell is whole and in its place, or omitted and marked" (sample: Sample) {
-  expect_faithful(Sample { ..sample, labelings: [:short; 5], numbers: :decimals })
+  expect_faithful(sample)
 }
 
 test "the same holds of an even spread of arrays and screens" {
   for sample in samples.spread(1, 400) { expect_faithful(sample) }
+}
+
+test "and of arrays with every kind of label and cell" {
+  for sample in samples.varied(4, 1000) { expect_faithful(sample) }
 }
 
 type Side = Int where 0 <= it <= 30
