@@ -5,6 +5,9 @@ import unicode
 pub type Cell { pub readonly text: Text, left: Size, right: Size }
 
 pub fn Cell.new(formatted: Str) -> Cell {
+  claim result.text == printable(formatted)
+  claim result.left + result.right == unicode.display_width(result.text)
+
   text = printable(formatted)
   left = unicode.display_width(text[..decimal_point(text)])
 
@@ -15,12 +18,21 @@ pub fn Cell.new(formatted: Str) -> Cell {
 // Replaces each character that could start a new line or move the cursor, since the width of text
 // that has one can't be known.
 pub fn printable(text: Str) -> Text {
+  claim is_printable(result)
+  claim if is_printable(text) { result == text }
+
   var safe = ""
   for char in text.chars {
+    invariant if is_printable(text) { is_printable(_rest) and safe + _rest == text }
+
     safe.push_char(if char.is_unsafe_to_print() { '\u{fffd}' } else { char })
   }
 
   safe
+}
+
+pub spec fn is_printable(text: Str) -> Bool {
+  every char in text.chars { not char.is_unsafe_to_print() }
 }
 
 // Returns the offset of the decimal point, or of where it would be. That's after the digits in

@@ -1,6 +1,7 @@
 // Lays out tables that share their columns, and wraps them into panels.
 import unicode
 import ./cells { Cell, Column }
+import ./finding { has_whole }
 import ./wrapping { Run }
 
 // The spaces between two columns.
@@ -20,10 +21,39 @@ pub type Layout {
   pub readonly panels: List<Run>,
 }
 
-// Makes each column wide enough for its cells in all the tables, so that decimal points line up
-// from one table to the next. Returns none if there's no way to keep within `width`.
+// Returns none if there's no way to keep within `width`.
 pub fn Layout.new(tables: [Table], take labels: Labels, column_count: Size, width: Int) -> Layout? {
-  var columns = List.filled(column_count, Column {})
+  claim if result is some(layout) {
+    wrapping.covers(layout.panels, column_count) and every panel in layout.panels {
+      (1 + spacing) * (panel.end - panel.start) - spacing <= width
+    }
+  }
+
+  columns = shared_columns(tables, labels, column_count)
+  margin = if labels.rows is some(texts) { widest(texts) + spacing } else { 0 }
+  panels = try wrapping.wrap(columns.map(column => Size(column.width())), spacing, width - margin)
+
+  // Without a line of labels, one panel couldn't be told from the next.
+  if panels.size > 1 and labels.columns is none { return none }
+  Layout { labels, margin, columns, panels }
+}
+
+// Makes each column wide enough for its label, and for its cells in all the tables, so that decimal
+// points line up from one table to the next.
+fn shared_columns(tables: [Table], labels: Labels, count: Size) -> List<Column> {
+  claim result.size == count
+  claim every each in tables {
+    every row in each.rows { has_room_for(result, row) }
+  }
+
+  claim every at, column in result {
+    column.width() >= 1
+      and if labels.columns is some(texts) {
+        at < texts.size and column.width() >= unicode.display_width(texts[at])
+      }
+  }
+
+  var columns = List.filled(count, Column {})
   for each in tables {
     for row in each.rows {
       for at, cell in row { columns[at].make_room_for(cell) }
@@ -35,33 +65,74 @@ pub fn Layout.new(tables: [Table], take labels: Labels, column_count: Size, widt
     column.widen_to(max(label_width, 1))  // Even a blank column needs a place.
   }
 
-  margin = if labels.rows is some(texts) { widest(texts) + spacing } else { 0 }
-  panels = try wrapping.wrap(columns.map(column => Size(column.width())), spacing, width - margin)
+  columns
+}
 
-  // Without a line of labels, one panel couldn't be told from the next.
-  if panels.size > 1 and labels.columns is none { return none }
-  Layout { labels, margin, columns, panels }
+spec fn has_room_for(columns: [Column], row: [Cell]) -> Bool {
+  row.size <= columns.size and every at, cell in row { columns[at].has_room_for(cell) }
 }
 
 fn widest(texts: [Text]) -> Size { texts.map(text => unicode.display_width(text)).max() else 0 }
 
 // Adds the lines for one panel of a table. Every panel repeats the labels of the rows.
 pub fn Layout.draw_panel(self, source: Table, panel: Run, edit lines: List<Text>) {
+  claim (old lines).is_prefix_of(lines) and lines.size >= old lines.size + source.rows.size
+
+  // The panel ends with a line for each row, and that line has the row's cells in full.
+  claim every number, row in source.rows {
+    has_cells(lines[lines.size - source.rows.size + number], row, panel)
+  }
+
   if @labels.columns is some(texts) {
-    lines.push(@line("", panel, at => unicode.pad_start(texts[at], @columns[at].width())))
+    lines.push(@line("", in_panel(panel, at => unicode.pad_start(texts[at], @columns[at].width()))))
   }
 
   for number, row in source.rows {
+    invariant (old lines).is_prefix_of(lines) and lines.size >= old lines.size + number
+    invariant every done in 0..number {
+      has_cells(lines[lines.size - number + done], source.rows[done], panel)
+    }
+
     label: Str = if @labels.rows is some(texts) { texts[number] } else { "" }
-    lines.push(@line(label, panel, at => @columns[at].aligned(row[at])))
+    lines.push(@row_line(label, panel, row))
   }
 }
 
-fn Layout.line(self, label: Str, panel: Run, text_in_column: fn(Size) -> Text) -> Text {
+pub spec fn has_cells(line: Text, row: [Cell], panel: Run) -> Bool {
+  every at in panel.start..panel.end { at < row.size and has_whole(line, row[at].text) }
+}
+
+fn Layout.row_line(self, label: Str, panel: Run, row: [Cell]) -> Text {
+  claim has_cells(result, row, panel)
+
+  padded = in_panel(panel, at => @columns[at].aligned(row[at]))
+  line = @line(label, padded)
+  prove every at in panel.start..panel.end { at < row.size and has_whole(line, row[at].text) } by {
+    finding.part_is_whole(line, padded[at - panel.start], row[at].text)
+  }
+
+  line
+}
+
+fn in_panel(panel: Run, text_in_column: fn(Size) -> Text) -> List<Text> {
+  List.filled_by(panel.end - panel.start, offset => text_in_column(panel.start + offset))
+}
+
+fn Layout.line(self, label: Str, padded: [Text]) -> Text {
+  claim every text in padded { has_whole(result, text) }
+
   var line = unicode.pad_start(label, @margin - spacing)
-  for at in panel.start..panel.end {
-    if at > panel.start or @labels.rows is not none { line.add(" ".repeat(spacing)) }
-    line.add(text_in_column(at))
+  for at, text in padded {
+    invariant finding.has_all(line, padded[..at])
+
+    proof finding.adding_keeps_all(line, " ".repeat(spacing), padded[..at])
+    if at > 0 or @labels.rows is not none { line.add(" ".repeat(spacing)) }
+    proof finding.adding_keeps_all(line, text, padded[..at])
+    line.add(text)
+  }
+
+  prove every text in padded { has_whole(line.trim_end(), text) } by {
+    finding.trimming_keeps(line, text)
   }
 
   line.trim_end()

@@ -12,6 +12,13 @@ pub fn wrap(widths: [Size], spacing: u8, room: Int) -> List<Run>? {
     every run in runs { width_of(widths[run.start..run.end], spacing) <= room }
   }
 
+  // A run only ends where the next item wouldn't fit.
+  claim if result is some(runs) {
+    every run in runs {
+      run.end == widths.size or width_of(widths[run.start..=run.end], spacing) > room
+    }
+  }
+
   var runs = List<Run>(), start = 0
   while start < widths.size {
     if widths[start] > room { return none }
@@ -31,10 +38,12 @@ pub fn wrap(widths: [Size], spacing: u8, room: Int) -> List<Run>? {
 }
 
 // The runs hold each of the first `count` items once, in order.
-spec fn covers(runs: [Run], count: Int) -> Bool {
+pub spec fn covers(runs: [Run], count: Int) -> Bool {
   (every at, run in runs {
     run.end <= count and run.start == if at == 0 { 0 } else { runs[at - 1].end }
   }) and count == if runs.size == 0 { 0 } else { runs[runs.size - 1].end }
 }
 
-spec fn width_of(widths: [Size], spacing: Int) -> Int { widths.sum() + spacing * (widths.size - 1) }
+pub spec fn width_of(widths: [Size], spacing: Int) -> Int {
+  widths.sum() + spacing * (widths.size - 1)
+}
