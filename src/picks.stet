@@ -18,6 +18,15 @@ pub fn Pick.is_whole(self) -> Bool { @count() == @size }
 pub fn Pick.gap_start(self) -> Count { @head }
 pub fn Pick.gap_end(self) -> Count { @size - @tail }
 
+pub spec fn Pick.has(self, index: Int) -> Bool {
+  0 <= index < @head or @size - @tail <= index < @size
+}
+
+// Says whether the picks show an index, which has a number for each axis.
+pub spec fn is_picked(index: [Int], picks: [Pick]) -> Bool {
+  index.size == picks.size and every axis, pick in picks { pick.has(index[axis]) }
+}
+
 // Lists the shown indexes in order, with a gap where the others would be.
 pub fn Pick.slots(self) -> List<Slot> {
   claim result.size == @count() + if @is_whole() { 0 } else { 1 }
@@ -32,9 +41,16 @@ pub fn Pick.slots(self) -> List<Slot> {
   slots
 }
 
-// Lists just the shown indexes, in order.
-pub fn Pick.indexes(self) -> List<Count> {
-  @slots().filter_map(slot => if slot is :index(index) { index } else { none })
+// Returns the shown index that has `at` shown ones before it.
+pub fn Pick.index_at(self, at: Count) -> Count {
+  require at < @count()
+  claim result == @nth(at)
+
+  if at < @head { at } else { at - @head + @gap_end() }
+}
+
+pub spec fn Pick.nth(self, at: Int) -> Int {
+  if at < @head { at } else { at + @size - @head - @tail }
 }
 
 // Grows one side until it shows `count` indexes, or meets the other.

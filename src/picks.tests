@@ -1,3 +1,5 @@
+fn Pick.indexes(self) -> List<Count> { List.filled_by(@count(), at => @index_at(at)) }
+
 test "a gap stands where indexes are omitted, and nowhere else" {
   expect Pick { size: 9, head: 2, tail: 1 }.slots() == [:index(0), :index(1), :gap, :index(8)]
   expect Pick { size: 9, head: 1 }.slots() == [:index(0), :gap]

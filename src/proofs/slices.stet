@@ -1,0 +1,165 @@
+// Lemmas about counting slices. An index is like a number whose digits each have their own base.
+part of slices
+
+spec fn is_inside(slice: [Int], outer: [Pick]) -> Bool {
+  slice.size == outer.size and every axis, pick in outer { 0 <= slice[axis] < pick.size }
+}
+
+// The picked slice that has `number` picked ones before it.
+spec fn nth_slice(outer: [Pick], number: Int) -> [Int] {
+  claim result.size == outer.size
+
+  pick = outer.last() else return []
+  count = max(pick.count(), 1)
+  nth_slice(outer[..outer.size - 1], number / count) + [pick.nth(number % count)]
+}
+
+// Counts the picked slices that come before this one.
+spec fn number_of(slice: [Int], outer: [Pick]) -> Int {
+  last = outer.size - 1
+  if last < 0 or slice.size != outer.size { return 0 }
+  pick = outer[last]
+  at = if slice[last] < pick.head { slice[last] } else { slice[last] - pick.size + pick.count() }
+  number_of(slice[..last], outer[..last]) * pick.count() + at
+}
+
+proof fn position_is_inside(slice: [Int], outer: [Pick]) {
+  require is_inside(slice, outer)
+  claim 0 <= position(slice, outer) < slice_count(outer)
+
+  last = outer.size - 1
+  if last >= 0 {
+    position_is_inside(slice[..last], outer[..last])
+    mul_monotonic(
+      position(slice[..last], outer[..last]) + 1,
+      slice_count(outer[..last]),
+      outer[last].size,
+    )
+  }
+}
+
+proof fn ends_are_known(first: [Int], final: [Int], outer: [Pick]) {
+  require first.size == outer.size and final.size == outer.size
+  require every axis, pick in outer { first[axis] == 0 and final[axis] == pick.size - 1 }
+  claim position(first, outer) == 0 and position(final, outer) == slice_count(outer) - 1
+
+  last = outer.size - 1
+  if last >= 0 { ends_are_known(first[..last], final[..last], outer[..last]) }
+}
+
+proof fn nth_is_picked(outer: [Pick], number: Int) {
+  require number >= 0, every pick in outer { pick.count() > 0 }
+  claim is_picked(nth_slice(outer, number), outer)
+
+  last = outer.size - 1
+  if last >= 0 { nth_is_picked(outer[..last], number / outer[last].count()) }
+}
+
+proof fn picked_is_nth(slice: [Int], outer: [Pick]) {
+  require is_picked(slice, outer)
+  claim 0 <= number_of(slice, outer) < picked_count(outer)
+  claim nth_slice(outer, number_of(slice, outer)) == slice
+
+  last = outer.size - 1
+  if last >= 0 {
+    count = outer[last].count()
+    picked_is_nth(slice[..last], outer[..last])
+    earlier = number_of(slice[..last], outer[..last])
+    index_splits(earlier, number_of(slice, outer) - earlier * count, count)
+    mul_monotonic(earlier + 1, picked_count(outer[..last]), count)
+  }
+}
+
+proof fn nth_rises(outer: [Pick], low: Int, high: Int) {
+  require 0 <= low < high < picked_count(outer), every pick in outer { pick.count() > 0 }
+  claim position(nth_slice(outer, low), outer) < position(nth_slice(outer, high), outer)
+
+  last = outer.size - 1
+  if last >= 0 {
+    count = outer[last].count()
+    earlier_low = nth_slice(outer[..last], low / count)
+    earlier_high = nth_slice(outer[..last], high / count)
+    prove nth_slice(outer, low)[..last] == earlier_low
+    prove nth_slice(outer, high)[..last] == earlier_high
+    prove low / count <= high / count < picked_count(outer[..last])
+    if low / count < high / count {
+      nth_rises(outer[..last], low / count, high / count)
+      mul_monotonic(
+        position(earlier_low, outer[..last]) + 1,
+        position(earlier_high, outer[..last]),
+        outer[last].size,
+      )
+    } else {
+      prove low % count < high % count
+    }
+  }
+}
+
+// Slices are at least as far apart as the starts of their indexes are.
+proof fn later_axes_keep_distance(from: [Int], to: [Int], outer: [Pick], rank: Int) {
+  require is_inside(from, outer), is_inside(to, outer), 0 <= rank <= outer.size
+
+  spec start = position(to[..rank], outer[..rank]) - position(from[..rank], outer[..rank])
+  spec whole = position(to, outer) - position(from, outer)
+  claim if start > 0 { whole >= start }
+  claim if start < 0 { whole <= start }
+
+  last = outer.size - 1
+  if rank <= last {
+    later_axes_keep_distance(from[..last], to[..last], outer[..last], rank)
+    prove outer[..last][..rank] == outer[..rank]
+      and to[..last][..rank] == to[..rank]
+      and from[..last][..rank] == from[..rank]
+    steps = position(to[..last], outer[..last]) - position(from[..last], outer[..last])
+    prove whole == steps * outer[last].size + to[last] - from[last]
+    if steps > 0 { mul_nonnegative(steps - 1, outer[last].size - 1) }
+    if steps < 0 { mul_nonnegative(-steps - 1, outer[last].size - 1) }
+  }
+}
+
+proof fn lists_each_once(all: [List<Int>], outer: [Pick]) {
+  require every pick in outer { pick.count() > 0 }
+  require all.size == picked_count(outer), every at, slice in all { slice == nth_slice(outer, at) }
+  claim every slice in all { is_picked(slice, outer) }
+  claim every slice: List<Int> {
+    if is_picked(slice, outer) { all.has(slice) }
+  }
+
+  claim every at in 1..all.size { position(all[at - 1], outer) < position(all[at], outer) }
+
+  prove every at in 0..all.size { is_picked(all[at], outer) } by { nth_is_picked(outer, at) }
+  prove every at in 1..all.size { position(all[at - 1], outer) < position(all[at], outer) } by {
+    nth_rises(outer, at - 1, at)
+  }
+
+  prove every slice: List<Int> {
+    if is_picked(slice, outer) { all.has(slice) }
+  } by {
+    if is_picked(slice, outer) {
+      picked_is_nth(slice, outer)
+      prove all[number_of(slice, outer)] == slice
+    }
+  }
+}
+
+proof fn unmarked_are_all(listed: [Entry], outer: [Pick], count: Int) {
+  require accounts_for(listed, outer, count)
+  claim if every entry in listed { entry is :shown(_) } {
+    listed.count(entry => entry is :shown(_)) == count
+  }
+
+  last = listed.size - 1
+  if last >= 0 and listed[last] is :shown(_) { unmarked_are_all(listed[..last], outer, count - 1) }
+}
+
+proof fn fewer_are_picked(outer: [Pick]) {
+  require every pick in outer { pick.count() > 0 }
+  claim picked_count(outer) <= slice_count(outer)
+  claim if any pick in outer { not pick.is_whole() } { picked_count(outer) < slice_count(outer) }
+
+  last = outer.size - 1
+  if last >= 0 {
+    fewer_are_picked(outer[..last])
+    mul_monotonic(picked_count(outer[..last]), slice_count(outer[..last]), outer[last].size)
+  }
+}
