@@ -2,10 +2,13 @@
 import unicode
 import ./axes { Axis }
 import ./cells { Cell }
+import ./finding { has_whole }
 import ./picks { Count, Pick, Slot }
-import ./slices
+import ./slices { Entry }
 import ./tables { Labels, Layout, Table }
-import ./wrapping
+import ./wrapping { Run }
+
+part proofs/drawing
 
 // The room for the output, in a terminal's columns and lines.
 pub data Screen { width: Count, height: Count }
@@ -52,41 +55,118 @@ pub fn Canvas.draw<E>(
   claim if succeeds and result is some(lines) { @screen.holds(lines) }
 
   if not might_fit(picks, @screen) { return none }
-  grid = Grid(picks)
-  entries = slices.entries(picks[..max(picks.size - 2, 0)])
-  var shown = List<Table>()
-  for entry in entries {
-    if entry is :shown(slice) { shown.push(@table(slice, grid, format)) }
-  }
-
-  // At this width, a row's label and a column's fit side by side.
-  label_limit = if style.shortens_labels {
-    (@screen.width - tables.spacing) / 2
-  } else {
-    Int.max_value()
-  }
-
-  layout =
-    try Layout(shown, grid.labels(@shape, style, label_limit), grid.columns.size, @screen.width)
-  var lines = List<Text>(), drawn = 0
-  for entry in entries {
-    match entry {
-      :shown(slice) => {
-        title = try title_lines(slice_labels(@shape, slice, label_limit), @screen.width)
-        draw_slice(shown[drawn], title, layout, @screen.width, edit lines)
-        drawn += 1
-      }
-      :omitted(count) => lines.push(slices_mark(count, @screen.width))
-    }
-  }
+  excerpt = @excerpt(picks, format)
+  lines = try excerpt.lines(@shape, style, @screen.width)
 
   // The lines themselves are measured, so no slip in laying them out can overflow the screen.
   if @screen.has_room_for(lines) { lines } else { none }
 }
 
+// The picked part of an array. There's a table for each entry, which is empty for omitted slices.
+data Excerpt { grid: Grid, entries: List<Entry>, tables: List<Table> }
+
+fn Canvas.excerpt<E>(edit self, picks: [Pick], format: fn([Int]) -> Text fails E) -> Excerpt
+    fails E {
+  grid = Grid(picks)
+  entries = slices.entries(picks[..max(picks.size - 2, 0)])
+  var shown = List<Table>()
+  for entry in entries {
+    shown.push(match entry {
+      :shown(slice) => @table(slice, grid, format)
+      :omitted(_) => Table { rows: [] }
+    })
+  }
+
+  Excerpt { grid, entries, tables: shown }
+}
+
+// Draws an excerpt on as many lines as it takes. Returns none if it can't be laid out in `width`.
+fn Excerpt.lines(self, shape: [Axis], style: Style, width: Count) -> List<Text>? {
+  claim if result is some(lines) { @is_written_in(lines, @entries.size) }
+  claim if result is some(lines) and @is_regular() {
+    lines.size
+      >= @entries.count(entry => entry is :shown(_))
+        * (@grid.rows.size * fewest_panels(@grid.columns.size, width))
+  }
+
+  // At this width, a row's label and a column's fit side by side.
+  label_limit = if style.shortens_labels { (width - tables.spacing) / 2 } else { Int.max_value() }
+  layout = try Layout(@tables, @grid.labels(shape, style, label_limit), @grid.columns.size, width)
+  spec least = @grid.rows.size * fewest_panels(@grid.columns.size, width)
+  proof panels_are_enough(layout.panels, @grid.columns.size, width)
+  proof mul_monotonic(fewest_panels(@grid.columns.size, width), layout.panels.size, @grid.rows.size)
+  var lines = List<Text>()
+  for at, entry in @entries {
+    invariant @is_written_in(lines, at)
+    invariant if @is_regular() {
+      lines.size >= @entries[..at].count(each => each is :shown(_)) * least
+    }
+
+    spec before = lines
+    match entry {
+      :shown(slice) => {
+        title = try title_lines(slice_labels(shape, slice, label_limit), width)
+        draw_slice(@tables[at], title, layout, width, edit lines)
+      }
+      :omitted(count) => lines.push(slices_mark(count, width))
+    }
+
+    proof more_lines_keep_entries(self, before, lines, at)
+  }
+
+  lines
+}
+
+spec fn Excerpt.is_regular(self) -> Bool {
+  @tables.size == @entries.size and every at, entry in @entries {
+    if entry is :shown(_) { @tables[at].rows.size == @grid.rows.size }
+  }
+}
+
+// The lines have all the cells of the first `count` entries, and a mark if one of those is omitted.
+spec fn Excerpt.is_written_in(self, lines: [Text], count: Int) -> Bool {
+  every at, entry in @entries {
+    if at < count {
+      match entry {
+        :shown(_) => at < @tables.size and has_table(lines, @tables[at], @grid.columns.size)
+        :omitted(_) => any line in lines { line.starts_with(rows_mark) }
+      }
+    }
+  }
+}
+
+// Each of the table's cells in its first `count` columns is on one of the lines, in full.
+spec fn has_table(lines: [Text], source: Table, count: Int) -> Bool {
+  every row in source.rows {
+    every at in 0..count { at < row.size and is_on_a_line(row[at].text, lines) }
+  }
+}
+
+pub spec fn is_on_a_line(text: [u8], lines: [Text]) -> Bool {
+  any line in lines { has_whole(line, text) }
+}
+
+// A column takes one place at least, and the spacing before the next.
+spec fn fewest_panels(columns: Int, width: Int) -> Int {
+  columns.ceil_div(max(width, 0) / (1 + tables.spacing) + 1)
+}
+
 // Adds each panel of a slice, under its title. Panels with no title have a blank line between them.
 fn draw_slice(slice: Table, title: [Text], layout: Layout, width: Int, edit lines: List<Text>) {
+  claim (old lines).is_prefix_of(lines)
+  claim lines.size >= old lines.size + layout.panels.size * slice.rows.size
+  claim every count: Int {
+    if wrapping.covers(layout.panels, count) { has_table(lines, slice, count) }
+  }
+
   for number, panel in layout.panels {
+    invariant (old lines).is_prefix_of(lines)
+    invariant lines.size >= old lines.size + number * slice.rows.size
+    invariant if any count: Int { wrapping.covers(layout.panels, count) } {
+      has_table(lines, slice, if number == 0 { 0 } else { layout.panels[number - 1].end })
+    }
+
+    spec before = lines
     lines.extend(title)
     if title.is_empty() {
       if number > 0 { lines.push("") }
@@ -95,6 +175,8 @@ fn draw_slice(slice: Table, title: [Text], layout: Layout, width: Int, edit line
     }
 
     layout.draw_panel(slice, panel, edit lines)
+    prove before.is_prefix_of(lines)
+    proof panel_extends_table(before, lines, slice, panel)
   }
 }
 
@@ -108,6 +190,8 @@ fn title_lines(labels: [Text], width: Int) -> List<Text>? {
 }
 
 fn slices_mark(count: Int?, width: Int) -> Text {
+  claim result.starts_with(rows_mark)
+
   var line = "{rows_mark}"
   if count is some(number) {
     add_if_room(
