@@ -3,7 +3,7 @@ import unicode
 import ./axes { Axis }
 import ./cells { Cell }
 import ./finding { has_whole }
-import ./picks { Count, Pick, Slot }
+import ./picks { Count, Pick, Slot, has_cells }
 import ./slices { Entry }
 import ./tables { Labels, Layout, Table }
 import ./wrapping { Run }
@@ -37,10 +37,58 @@ pub fn Screen.has_room_for(self, lines: [Text]) -> Bool {
 }
 
 // Remembers the cells that it has drawn, so that trying many picks formats each cell only once.
-pub type Canvas { shape: [Axis], pub readonly screen: Screen, known: Map<List<Int>, Cell> }
+pub type Canvas {
+  pub readonly shape: [Axis],
+  pub readonly screen: Screen,
+  known: Map<List<Int>, Cell>,
+}
 
 pub fn Canvas.new(shape: [Axis], screen: Screen) -> Canvas {
   Canvas { shape, screen, known: Map() }
+}
+
+// Every cell that's remembered is the one that `format` gives.
+pub spec fn Canvas.agrees_with<E>(self, format: fn([Int]) -> Text fails E) -> Bool {
+  every index, cell in @known { is_cell_of(cell, index, format) }
+}
+
+spec fn is_cell_of<E>(cell: Cell, index: [Int], format: fn([Int]) -> Text fails E) -> Bool {
+  opaque
+  formatted(index, format) returns _
+    and formatted(index, format) returns made
+    and identical(made, cell)
+}
+
+// The lines are what the picked part of the array looks like, when it's drawn in this style and
+// width with no cell remembered, and no limit on the number of lines.
+pub spec fn is_drawing<E>(
+  lines: [Text],
+  shape: [Axis],
+  picks: [Pick],
+  style: Style,
+  width: Count,
+  format: fn([Int]) -> Text fails E,
+) -> Bool {
+  opaque
+  any excerpt: Excerpt {
+    excerpt.is_of(picks, format)
+      and excerpt.lines(shape, style, width) returns _
+      and excerpt.lines(shape, style, width) is some(drawn)
+      and drawn == lines
+  }
+}
+
+pub spec fn fits<E>(
+  shape: [Axis],
+  picks: [Pick],
+  style: Style,
+  screen: Screen,
+  format: fn([Int]) -> Text fails E,
+) -> Bool {
+  opaque
+  any lines: List<Text> {
+    is_drawing(lines, shape, picks, style, screen.width, format) and screen.holds(lines)
+  }
 }
 
 // Returns the lines that show the picked indexes, or none if they don't fit. There's a pick for
@@ -51,11 +99,23 @@ pub fn Canvas.draw<E>(
   style: Style,
   format: fn([Int]) -> Text fails E,
 ) -> List<Text>? fails E {
-  claim @screen == old @screen
+  claim @screen == old @screen and identical(@shape, old @shape)
   claim if succeeds and result is some(lines) { @screen.holds(lines) }
+  claim if succeeds and (old self).agrees_with(format) { @agrees_with(format) }
 
+  // Neither remembering cells nor `might_fit` changes the answer.
+  claim if succeeds and (old self).agrees_with(format) and has_cells(picks) {
+    if result is some(lines) {
+      is_drawing(lines, @shape, picks, style, @screen.width, format)
+    } else {
+      not fits(@shape, picks, style, @screen, format)
+    }
+  }
+
+  proof fewer_lines_never_fit(@shape, picks, style, @screen, format)
   if not might_fit(picks, @screen) { return none }
   excerpt = @excerpt(picks, format)
+  proof one_excerpt_decides(excerpt, @shape, picks, style, @screen, format)
   lines = try excerpt.lines(@shape, style, @screen.width)
 
   // The lines themselves are measured, so no slip in laying them out can overflow the screen.
@@ -65,12 +125,74 @@ pub fn Canvas.draw<E>(
 // The picked part of an array. There's a table for each entry, which is empty for omitted slices.
 data Excerpt { grid: Grid, entries: List<Entry>, tables: List<Table> }
 
+spec fn Excerpt.is_of<E>(self, picks: [Pick], format: fn([Int]) -> Text fails E) -> Bool {
+  opaque
+  outer = picks[..max(picks.size - 2, 0)]
+  has_cells(picks)
+    and Grid(picks) returns _
+    and Grid(picks) == @grid
+    and slices.entries(outer) returns _
+    and slices.entries(outer) == @entries
+    and @tables.size == @entries.size
+    and every at, entry in @entries { is_table_of(@tables[at], entry, @grid, format) }
+}
+
+spec fn is_table_of<E>(
+  source: Table,
+  entry: Entry,
+  grid: Grid,
+  format: fn([Int]) -> Text fails E,
+) -> Bool {
+  :shown(slice) = entry else return source.rows.size == 0
+  source.rows.size == grid.rows.size
+    and every y, row in source.rows { is_row_of(row, slice, grid.rows[y], grid, format) }
+}
+
+spec fn is_row_of<E>(
+  row: [Cell],
+  slice: [Int],
+  slot: Slot,
+  grid: Grid,
+  format: fn([Int]) -> Text fails E,
+) -> Bool {
+  row.size == grid.columns.size
+    and every x, cell in row { is_at(cell, slice, slot, grid.columns[x], grid.rank, format) }
+}
+
+spec fn is_at<E>(
+  cell: Cell,
+  slice: [Int],
+  row: Slot,
+  column: Slot,
+  rank: Size,
+  format: fn([Int]) -> Text fails E,
+) -> Bool {
+  if row is :index(y) and column is :index(x) {
+    cell_index(slice, y, x, rank) returns _
+      and is_cell_of(cell, cell_index(slice, y, x, rank), format)
+  } else {
+    Cell(mark(row, column)) returns _ and identical(Cell(mark(row, column)), cell)
+  }
+}
+
 fn Canvas.excerpt<E>(edit self, picks: [Pick], format: fn([Int]) -> Text fails E) -> Excerpt
     fails E {
+  claim @screen == old @screen and identical(@shape, old @shape)
+  claim if succeeds and (old self).agrees_with(format) { @agrees_with(format) }
+  claim if succeeds and (old self).agrees_with(format) and has_cells(picks) {
+    result.is_of(picks, format)
+  }
+
   grid = Grid(picks)
   entries = slices.entries(picks[..max(picks.size - 2, 0)])
   var shown = List<Table>()
-  for entry in entries {
+  for done, entry in entries {
+    invariant @screen == old @screen and identical(@shape, old @shape) and shown.size == done
+    invariant if (old self).agrees_with(format) {
+      @agrees_with(format)
+        and every at in 0..done { is_table_of(shown[at], entries[at], grid, format) }
+    }
+
     shown.push(match entry {
       :shown(slice) => @table(slice, grid, format)
       :omitted(_) => Table { rows: [] }
@@ -212,19 +334,37 @@ fn add_if_room(edit line: Text, remark: Str, width: Int) {
 // Returns false if there are too many cells for the screen, however narrow they are. This is what
 // keeps a huge array from being formatted.
 fn might_fit(picks: [Pick], screen: Screen) -> Bool {
+  claim if has_cells(picks) {
+    result == (fewest_lines(picks, screen.width) <= screen.height)
+  }
+
   most_in_a_line = screen.width / (1 + tables.spacing) + 1
   var lines = 1
   for axis, pick in picks {
+    invariant if axis < picks.size {
+      lines == slices.picked_count(picks[..axis])
+    } else {
+      lines == fewest_lines(picks, screen.width)
+    }
+
     factor = if axis == picks.size - 1 {
       pick.count().ceil_div(most_in_a_line)
     } else {
       pick.count()
     }
 
+    prove picks[..axis + 1][..axis] == picks[..axis]
+    proof later_axes_add_lines(picks, axis + 1, screen.width)
     lines = lines.checked_mul(factor) else return false
   }
 
   lines <= screen.height
+}
+
+// Each row of each slice takes a line in every panel.
+spec fn fewest_lines(picks: [Pick], width: Int) -> Int {
+  columns = picks.last() else return 1
+  slices.picked_count(picks[..picks.size - 1]) * fewest_panels(columns.count(), width)
 }
 
 // The rows and columns that are shown. They come from the last two axes, and an array with fewer
@@ -262,22 +402,82 @@ fn slice_labels(shape: [Axis], slice: [Int], limit: Int) -> List<Text> {
   List.filled_by(slice.size, axis => axes.label(shape[axis], slice[axis], limit))
 }
 
-// The marks are cells like any other, so that they're given room and lined up in the same way.
 fn Canvas.table<E>(edit self, slice: [Int], grid: Grid, format: fn([Int]) -> Text fails E) -> Table
     fails E {
+  claim @screen == old @screen and identical(@shape, old @shape)
+  claim if succeeds and (old self).agrees_with(format) {
+    @agrees_with(format) and is_table_of(result, :shown(slice), grid, format)
+  }
+
   var rows = List<List<Cell>>()
-  for row_slot in grid.rows {
-    rows.push(grid.columns.map(column_slot => match (row_slot, column_slot) {
-      (:index(row), :index(column)) => @cell(slice + [row, column].last_items(grid.rank), format)
-      (:index(_), :gap) => Cell(columns_mark)
-      (:gap, :index(_)) => Cell(rows_mark)
-      (:gap, :gap) => Cell(crossing_mark)
-    }))
+  for done, slot in grid.rows {
+    invariant @screen == old @screen and identical(@shape, old @shape) and rows.size == done
+    invariant if (old self).agrees_with(format) {
+      @agrees_with(format)
+        and every y in 0..done { is_row_of(rows[y], slice, grid.rows[y], grid, format) }
+    }
+
+    rows.push(@row(slice, slot, grid, format))
   }
 
   Table { rows }
 }
 
+// The marks are cells like any other, so that they're given room and lined up in the same way.
+fn Canvas.row<E>(
+  edit self,
+  slice: [Int],
+  slot: Slot,
+  grid: Grid,
+  format: fn([Int]) -> Text fails E,
+) -> List<Cell> fails E {
+  claim @screen == old @screen and identical(@shape, old @shape)
+  claim if succeeds and (old self).agrees_with(format) {
+    @agrees_with(format) and is_row_of(result, slice, slot, grid, format)
+  }
+
+  var row = List<Cell>()
+  row.reserve(grid.columns.size)
+  for done, column_slot in grid.columns {
+    invariant @screen == old @screen and identical(@shape, old @shape) and row.size == done
+    invariant if (old self).agrees_with(format) {
+      @agrees_with(format) and every x in 0..done {
+        is_at(row[x], slice, slot, grid.columns[x], grid.rank, format)
+      }
+    }
+
+    if slot is :index(y) and column_slot is :index(x) {
+      row.push(@cell(cell_index(slice, y, x, grid.rank), format))
+    } else {
+      row.push(Cell(mark(slot, column_slot)))
+    }
+  }
+
+  row
+}
+
+fn cell_index(slice: [Int], row: Int, column: Int, rank: Size) -> List<Int> {
+  if rank == 0 { [] } else if rank == 1 { [column] } else { slice + [row, column] }
+}
+
+table mark(row: Slot, column: Slot) -> Str {
+  :gap | :gap => crossing_mark
+  :gap | _    => rows_mark
+  _    | _    => columns_mark
+}
+
 fn Canvas.cell<E>(edit self, index: [Int], format: fn([Int]) -> Text fails E) -> Cell fails E {
-  @known.get_or_insert_by(index, () => Cell(format(index)))
+  claim @screen == old @screen and identical(@shape, old @shape)
+  claim if succeeds and (old self).agrees_with(format) {
+    @agrees_with(format) and is_cell_of(result, index, format)
+  }
+
+  if @known.get(index) is some(cell) { return cell }
+  cell = formatted(index, format)
+  @known[index] = cell
+  cell
+}
+
+fn formatted<E>(index: [Int], format: fn([Int]) -> Text fails E) -> Cell fails E {
+  Cell(format(index))
 }

@@ -22,6 +22,10 @@ pub spec fn Pick.has(self, index: Int) -> Bool {
   0 <= index < @head or @size - @tail <= index < @size
 }
 
+pub spec fn has_cells(picks: [Pick]) -> Bool {
+  every pick in picks { pick.count() > 0 }
+}
+
 // Says whether the picks show an index, which has a number for each axis.
 pub spec fn is_picked(index: [Int], picks: [Pick]) -> Bool {
   index.size == picks.size and every axis, pick in picks { pick.has(index[axis]) }
