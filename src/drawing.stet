@@ -3,7 +3,7 @@ import unicode
 import ./axes { Axis }
 import ./cells { Cell }
 import ./finding { has_whole }
-import ./picks { Count, Pick, Slot, has_cells }
+import ./picks { Count, Pick, Slot, has_cells, is_picked }
 import ./slices { Entry }
 import ./tables { Labels, Layout, Table }
 import ./wrapping { Run }
@@ -23,7 +23,7 @@ pub table Style  | shortens_labels: Bool | numbers_rows: Bool | numbers_columns:
 }
 
 pub const columns_mark = "…"
-const rows_mark = "⋮"
+pub const rows_mark = "⋮"
 const crossing_mark = "⋱"
 
 pub spec fn Screen.holds(self, lines: [Text]) -> Bool {
@@ -88,6 +88,23 @@ pub spec fn fits<E>(
   opaque
   any lines: List<Text> {
     is_drawing(lines, shape, picks, style, screen.width, format) and screen.holds(lines)
+  }
+}
+
+// The text that `format` gives for this index is on one of the lines, in full.
+pub spec fn has_cell<E>(lines: [Text], index: [Int], format: fn([Int]) -> Text fails E) -> Bool {
+  opaque
+  formatted(index, format) returns _
+    and formatted(index, format) returns cell
+    and is_on_a_line(cell.text, lines)
+}
+
+// One of the lines has the mark for leaving out indexes of this axis.
+pub spec fn has_mark(lines: [Text], axis: Int, rank: Int) -> Bool {
+  if axis < rank - 2 {
+    any line in lines { line.starts_with(rows_mark) }
+  } else {
+    is_on_a_line(if axis == rank - 1 { columns_mark } else { rows_mark }, lines)
   }
 }
 
@@ -479,5 +496,7 @@ fn Canvas.cell<E>(edit self, index: [Int], format: fn([Int]) -> Text fails E) ->
 }
 
 fn formatted<E>(index: [Int], format: fn([Int]) -> Text fails E) -> Cell fails E {
+  claim if succeeds { result.text == cells.printable(format(index)) }
+
   Cell(format(index))
 }

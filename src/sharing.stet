@@ -18,16 +18,29 @@ data End { axis: Size, side: Side }
 
 // Adds indexes to picks that fit, until no more do.
 pub fn grow<E>(take start: List<Pick>, fits: fn([Pick]) -> Bool fails E) -> List<Pick> fails E {
+  claim if succeeds { includes(result, old start) }
+
   var picks = start
 
   // An axis that becomes whole loses its marks, which may leave room for an end that had stopped.
   // That can happen once for each axis.
   for _ in 0..=picks.size {
+    invariant includes(picks, old start)
+
     whole_at_first_stop = grow_in_rounds(edit picks, fits) else break
     if whole_count(picks) == whole_at_first_stop { break }
   }
 
   picks
+}
+
+// The picks are of the same array as `fewer`, and show every index that those do.
+pub spec fn includes(picks: [Pick], fewer: [Pick]) -> Bool {
+  picks.size == fewer.size and every axis, pick in picks {
+    pick.size == fewer[axis].size
+      and pick.head >= fewer[axis].head
+      and pick.tail >= fewer[axis].tail
+  }
 }
 
 fn whole_count(picks: [Pick]) -> Int { picks.count(pick => pick.is_whole()) }
@@ -36,6 +49,8 @@ fn whole_count(picks: [Pick]) -> Int { picks.count(pick => pick.is_whole()) }
 // whose next index doesn't fit drops out, and the others go on. Returns how many axes were whole
 // when the first end dropped out, if one did.
 fn grow_in_rounds<E>(edit picks: List<Pick>, fits: fn([Pick]) -> Bool fails E) -> Int? fails E {
+  claim includes(picks, old picks)
+
   var open = List<End>(), round = 0, whole_at_first_stop: Int? = none
   for axis in reverse 0..picks.size {
     open.extend([End { axis, side: :head }, End { axis, side: :tail }])
@@ -44,6 +59,7 @@ fn grow_in_rounds<E>(edit picks: List<Pick>, fits: fn([Pick]) -> Bool fails E) -
   loop {
     // Every pass moves on to a later round. Users are warned of a loop that might not end.
     decreases Int.max_value() - round
+    invariant includes(picks, old picks)
 
     open.retain(end => not picks[end.axis].is_whole())
     last_round = open.map(end => picks[end.axis].size).max() else return whole_at_first_stop
@@ -58,6 +74,8 @@ fn grow_in_rounds<E>(edit picks: List<Pick>, fits: fn([Pick]) -> Bool fails E) -
     if round == last_round { return whole_at_first_stop }
     round += 1
     open.retain(end => {
+      invariant includes(picks, old picks)
+
       next = grown(picks, [end], round)
       is_added = next == picks or fits(next)
       if is_added {
@@ -72,8 +90,15 @@ fn grow_in_rounds<E>(edit picks: List<Pick>, fits: fn([Pick]) -> Bool fails E) -
 }
 
 fn grown(picks: [Pick], ends: [End], round: Count) -> List<Pick> {
+  claim includes(result, picks)
+
   var next = copy picks
-  for end in ends { next[end.axis].grow(end.side, round) }
+  for end in ends {
+    invariant includes(next, picks)
+
+    next[end.axis].grow(end.side, round)
+  }
+
   next
 }
 

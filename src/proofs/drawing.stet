@@ -169,3 +169,141 @@ proof fn one_excerpt_decides<E>(
     excerpt_is_unique(excerpt, other, picks, format)
   }
 }
+
+// A drawing has every cell that's picked, and a mark for every axis that isn't whole.
+pub proof fn drawing_is_complete<E>(
+  lines: [Text],
+  shape: [Axis],
+  picks: [Pick],
+  style: Style,
+  width: Count,
+  format: fn([Int]) -> Text fails E,
+) {
+  require is_drawing(lines, shape, picks, style, width, format)
+  claim every index: List<Int> {
+    if is_picked(index, picks) { has_cell(lines, index, format) }
+  }
+
+  claim every axis, pick in picks { pick.is_whole() or has_mark(lines, axis, picks.size) }
+
+  prove any excerpt: Excerpt {
+    excerpt.is_of(picks, format) and excerpt.is_written_in(lines, excerpt.entries.size)
+  }
+
+  prove every excerpt: Excerpt {
+    if excerpt.is_of(picks, format) and excerpt.is_written_in(lines, excerpt.entries.size) {
+      (every index: List<Int> {
+        if is_picked(index, picks) { has_cell(lines, index, format) }
+      }) and every axis, pick in picks { pick.is_whole() or has_mark(lines, axis, picks.size) }
+    }
+  } by {
+    if excerpt.is_of(picks, format) and excerpt.is_written_in(lines, excerpt.entries.size) {
+      prove every index: List<Int> {
+        if is_picked(index, picks) { has_cell(lines, index, format) }
+      } by {
+        cell_is_written(excerpt, lines, picks, index, format)
+      }
+
+      prove every axis in 0..picks.size {
+        picks[axis].is_whole() or has_mark(lines, axis, picks.size)
+      } by {
+        mark_is_written(excerpt, lines, picks, axis, format)
+      }
+    }
+  }
+}
+
+// Where a shown index is among its pick's slots.
+spec fn place_of(index: Int, pick: Pick) -> Int {
+  if index < pick.head or pick.is_whole() { index } else { index - pick.gap_end() + pick.head + 1 }
+}
+
+proof fn cell_is_written<E>(
+  excerpt: Excerpt,
+  lines: [Text],
+  picks: [Pick],
+  index: List<Int>,
+  format: fn([Int]) -> Text fails E,
+) {
+  require excerpt.is_of(picks, format), excerpt.is_written_in(lines, excerpt.entries.size)
+  require is_picked(index, picks)
+  claim has_cell(lines, index, format)
+
+  rank = picks.size
+  slice = index[..max(rank - 2, 0)]
+  prove is_picked(slice, picks[..max(rank - 2, 0)])
+  row = if rank >= 2 { index[rank - 2] } else { 0 }
+  column = if rank >= 1 { index[rank - 1] } else { 0 }
+  y = if rank >= 2 { place_of(row, picks[rank - 2]) } else { 0 }
+  x = if rank >= 1 { place_of(column, picks[rank - 1]) } else { 0 }
+  prove excerpt.grid.rank == rank
+  prove 0 <= y < excerpt.grid.rows.size and excerpt.grid.rows[y] is :index(shown) and shown == row
+  prove 0 <= x < excerpt.grid.columns.size
+    and excerpt.grid.columns[x] is :index(shown)
+    and shown == column
+  prove excerpt.entries.has(:shown(slice))
+  if excerpt.entries.find(:shown(slice)) is some(at) {
+    prove is_table_of(excerpt.tables[at], :shown(slice), excerpt.grid, format)
+    cell = excerpt.tables[at].rows[y][x]
+    prove is_at(cell, slice, excerpt.grid.rows[y], excerpt.grid.columns[x], rank, format)
+    prove cell_index(slice, row, column, rank) == index
+    prove is_cell_of(cell, index, format)
+    prove is_on_a_line(cell.text, lines)
+  }
+}
+
+proof fn mark_is_written<E>(
+  excerpt: Excerpt,
+  lines: [Text],
+  picks: [Pick],
+  axis: Int,
+  format: fn([Int]) -> Text fails E,
+) {
+  require excerpt.is_of(picks, format), excerpt.is_written_in(lines, excerpt.entries.size)
+  require 0 <= axis < picks.size, not picks[axis].is_whole()
+  claim has_mark(lines, axis, picks.size)
+
+  rank = picks.size
+  outer = picks[..max(rank - 2, 0)]
+  if axis < rank - 2 {
+    prove not outer[axis].is_whole()
+    prove any entry in excerpt.entries { entry is :omitted(_) }
+  } else {
+    grid = excerpt.grid
+    prove excerpt.entries.count(entry => entry is :shown(_)) >= 1
+    prove any entry in excerpt.entries { entry is :shown(_) }
+    if excerpt.entries.find_where(entry => entry is :shown(_)) is some(at)
+        and excerpt.entries[at] is :shown(slice) {
+      // The mark that's looked for is the one in the first row or column that's shown.
+      y = if rank < 2 {
+        0
+      } else if axis == rank - 2 {
+        picks[axis].head
+      } else if picks[rank - 2].head > 0 or picks[rank - 2].is_whole() {
+        0
+      } else {
+        1
+      }
+
+      x = if axis == rank - 1 {
+        picks[axis].head
+      } else if picks[rank - 1].head > 0 or picks[rank - 1].is_whole() {
+        0
+      } else {
+        1
+      }
+
+      prove y < grid.rows.size and (grid.rows[y] is :gap) == (axis == rank - 2)
+      prove x < grid.columns.size and (grid.columns[x] is :gap) == (axis == rank - 1)
+      prove is_table_of(excerpt.tables[at], :shown(slice), grid, format)
+      cell = excerpt.tables[at].rows[y][x]
+      prove is_at(cell, slice, grid.rows[y], grid.columns[x], grid.rank, format)
+      prove marks_are_printable
+      prove cell.text == if axis == rank - 1 { columns_mark } else { rows_mark }
+      prove is_on_a_line(cell.text, lines)
+    }
+  }
+}
+
+const marks_are_printable: Bool =
+  cells.printable(columns_mark) == columns_mark and cells.printable(rows_mark) == rows_mark
