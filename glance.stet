@@ -6,10 +6,13 @@
 
 pub module
 
+import unicode
 import ./src/axes
 import ./src/drawing { Canvas, Style }
-import ./src/picks { Pick }
+import ./src/picks { Pick, has_cells }
 import ./src/sharing
+
+part src/promises, src/proofs/glance
 
 // A size that can't be negative.
 pub type Count = picks.Count
@@ -36,7 +39,17 @@ View is Shown {
 // this.
 pub fn show<E>(shape: [Int], screen: Screen, format: fn([Int]) -> Text fails E) -> View fails E {
   require shape.all(size => size >= 0)
+  spec numbered = shape.map(size => Axis.numbered(size))
   claim if succeeds { screen.holds(result.lines) }
+  claim if succeeds and can_show(whole(numbered), numbered, screen, format) { result.is_whole }
+  claim if succeeds and can_show(corners(numbered), numbered, screen, format) {
+    result.has_corners(numbered)
+  }
+
+  claim if succeeds { result.has_proper_ranges(numbered) }
+  claim if succeeds { result.has_shown_cells(numbered, format) }
+  claim if succeeds { result.marks_omissions(numbered, screen) }
+  claim if succeeds { result.draws_only_shown_cells(numbered, screen, format) }
 
   show_labeled(shape.map(size => Axis.numbered(size)), screen, format)
 }
@@ -45,6 +58,15 @@ pub fn show<E>(shape: [Int], screen: Screen, format: fn([Int]) -> Text fails E) 
 pub fn show_labeled<E>(shape: [Axis], screen: Screen, format: fn([Int]) -> Text fails E) -> View
     fails E {
   claim if succeeds { screen.holds(result.lines) }
+  claim if succeeds and can_show(whole(shape), shape, screen, format) { result.is_whole }
+  claim if succeeds and can_show(corners(shape), shape, screen, format) {
+    result.has_corners(shape)
+  }
+
+  claim if succeeds { result.has_proper_ranges(shape) }
+  claim if succeeds { result.has_shown_cells(shape, format) }
+  claim if succeeds { result.marks_omissions(shape, screen) }
+  claim if succeeds { result.draws_only_shown_cells(shape, screen, format) }
 
   sizes = shape.map(axis => axis.size)
   if sizes.has(0) {
@@ -53,24 +75,88 @@ pub fn show_labeled<E>(shape: [Axis], screen: Screen, format: fn([Int]) -> Text 
   }
 
   var canvas = Canvas(shape, screen)
-  for start in sharing.starts(sizes) {
-    // Labels give way before cells do.
-    style =
-      Style.all.first_where(each => canvas.draw(start, each, format) is not none) else continue
-    chosen = sharing.grow(start, tried => canvas.draw(tried, style, format) is not none)
+  starts = sharing.starts(sizes)
+  prove starts[0] == whole(shape) and starts[1] == corners(shape)
+  for tries, start in starts {
+    invariant canvas.agrees_with(format)
+      and canvas.screen == screen
+      and identical(canvas.shape, shape)
+    invariant every failed in starts[..tries] { not can_show(failed, shape, screen, format) }
+
+    style = first_style(edit canvas, start, format) else continue
+    chosen = sharing.grow(start, tried => {
+      invariant canvas.agrees_with(format)
+        and canvas.screen == screen
+        and identical(canvas.shape, shape)
+
+      canvas.draw(tried, style, format) is not none
+    })
+
     lines = canvas.draw(chosen, style, format) else panic("growing keeps to picks that fit")
     omitted = omissions(chosen)
-    return View { lines, omitted, is_whole: omitted.is_empty() }
+    view = View { lines, omitted, is_whole: omitted.is_empty() }
+    proof drawn_view_is_true(view, shape, chosen, style, screen, format)
+    return view
   }
 
-  // Not even one cell fits.
+  only_a_mark(shape, screen)
+}
+
+// The view for when not even one cell fits.
+fn only_a_mark(shape: [Axis], screen: Screen) -> View {
+  proved require every axis in shape { axis.size > 0 }
+  claim screen.holds(result.lines)
+  claim not result.is_whole
+    and result.has_proper_ranges(shape)
+    and result.is_only_a_mark(shape, screen)
+
   lines = first_that_fits([drawing.columns_mark], screen)
-  View { lines, omitted: omissions(sizes.map(size => Pick { size })), is_whole: false }
+  nothing = shape.map(axis => Pick { size: axis.size })
+  omitted = omissions(nothing)
+  prove if shape.size > 0 {
+    nothing[0].count() < nothing[0].size
+      and omitted.size > 0
+      and omitted[0].start == 0
+      and omitted[0].end == shape[omitted[0].axis].size
+  }
+
+  View { lines, omitted, is_whole: false }
+}
+
+// Labels give way before cells do.
+fn first_style<E>(edit canvas: Canvas, chosen: [Pick], format: fn([Int]) -> Text fails E) -> Style?
+    fails E {
+  claim canvas.screen == old canvas.screen and identical(canvas.shape, old canvas.shape)
+  claim if succeeds and (old canvas).agrees_with(format) { canvas.agrees_with(format) }
+  claim if succeeds and (old canvas).agrees_with(format) and has_cells(chosen) and result is none {
+    not can_show(chosen, canvas.shape, canvas.screen, format)
+  }
+
+  for tries, style in Style.all {
+    invariant canvas.screen == old canvas.screen and identical(canvas.shape, old canvas.shape)
+    invariant if (old canvas).agrees_with(format) { canvas.agrees_with(format) }
+    invariant if (old canvas).agrees_with(format) and has_cells(chosen) {
+      every failed in Style.all[..tries] {
+        not drawing.fits(canvas.shape, chosen, failed, canvas.screen, format)
+      }
+    }
+
+    if canvas.draw(chosen, style, format) is not none { return style }
+  }
+
+  none
 }
 
 // Returns the first of the choices that fits, as a single line, or else no lines.
 fn first_that_fits(choices: [Str], screen: Screen) -> List<Text> {
   claim screen.holds(result)
+  claim if result.is_empty() {
+    every choice in choices {
+      screen.height == 0 or unicode.display_width(choice) > screen.width
+    }
+  } else {
+    result.size == 1 and any choice in choices { result[0] == choice }
+  }
 
   for choice in choices {
     lines: List<Text> = [choice]
@@ -81,25 +167,16 @@ fn first_that_fits(choices: [Str], screen: Screen) -> List<Text> {
 }
 
 fn omissions(chosen: [Pick]) -> List<Omission> {
-  // Each range is just what its axis leaves out, and no axis that leaves something out is missed.
-  claim every range in result {
-    range.axis < chosen.size and is_gap_of(range, chosen[range.axis])
-  }
-
-  claim every axis, pick in chosen {
-    pick.head + pick.tail == pick.size or any range in result { range.axis == axis }
-  }
+  claim are_gaps_of(result, chosen)
 
   var omitted = List<Omission>()
   for axis, pick in chosen {
+    invariant are_gaps_of(omitted, chosen[..axis])
+
     if not pick.is_whole() {
       omitted.push(Omission { axis, start: pick.gap_start(), end: pick.gap_end() })
     }
   }
 
   omitted
-}
-
-spec fn is_gap_of(range: Omission, pick: Pick) -> Bool {
-  range.start < range.end and range.start == pick.head and range.end == pick.size - pick.tail
 }
