@@ -15,3 +15,21 @@ test shortened {
 }
 
 expect label(Axis.numbered(100_000), 99_999, 2) == "99999"
+
+type Piece = letter | digit | minus | point | space | wide
+type Limit = Int where -1 <= it <= 12
+
+test "a shortened label ends in a mark, and has each word with a digit whole or not at all" (
+  pieces: List<Piece>,
+  limit: Limit,
+) {
+  text = pieces.map(piece => ["a", "1", "-", ".", " ", "東"][Int(piece)]).join("")
+  short = shortened(text, limit)
+  if short == text { return }
+  expect unicode.display_width(short) < unicode.display_width(text)
+  if short == "#0" { return }
+  kept = short.strip_suffix("…") else panic("it has no mark")
+  expect text.starts_with(kept) and unicode.display_width(short) <= limit
+  cut_word = text.split(' ').list()[kept.count(" ")]
+  expect not cut_word.contains("1")
+}

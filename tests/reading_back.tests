@@ -170,8 +170,11 @@ test "and of arrays with every kind of label and cell" {
 
 type Side = Int where 0 <= it <= 30
 
+fn text_at(texts: List<Text>, index: Int) -> Text { texts[index] }
+
 test "no text can overflow the screen" (texts: [Text; 3], width: Side, height: Side, rank: u8) {
-  shape = List.filled(rank % 4, Axis.labeled(texts.list()))
+  axis = each(Axis.labeled(texts.list()), Axis.labeled_by(3, text_at(texts.list(), _)))
+  shape = List.filled(rank % 4, axis)
   view = glance.show_labeled(shape, Screen { width, height }, index => texts[index.sum() % 3])
   printed = "{view}".lines()
   expect printed.size <= height and printed.all(line => unicode.display_width(line) <= width)

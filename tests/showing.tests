@@ -1,5 +1,5 @@
 // What a user sees of arrays without labels.
-import glance { Omission, Screen }
+import glance { Axis, Omission, Screen }
 
 const terminal = Screen { width: 80, height: 24 }
 
@@ -119,6 +119,40 @@ test "a huge array costs a few screenfuls of cells, and none is formatted twice"
   })
 
   expect not view.is_whole and 0 < calls <= 1000 and calls == seen.size
+}
+
+type Side = Int where 0 <= it <= 120
+type Rank = Int where 1 <= it <= 5
+
+// A screenful is as many cells as fit when each is a single digit.
+test "so it does on any screen, and only cells and labels near the ends are asked for" (
+  width: Side,
+  height: Side,
+  rank: Rank,
+  lengths: [u8; 5],
+  cell_width: u8,
+) {
+  sizes = lengths[..rank].map(length => [1, 3, 40, 1_000_000, Int.max_value()][length % 5])
+  screenful = (width / 3 + 1) * height
+  shape = sizes.map(size => Axis.labeled_by(size, near_an_end(_, size, screenful)))
+  var seen = Set<List<Int>>()
+  _ = glance.show_labeled(shape, Screen { width, height }, index => {
+    expect not seen.has(index) and index.size == rank
+    for axis, size in sizes { _ = near_an_end(index[axis], size, screenful) }
+    seen.add(index)
+    "7".repeat(cell_width % 8)
+  })
+
+  // One screenful is shown, and each axis may try one more that turns out not to fit.
+  expect seen.size <= (1 + rank) * screenful
+}
+
+fn near_an_end(index: Int, size: Int, most: Int) -> Text {
+  if not (0 <= index < size) or most <= index < size - most {
+    panic("{index} is far from the ends")
+  }
+
+  "x"
 }
 
 test "a screen can be as large as an Int allows" {
