@@ -61,6 +61,7 @@ pub spec fn Pick.nth(self, at: Int) -> Int {
 pub fn Pick.grow(edit self, side: Side, count: Count) {
   // Growing never hides an index.
   claim @size == old @size and @head >= old @head and @tail >= old @tail
+  claim @is_whole() or count <= if side == :head { @head } else { @tail }
 
   match side {
     :head => @head = max(@head, min(count, @size - @tail))

@@ -35,6 +35,7 @@ spec fn can_show<E>(
   screen: Screen,
   format: fn([Int]) -> Text fails E,
 ) -> Bool {
+  opaque
   any style in Style.all { drawing.fits(shape, chosen, style, screen, format) }
 }
 
@@ -50,6 +51,7 @@ spec fn View.shows(self, index: [Int], shape: [Axis]) -> Bool {
 }
 
 spec fn View.has_corners(self, shape: [Axis]) -> Bool {
+  opaque
   every index: List<Int> {
     if is_inside(index, shape)
         and every at, axis in shape { index[at] == 0 or index[at] == axis.size - 1 } {
@@ -62,6 +64,7 @@ spec fn View.has_corners(self, shape: [Axis]) -> Bool {
 // `is_whole` says whether there are none. A single value has no axes, so it has no ranges either
 // way.
 spec fn View.has_proper_ranges(self, shape: [Axis]) -> Bool {
+  opaque
   (every range in @omitted {
     range.axis < shape.size and 0 <= range.start < range.end <= shape[range.axis].size
   })
@@ -71,6 +74,7 @@ spec fn View.has_proper_ranges(self, shape: [Axis]) -> Bool {
 
 // Every cell that's said to be shown is on one of the lines, in full.
 spec fn View.has_shown_cells<E>(self, shape: [Axis], format: fn([Int]) -> Text fails E) -> Bool {
+  opaque
   every index: List<Int> {
     if @shows(index, shape) { drawing.has_cell(@lines, index, format) }
   }
@@ -78,6 +82,7 @@ spec fn View.has_shown_cells<E>(self, shape: [Axis], format: fn([Int]) -> Text f
 
 // Each range has its axis's mark on a line, unless one mark stands for the whole array.
 spec fn View.marks_omissions(self, shape: [Axis], screen: Screen) -> Bool {
+  opaque
   @is_whole
     or @is_only_a_mark(shape, screen)
     or @omitted.size > 0
@@ -86,6 +91,7 @@ spec fn View.marks_omissions(self, shape: [Axis], screen: Screen) -> Bool {
 
 // No cell is said to be shown, and there's only a mark, if the screen has room for one.
 spec fn View.is_only_a_mark(self, shape: [Axis], screen: Screen) -> Bool {
+  opaque
   (every index: List<Int> { not @shows(index, shape) })
     and if screen.height > 0 and screen.width >= unicode.display_width("…") {
       @lines.size == 1 and @lines[0] == "…"
@@ -101,6 +107,7 @@ spec fn View.draws_only_shown_cells<E>(
   screen: Screen,
   format: fn([Int]) -> Text fails E,
 ) -> Bool {
+  opaque
   (any axis in shape { axis.size == 0 })
     or @is_only_a_mark(shape, screen)
     or any chosen: List<Pick> {
