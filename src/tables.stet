@@ -80,7 +80,7 @@ pub fn Layout.draw_panel(self, source: Table, panel: Run, edit lines: List<Text>
 
   // The panel ends with a line for each row, and that line has the row's cells in full.
   claim every number, row in source.rows {
-    has_cells(lines[lines.size - source.rows.size + number], row, panel)
+    has_row(lines[lines.size - source.rows.size + number], row, panel)
   }
 
   if @labels.columns is some(texts) {
@@ -90,7 +90,7 @@ pub fn Layout.draw_panel(self, source: Table, panel: Run, edit lines: List<Text>
   for number, row in source.rows {
     invariant (old lines).is_prefix_of(lines) and lines.size >= old lines.size + number
     invariant every done in 0..number {
-      has_cells(lines[lines.size - number + done], source.rows[done], panel)
+      has_row(lines[lines.size - number + done], source.rows[done], panel)
     }
 
     label: Str = if @labels.rows is some(texts) { texts[number] } else { "" }
@@ -98,12 +98,12 @@ pub fn Layout.draw_panel(self, source: Table, panel: Run, edit lines: List<Text>
   }
 }
 
-pub spec fn has_cells(line: Text, row: [Cell], panel: Run) -> Bool {
+pub spec fn has_row(line: Text, row: [Cell], panel: Run) -> Bool {
   every at in panel.start..panel.end { at < row.size and has_whole(line, row[at].text) }
 }
 
 fn Layout.row_line(self, label: Str, panel: Run, row: [Cell]) -> Text {
-  claim has_cells(result, row, panel)
+  claim has_row(result, row, panel)
 
   padded = in_panel(panel, at => @columns[at].aligned(row[at]))
   line = @line(label, padded)

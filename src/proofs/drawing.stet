@@ -25,7 +25,7 @@ proof fn more_lines_keep_entries(excerpt: Excerpt, before: [Text], lines: [Text]
 proof fn panel_extends_table(before: [Text], lines: [Text], source: Table, panel: Run) {
   require before.is_prefix_of(lines), lines.size >= source.rows.size
   require every number, row in source.rows {
-    tables.has_cells(lines[lines.size - source.rows.size + number], row, panel)
+    tables.has_row(lines[lines.size - source.rows.size + number], row, panel)
   }
 
   claim if has_table(before, source, panel.start) { has_table(lines, source, panel.end) }

@@ -1,0 +1,184 @@
+// Fetches the cells of the picks that are tried, and says whether their drawing fits.
+part of drawing
+
+// Remembers the cells that it has drawn, so that trying many picks formats each cell only once.
+pub type Canvas {
+  pub readonly shape: [Axis],
+  pub readonly screen: Screen,
+  known: Map<List<Int>, Cell>,
+}
+
+pub fn Canvas.new(shape: [Axis], screen: Screen) -> Canvas {
+  Canvas { shape, screen, known: Map() }
+}
+
+// Returns the lines that show the picked indexes, or none if they don't fit. There's a pick for
+// each axis, and each has at least one index.
+pub fn Canvas.draw<E>(
+  edit self,
+  picks: [Pick],
+  style: Style,
+  format: fn([Int]) -> Text fails E,
+) -> List<Text>? fails E {
+  claim @screen == old @screen and identical(@shape, old @shape)
+  claim if succeeds and result is some(lines) { @screen.holds(lines) }
+  claim if succeeds and (old self).agrees_with(format) { @agrees_with(format) }
+
+  // Neither remembering cells nor `might_fit` changes the answer.
+  claim if succeeds and (old self).agrees_with(format) and has_cells(picks) {
+    if result is some(lines) {
+      is_drawing(lines, @shape, picks, style, @screen.width, format)
+    } else {
+      not fits(@shape, picks, style, @screen, format)
+    }
+  }
+
+  proof fewer_lines_never_fit(@shape, picks, style, @screen, format)
+  if not might_fit(picks, @screen) { return none }
+  excerpt = @excerpt(picks, format)
+  proof one_excerpt_decides(excerpt, @shape, picks, style, @screen, format)
+  lines = try excerpt.lines(@shape, style, @screen.width)
+
+  // The lines themselves are measured, so no slip in laying them out can overflow the screen.
+  if @screen.has_room_for(lines) { lines } else { none }
+}
+
+// Returns false if there are too many cells for the screen, however narrow they are. This is what
+// keeps a huge array from being formatted.
+fn might_fit(picks: [Pick], screen: Screen) -> Bool {
+  claim if has_cells(picks) {
+    result == (fewest_lines(picks, screen.width) <= screen.height)
+  }
+
+  most_in_a_line = screen.width / (1 + tables.spacing) + 1
+  var lines = 1
+  for axis, pick in picks {
+    invariant if axis < picks.size {
+      lines == slices.picked_count(picks[..axis])
+    } else {
+      lines == fewest_lines(picks, screen.width)
+    }
+
+    factor = if axis == picks.size - 1 {
+      pick.count().ceil_div(most_in_a_line)
+    } else {
+      pick.count()
+    }
+
+    prove picks[..axis + 1][..axis] == picks[..axis]
+    proof later_axes_add_lines(picks, axis + 1, screen.width)
+    lines = lines.checked_mul(factor) else return false
+  }
+
+  lines <= screen.height
+}
+
+fn Canvas.excerpt<E>(edit self, picks: [Pick], format: fn([Int]) -> Text fails E) -> Excerpt
+    fails E {
+  claim @screen == old @screen and identical(@shape, old @shape)
+  claim if succeeds and (old self).agrees_with(format) { @agrees_with(format) }
+  claim if succeeds and (old self).agrees_with(format) and has_cells(picks) {
+    result.is_of(picks, format)
+  }
+
+  grid = Grid(picks)
+  entries = slices.entries(picks[..max(picks.size - 2, 0)])
+  var shown = List<Table>()
+  for done, entry in entries {
+    invariant @screen == old @screen and identical(@shape, old @shape) and shown.size == done
+    invariant if (old self).agrees_with(format) {
+      @agrees_with(format)
+        and every at in 0..done { is_table_of(shown[at], entries[at], grid, format) }
+    }
+
+    shown.push(match entry {
+      :shown(slice) => @table(slice, grid, format)
+      :omitted(_) => Table { rows: [] }
+    })
+  }
+
+  Excerpt { grid, entries, tables: shown }
+}
+
+fn Canvas.table<E>(edit self, slice: [Int], grid: Grid, format: fn([Int]) -> Text fails E) -> Table
+    fails E {
+  claim @screen == old @screen and identical(@shape, old @shape)
+  claim if succeeds and (old self).agrees_with(format) {
+    @agrees_with(format) and is_table_of(result, :shown(slice), grid, format)
+  }
+
+  var rows = List<List<Cell>>()
+  for done, slot in grid.rows {
+    invariant @screen == old @screen and identical(@shape, old @shape) and rows.size == done
+    invariant if (old self).agrees_with(format) {
+      @agrees_with(format)
+        and every y in 0..done { is_row_of(rows[y], slice, grid.rows[y], grid, format) }
+    }
+
+    rows.push(@row(slice, slot, grid, format))
+  }
+
+  Table { rows }
+}
+
+// The marks are cells like any other, so that they're given room and lined up in the same way.
+fn Canvas.row<E>(
+  edit self,
+  slice: [Int],
+  slot: Slot,
+  grid: Grid,
+  format: fn([Int]) -> Text fails E,
+) -> List<Cell> fails E {
+  claim @screen == old @screen and identical(@shape, old @shape)
+  claim if succeeds and (old self).agrees_with(format) {
+    @agrees_with(format) and is_row_of(result, slice, slot, grid, format)
+  }
+
+  var row = List<Cell>()
+  row.reserve(grid.columns.size)
+  for done, column_slot in grid.columns {
+    invariant @screen == old @screen and identical(@shape, old @shape) and row.size == done
+    invariant if (old self).agrees_with(format) {
+      @agrees_with(format) and every x in 0..done {
+        is_at(row[x], slice, slot, grid.columns[x], grid.rank, format)
+      }
+    }
+
+    if slot is :index(y) and column_slot is :index(x) {
+      row.push(@cell(cell_index(slice, y, x, grid.rank), format))
+    } else {
+      row.push(Cell(mark(slot, column_slot)))
+    }
+  }
+
+  row
+}
+
+fn Canvas.cell<E>(edit self, index: [Int], format: fn([Int]) -> Text fails E) -> Cell fails E {
+  claim @screen == old @screen and identical(@shape, old @shape)
+  claim if succeeds and (old self).agrees_with(format) {
+    @agrees_with(format) and is_cell_of(result, index, format)
+  }
+
+  if @known.get(index) is some(cell) { return cell }
+  cell = formatted(index, format)
+  @known[index] = cell
+  cell
+}
+
+// Claims call this too, to name the cell at an index.
+fn formatted<E>(index: [Int], format: fn([Int]) -> Text fails E) -> Cell fails E {
+  claim if succeeds { result.text == cells.printable(format(index)) }
+
+  Cell(format(index))
+}
+
+fn cell_index(slice: [Int], row: Int, column: Int, rank: Size) -> List<Int> {
+  if rank == 0 { [] } else if rank == 1 { [column] } else { slice + [row, column] }
+}
+
+table mark(row: Slot, column: Slot) -> Str {
+  :gap | :gap => crossing_mark
+  :gap | _    => rows_mark
+  _    | _    => columns_mark
+}
