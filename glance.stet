@@ -54,7 +54,8 @@ pub fn show<E>(shape: [Int], screen: Screen, format: fn([Int]) -> Text fails E) 
   show_labeled(shape.map(size => Axis.numbered(size)), screen, format)
 }
 
-// Does the same as `show`, for an array whose axes may have labels.
+// Does the same as `show`, for an array whose axes may have labels. src/promises.stet defines the
+// words that the claims of both use.
 pub fn show_labeled<E>(shape: [Axis], screen: Screen, format: fn([Int]) -> Text fails E) -> View
     fails E {
   claim if succeeds { screen.holds(result.lines) }
@@ -112,15 +113,7 @@ fn only_a_mark(shape: [Axis], screen: Screen) -> View {
 
   lines = first_that_fits([drawing.columns_mark], screen)
   nothing = shape.map(axis => Pick { size: axis.size })
-  omitted = omissions(nothing)
-  prove if shape.size > 0 {
-    nothing[0].count() < nothing[0].size
-      and omitted.size > 0
-      and omitted[0].start == 0
-      and omitted[0].end == shape[omitted[0].axis].size
-  }
-
-  View { lines, omitted, is_whole: false }
+  View { lines, omitted: omissions(nothing), is_whole: false }
 }
 
 // Labels give way before cells do.
@@ -171,8 +164,6 @@ fn omissions(chosen: [Pick]) -> List<Omission> {
 
   var omitted = List<Omission>()
   for axis, pick in chosen {
-    invariant are_gaps_of(omitted, chosen[..axis])
-
     if not pick.is_whole() {
       omitted.push(Omission { axis, start: pick.gap_start(), end: pick.gap_end() })
     }

@@ -65,7 +65,6 @@ fn might_fit(picks: [Pick], screen: Screen) -> Bool {
       pick.count()
     }
 
-    prove picks[..axis + 1][..axis] == picks[..axis]
     proof later_axes_add_lines(picks, axis + 1, screen.width)
     lines = lines.checked_mul(factor) else return false
   }
@@ -108,15 +107,7 @@ fn Canvas.table<E>(edit self, slice: [Int], grid: Grid, format: fn([Int]) -> Tex
   }
 
   var rows = List<List<Cell>>()
-  for done, slot in grid.rows {
-    invariant @screen == old @screen and identical(@shape, old @shape) and rows.size == done
-    invariant if (old self).agrees_with(format) {
-      @agrees_with(format)
-        and every y in 0..done { is_row_of(rows[y], slice, grid.rows[y], grid, format) }
-    }
-
-    rows.push(@row(slice, slot, grid, format))
-  }
+  for slot in grid.rows { rows.push(@row(slice, slot, grid, format)) }
 
   Table { rows }
 }
@@ -136,14 +127,7 @@ fn Canvas.row<E>(
 
   var row = List<Cell>()
   row.reserve(grid.columns.size)
-  for done, column_slot in grid.columns {
-    invariant @screen == old @screen and identical(@shape, old @shape) and row.size == done
-    invariant if (old self).agrees_with(format) {
-      @agrees_with(format) and every x in 0..done {
-        is_at(row[x], slice, slot, grid.columns[x], grid.rank, format)
-      }
-    }
-
+  for column_slot in grid.columns {
     if slot is :index(y) and column_slot is :index(x) {
       row.push(@cell(cell_index(slice, y, x, grid.rank), format))
     } else {

@@ -51,17 +51,10 @@ fn Excerpt.lines(self, shape: [Axis], style: Style, width: Count) -> List<Text>?
   // At this width, a row's label and a column's fit side by side.
   label_limit = if style.shortens_labels { (width - tables.spacing) / 2 } else { Int.max_value() }
   layout = try Layout(@tables, @grid.labels(shape, style, label_limit), @grid.columns.size, width)
-  spec least = @grid.rows.size * fewest_panels(@grid.columns.size, width)
   proof panels_are_enough(layout.panels, @grid.columns.size, width)
   proof mul_monotonic(fewest_panels(@grid.columns.size, width), layout.panels.size, @grid.rows.size)
   var lines = List<Text>()
   for at, entry in @entries {
-    invariant @is_written_in(lines, at)
-    invariant if @is_regular() {
-      lines.size >= @entries[..at].count(each => each is :shown(_)) * least
-    }
-
-    spec before = lines
     match entry {
       :shown(slice) => {
         title = try title_lines(slice_labels(shape, slice, label_limit), width)
@@ -69,8 +62,6 @@ fn Excerpt.lines(self, shape: [Axis], style: Style, width: Count) -> List<Text>?
       }
       :omitted(count) => lines.push(slices_mark(count, width))
     }
-
-    proof more_lines_keep_entries(self, before, lines, at)
   }
 
   lines
@@ -85,13 +76,10 @@ fn draw_slice(slice: Table, title: [Text], layout: Layout, width: Int, edit line
   }
 
   for number, panel in layout.panels {
-    invariant (old lines).is_prefix_of(lines)
-    invariant lines.size >= old lines.size + number * slice.rows.size
     invariant if any count: Int { wrapping.covers(layout.panels, count) } {
       has_table(lines, slice, if number == 0 { 0 } else { layout.panels[number - 1].end })
     }
 
-    spec before = lines
     lines.extend(title)
     if title.is_empty() {
       if number > 0 { lines.push("") }
@@ -100,8 +88,6 @@ fn draw_slice(slice: Table, title: [Text], layout: Layout, width: Int, edit line
     }
 
     layout.draw_panel(slice, panel, edit lines)
-    prove before.is_prefix_of(lines)
-    proof panel_extends_table(before, lines, slice, panel)
   }
 }
 

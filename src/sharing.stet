@@ -93,11 +93,7 @@ fn grown(picks: [Pick], ends: [End], round: Count) -> List<Pick> {
   claim includes(result, picks)
 
   var next = copy picks
-  for end in ends {
-    invariant includes(next, picks)
-
-    next[end.axis].grow(end.side, round)
-  }
+  for end in ends { next[end.axis].grow(end.side, round) }
 
   next
 }

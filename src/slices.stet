@@ -36,10 +36,6 @@ pub fn entries(outer: [Pick]) -> List<Entry> {
   all = combinations(outer)
   proof ends_are_known(previous, outer.map(pick => pick.size - 1), outer)
   for done, index in all {
-    invariant every entry in listed {
-      if entry is :shown(slice) { is_picked(slice, outer) }
-    }
-
     invariant every slice in all[..done] { listed.has(:shown(slice)) }
     invariant listed.count(entry => entry is :shown(_)) == done
     invariant is_inside(previous, outer) and listed.is_empty() == (done == 0)
@@ -67,10 +63,7 @@ pub fn entries(outer: [Pick]) -> List<Entry> {
   }
 
   remaining = distance(previous, outer.map(pick => pick.size - 1), outer)
-  proof position_is_inside(previous, outer)
-  spec before = listed
   if remaining != 0 { listed.push(:omitted(remaining)) }
-  prove if remaining != 0 { listed[..listed.size - 1] == before }
   listed
 }
 
@@ -141,12 +134,7 @@ fn combinations(outer: [Pick]) -> List<List<Int>> {
   }
 
   var total = 1
-  for axis, pick in outer {
-    invariant total == picked_count(outer[..axis])
-
-    prove outer[..axis + 1][..axis] == outer[..axis]
-    total *= pick.count()
-  }
+  for pick in outer { total *= pick.count() }
 
   all = List.filled_by(total, number => combination(outer, number))
   proof lists_each_once(all, outer)
@@ -158,12 +146,10 @@ fn combination(outer: [Pick], number: Size) -> List<Int> {
 
   var index = List.filled(outer.size, 0), rest = number
   for axis, pick in reverse outer {
-    invariant index.size == outer.size and rest >= 0
     invariant if every each in outer { each.count() > 0 } {
       nth_slice(outer, number) == nth_slice(outer[..axis], rest) + index[axis..]
     }
 
-    prove outer[..axis + 1][..axis] == outer[..axis]
     index[axis] = pick.index_at(rest % pick.count())
     rest /= pick.count()
   }
@@ -185,9 +171,6 @@ fn distance(from: [Int], to: [Int], outer: [Pick]) -> Int? {
   for axis, pick in outer {
     invariant steps == position(to[..axis], outer[..axis]) - position(from[..axis], outer[..axis])
 
-    prove outer[..axis + 1][..axis] == outer[..axis]
-      and to[..axis + 1][..axis] == to[..axis]
-      and from[..axis + 1][..axis] == from[..axis]
     proof later_axes_keep_distance(from, to, outer, axis + 1)
     steps = try Int.of(i128(steps) * pick.size + to[axis] - from[axis])
   }

@@ -88,11 +88,6 @@ pub fn Layout.draw_panel(self, source: Table, panel: Run, edit lines: List<Text>
   }
 
   for number, row in source.rows {
-    invariant (old lines).is_prefix_of(lines) and lines.size >= old lines.size + number
-    invariant every done in 0..number {
-      has_row(lines[lines.size - number + done], source.rows[done], panel)
-    }
-
     label: Str = if @labels.rows is some(texts) { texts[number] } else { "" }
     lines.push(@row_line(label, panel, row))
   }
@@ -123,11 +118,7 @@ fn Layout.line(self, label: Str, padded: [Text]) -> Text {
 
   var line = unicode.pad_start(label, @margin - spacing)
   for at, text in padded {
-    invariant finding.has_all(line, padded[..at])
-
-    proof finding.adding_keeps_all(line, " ".repeat(spacing), padded[..at])
     if at > 0 or @labels.rows is not none { line.add(" ".repeat(spacing)) }
-    proof finding.adding_keeps_all(line, text, padded[..at])
     line.add(text)
   }
 

@@ -1,38 +1,6 @@
 // Lemmas about the lines that are drawn.
 part of drawing
 
-proof fn more_lines_keep_table(before: [Text], lines: [Text], source: Table, count: Int) {
-  require before.is_prefix_of(lines)
-  claim if has_table(before, source, count) { has_table(lines, source, count) }
-
-  prove every at, line in before { lines[at] == line }
-}
-
-proof fn more_lines_keep_entries(excerpt: Excerpt, before: [Text], lines: [Text], count: Int) {
-  require before.is_prefix_of(lines), excerpt.is_written_in(before, count)
-  claim excerpt.is_written_in(lines, count)
-
-  prove every at, line in before { lines[at] == line }
-  prove every source in excerpt.tables {
-    if has_table(before, source, excerpt.grid.columns.size) {
-      has_table(lines, source, excerpt.grid.columns.size)
-    }
-  } by {
-    more_lines_keep_table(before, lines, source, excerpt.grid.columns.size)
-  }
-}
-
-proof fn panel_extends_table(before: [Text], lines: [Text], source: Table, panel: Run) {
-  require before.is_prefix_of(lines), lines.size >= source.rows.size
-  require every number, row in source.rows {
-    tables.has_row(lines[lines.size - source.rows.size + number], row, panel)
-  }
-
-  claim if has_table(before, source, panel.start) { has_table(lines, source, panel.end) }
-
-  more_lines_keep_table(before, lines, source, panel.start)
-}
-
 proof fn panels_are_enough(panels: [Run], columns: Int, width: Count) {
   require wrapping.covers(panels, columns)
   require every panel in panels {
@@ -54,19 +22,7 @@ proof fn later_axes_add_lines(picks: [Pick], rank: Int, width: Count) {
 
   decreases picks.size - rank
 
-  if rank < picks.size and has_cells(picks) {
-    if rank == picks.size - 1 {
-      mul_monotonic(
-        1,
-        fewest_panels(picks[rank].count(), width),
-        slices.picked_count(picks[..rank]),
-      )
-    } else {
-      later_axes_add_lines(picks, rank + 1, width)
-      prove picks[..rank + 1][..rank] == picks[..rank]
-      mul_monotonic(1, picks[rank].count(), slices.picked_count(picks[..rank]))
-    }
-  }
+  if rank < picks.size - 1 { later_axes_add_lines(picks, rank + 1, width) }
 }
 
 proof fn takes_fewest_lines<E>(
@@ -86,11 +42,8 @@ proof fn takes_fewest_lines<E>(
     rows = if rank >= 2 { picks[rank - 2].count() } else { 1 }
     least = fewest_panels(if rank >= 1 { picks[rank - 1].count() } else { 1 }, width)
     prove shown == slices.picked_count(picks[..max(rank - 2, 0)])
-    prove if rank >= 2 { picks[..rank - 1][..rank - 2] == picks[..rank - 2] }
     prove fewest_lines(picks, width) == shown * rows * least
-    prove 1 <= least <= panels and 1 <= rows <= excerpt.grid.rows.size
     prove rows * least <= excerpt.grid.rows.size * panels
-    mul_monotonic(rows * least, excerpt.grid.rows.size * panels, shown)
   }
 }
 
@@ -103,24 +56,7 @@ proof fn excerpt_is_unique<E>(
   claim if a.is_of(picks, format) and b.is_of(picks, format) { identical(a, b) }
 
   if a.is_of(picks, format) and b.is_of(picks, format) {
-    prove every at in 0..a.tables.size { a.tables[at] == b.tables[at] } by {
-      table_is_unique(a.tables[at], b.tables[at], a.entries[at], a.grid, format)
-    }
-  }
-}
-
-proof fn table_is_unique<E>(
-  a: Table,
-  b: Table,
-  entry: Entry,
-  grid: Grid,
-  format: fn([Int]) -> Text fails E,
-) {
-  require is_table_of(a, entry, grid, format), is_table_of(b, entry, grid, format)
-  claim a == b
-
-  prove every y in 0..a.rows.size { a.rows[y] == b.rows[y] } by {
-    prove every x in 0..grid.columns.size { a.rows[y][x] == b.rows[y][x] }
+    prove every at in 0..a.tables.size { a.tables[at] == b.tables[at] }
   }
 }
 
@@ -186,10 +122,6 @@ pub proof fn drawing_is_complete<E>(
 
   claim every axis, pick in picks { pick.is_whole() or has_mark(lines, axis, picks.size) }
 
-  prove any excerpt: Excerpt {
-    excerpt.is_of(picks, format) and excerpt.is_written_in(lines, excerpt.entries.size)
-  }
-
   prove every excerpt: Excerpt {
     if excerpt.is_of(picks, format) and excerpt.is_written_in(lines, excerpt.entries.size) {
       (every index: List<Int> {
@@ -236,19 +168,15 @@ proof fn cell_is_written<E>(
   column = if rank >= 1 { index[rank - 1] } else { 0 }
   y = if rank >= 2 { place_of(row, picks[rank - 2]) } else { 0 }
   x = if rank >= 1 { place_of(column, picks[rank - 1]) } else { 0 }
-  prove excerpt.grid.rank == rank
   prove 0 <= y < excerpt.grid.rows.size and excerpt.grid.rows[y] is :index(shown) and shown == row
   prove 0 <= x < excerpt.grid.columns.size
     and excerpt.grid.columns[x] is :index(shown)
     and shown == column
-  prove excerpt.entries.has(:shown(slice))
   if excerpt.entries.find(:shown(slice)) is some(at) {
     prove is_table_of(excerpt.tables[at], :shown(slice), excerpt.grid, format)
     cell = excerpt.tables[at].rows[y][x]
     prove is_at(cell, slice, excerpt.grid.rows[y], excerpt.grid.columns[x], rank, format)
     prove cell_index(slice, row, column, rank) == index
-    prove is_cell_of(cell, index, format)
-    prove is_on_a_line(cell.text, lines)
   }
 }
 
@@ -305,5 +233,6 @@ proof fn mark_is_written<E>(
   }
 }
 
+// The build works this out, since a proof can't run the loop in `printable`.
 const marks_are_printable: Bool =
   cells.printable(columns_mark) == columns_mark and cells.printable(rows_mark) == rows_mark

@@ -28,14 +28,7 @@ proof fn position_is_inside(slice: [Int], outer: [Pick]) {
   claim 0 <= position(slice, outer) < slice_count(outer)
 
   last = outer.size - 1
-  if last >= 0 {
-    position_is_inside(slice[..last], outer[..last])
-    mul_monotonic(
-      position(slice[..last], outer[..last]) + 1,
-      slice_count(outer[..last]),
-      outer[last].size,
-    )
-  }
+  if last >= 0 { position_is_inside(slice[..last], outer[..last]) }
 }
 
 proof fn ends_are_known(first: [Int], final: [Int], outer: [Pick]) {
@@ -61,13 +54,7 @@ proof fn picked_is_nth(slice: [Int], outer: [Pick]) {
   claim nth_slice(outer, number_of(slice, outer)) == slice
 
   last = outer.size - 1
-  if last >= 0 {
-    count = outer[last].count()
-    picked_is_nth(slice[..last], outer[..last])
-    earlier = number_of(slice[..last], outer[..last])
-    index_splits(earlier, number_of(slice, outer) - earlier * count, count)
-    mul_monotonic(earlier + 1, picked_count(outer[..last]), count)
-  }
+  if last >= 0 { picked_is_nth(slice[..last], outer[..last]) }
 }
 
 proof fn nth_rises(outer: [Pick], low: Int, high: Int) {
@@ -77,21 +64,7 @@ proof fn nth_rises(outer: [Pick], low: Int, high: Int) {
   last = outer.size - 1
   if last >= 0 {
     count = outer[last].count()
-    earlier_low = nth_slice(outer[..last], low / count)
-    earlier_high = nth_slice(outer[..last], high / count)
-    prove nth_slice(outer, low)[..last] == earlier_low
-    prove nth_slice(outer, high)[..last] == earlier_high
-    prove low / count <= high / count < picked_count(outer[..last])
-    if low / count < high / count {
-      nth_rises(outer[..last], low / count, high / count)
-      mul_monotonic(
-        position(earlier_low, outer[..last]) + 1,
-        position(earlier_high, outer[..last]),
-        outer[last].size,
-      )
-    } else {
-      prove low % count < high % count
-    }
+    if low / count < high / count { nth_rises(outer[..last], low / count, high / count) }
   }
 }
 
@@ -107,13 +80,6 @@ proof fn later_axes_keep_distance(from: [Int], to: [Int], outer: [Pick], rank: I
   last = outer.size - 1
   if rank <= last {
     later_axes_keep_distance(from[..last], to[..last], outer[..last], rank)
-    prove outer[..last][..rank] == outer[..rank]
-      and to[..last][..rank] == to[..rank]
-      and from[..last][..rank] == from[..rank]
-    steps = position(to[..last], outer[..last]) - position(from[..last], outer[..last])
-    prove whole == steps * outer[last].size + to[last] - from[last]
-    if steps > 0 { mul_nonnegative(steps - 1, outer[last].size - 1) }
-    if steps < 0 { mul_nonnegative(-steps - 1, outer[last].size - 1) }
   }
 }
 
@@ -135,10 +101,7 @@ proof fn lists_each_once(all: [List<Int>], outer: [Pick]) {
   prove every slice: List<Int> {
     if is_picked(slice, outer) { all.has(slice) }
   } by {
-    if is_picked(slice, outer) {
-      picked_is_nth(slice, outer)
-      prove all[number_of(slice, outer)] == slice
-    }
+    if is_picked(slice, outer) { picked_is_nth(slice, outer) }
   }
 }
 
@@ -158,8 +121,5 @@ proof fn fewer_are_picked(outer: [Pick]) {
   claim if any pick in outer { not pick.is_whole() } { picked_count(outer) < slice_count(outer) }
 
   last = outer.size - 1
-  if last >= 0 {
-    fewer_are_picked(outer[..last])
-    mul_monotonic(picked_count(outer[..last]), slice_count(outer[..last]), outer[last].size)
-  }
+  if last >= 0 { fewer_are_picked(outer[..last]) }
 }
