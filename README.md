@@ -81,14 +81,31 @@ A negative size, width or height is a caller's mistake, and panics. NOTES.md has
 The time depends on the screen, and not on how long the axes are. A million by a million takes under 1 ms at 80 by 24, 13 ms at 300 by 100, and a second at 2,000 by 1,000. It does grow with the square of the number of dimensions, from 6 ms for a hundred to a second for a thousand.
 
 ## What's proved and what's tested
-**Proved:**
-- The lines never exceed the width or the height, as `unicode.display_width` counts. This holds because every layout is measured, on every call, before it's accepted. The proof is checked for the formatting functions that this project passes.
-- Once the indexes of an axis are chosen, they're listed in order with one gap exactly where some are left out, and the omitted ranges are exactly those gaps. Drawing the marks from that list is only tested.
-- Splitting columns into panels puts each in exactly one panel, in order.
-- Padding a cell only adds spaces. That the padded cell reaches the output is only tested.
+**Proved of `show` and `show_labeled`,** for every shape and screen:
+- The lines never exceed the width or the height, as `unicode.display_width` counts. This holds because every layout is measured, on every call, before it's accepted.
+- If the package's drawing of the whole array fits, with labels shortened and index numbers dropped if need be, the array is shown whole. If the drawing of its corners fits, they're shown. That the drawing wastes no room, and is refused only when the screen is too narrow for it, is only tested.
+- Every cell outside the omitted ranges is on one of the lines, in full, so every slice that's shown has all the same rows and columns. "In full" means as `format` gave it, with `�` for control characters, and apart from spaces at its end. That it stands under its own labels is only tested.
+- The lines are the drawing of just those cells, so an omitted cell has no part in them. If no cell is shown of an array that has some, they're a lone `…`, or nothing on a screen with no room for that.
+- Each omitted range holds some indexes of its axis, and `is_whole` says whether there are none. A single value has no ranges, and is on its line if `is_whole` says so.
+- Each omitted range has its mark, `…` or `⋮`, on one of the lines, unless the output is that lone `…` or nothing. That the mark stands in the gap is only tested.
 
-**Only tested,** on examples and on generated arrays of up to five dimensions:
-- An array that fits is shown whole. Otherwise its corners are shown if they fit, and no further index would fit at either end of any axis. This is compared with a separate count of the lines needed, for arrays with short labels. Shortening labels and dropping index numbers are tested by examples.
-- Every slice shows the same rows and columns, decimal points line up, every number is whole and under its own labels, and every omission is marked. The tests read the output back to check these.
+src/promises.stet has the exact words.
+
+**Proved of the parts.** What these give reaches the lines only as far as the list above says:
+- The list of slices has the picked ones in order, and a mark with the right count for each run of omitted ones. A count may be left out from `Int.max_value()` up.
+- Rows and columns are listed in order, with one gap exactly where some are left out.
+- A column has room for its label, and for each side of the decimal point of its cells in every slice. It's at least one wide. Finding the decimal point is only tested.
+- Each column is in exactly one panel, and a panel ends only where the next column wouldn't fit.
+- A cell's text has no control characters, and is unchanged if `format` gave none.
+
+**Where the proofs stop:**
+- They're about calls that return. Indexes and sums are checked at run time, and so is it that the picks which growing ends with still fit. No test has made one of those checks fail.
+- Those about cells take `format` to depend only on the index. They say nothing of one that changes a variable or uses a port.
+- They're checked for the formatting functions that this project passes. If a claim of yours relies on them, `stet prove` checks them again for yours, which took about a minute the first time that we tried it.
+
+**Only tested,** on examples and on generated arrays of up to five dimensions. Those have numbered axes, and short, long, wide and blank labels. Their cells are decimals, integers, negative numbers, `NaN`, wide characters and blanks.
+- No further index would fit at either end of any axis, and labels give way in the order that NOTES.md gives. The lines are compared with those of a separate, plain drawing in tests/model.tests.
+- Decimal points line up across slices, every number is under its own labels, every mark is in its gap, and the counts in "98 slices omitted" and "panel 1 of 2" are right. The tests also read the output back to check these.
+- A shortened label is never cut in or just after a word with a digit.
 - No cell or label can start a new line or move the cursor.
-- A huge array costs a few screenfuls of calls to `format`.
+- `format` is called at most once for a cell, only near the ends of the axes, and for no more than a screenful of cells for each axis and one more.
