@@ -87,3 +87,23 @@ test "a column is as wide as its label is on screen" {
   expect glance.show_labeled(shape, Screen { width: 8, height: 2 }, _ => "5").lines
     == ["東京  Re\u{301}", "   5   5"]
 }
+
+fn outputs(take names: List<Text>, width: Int) -> Text {
+  shape = [Axis.labeled(names), Axis.labeled(["GDP"])]
+  amounts = ["3,340,032,380,668", "267,603,248,655"]
+  "{glance.show_labeled(shape, Screen { width, height: 24 }, index => amounts[index[0]])}"
+}
+
+test "a row's label gives up more than half the screen if a number needs it" {
+  expect outputs(["2027-01-06", "2027-01-07"], each(21..=28)) == """
+                      GDP
+    #0  3,340,032,380,668
+    #1    267,603,248,655
+    """
+
+  expect outputs(["United Kingdom", "Peru"], 30) == """
+                               GDP
+    United Kin…  3,340,032,380,668
+           Peru    267,603,248,655
+    """
+}
