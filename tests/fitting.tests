@@ -1,5 +1,5 @@
 // Checks that as much is shown as there's room for, and that it's drawn as the model draws it.
-import glance { Screen }
+import glance { Axis, Screen }
 import unicode
 import ./model
 import ./samples { Sample }
@@ -54,4 +54,28 @@ test "an array is whole on a screen of just the size that it takes" (sample: Sam
   // A single value that's blank still takes a column.
   snug = Screen { width: max(width, 1), height: roomy.lines.size }
   expect roomy.is_whole and glance.show(shape, snug, index => sample.cell(index)).is_whole
+}
+
+type Few = Int where 1 <= it <= 10
+type Width = Int where 6 <= it <= 60
+
+// This asks nothing of the model, which could share a wrong rule about labels. With up to ten rows,
+// any label can be as short as "#9", which leaves all but four columns for the cells.
+test "given enough lines, no label keeps a cell off the screen" (
+  names: [Text; 3],
+  lengths: [Few; 3],
+  rank: Few,
+  width: Width,
+  spare: [u8; 2],
+) {
+  shape = List.filled_by(1 + rank % 3, axis => {
+    name = names[axis] + each("", " of long names", " 2027-01-07T12:00")
+    Axis.labeled(List.filled(lengths[axis], name))
+  })
+
+  view = glance.show_labeled(shape, Screen { width, height: Int.max_value() }, index => {
+    "7".repeat(max(width - 4 - Int(spare[index.sum() % 2]), 1))
+  })
+
+  expect view.is_whole
 }
