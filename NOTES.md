@@ -16,10 +16,10 @@
 7. However long my axes are, a glance costs only a few screenfuls of cells.
 
 ## Other rules
-- The axes take turns: each round adds one index at both ends of each, starting with the columns. An end stops at the first index that doesn't fit, such as one with a very wide number or label, and the others go on. It gets another turn if an axis then becomes whole, since that axis's marks took room.
+- The axes take turns: each round adds one index at both ends of each, starting with the columns. An end stops at the first index that doesn't fit, such as one with a very wide number or label, and the others go on. It goes on again if a later index leaves room for it.
 - Columns take their turns even when that opens another panel, so a large matrix may be both wrapped and elided.
 - If the whole array, or else its corners, won't fit otherwise, labels give way in this order: long ones are shortened, then the rows' index numbers are dropped, and then the columns'. Columns with no line of labels are never wrapped.
-- A label is shortened to about half the screen's width, and ends in `…`. It's never cut in or just after a word that has a digit. If that leaves nothing, it becomes its index, as in `#12`.
+- A label is shortened to about half the screen's width, and ends in `…`. A row's is shortened further if a column wouldn't fit beside it. It's never cut in or just after a word that has a digit. If that leaves nothing, it becomes its index, as in `#12`.
 - A cell's decimal point is its first `.` beside a digit. Without one, it's after the first run of digits, or at the end of a word such as `NaN`.
 - A blank cell still takes a column, even at the end of a line, where its spaces aren't written.
 - Control characters in a cell or a label are shown as `�`, so color codes don't work there.

@@ -50,7 +50,7 @@ fn Excerpt.lines(self, shape: [Axis], style: Style, width: Count) -> List<Text>?
 
   // At this width, a row's label and a column's fit side by side.
   label_limit = if style.shortens_labels { (width - tables.spacing) / 2 } else { Int.max_value() }
-  layout = try Layout(@tables, @grid.labels(shape, style, label_limit), @grid.columns.size, width)
+  layout = try Layout(@tables, @labels(shape, style, label_limit, width), @grid.columns.size, width)
   proof panels_are_enough(layout.panels, @grid.columns.size, width)
   proof mul_monotonic(fewest_panels(@grid.columns.size, width), layout.panels.size, @grid.rows.size)
   var lines = List<Text>()
@@ -131,14 +131,21 @@ fn Grid.new(picks: [Pick]) -> Grid {
   Grid { rank, rows: rows.slots(), columns: columns.slots() }
 }
 
-fn Grid.labels(self, shape: [Axis], style: Style, limit: Int) -> Labels {
+fn Excerpt.labels(self, shape: [Axis], style: Style, limit: Int, width: Count) -> Labels {
   var labels = Labels { rows: none, columns: none }
-  if shape.get(@rank - 2) is some(axis) and (style.numbers_rows or axes.has_labels(axis)) {
-    labels.rows = slot_labels(axis, @rows, rows_mark, limit)
+  if shape.get(@grid.rank - 1) is some(axis) and (style.numbers_columns or axes.has_labels(axis)) {
+    labels.columns = slot_labels(axis, @grid.columns, columns_mark, limit)
   }
 
-  if shape.get(@rank - 1) is some(axis) and (style.numbers_columns or axes.has_labels(axis)) {
-    labels.columns = slot_labels(axis, @columns, columns_mark, limit)
+  if shape.get(@grid.rank - 2) is some(axis) and (style.numbers_rows or axes.has_labels(axis)) {
+    // Every column has to fit beside the rows' labels, even one that takes over half the screen.
+    row_limit = if style.shortens_labels {
+      min(limit, tables.room_for_row_labels(@tables, labels, @grid.columns.size, width))
+    } else {
+      limit
+    }
+
+    labels.rows = slot_labels(axis, @grid.rows, rows_mark, row_limit)
   }
 
   labels

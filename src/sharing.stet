@@ -21,17 +21,20 @@ pub fn grow<E>(take start: List<Pick>, fits: fn([Pick]) -> Bool fails E) -> List
   claim if succeeds { includes(result, old start) }
 
   var picks = start
-
-  // An axis that becomes whole loses its marks, which may leave room for an end that had stopped.
-  // That can happen once for each axis.
-  for _ in 0..=picks.size {
+  loop {
+    decreases omitted_count(picks)
     invariant includes(picks, old start)
 
-    whole_at_first_stop = grow_in_rounds(edit picks, fits) else break
-    if whole_count(picks) == whole_at_first_stop { break }
-  }
+    spec before = picks
+    grow_in_rounds(edit picks, fits)
 
-  picks
+    // A wide cell can shorten the rows' labels, and an axis that becomes whole loses its marks.
+    // Either may leave room for an end that had stopped.
+    next = one_more(picks, fits) else return picks
+    proof fewer_are_omitted(picks, before)
+    proof fewer_are_omitted(next, picks)
+    picks = next
+  }
 }
 
 // The picks are of the same array as `fewer`, and show every index that those do.
@@ -43,26 +46,58 @@ pub spec fn includes(picks: [Pick], fewer: [Pick]) -> Bool {
   }
 }
 
-fn whole_count(picks: [Pick]) -> Int { picks.count(pick => pick.is_whole()) }
+spec fn omitted_count(picks: [Pick]) -> Int {
+  claim result >= 0
 
-// In each round, both ends of every axis get one more index, starting with the columns. An end
-// whose next index doesn't fit drops out, and the others go on. Returns how many axes were whole
-// when the first end dropped out, if one did.
-fn grow_in_rounds<E>(edit picks: List<Pick>, fits: fn([Pick]) -> Bool fails E) -> Int? fails E {
-  claim includes(picks, old picks)
+  last = picks.last() else return 0
+  omitted_count(picks[..picks.size - 1]) + last.size - last.count()
+}
 
-  var open = List<End>(), round = 0, whole_at_first_stop: Int? = none
-  for axis in reverse 0..picks.size {
-    open.extend([End { axis, side: :head }, End { axis, side: :tail }])
+proof fn fewer_are_omitted(picks: [Pick], fewer: [Pick]) {
+  require includes(picks, fewer)
+  claim omitted_count(picks) <= omitted_count(fewer)
+  claim if picks != fewer { omitted_count(picks) < omitted_count(fewer) }
+
+  last = picks.size - 1
+  if last >= 0 { fewer_are_omitted(picks[..last], fewer[..last]) }
+}
+
+// Lists the ends in the order of their turns, which start with the columns.
+fn ends(rank: Size) -> List<End> {
+  var all = List<End>()
+  for axis in reverse 0..rank {
+    all.extend([End { axis, side: :head }, End { axis, side: :tail }])
   }
 
+  all
+}
+
+// Returns the picks with one more index, at the first end that has room for it.
+fn one_more<E>(picks: [Pick], fits: fn([Pick]) -> Bool fails E) -> List<Pick>? fails E {
+  claim if succeeds and result is some(next) { includes(next, picks) and next != picks }
+
+  for end in ends(picks.size) {
+    pick = picks[end.axis]
+    next = grown(picks, [end], 1 + if end.side == :head { pick.head } else { pick.tail })
+    if next != picks and fits(next) { return next }
+  }
+
+  none
+}
+
+// In each round, both ends of every axis get one more index. An end whose next index doesn't fit
+// drops out, and the others go on.
+fn grow_in_rounds<E>(edit picks: List<Pick>, fits: fn([Pick]) -> Bool fails E) fails E {
+  claim includes(picks, old picks)
+
+  var open = ends(picks.size), round = 0
   loop {
     // Every pass moves on to a later round. Users are warned of a loop that might not end.
     decreases Int.max_value() - round
     invariant includes(picks, old picks)
 
     open.retain(end => not picks[end.axis].is_whole())
-    last_round = open.map(end => picks[end.axis].size).max() else return whole_at_first_stop
+    last_round = open.map(end => picks[end.axis].size).max() else return
 
     // The rounds in which every end fits are taken at once, since each try draws a screenful.
     round = last_passing(round, last_round, later => {
@@ -71,19 +106,14 @@ fn grow_in_rounds<E>(edit picks: List<Pick>, fits: fn([Pick]) -> Bool fails E) -
     })
 
     picks = grown(picks, open, round)
-    if round == last_round { return whole_at_first_stop }
+    if round == last_round { return }
     round += 1
     open.retain(end => {
       invariant includes(picks, old picks)
 
       next = grown(picks, [end], round)
       is_added = next == picks or fits(next)
-      if is_added {
-        picks = next
-      } else if whole_at_first_stop is none {
-        whole_at_first_stop = whole_count(picks)
-      }
-
+      if is_added { picks = next }
       is_added
     })
   }

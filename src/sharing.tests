@@ -21,6 +21,14 @@ test "one end goes on when the other is stuck" {
   expect picks == [Pick { size: 100, head: 2, tail: 88 }]
 }
 
+test "an end that stopped goes on if a later index makes room for it" {
+  picks = grow(starts([100, 100])[1], tried => {
+    tried[1].count() <= 10 and tried[0].count() <= if tried[1].count() < 10 { 3 } else { 20 }
+  })
+
+  expect counts(picks) == [20, 10]
+}
+
 test "a large screen takes few tries" {
   var tries = 0
   picks = grow(starts([Int.max_value()])[1], tried => {

@@ -38,6 +38,12 @@ pub fn Layout.new(tables: [Table], take labels: Labels, column_count: Size, widt
   Layout { labels, margin, columns, panels }
 }
 
+// Returns the width that the widest column leaves for the labels of the rows.
+pub fn room_for_row_labels(tables: [Table], labels: Labels, column_count: Size, width: Int) -> Int {
+  widths = shared_columns(tables, labels, column_count).map(column => column.width())
+  width - spacing - (widths.max() else 0)
+}
+
 // Makes each column wide enough for its label, and for its cells in all the tables, so that decimal
 // points line up from one table to the next.
 fn shared_columns(tables: [Table], labels: Labels, count: Size) -> List<Column> {

@@ -35,9 +35,9 @@ pub fn is_labeled(sample: Sample, axis: Int, look: Look) -> Bool {
   sample.labelings[axis] != :numbered or not is_dropped
 }
 
-pub fn label(sample: Sample, axis: Int, index: Int, look: Look) -> Text {
+pub fn label(sample: Sample, axis: Int, index: Int, look: Look, room: Int) -> Text {
   text = sample.label(axis, index)
-  limit = (sample.width - 2) / 2
+  limit = min((sample.width - 2) / 2, room)
   if look == :full or sample.labelings[axis] == :numbered or display_width(text) <= limit {
     return text
   }
@@ -62,18 +62,11 @@ pub fn drawing(sample: Sample, shown: [List<Int>], look: Look) -> List<Text>? {
   outer = max(rank - 2, 0)
   all = sample.shape().map(samples.up_to)
   slices = samples.product(shown[..outer])
-  rows: List<Int?> = if rank < 2 { [0] } else { samples.with_gaps(all[outer], shown[outer]) }
+  rows = places(sample, shown, rank - 2)
   if slices.size * rows.size > sample.height { return none }
 
-  // Each strip is one column of the output: its label, and then its cells in every slice.
-  columns: List<Int?> = if rank < 1 {
-    [0]
-  } else {
-    samples.with_gaps(all[rank - 1], shown[rank - 1])
-  }
-
-  strips = columns.map(column => strip(sample, slices, rows, column, look))
-  margin = margin_strip(sample, rows, look)
+  strips = column_strips(sample, shown, look)
+  margin = margin_strip(sample, rows, look, room_beside(sample, strips))
   panels = try wrapped(
     strips.map(each => display_width(each[0])),
     2,
@@ -111,6 +104,27 @@ pub fn drawing(sample: Sample, shown: [List<Int>], look: Look) -> List<Text>? {
   if lines.size <= sample.height { lines } else { none }
 }
 
+// Lists the rows or the columns, with a none for the gap.
+fn places(sample: Sample, shown: [List<Int>], axis: Int) -> List<Int?> {
+  if axis < 0 {
+    [0]
+  } else {
+    samples.with_gaps(samples.up_to(sample.shape()[axis]), shown[axis])
+  }
+}
+
+// Each strip is one column of the output: its label, and then its cells in every slice.
+pub fn column_strips(sample: Sample, shown: [List<Int>], look: Look) -> List<List<Text>> {
+  slices = samples.product(shown[..max(sample.rank - 2, 0)])
+  rows = places(sample, shown, sample.rank - 2)
+  places(sample, shown, sample.rank - 1).map(column => strip(sample, slices, rows, column, look))
+}
+
+// Returns the room for a row's label beside the widest strip.
+pub fn room_beside(sample: Sample, strips: [List<Text>]) -> Int {
+  sample.width - 2 - widest(strips.map(each => each[0]))
+}
+
 fn strip(
   sample: Sample,
   slices: [List<Int>],
@@ -126,7 +140,7 @@ fn strip(
   }))
 
   heading: Text = if is_labeled(sample, sample.rank - 1, look) {
-    column.map(x => label(sample, sample.rank - 1, x, look)) else "…"
+    column.map(x => label(sample, sample.rank - 1, x, look, sample.width)) else "…"
   } else {
     ""
   }
@@ -138,17 +152,18 @@ fn strip(
 }
 
 // Returns what each line of a panel starts with, beginning with the line of the columns' labels.
-fn margin_strip(sample: Sample, rows: [Int?], look: Look) -> List<Text> {
+fn margin_strip(sample: Sample, rows: [Int?], look: Look, room: Int) -> List<Text> {
   axis = sample.rank - 2
   if not is_labeled(sample, axis, look) { return List.filled(1 + rows.size, "") }
-  texts: List<Text> = [""] + rows.map(row => row.map(y => label(sample, axis, y, look)) else "⋮")
+  texts: List<Text> =
+    [""] + rows.map(row => row.map(y => label(sample, axis, y, look, room)) else "⋮")
   width = widest(texts)
   texts.map(text => unicode.pad_start(text, width) + "  ")
 }
 
 fn title(sample: Sample, slice: [Int], look: Look, panel: Int, panels: Int) -> List<Text>? {
   parts = List.filled_by(slice.size, axis => {
-    "{if axis == 0 { "[" } else { "" }}{label(sample, axis, slice[axis], look)},"
+    "{if axis == 0 { "[" } else { "" }}{label(sample, axis, slice[axis], look, sample.width)},"
   }) + [":,", ":]"]
 
   runs = try wrapped(parts.map(part => display_width(part)), 1, sample.width)

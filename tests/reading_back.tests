@@ -23,6 +23,7 @@ fn fields_of(line: Str) -> List<Field> {
 type Reader {
   sample: Sample,
   look: Look,
+  room_for_rows: Int,
   lines: List<Text>,
   at: Size = 0,
   points: Map<Int, Int> = Map(),
@@ -34,14 +35,18 @@ fn Reader.next(edit self) -> Text {
 }
 
 fn Reader.label_or(self, mark: Text, axis: Int, index: Int?) -> Text {
-  index.map(each => model.label(@sample, axis, each, @look)) else mark
+  room = if axis == @sample.rank - 2 { @room_for_rows } else { @sample.width }
+  index.map(each => model.label(@sample, axis, each, @look, room)) else mark
 }
 
 // Reads a title, and returns its last line.
 fn Reader.expect_title(edit self, slice: [Int]) -> Text {
   var parts: List<Text> = [@next()]
   while not parts[parts.size - 1].contains("]") { parts.push(@next()) }
-  labels = List.filled_by(slice.size, axis => model.label(@sample, axis, slice[axis], @look))
+  labels = List.filled_by(
+    slice.size,
+    axis => model.label(@sample, axis, slice[axis], @look, @sample.width),
+  )
   expect parts.join(" ").cut_text(" panel ").0 == "[{labels.join(", ")}, :, :]"
   parts[parts.size - 1]
 }
@@ -142,7 +147,8 @@ fn expect_faithful(sample: Sample) {
   columns = samples.with_gaps(all[sample.rank - 1], kept[sample.rank - 1])
   rows: List<Int?> = if sample.rank == 1 { [0] } else { samples.with_gaps(all[outer], kept[outer]) }
   shown = samples.product(kept[..outer])
-  var reader = Reader { sample, look, lines: view.lines }, omitted = 0
+  room_for_rows = model.room_beside(sample, model.column_strips(sample, kept, look))
+  var reader = Reader { sample, look, room_for_rows, lines: view.lines }, omitted = 0
   for slice in samples.product(all[..outer]) {
     if shown.has(slice) {
       reader.expect_omitted(replace(edit omitted, 0))

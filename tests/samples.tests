@@ -9,7 +9,7 @@ type Width = Int where 1 <= it <= 70
 type Height = Int where 1 <= it <= 45
 
 pub type Labeling = short | numbered | worded | wide | dated | blank
-pub type Numbers = decimals | mixed | digits | fractions | sparse
+pub type Numbers = decimals | mixed | digits | fractions | sparse | uneven
 
 pub data Sample {
   lengths: [Length; 5],
@@ -42,6 +42,7 @@ pub fn Sample.cell_parts(self, index: [Int]) -> (Text, Text) {
     :digits => ("{position % 10}", "")
     :fractions => ("", ".{position}")
     :sparse => (if position % 3 == Int(@seed) % 3 { "{position}" } else { "" }, "")
+    :uneven => ("{position}", if choice == 0 { ".{"3".repeat(@width / 2)}" } else { "" })
     :mixed => match choice % 8 {
       0 => ("-{position}", fraction)
       1 => ("{position}", "")
