@@ -208,3 +208,11 @@ test "the room that a mark gives up goes to more columns" {
   view = glance.show([5, 9], Screen { width: 18, height: 6 }, _ => ".5")
   expect view.lines[..2] == ["    0   1  …   8", "0  .5  .5  …  .5"]
 }
+
+test "a mark doesn't cost an array its corners" {
+  expect glance.show([3, 1000], Screen { width: 9, height: 3 }, _ => ".5").lines
+    == List.filled(3, ".5  …  .5")
+
+  expect glance.show([1000, 1], Screen { width: 2, height: 3 }, _ => ".5").lines
+    == [".5", "⋮", ".5"]
+}
