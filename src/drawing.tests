@@ -86,3 +86,31 @@ test "a narrow screen wraps a title, and leaves out remarks" {
     ⋮
     """
 }
+
+type Few = Int where 1 <= it <= 4
+
+const odd_texts: List<Text> = ["", ".5", "7", "-1.25"]
+
+// The search relies on this, since it starts from a few indexes and only adds more.
+test "leaving an index out never takes more room than showing it" (
+  sizes: [Few; 3],
+  rank: Few,
+  columns: [u8; 4],
+) {
+  (name, width) = (each(odd_texts), each(1..=12))
+  picks = sizes.first_items(rank).map(size => Pick.whole(size))
+  shape = picks.map(pick => Axis.labeled(List.filled(pick.size, name)))
+  var canvas = Canvas(shape, Screen { width, height: Int.max_value() })
+  whole = canvas.draw(picks, :full, index => odd_cell(index, columns)) else return
+  for axis, pick in picks {
+    if pick.size == 1 { continue }
+    for head in 0..pick.size {
+      var fewer = copy picks
+      fewer[axis] = Pick { size: pick.size, head, tail: pick.size - 1 - head }
+      expect canvas.draw(fewer, :full, index => odd_cell(index, columns)) is some(lines)
+        and lines.size <= whole.size
+    }
+  }
+}
+
+fn odd_cell(index: [Int], columns: [u8]) -> Text { odd_texts[columns[index[index.size - 1]] % 4] }
