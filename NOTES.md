@@ -21,6 +21,7 @@
 - If the whole array, or else its corners, won't fit otherwise, labels give way in this order: long ones are shortened, then the rows' index numbers are dropped, and then the columns'. Columns with no line of labels are never wrapped.
 - A label is shortened to about half the screen's width, and ends in `…`. A row's is shortened further if a column wouldn't fit beside it. It's never cut in or just after a word that has a digit. If that leaves nothing, it becomes its index, as in `#12`.
 - A cell's decimal point is its first `.` beside a digit. Without one, it's after the first run of digits, or at the end of a word such as `NaN`.
+- A mark takes no more room than the cells that it stands for. `⋮` is under the point in a column of cells such as `.5`, and is left out of the rows' labels if they're all blank.
 - A blank cell still takes a column, even at the end of a line, where its spaces aren't written.
 - Control characters in a cell or a label are shown as `�`, so color codes don't work there.
 - A run of omitted slices has one mark, even if it spans several axes. Its count, and a title's "panel 1 of 2", are left out if they don't fit on the line. So is a count that's too large for an Int.

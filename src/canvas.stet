@@ -112,7 +112,7 @@ fn Canvas.table<E>(edit self, slice: [Int], grid: Grid, format: fn([Int]) -> Tex
   Table { rows }
 }
 
-// The marks are cells like any other, so that they're given room and lined up in the same way.
+// The marks are cells too, so that they're lined up with the others.
 fn Canvas.row<E>(
   edit self,
   slice: [Int],
@@ -131,7 +131,7 @@ fn Canvas.row<E>(
     if slot is :index(y) and column_slot is :index(x) {
       row.push(@cell(cell_index(slice, y, x, grid.rank), format))
     } else {
-      row.push(Cell(mark(slot, column_slot)))
+      row.push(Cell.mark(mark(slot, column_slot)))
     }
   }
 

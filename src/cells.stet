@@ -2,7 +2,7 @@
 import unicode
 
 // One cell's text. `left` and `right` are its widths on screen before and from its decimal point.
-pub type Cell { pub readonly text: Text, left: Size, right: Size }
+pub type Cell { pub readonly text: Text, left: Size, right: Size, is_mark: Bool = false }
 
 pub fn Cell.new(formatted: Str) -> Cell {
   claim result.text == printable(formatted)
@@ -13,6 +13,13 @@ pub fn Cell.new(formatted: Str) -> Cell {
 
   // The right isn't measured by itself, since an emoji that starts with a digit can span the point.
   Cell { text, left, right: unicode.display_width(text) - left }
+}
+
+// A mark for omitted cells, one column wide. It asks for no room, and uses what the cells have.
+pub fn Cell.mark(text: Str) -> Cell {
+  claim result.text == text
+
+  Cell { text, left: 0, right: 0, is_mark: true }
 }
 
 // Replaces each character that could start a new line or move the cursor, since the width of text
@@ -78,7 +85,14 @@ pub fn Column.aligned(self, cell: Cell) -> Text {
 
   // Only spaces are added, and nothing is taken away.
   claim result.contains(cell.text)
-  claim result == " ".repeat(@left - cell.left) + cell.text + " ".repeat(@right - cell.right)
+  claim cell.is_mark
+    or result == " ".repeat(@left - cell.left) + cell.text + " ".repeat(@right - cell.right)
+
+  // A mark stands just before the point, or under it in a column of cells such as ".5".
+  if cell.is_mark {
+    before = max(@left - 1, 0)
+    return " ".repeat(before) + cell.text + " ".repeat(@width() - before - 1)
+  }
 
   " ".repeat(@left - cell.left) + cell.text + " ".repeat(@right - cell.right)
 }

@@ -145,7 +145,12 @@ fn Excerpt.labels(self, shape: [Axis], style: Style, limit: Int, width: Count) -
       limit
     }
 
-    labels.rows = slot_labels(axis, @grid.rows, rows_mark, row_limit)
+    // Blank labels have no room for a mark, but the rest of its line is all marks.
+    has_room = @grid.rows.any(slot => {
+      slot is :index(index) and unicode.display_width(axes.label(axis, index, row_limit)) > 0
+    })
+
+    labels.rows = slot_labels(axis, @grid.rows, if has_room { rows_mark } else { "" }, row_limit)
   }
 
   labels

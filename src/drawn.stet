@@ -107,7 +107,7 @@ spec fn is_at<E>(
     cell_index(slice, y, x, rank) returns _
       and is_cell_of(cell, cell_index(slice, y, x, rank), format)
   } else {
-    Cell(mark(row, column)) returns _ and identical(Cell(mark(row, column)), cell)
+    identical(Cell.mark(mark(row, column)), cell)
   }
 }
 

@@ -28,8 +28,7 @@ pub fn grow<E>(take start: List<Pick>, fits: fn([Pick]) -> Bool fails E) -> List
     spec before = picks
     grow_in_rounds(edit picks, fits)
 
-    // A wide cell can shorten the rows' labels, and an axis that becomes whole loses its marks.
-    // Either may leave room for an end that had stopped.
+    // A wide cell can shorten the rows' labels, which may leave room for an end that had stopped.
     next = one_more(picks, fits) else return picks
     proof fewer_are_omitted(picks, before)
     proof fewer_are_omitted(next, picks)

@@ -145,11 +145,20 @@ fn strip(
     ""
   }
 
+  // The marks have no say in the width, and go as near the point as it lets them.
   right = widest(parts.map(part => part.1))
-  texts = [heading] + parts.map(part => part.0 + unicode.pad_end(part.1, right))
-  width = max(widest(texts), 1)
+  left = widest(parts.map(part => if is_mark(part.0) { "" } else { part.0 }))
+  width = max(max(left + right, display_width(heading)), 1)
+  texts = [heading] + parts.map(part => if is_mark(part.0) and width == right {
+    unicode.pad_end(part.0, right)
+  } else {
+    part.0 + unicode.pad_end(part.1, right)
+  })
+
   texts.map(text => unicode.pad_start(text, width))
 }
+
+pub fn is_mark(text: Str) -> Bool { text == "…" or text == "⋮" or text == "⋱" }
 
 // Returns what each line of a panel starts with, beginning with the line of the columns' labels.
 fn margin_strip(sample: Sample, rows: [Int?], look: Look, room: Int) -> List<Text> {
@@ -157,6 +166,7 @@ fn margin_strip(sample: Sample, rows: [Int?], look: Look, room: Int) -> List<Tex
   if not is_labeled(sample, axis, look) { return List.filled(1 + rows.size, "") }
   texts: List<Text> =
     [""] + rows.map(row => row.map(y => label(sample, axis, y, look, room)) else "⋮")
+  if texts.all(text => text == "" or text == "⋮") { return texts.map(_ => "  ") }
   width = widest(texts)
   texts.map(text => unicode.pad_start(text, width) + "  ")
 }

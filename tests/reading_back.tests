@@ -24,6 +24,7 @@ type Reader {
   sample: Sample,
   look: Look,
   room_for_rows: Int,
+  flush_left: List<Int?>,  // The columns that have no room before their points.
   lines: List<Text>,
   at: Size = 0,
   points: Map<Int, Int> = Map(),
@@ -92,7 +93,7 @@ fn Reader.expect_panel(edit self, slice: [Int], rows: [Int?], remaining: [Int?])
 
   for row in rows {
     var fields = fields_of(@next())
-    if model.is_labeled(@sample, rank - 2, @look) and not @label_or("⋮", rank - 2, row).is_empty() {
+    if model.is_labeled(@sample, rank - 2, @look) and @sample.labelings[rank - 2] != :blank {
       expect fields.remove(0).text == @label_or("⋮", rank - 2, row)
     }
 
@@ -109,6 +110,12 @@ fn Reader.expect_panel(edit self, slice: [Int], rows: [Int?], remaining: [Int?])
       expect field.text == whole + fraction
       if has_header {
         expect field.end <= header[at].end and (at == 0 or field.end > header[at - 1].end)
+      }
+
+      // A mark is under the point if there's no room before it.
+      if model.is_mark(whole) and @flush_left.has(column) {
+        expect @points.get_or_insert(column else -1, field.end - 1) == field.end - 1
+        continue
       }
 
       point = field.end - unicode.display_width(fraction)
@@ -147,8 +154,13 @@ fn expect_faithful(sample: Sample) {
   columns = samples.with_gaps(all[sample.rank - 1], kept[sample.rank - 1])
   rows: List<Int?> = if sample.rank == 1 { [0] } else { samples.with_gaps(all[outer], kept[outer]) }
   shown = samples.product(kept[..outer])
-  room_for_rows = model.room_beside(sample, model.column_strips(sample, kept, look))
-  var reader = Reader { sample, look, room_for_rows, lines: view.lines }, omitted = 0
+  strips = model.column_strips(sample, kept, look)
+  room_for_rows = model.room_beside(sample, strips)
+  flush_left = samples.up_to(columns.size)
+    .filter(at => strips[at][1..].any(cell => cell.starts_with(".")))
+    .map(at => columns[at])
+
+  var reader = Reader { sample, look, room_for_rows, flush_left, lines: view.lines }, omitted = 0
   for slice in samples.product(all[..outer]) {
     if shown.has(slice) {
       reader.expect_omitted(replace(edit omitted, 0))

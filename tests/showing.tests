@@ -204,7 +204,7 @@ test "cells that are emoji with a digit in them fit as any others do" {
   expect view.lines == [" 0   1", "{keycap}  {keycap}", "", " 2", keycap]
 }
 
-test "the room that a mark gives up goes to more columns" {
+test "a mark for rows takes no room from the columns" {
   view = glance.show([5, 9], Screen { width: 18, height: 6 }, _ => ".5")
   expect view.lines[..2] == ["    0   1  …   8", "0  .5  .5  …  .5"]
 }

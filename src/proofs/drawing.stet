@@ -226,13 +226,8 @@ proof fn mark_is_written<E>(
       prove is_table_of(excerpt.tables[at], :shown(slice), grid, format)
       cell = excerpt.tables[at].rows[y][x]
       prove is_at(cell, slice, grid.rows[y], grid.columns[x], grid.rank, format)
-      prove marks_are_printable
       prove cell.text == if axis == rank - 1 { columns_mark } else { rows_mark }
       prove is_on_a_line(cell.text, lines)
     }
   }
 }
-
-// The build works this out, since a proof can't run the loop in `printable`.
-const marks_are_printable: Bool =
-  cells.printable(columns_mark) == columns_mark and cells.printable(rows_mark) == rows_mark
