@@ -75,3 +75,9 @@ test "a padded cell is as wide as its column, however its characters join" {
     }
   }
 }
+
+test "points line up in any script, with grouped digits, and after an abbreviation" {
+  expect in_one_column(["१२.५", "३.१२५"]) == ["१२.५  ", " ३.१२५"]
+  expect in_one_column(["1 200", "1 200.5", "35"]) == ["1 200  ", "1 200.5", "   35  "]
+  expect in_one_column(["Rs.12.50", "Rs.1,200.50"]) == ["   Rs.12.50", "Rs.1,200.50"]
+}
