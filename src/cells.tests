@@ -81,3 +81,29 @@ test "points line up in any script, with grouped digits, and after an abbreviati
   expect in_one_column(["1 200", "1 200.5", "35"]) == ["1 200  ", "1 200.5", "   35  "]
   expect in_one_column(["Rs.12.50", "Rs.1,200.50"]) == ["   Rs.12.50", "Rs.1,200.50"]
 }
+
+// The number is built from its parts, so the place of its point is known.
+test "the point is found after a number's units, however the number is written" (units: u32) {
+  zero = each('0', '٠', '०', '０')
+  separator = each("", ",", " ", "\u{a0}", "\u{2009}", "\u{202f}", "'", "’", "_", "٬")
+  whole = in_script(Int(units).with_commas(), zero).replace(",", separator)
+  for prefix in ["", "-", "$", "円", "Rs.", "रु.", "ca. "] {
+    for rest in ["", ".", ".5", ".125 kg", " kg", " km2", "e-7", "%"] {
+      expect decimal_point(prefix + whole + in_script(rest, zero)) == prefix.size + whole.size
+    }
+  }
+
+  for prefix in ["", "-", "$", "p < "] {
+    expect decimal_point(prefix + in_script(".{units}", zero)) == prefix.size
+  }
+}
+
+fn in_script(text: Str, zero: Char) -> Text {
+  var written = ""
+  for char in text.chars {
+    code = if char.to_digit(10) is some(digit) { Int(zero) + Int(digit) } else { Int(char) }
+    written.push_char(Char.of(u32(code)) else panic("a script's digits are in a row"))
+  }
+
+  written
+}
