@@ -20,7 +20,7 @@
 - Columns take their turns even when that opens another panel, so a large matrix may be both wrapped and elided.
 - If the whole array, or else its corners, won't fit otherwise, labels give way in this order: long ones are shortened, then the rows' index numbers are dropped, and then the columns'. Columns with no line of labels are never wrapped.
 - A label is shortened to about half the screen's width, and ends in `…`. A row's is shortened further if a column wouldn't fit beside it. It's never cut in or just after a word that has a digit. If that leaves nothing, it becomes its index, as in `#12`.
-- A cell's decimal point is its first `.` beside a digit. Without one, it's after the first run of digits, or at the end of a word such as `NaN`.
+- A cell's decimal point is its first `.` beside a digit of any script, unless it follows a letter, as in `Rs.12`. Without one, it's after the first run of digits, or at the end of a word such as `NaN`. A run goes on past a comma, and past a space, an apostrophe or `_` that has just three digits after it.
 - A mark takes no more room than the cells that it stands for. `⋮` is under the point in a column of cells such as `.5`, and is left out of the rows' labels if they're all blank.
 - A blank cell still takes a column, even at the end of a line, where its spaces aren't written.
 - Control characters in a cell or a label are shown as `�`, so color codes don't work there.

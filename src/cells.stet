@@ -45,16 +45,43 @@ pub spec fn is_printable(text: Str) -> Bool {
 // Returns the offset of the decimal point, or of where it would be. That's after the digits in
 // "1,200 kg" or "1e-7", and at the end of a word such as "NaN".
 fn decimal_point(text: Str) -> Size {
-  for at, byte in text.bytes {
-    if byte == '.' and (is_digit_at(text, at - 1) or is_digit_at(text, at + 1)) { return at }
+  chars = text.char_list()
+  chars[..chars_before_point(chars)].sum(char => char.utf8_size())
+}
+
+fn chars_before_point(chars: [Char]) -> Size {
+  for at, char in chars {
+    if char != '.' { continue }
+    if is_digit_at(chars, at - 1) { return at }
+
+    // The "." in "Rs.12" belongs to the word.
+    if is_digit_at(chars, at + 1) and not is_letter_at(chars, at - 1) { return at }
   }
 
-  var end = text.bytes.find_where(byte => byte.is_digit()) else return text.size
-  while is_digit_at(text, end) or (text.get(end) == ',' and is_digit_at(text, end + 1)) { end += 1 }
+  var end = chars.find_where(unicode.is_digit) else return chars.size
+  while end < chars.size and (is_digit_at(chars, end) or groups_digits(chars, end)) { end += 1 }
   end
 }
 
-fn is_digit_at(text: Str, at: Int) -> Bool { text.get(at) is some(byte) and byte.is_digit() }
+// A space may also part two numbers, so these only group digits if just three follow.
+const separators: List<Char> = [' ', '\u{a0}', '\u{2009}', '\u{202f}', '\'', '’', '_', '\u{66c}']
+
+fn groups_digits(chars: [Char], at: Size) -> Bool {
+  if chars[at] == ',' { return is_digit_at(chars, at + 1) }
+  separators.has(chars[at])
+    and [1, 2, 3].all(ahead => is_digit_at(chars, at + ahead))
+    and not is_digit_at(chars, at + 4)
+}
+
+fn is_digit_at(chars: [Char], at: Int) -> Bool {
+  chars.get(at) is some(char) and unicode.is_digit(char)
+}
+
+// An accent or a vowel sign counts as part of its letter.
+fn is_letter_at(chars: [Char], at: Int) -> Bool {
+  char = chars.get(at) else return false
+  unicode.is_letter(char) or unicode.category(char) is :nonspacing_mark | :spacing_mark
+}
 
 // The room that a column needs on each side of its decimal points.
 pub data Column { left: Size = 0, right: Size = 0 }

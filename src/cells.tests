@@ -5,6 +5,8 @@ test decimal_point {
   "42"        => 2
   "1,200 kg"  => 5
   "1, 2"      => 1
+  "3 25"      => 1
+  "3 2027"    => 1
   "1e-7"      => 1
   "1.5e-7"    => 1
   "1 200.5"   => 5
