@@ -216,3 +216,9 @@ test "a mark doesn't cost an array its corners" {
   expect glance.show([1000, 1], Screen { width: 2, height: 3 }, _ => ".5").lines
     == [".5", "⋮", ".5"]
 }
+
+test "a screen with no width costs no cells, however tall it is" {
+  screen = Screen { width: 0, height: Int.max_value() }
+  view = glance.show([1_000_000, 1_000_000], screen, _ => panic("no cell could be shown"))
+  expect view.lines.is_empty() and not view.is_whole
+}
