@@ -133,7 +133,9 @@ test "so it does on any screen, and only cells and labels near the ends are aske
   cell_width: u8,
 ) {
   sizes = lengths[..rank].map(length => [1, 3, 40, 1_000_000, Int.max_value()][length % 5])
-  screenful = (width / 3 + 1) * height
+  var in_a_line = 0
+  while List.filled(in_a_line + 1, "7").join("  ").size <= width { in_a_line += 1 }
+  screenful = in_a_line * height
   shape = sizes.map(size => Axis.labeled_by(size, near_an_end(_, size, screenful)))
   var seen = Set<List<Int>>()
   _ = glance.show_labeled(shape, Screen { width, height }, index => {
