@@ -47,10 +47,11 @@ pub fn Canvas.draw<E>(
 // keeps a huge array from being formatted.
 fn might_fit(picks: [Pick], screen: Screen) -> Bool {
   claim if has_cells(picks) {
-    result == (fewest_lines(picks, screen.width) <= screen.height)
+    result == (screen.width > 0 and fewest_lines(picks, screen.width) <= screen.height)
   }
 
-  most_in_a_line = screen.width / (1 + tables.spacing) + 1
+  if screen.width == 0 { return false }
+  most_in_a_line = screen.width.ceil_div(1 + tables.spacing)
   var lines = 1
   for axis, pick in picks {
     invariant if axis < picks.size {

@@ -42,6 +42,7 @@ data Excerpt { grid: Grid, entries: List<Entry>, tables: List<Table> }
 // Draws an excerpt on as many lines as it takes. Returns none if it can't be laid out in `width`.
 fn Excerpt.lines(self, shape: [Axis], style: Style, width: Count) -> List<Text>? {
   claim if result is some(lines) { @is_written_in(lines, @entries.size) }
+  claim if result is not none and @grid.columns.size > 0 { width > 0 }
   claim if result is some(lines) and @is_regular() {
     lines.size
       >= @entries.count(entry => entry is :shown(_))

@@ -152,5 +152,5 @@ spec fn fewest_lines(picks: [Pick], width: Int) -> Int {
 
 // A column takes one place at least, and the spacing before the next.
 spec fn fewest_panels(columns: Int, width: Int) -> Int {
-  columns.ceil_div(max(width, 0) / (1 + tables.spacing) + 1)
+  columns.ceil_div(max(width, 1).ceil_div(1 + tables.spacing))
 }

@@ -7,7 +7,7 @@ proof fn panels_are_enough(panels: [Run], columns: Int, width: Count) {
     (1 + tables.spacing) * (panel.end - panel.start) - tables.spacing <= width
   }
 
-  claim columns <= panels.size * (width / (1 + tables.spacing) + 1)
+  claim columns <= panels.size * width.ceil_div(1 + tables.spacing)
   claim fewest_panels(columns, width) <= panels.size
 
   last = panels.size - 1
@@ -34,7 +34,9 @@ proof fn takes_fewest_lines<E>(
   spec shown = excerpt.entries.count(entry => entry is :shown(_))
   spec panels = fewest_panels(excerpt.grid.columns.size, width)
   claim if excerpt.is_of(picks, format) {
-    excerpt.is_regular() and shown * (excerpt.grid.rows.size * panels) >= fewest_lines(picks, width)
+    excerpt.grid.columns.size > 0
+      and excerpt.is_regular()
+      and shown * (excerpt.grid.rows.size * panels) >= fewest_lines(picks, width)
   }
 
   if excerpt.is_of(picks, format) {
@@ -67,14 +69,14 @@ proof fn fewer_lines_never_fit<E>(
   screen: Screen,
   format: fn([Int]) -> Text fails E,
 ) {
-  claim if fewest_lines(picks, screen.width) > screen.height {
+  claim if screen.width == 0 or fewest_lines(picks, screen.width) > screen.height {
     not fits(shape, picks, style, screen, format)
   }
 
   prove every excerpt: Excerpt {
     if excerpt.is_of(picks, format)
         and excerpt.lines(shape, style, screen.width) returns some(drawn) {
-      drawn.size >= fewest_lines(picks, screen.width)
+      screen.width > 0 and drawn.size >= fewest_lines(picks, screen.width)
     }
   } by {
     takes_fewest_lines(excerpt, picks, screen.width, format)
