@@ -2,9 +2,12 @@
 
 ## Open questions about the spec
 - **When does an array "fit"?** Here, when all its cells fit in the layout that README.md shows, with panels, and with labels shortened and index numbers dropped if need be. Labels that the caller gave, and slices' titles, count as part of the array.
+- **Should labels shrink further to keep an array whole?** Here they keep up to half the screen, unless a column wouldn't fit beside them at all. So with few lines, a wider screen can show less. Four columns labeled with dates are whole at 21 by 2, as `#0` to `#3`, but at 22 by 2 a date fits and only one column is shown. The alternative is to give up any label, on any screen, before a cell.
+- **May two shortened labels look the same?** Here they may: at 24 by 2, "temperature min" and "temperature max" are both `temperatur…`. The alternative is to show their indexes, or to cut their middles.
 - **What if there's no room for all the corners?** Each outer axis doubles the slices that they take, so five long axes need more than 24 lines. Then the view starts from the first cell, and adds the far end of each axis that it can, columns first. If the first cell doesn't fit, it starts from the last. If neither does, the output is a lone `…`, and every index is reported as omitted.
 - **What if the screen has no room even for a mark?** On a screen with no width or no height, "never exceeds" wins over "every omission is marked". No lines are returned, and the omitted ranges cover the array.
-- **Is a decimal comma a decimal point?** Not here. A comma between digits is taken to group them.
+- **Is a decimal comma a decimal point?** Not here. A comma between digits is taken to group them, so `1,5` and `12,25` line up at their ends, and `1.200,5` at its dot. `1,200` could be read either way, so the alternative is for the caller to name the point.
+- **Which point counts in a cell with two numbers?** Here, the first that's written. So `12 ± 0.3` lines up the point of its error with that of the value in `12.5 ± 0.3`. Taking the first number would suit those, but not `x1=2.5` or `1:02:03.5`.
 
 ## Rules that must always hold
 1. The output is never wider or taller than my screen.

@@ -78,16 +78,16 @@ demo/main.stet shows four more arrays. Build it with `stet build demo/main.stet 
 
 A negative size, width or height is a caller's mistake, and panics. NOTES.md has the rules for cramped screens and odd cells.
 
-The time depends on the screen, and not on how long the axes are. A million by a million takes under 1 ms at 80 by 24, 13 ms at 300 by 100, and a second at 2,000 by 1,000. It does grow with the square of the number of dimensions, from 6 ms for a hundred to a second for a thousand.
+The time depends on the screen, and not on how long the axes are. A million by a million takes under 1 ms at 80 by 24, 13 ms at 300 by 100, and a second at 2,000 by 1,000. It does grow with the square of the number of dimensions, from 10 ms for a hundred to two seconds for a thousand.
 
 ## What's proved and what's tested
 **Proved of `show` and `show_labeled`,** for every shape and screen:
 - The lines never exceed the width or the height, as `unicode.display_width` counts. This holds because every layout is measured, on every call, before it's accepted.
 - If the package's drawing of the whole array fits, with labels shortened and index numbers dropped if need be, the array is shown whole. If the drawing of its corners fits, they're shown. That the drawing wastes no room, and is refused only when the screen is too narrow for it, is only tested.
-- Every cell outside the omitted ranges is on one of the lines, in full, so every slice that's shown has all the same rows and columns. "In full" means as `format` gave it, with `�` for control characters, and apart from spaces at its end. That it stands under its own labels is only tested.
+- The text of every cell outside the omitted ranges is somewhere on the lines, in full. "In full" means as `format` gave it, with `�` for control characters, and apart from spaces at its end. An equal value or a longer number would count too, so it's only tested that each cell has a place of its own, under its own labels, in every slice.
 - The lines are the drawing of just those cells, so an omitted cell has no part in them. If no cell is shown of an array that has some, they're a lone `…`, or nothing on a screen with no room for that.
 - Each omitted range holds some indexes of its axis, and `is_whole` says whether there are none. A single value has no ranges, and is on its line if `is_whole` says so.
-- Each omitted range has its mark, `…` or `⋮`, on one of the lines, unless the output is that lone `…` or nothing. That the mark stands in the gap is only tested.
+- Each omitted range has its mark, `…` or `⋮`, on one of the lines, unless the output is that lone `…` or nothing. Another range's mark or a shortened label would count too, so it's only tested that each gap has its own.
 
 src/promises.stet has the exact words.
 
@@ -103,9 +103,11 @@ src/promises.stet has the exact words.
 - Those about cells take `format` to depend only on the index. They say nothing of one that changes a variable or uses a port.
 - They're checked for the formatting functions that this project passes. If a claim of yours relies on them, `stet prove` checks them again for yours, which took about a minute the first time that we tried it.
 
-**Only tested,** on examples and on generated arrays of up to five dimensions. Those have numbered axes, and short, long, wide and blank labels. Their cells are decimals, integers, negative numbers, `NaN`, wide characters and blanks.
+**Only tested,** on examples and on generated arrays of up to five dimensions. Those have numbered axes, and short, long, wide and blank labels. Their cells are decimals, integers, negative numbers, `NaN`, wide characters, blanks, and numbers wider than half the screen.
 - No further index would fit at either end of any axis, and labels give way in the order that NOTES.md gives. The lines are compared with those of a separate, plain drawing in tests/model.tests.
 - Decimal points line up across slices, every number is under its own labels, every mark is in its gap, and the counts in "98 slices omitted" and "panel 1 of 2" are right. The tests also read the output back to check these.
+- Given enough lines, a long label never keeps a cell off the screen, and a mark never takes more room than the cells that it stands for.
+- The decimal point is found in digits of other scripts, in grouped digits, and after a prefix such as `Rs.`.
 - A shortened label is never cut in or just after a word with a digit.
 - No cell or label can start a new line or move the cursor.
 - `format` is called at most once for a cell, only near the ends of the axes, and for no more than a screenful of cells for each axis and one more.
