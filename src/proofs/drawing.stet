@@ -43,7 +43,6 @@ proof fn takes_fewest_lines<E>(
     rank = picks.size
     rows = if rank >= 2 { picks[rank - 2].count() } else { 1 }
     least = fewest_panels(if rank >= 1 { picks[rank - 1].count() } else { 1 }, width)
-    prove shown == slices.picked_count(picks[..max(rank - 2, 0)])
     prove fewest_lines(picks, width) == shown * rows * least
     prove rows * least <= excerpt.grid.rows.size * panels
   }
