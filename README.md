@@ -106,7 +106,7 @@ src/promises.stet has the exact words.
 **Only tested,** on examples and on generated arrays of up to five dimensions. Those have numbered axes, and short, long, wide and blank labels. Their cells are decimals, integers, negative numbers, `NaN`, wide characters, blanks, and numbers wider than half the screen.
 - No further index would fit at either end of any axis, and labels give way in the order that NOTES.md gives. The lines are compared with those of a separate, plain drawing in tests/model.tests.
 - Decimal points line up across slices, every number is under its own labels, every mark is in its gap, and the counts in "98 slices omitted" and "panel 1 of 2" are right. The tests also read the output back to check these.
-- Given enough lines, a long label never keeps a cell off the screen, and a mark never takes more room than the cells that it stands for.
+- Given enough lines, a cell that fits beside a label as short as `#9` is shown, however long the labels are. A mark never takes more room than the cells that it stands for.
 - The decimal point is found in digits of other scripts, in grouped digits, and after a prefix such as `Rs.`.
 - A shortened label is never cut in or just after a word with a digit.
 - No cell or label can start a new line or move the cursor.
