@@ -107,3 +107,57 @@ test "a row's label gives up more than half the screen if a number needs it" {
            Peru    267,603,248,655
     """
 }
+
+fn glimpse(shape: [Axis], width: Int, height: Int) -> Text {
+  "{glance.show_labeled(shape, Screen { width, height }, _ => "1.5")}"
+}
+
+test "rows whose labels start alike keep their ends" {
+  places = ["front desk", "restaurant", "pool"]
+  questions = places.map(place => "How satisfied were you with the service at the {place}")
+  expect glimpse([Axis.labeled(questions), Axis.labeled(["mean", "median"])], 50, 24) == """
+                              mean  median
+    …rvice at the front desk   1.5     1.5
+    …rvice at the restaurant   1.5     1.5
+    …the service at the pool   1.5     1.5
+    """
+}
+
+test "so do columns, unless they were given the same text" {
+  expect glimpse([Axis.labeled(["temperature min", "temperature max"])], 24, 2) == """
+    …rature min  …rature max
+            1.5          1.5
+    """
+
+  expect glimpse([Axis.labeled(["temperature min", "temperature min"])], 24, 2) == """
+    temperatur…  temperatur…
+            1.5          1.5
+    """
+}
+
+test "so do the titles of slices" {
+  sensors = Axis.labeled(["temperature sensor north wall", "temperature sensor south wall"])
+  expect glimpse([sensors, Axis.numbered(1), Axis.numbered(2)], 30, 24) == """
+    […or north wall, :, :]
+         0    1
+    0  1.5  1.5
+    […or south wall, :, :]
+         0    1
+    0  1.5  1.5
+    """
+}
+
+test "labels that start and end alike become their indexes, and the others stay" {
+  rows = Axis.labeled([
+    "temperature of the north wall inside",
+    "temperature of the south wall inside",
+    "humidity in the cellar",
+  ])
+
+  expect glimpse([rows, Axis.labeled(["a"])], 20, 24) == """
+                 a
+           #0  1.5
+           #1  1.5
+    humidity…  1.5
+    """
+}
