@@ -103,11 +103,11 @@ src/promises.stet has the exact words.
 - Those about cells take `format` to depend only on the index. They say nothing of one that changes a variable or uses a port.
 - They're checked for the formatting functions that this project passes. If a claim of yours relies on them, `stet prove` checks them again for yours, which took about a minute the first time that we tried it.
 
-**Only tested,** on examples and on generated arrays of up to five dimensions. Those have numbered axes, and short, long, wide and blank labels. Their cells are decimals, integers, negative numbers, `NaN`, wide characters, blanks, and numbers wider than half the screen.
+**Only tested,** on examples and on generated arrays of up to five dimensions. Those have numbered axes, and short, long, wide, similar and blank labels. Their cells are decimals, integers, negative numbers, `NaN`, wide characters, blanks, and numbers wider than half the screen.
 - No further index would fit at either end of any axis, and labels give way in the order that NOTES.md gives. The lines are compared with those of a separate, plain drawing in tests/model.tests.
 - Decimal points line up across slices, every number is under its own labels, every mark is in its gap, and the counts in "98 slices omitted" and "panel 1 of 2" are right. The tests also read the output back to check these.
 - Given enough lines, a cell that fits beside a label as short as `#9` is shown, however long the labels are. A mark never takes more room than the cells that it stands for.
 - The decimal point is found in digits of other scripts, in grouped digits, and after a prefix such as `Rs.`.
-- A shortened label is never cut in or just after a word with a digit.
+- A shortened label is never cut in a word with a digit, or next to one that it keeps. Shortening never makes two different labels of an axis look the same, in rows, columns or titles.
 - No cell or label can start a new line or move the cursor.
 - `format` is called at most once for a cell, only near the ends of the axes, and for no more than a screenful of cells for each axis and one more.

@@ -1,7 +1,7 @@
 // An array's axes, and the labels of their indexes.
 import unicode
 import ./cells
-import ./picks { Count }
+import ./picks { Count, Side }
 
 type Labeling = numbered | listed(List<Text>) | computed(fn(Int) -> Text)
 
@@ -22,34 +22,108 @@ pub fn Axis.labeled_by(size: Count, take label: fn(Int) -> Text) -> Axis {
 
 pub fn has_labels(axis: Axis) -> Bool { axis.labeling is not :numbered }
 
-// Returns the label of an index. One that's wider than `limit` is shortened, if it can be.
-pub fn label(axis: Axis, index: Int, limit: Int) -> Text {
-  require 0 <= index < axis.size
+// Returns the labels of the indexes that are shown together, which may repeat. One that's wider
+// than `limit` is shortened if it can be, but never so that it looks like a different one.
+pub fn labels(axis: Axis, indexes: [Int], limit: Int) -> List<Text> {
+  require indexes.all(index => 0 <= index < axis.size)
 
-  text = match axis.labeling {
-    :numbered => return "{index}"
-    :listed(labels) => cells.printable(labels[index])
-    :computed(compute) => cells.printable(compute(index))
+  if not has_labels(axis) { return indexes.map(index => "{index}") }
+  var all = indexes.map(index => Label(index, given_text(axis, index), limit, :head))
+  if all.any(label => label.is_shortened) { keep_apart(edit all, limit) }
+  all.map(label => label.shown)
+}
+
+fn given_text(axis: Axis, index: Int) -> Text {
+  match axis.labeling {
+    :numbered => "{index}"
+    :listed(texts) => texts[index]
+    :computed(compute) => compute(index)
+  }
+}
+
+type Label { index: Int, given: Text, shown: Text, is_shortened: Bool }
+
+// Keeps one side of a text that's wider than `limit`.
+fn Label.new(index: Int, take given: Text, limit: Int, side: Side) -> Label {
+  full = cells.printable(given)
+  width = unicode.display_width(full)
+  if width > limit {
+    kept = if side == :head { start_of(full, limit) } else { end_of(full, limit) }
+    short = kept else index_label(index)
+    if unicode.display_width(short) < width {
+      return Label { index, given, shown: short, is_shortened: true }
+    }
   }
 
-  width = unicode.display_width(text)
-  if width <= limit { return text }
-  short = abbreviated(text, limit) else "#{index}"
-  if unicode.display_width(short) < width { short } else { text }
+  Label { index, given, shown: full, is_shortened: false }
+}
+
+fn index_label(index: Int) -> Text { "#{index}" }
+
+// Labels that could be taken for each other keep their ends, or failing that become their indexes.
+fn keep_apart(edit all: List<Label>, limit: Int) {
+  for at in confused(all, by_appearance(all)) {
+    if all[at].is_shortened { all[at] = Label(all[at].index, all[at].given, limit, :tail) }
+  }
+
+  var groups = by_appearance(all), pending = confused(all, groups)
+  while pending.pop() is some(at) {
+    decreases (groups.size, pending.size)
+
+    all[at].shown = index_label(all[at].index)
+
+    // The caller may have given another label just that text.
+    alike = groups.swap_remove(all[at].shown) else continue
+    pending.extend(alike.filter(other => all[other].given != all[at].given))
+  }
+}
+
+// Groups the positions of the labels that look the same. Padding hides the spaces around a label,
+// and an accent looks the same however it's encoded.
+fn by_appearance(all: [Label]) -> Map<Text, List<Size>> {
+  var groups = Map<Text, List<Size>>()
+  for at, label in all {
+    groups.get_or_insert(unicode.nfc(unicode.trim(label.shown)), []).push(at)
+  }
+
+  groups
+}
+
+// Lists the positions in each group that has different texts, unless they're all there in full.
+fn confused(all: [Label], groups: Map<Text, List<Size>>) -> List<Size> {
+  var positions = List<Size>()
+  for _, group in groups {
+    has_different = group.any(at => all[at].given != all[group[0]].given)
+    if has_different and group.any(at => all[at].is_shortened) { positions.extend(group) }
+  }
+
+  positions
 }
 
 // Cuts text to a width, or returns none if nothing would be left. What's kept never ends in a word
 // with a digit, since that could be part of a longer number, such as "1 200 000".
-fn abbreviated(text: Str, limit: Int) -> Text? {
-  start = unicode.truncate(text, max(limit - 1, 0), ellipsis: "")
-  kept = start.split(' ').list()
+fn start_of(text: Str, limit: Int) -> Text? {
+  kept = unicode.truncate(text, max(limit - 1, 0), ellipsis: "").split(' ').list()
   words = text.split(' ').list()
   for at, part in reverse kept {
-    // The whole word is looked at, since its digits may be in the part that was cut off.
-    if not part.is_empty() and not words[at].char_list().any(unicode.is_digit) {
-      return "{kept[..=at].join(" ")}…"
-    }
+    if can_be_at_cut(part, words[at]) { return "{kept[..=at].join(" ")}…" }
   }
 
   none
+}
+
+// Mirrors `start_of`.
+fn end_of(text: Str, limit: Int) -> Text? {
+  kept = unicode.truncate_start(text, max(limit - 1, 0), ellipsis: "").split(' ').list()
+  words = text.split(' ').list()
+  for at, part in kept {
+    if can_be_at_cut(part, words[words.size - kept.size + at]) { return "…{kept[at..].join(" ")}" }
+  }
+
+  none
+}
+
+// The whole word is looked at, since its digits may be in the part that was cut off.
+fn can_be_at_cut(part: Str, word: Str) -> Bool {
+  not part.is_empty() and not word.char_list().any(unicode.is_digit)
 }

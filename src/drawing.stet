@@ -54,11 +54,12 @@ fn Excerpt.lines(self, shape: [Axis], style: Style, width: Count) -> List<Text>?
   layout = try Layout(@tables, @labels(shape, style, label_limit, width), @grid.columns.size, width)
   proof panels_are_enough(layout.panels, @grid.columns.size, width)
   proof mul_monotonic(fewest_panels(@grid.columns.size, width), layout.panels.size, @grid.rows.size)
+  outer = @outer_labels(shape, label_limit)
   var lines = List<Text>()
   for at, entry in @entries {
     match entry {
-      :shown(slice) => {
-        title = try title_lines(slice_labels(shape, slice, label_limit), width)
+      :shown(_) => {
+        title = try title_lines(outer.map(labels => labels[at]), width)
         draw_slice(@tables[at], title, layout, width, edit lines)
       }
       :omitted(count) => lines.push(slices_mark(count, width))
@@ -147,23 +148,33 @@ fn Excerpt.labels(self, shape: [Axis], style: Style, limit: Int, width: Count) -
     }
 
     // Blank labels have no room for a mark, but the rest of its line is all marks.
-    has_room = @grid.rows.any(slot => {
-      slot is :index(index) and unicode.display_width(axes.label(axis, index, row_limit)) > 0
-    })
-
-    labels.rows = slot_labels(axis, @grid.rows, if has_room { rows_mark } else { "" }, row_limit)
+    var texts = slot_labels(axis, @grid.rows, "", row_limit)
+    has_room = texts.any(text => unicode.display_width(text) > 0)
+    if has_room and @grid.rows.find(:gap) is some(at) { texts[at] = rows_mark }
+    labels.rows = texts
   }
 
   labels
 }
 
-fn slot_labels(axis: Axis, slots: [Slot], mark: Str, limit: Int) -> List<Text> {
-  slots.map(slot => match slot {
-    :index(index) => axes.label(axis, index, limit)
-    :gap => "{mark}"
+// Returns the labels of each outer axis, with one for each entry.
+fn Excerpt.outer_labels(self, shape: [Axis], limit: Int) -> List<List<Text>> {
+  List.filled_by(max(@grid.rank - 2, 0), axis => {
+    slots: List<Slot> = @entries.map(entry => match entry {
+      :shown(slice) => :index(slice[axis])
+      :omitted(_) => :gap
+    })
+
+    slot_labels(shape[axis], slots, "", limit)
   })
 }
 
-fn slice_labels(shape: [Axis], slice: [Int], limit: Int) -> List<Text> {
-  List.filled_by(slice.size, axis => axes.label(shape[axis], slice[axis], limit))
+fn slot_labels(axis: Axis, slots: [Slot], mark: Str, limit: Int) -> List<Text> {
+  indexes: List<Int> = slots.filter_map(slot => if slot is :index(index) { index } else { none })
+  var labels = axes.labels(axis, indexes, limit)
+  for at, slot in slots {
+    if slot is :gap { labels.insert(at, mark) }
+  }
+
+  labels
 }

@@ -35,19 +35,38 @@ pub fn is_labeled(sample: Sample, axis: Int, look: Look) -> Bool {
   sample.labelings[axis] != :numbered or not is_dropped
 }
 
-pub fn label(sample: Sample, axis: Int, index: Int, look: Look, room: Int) -> Text {
-  text = sample.label(axis, index)
+// Returns the label of each of an axis's shown indexes.
+pub fn labels(sample: Sample, axis: Int, shown: [Int], look: Look, room: Int) -> Map<Int, Text> {
+  given = Map.of(shown, index => (index, sample.label(axis, index)))
+  if look == :full or sample.labelings[axis] == :numbered { return given }
   limit = min((sample.width - 2) / 2, room)
-  if look == :full or sample.labelings[axis] == :numbered or display_width(text) <= limit {
-    return text
+  var seen = Map.of(shown, index => (index, shortened(given[index], index, limit, false)))
+  for index in confused(seen, given) {
+    if seen[index] != given[index] { seen[index] = shortened(given[index], index, limit, true) }
   }
 
+  while not confused(seen, given).is_empty() {
+    for index in confused(seen, given) { seen[index] = "#{index}" }
+  }
+
+  seen
+}
+
+fn confused(seen: Map<Int, Text>, given: Map<Int, Text>) -> List<Int> {
+  seen.keys().filter(a => seen.any((b, label) => label == seen[a] and given[b] != given[a]))
+}
+
+// To keep a text's end, this keeps the start of its mirror image.
+fn shortened(text: Text, index: Int, limit: Int, keeps_end: Bool) -> Text {
+  if display_width(text) <= limit { return text }
   var short = "#{index}", kept = ""
-  for word in text.split(' ') {
+  for word in (if keeps_end { mirrored(text) } else { text }).split(' ') {
     has_digit = word.bytes.any(byte => byte.is_digit())
     for char in word.chars {
       kept.push_char(char)
-      if not has_digit and display_width(kept) < limit { short = kept + "…" }
+      if not has_digit and display_width(kept) < limit {
+        short = if keeps_end { "…" + mirrored(kept) } else { kept + "…" }
+      }
     }
 
     kept.add(" ")
@@ -55,6 +74,8 @@ pub fn label(sample: Sample, axis: Int, index: Int, look: Look, room: Int) -> Te
 
   if display_width(short) < display_width(text) { short } else { text }
 }
+
+fn mirrored(text: Str) -> Text { unicode.graphemes(text).list().reversed().join("") }
 
 // Returns the lines, or none if they don't fit on the sample's screen.
 pub fn drawing(sample: Sample, shown: [List<Int>], look: Look) -> List<Text>? {
@@ -66,7 +87,7 @@ pub fn drawing(sample: Sample, shown: [List<Int>], look: Look) -> List<Text>? {
   if slices.size * rows.size > sample.height { return none }
 
   strips = column_strips(sample, shown, look)
-  margin = margin_strip(sample, rows, look, room_beside(sample, strips))
+  margin = margin_strip(sample, shown, look, room_beside(sample, strips))
   panels = try wrapped(
     strips.map(each => display_width(each[0])),
     2,
@@ -84,9 +105,10 @@ pub fn drawing(sample: Sample, shown: [List<Int>], look: Look) -> List<Text>? {
 
     if omitted > 0 { lines.push(slices_mark(omitted, sample.width)) }
     omitted = 0
+    named = slice_labels(sample, shown, slice, look)
     for number, panel in panels {
       if outer > 0 {
-        lines.append(try title(sample, slice, look, number + 1, panels.size))
+        lines.append(try title(sample, named, number + 1, panels.size))
       } else if number > 0 {
         lines.push("")
       }
@@ -117,7 +139,14 @@ fn places(sample: Sample, shown: [List<Int>], axis: Int) -> List<Int?> {
 pub fn column_strips(sample: Sample, shown: [List<Int>], look: Look) -> List<List<Text>> {
   slices = samples.product(shown[..max(sample.rank - 2, 0)])
   rows = places(sample, shown, sample.rank - 2)
-  places(sample, shown, sample.rank - 1).map(column => strip(sample, slices, rows, column, look))
+  axis = sample.rank - 1
+  columns = places(sample, shown, axis)
+  if not is_labeled(sample, axis, look) {
+    return columns.map(column => strip(sample, slices, rows, column, ""))
+  }
+
+  named = labels(sample, axis, shown[axis], look, sample.width)
+  columns.map(column => strip(sample, slices, rows, column, column.map(x => named[x]) else "…"))
 }
 
 // Returns the room for a row's label beside the widest strip.
@@ -130,7 +159,7 @@ fn strip(
   slices: [List<Int>],
   rows: [Int?],
   column: Int?,
-  look: Look,
+  heading: Text,
 ) -> List<Text> {
   parts: List<(Text, Text)> = slices.flat_map(slice => rows.map(row => match (row, column) {
     (some(y), some(x)) => sample.cell_parts((slice + [y, x]).last_items(sample.rank))
@@ -138,12 +167,6 @@ fn strip(
     (none, some(_)) => ("⋮", "")
     (none, none) => ("⋱", "")
   }))
-
-  heading: Text = if is_labeled(sample, sample.rank - 1, look) {
-    column.map(x => label(sample, sample.rank - 1, x, look, sample.width)) else "…"
-  } else {
-    ""
-  }
 
   // The marks have no say in the width, and go as near the point as it lets them.
   right = widest(parts.map(part => part.1))
@@ -161,20 +184,26 @@ fn strip(
 pub fn is_mark(text: Str) -> Bool { text == "…" or text == "⋮" or text == "⋱" }
 
 // Returns what each line of a panel starts with, beginning with the line of the columns' labels.
-fn margin_strip(sample: Sample, rows: [Int?], look: Look, room: Int) -> List<Text> {
+fn margin_strip(sample: Sample, shown: [List<Int>], look: Look, room: Int) -> List<Text> {
   axis = sample.rank - 2
+  rows = places(sample, shown, axis)
   if not is_labeled(sample, axis, look) { return List.filled(1 + rows.size, "") }
-  texts: List<Text> =
-    [""] + rows.map(row => row.map(y => label(sample, axis, y, look, room)) else "⋮")
+  named = labels(sample, axis, shown[axis], look, room)
+  texts: List<Text> = [""] + rows.map(row => row.map(y => named[y]) else "⋮")
   if texts.all(text => text == "" or text == "⋮") { return texts.map(_ => "  ") }
   width = widest(texts)
   texts.map(text => unicode.pad_start(text, width) + "  ")
 }
 
-fn title(sample: Sample, slice: [Int], look: Look, panel: Int, panels: Int) -> List<Text>? {
-  parts = List.filled_by(slice.size, axis => {
-    "{if axis == 0 { "[" } else { "" }}{label(sample, axis, slice[axis], look, sample.width)},"
-  }) + [":,", ":]"]
+pub fn slice_labels(sample: Sample, shown: [List<Int>], slice: [Int], look: Look) -> List<Text> {
+  List.filled_by(slice.size, axis => {
+    labels(sample, axis, shown[axis], look, sample.width)[slice[axis]]
+  })
+}
+
+fn title(sample: Sample, named: [Text], panel: Int, panels: Int) -> List<Text>? {
+  parts = List.filled_by(named.size, axis => "{if axis == 0 { "[" } else { "" }}{named[axis]},")
+    + [":,", ":]"]
 
   runs = try wrapped(parts.map(part => display_width(part)), 1, sample.width)
   var lines = runs.map(run => run.map(at => parts[at]).join(" "))

@@ -23,8 +23,8 @@ fn fields_of(line: Str) -> List<Field> {
 type Reader {
   sample: Sample,
   look: Look,
-  room_for_rows: Int,
-  flush_left: List<Int?>,  // The columns that have no room before their points.
+  labels: List<Map<Int, Text>>,  // Those of each axis's shown indexes.
+  flush_left: List<Int?>,        // The columns that have no room before their points.
   lines: List<Text>,
   at: Size = 0,
   points: Map<Int, Int> = Map(),
@@ -36,18 +36,14 @@ fn Reader.next(edit self) -> Text {
 }
 
 fn Reader.label_or(self, mark: Text, axis: Int, index: Int?) -> Text {
-  room = if axis == @sample.rank - 2 { @room_for_rows } else { @sample.width }
-  index.map(each => model.label(@sample, axis, each, @look, room)) else mark
+  index.map(each => @labels[axis][each]) else mark
 }
 
 // Reads a title, and returns its last line.
 fn Reader.expect_title(edit self, slice: [Int]) -> Text {
   var parts: List<Text> = [@next()]
   while not parts[parts.size - 1].contains("]") { parts.push(@next()) }
-  labels = List.filled_by(
-    slice.size,
-    axis => model.label(@sample, axis, slice[axis], @look, @sample.width),
-  )
+  labels = List.filled_by(slice.size, axis => @labels[axis][slice[axis]])
   expect parts.join(" ").cut_text(" panel ").0 == "[{labels.join(", ")}, :, :]"
   parts[parts.size - 1]
 }
@@ -155,12 +151,16 @@ fn expect_faithful(sample: Sample) {
   rows: List<Int?> = if sample.rank == 1 { [0] } else { samples.with_gaps(all[outer], kept[outer]) }
   shown = samples.product(kept[..outer])
   strips = model.column_strips(sample, kept, look)
-  room_for_rows = model.room_beside(sample, strips)
+  labels = List.filled_by(sample.rank, axis => {
+    room = if axis == sample.rank - 2 { model.room_beside(sample, strips) } else { sample.width }
+    model.labels(sample, axis, kept[axis], look, room)
+  })
+
   flush_left = samples.up_to(columns.size)
     .filter(at => strips[at][1..].any(cell => cell.starts_with(".")))
     .map(at => columns[at])
 
-  var reader = Reader { sample, look, room_for_rows, flush_left, lines: view.lines }, omitted = 0
+  var reader = Reader { sample, look, labels, flush_left, lines: view.lines }, omitted = 0
   for slice in samples.product(all[..outer]) {
     if shown.has(slice) {
       reader.expect_omitted(replace(edit omitted, 0))

@@ -8,7 +8,7 @@ type Rank = Int where 0 <= it <= 5
 type Width = Int where 1 <= it <= 70
 type Height = Int where 1 <= it <= 45
 
-pub type Labeling = short | numbered | worded | wide | dated | blank
+pub type Labeling = short | numbered | worded | wide | dated | blank | similar
 pub type Numbers = decimals | mixed | digits | fractions | sparse | uneven
 
 pub data Sample {
@@ -71,6 +71,11 @@ fn label_text(labeling: Labeling, axis: Int, index: Int) -> Text {
     :wide => "{letter}{"東京都".repeat(index % 3)}e\u{301} {index}"
     :dated => "2027-01-{index.zero_pad(2)}{letter}"
     :blank => ""
+    :similar => if index % 7 == 4 {
+      "#{index + 1}"
+    } else {
+      "{letter}ir by the {["north", "south"][index / 3 % 2]} {["wall", "door", "wall 2"][index % 3]}"
+    }
   }
 }
 
