@@ -58,10 +58,9 @@ fn expect_apart(names: List<Text>, place: Place, screen: Screen) {
   seen = labels_seen(names, place, screen)
   for a, label in seen {
     for b, other in seen {
-      if label != other or names[a] == names[b] { continue }
-
       // Shortening isn't to blame if both are there in full.
-      expect [a, b].all(index => names[index].replace("\t", "\u{fffd}").trim() == label)
+      are_full = [a, b].all(index => names[index].replace("\t", "\u{fffd}").trim() == label)
+      expect label != other or names[a] == names[b] or are_full
     }
   }
 }
