@@ -8,7 +8,7 @@ pub module
 
 import unicode
 import ./src/axes
-import ./src/drawing { Canvas, Style }
+import ./src/drawing { Canvas, Look, Style }
 import ./src/picks { Pick, has_cells }
 import ./src/sharing
 
@@ -84,19 +84,19 @@ pub fn show_labeled<E>(shape: [Axis], screen: Screen, format: fn([Int]) -> Text 
       and identical(canvas.shape, shape)
     invariant every failed in starts[..tries] { not can_show(failed, shape, screen, format) }
 
-    style = first_style(edit canvas, start, format) else continue
+    look = first_look(edit canvas, start, format) else continue
     chosen = sharing.grow(start, tried => {
       invariant canvas.agrees_with(format)
         and canvas.screen == screen
         and identical(canvas.shape, shape)
 
-      canvas.draw(tried, style, format) is not none
+      canvas.draw(tried, look, format) is not none
     })
 
-    lines = canvas.draw(chosen, style, format) else panic("growing keeps to picks that fit")
+    lines = canvas.draw(chosen, look, format) else panic("growing keeps to picks that fit")
     omitted = omissions(chosen)
     view = View { lines, omitted, is_whole: omitted.is_empty() }
-    proof drawn_view_is_true(view, shape, chosen, style, screen, format)
+    proof drawn_view_is_true(view, shape, chosen, look, screen, format)
     return view
   }
 
@@ -117,7 +117,7 @@ fn only_a_mark(shape: [Axis], screen: Screen) -> View {
 }
 
 // Labels give way before cells do.
-fn first_style<E>(edit canvas: Canvas, chosen: [Pick], format: fn([Int]) -> Text fails E) -> Style?
+fn first_look<E>(edit canvas: Canvas, chosen: [Pick], format: fn([Int]) -> Text fails E) -> Look?
     fails E {
   claim canvas.screen == old canvas.screen and identical(canvas.shape, old canvas.shape)
   claim if succeeds and (old canvas).agrees_with(format) { canvas.agrees_with(format) }
@@ -125,16 +125,18 @@ fn first_style<E>(edit canvas: Canvas, chosen: [Pick], format: fn([Int]) -> Text
     not can_show(chosen, canvas.shape, canvas.screen, format)
   }
 
+  width = canvas.screen.width
   for tries, style in Style.all {
     invariant canvas.screen == old canvas.screen and identical(canvas.shape, old canvas.shape)
     invariant if (old canvas).agrees_with(format) { canvas.agrees_with(format) }
     invariant if (old canvas).agrees_with(format) and has_cells(chosen) {
       every failed in Style.all[..tries] {
-        not drawing.fits(canvas.shape, chosen, failed, canvas.screen, format)
+        not drawing.fits(canvas.shape, chosen, Look { style: failed, width }, canvas.screen, format)
       }
     }
 
-    if canvas.draw(chosen, style, format) is not none { return style }
+    look = Look { style, width }
+    if canvas.draw(chosen, look, format) is not none { return look }
   }
 
   none

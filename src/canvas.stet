@@ -17,7 +17,7 @@ pub fn Canvas.new(shape: [Axis], screen: Screen) -> Canvas {
 pub fn Canvas.draw<E>(
   edit self,
   picks: [Pick],
-  style: Style,
+  look: Look,
   format: fn([Int]) -> Text fails E,
 ) -> List<Text>? fails E {
   claim @screen == old @screen and identical(@shape, old @shape)
@@ -27,17 +27,17 @@ pub fn Canvas.draw<E>(
   // Neither remembering cells nor `might_fit` changes the answer.
   claim if succeeds and (old self).agrees_with(format) and has_cells(picks) {
     if result is some(lines) {
-      is_drawing(lines, @shape, picks, style, @screen.width, format)
+      is_drawing(lines, @shape, picks, look, @screen.width, format)
     } else {
-      not fits(@shape, picks, style, @screen, format)
+      not fits(@shape, picks, look, @screen, format)
     }
   }
 
-  proof fewer_lines_never_fit(@shape, picks, style, @screen, format)
+  proof fewer_lines_never_fit(@shape, picks, look, @screen, format)
   if not might_fit(picks, @screen) { return none }
   excerpt = @excerpt(picks, format)
-  proof one_excerpt_decides(excerpt, @shape, picks, style, @screen, format)
-  lines = try excerpt.lines(@shape, style, @screen.width)
+  proof one_excerpt_decides(excerpt, @shape, picks, look, @screen, format)
+  lines = try excerpt.lines(@shape, look, @screen.width)
 
   // The lines themselves are measured, so no slip in laying them out can overflow the screen.
   if @screen.has_room_for(lines) { lines } else { none }

@@ -22,6 +22,14 @@ pub table Style  | shortens_labels: Bool | numbers_rows: Bool | numbers_columns:
   no_numbers     | true                  | false              | false
 }
 
+// Labels in this style, shortened as they are on a screen of this width.
+pub data Look { style: Style, width: Count }
+
+// At this limit, a row's label and a column's fit side by side.
+fn Look.label_limit(self) -> Int {
+  if @style.shortens_labels { (@width - tables.spacing) / 2 } else { Int.max_value() }
+}
+
 pub const columns_mark = "…"
 pub const rows_mark = "⋮"
 const crossing_mark = "⋱"
@@ -40,7 +48,7 @@ pub fn Screen.has_room_for(self, lines: [Text]) -> Bool {
 data Excerpt { grid: Grid, entries: List<Entry>, tables: List<Table> }
 
 // Draws an excerpt on as many lines as it takes. Returns none if it can't be laid out in `width`.
-fn Excerpt.lines(self, shape: [Axis], style: Style, width: Count) -> List<Text>? {
+fn Excerpt.lines(self, shape: [Axis], look: Look, width: Count) -> List<Text>? {
   claim if result is some(lines) { @is_written_in(lines, @entries.size) }
   claim if result is not none and @grid.columns.size > 0 { width > 0 }
   claim if result is some(lines) and @is_regular() {
@@ -49,12 +57,10 @@ fn Excerpt.lines(self, shape: [Axis], style: Style, width: Count) -> List<Text>?
         * (@grid.rows.size * fewest_panels(@grid.columns.size, width))
   }
 
-  // At this width, a row's label and a column's fit side by side.
-  label_limit = if style.shortens_labels { (width - tables.spacing) / 2 } else { Int.max_value() }
-  layout = try Layout(@tables, @labels(shape, style, label_limit, width), @grid.columns.size, width)
+  layout = try Layout(@tables, @labels(shape, look), @grid.columns.size, width)
   proof panels_are_enough(layout.panels, @grid.columns.size, width)
   proof mul_monotonic(fewest_panels(@grid.columns.size, width), layout.panels.size, @grid.rows.size)
-  outer = @outer_labels(shape, label_limit)
+  outer = @outer_labels(shape, look)
   var lines = List<Text>()
   for at, entry in @entries {
     match entry {
@@ -133,7 +139,8 @@ fn Grid.new(picks: [Pick]) -> Grid {
   Grid { rank, rows: rows.slots(), columns: columns.slots() }
 }
 
-fn Excerpt.labels(self, shape: [Axis], style: Style, limit: Int, width: Count) -> Labels {
+fn Excerpt.labels(self, shape: [Axis], look: Look) -> Labels {
+  (style, limit) = (look.style, look.label_limit())
   var labels = Labels { rows: none, columns: none }
   if shape.get(@grid.rank - 1) is some(axis) and (style.numbers_columns or axes.has_labels(axis)) {
     labels.columns = slot_labels(axis, @grid.columns, columns_mark, limit)
@@ -142,7 +149,7 @@ fn Excerpt.labels(self, shape: [Axis], style: Style, limit: Int, width: Count) -
   if shape.get(@grid.rank - 2) is some(axis) and (style.numbers_rows or axes.has_labels(axis)) {
     // Every column has to fit beside the rows' labels, even one that takes over half the screen.
     row_limit = if style.shortens_labels {
-      min(limit, tables.room_for_row_labels(@tables, labels, @grid.columns.size, width))
+      min(limit, tables.room_for_row_labels(@tables, labels, @grid.columns.size, look.width))
     } else {
       limit
     }
@@ -158,14 +165,14 @@ fn Excerpt.labels(self, shape: [Axis], style: Style, limit: Int, width: Count) -
 }
 
 // Returns the labels of each outer axis, with one for each entry.
-fn Excerpt.outer_labels(self, shape: [Axis], limit: Int) -> List<List<Text>> {
+fn Excerpt.outer_labels(self, shape: [Axis], look: Look) -> List<List<Text>> {
   List.filled_by(max(@grid.rank - 2, 0), axis => {
     slots: List<Slot> = @entries.map(entry => match entry {
       :shown(slice) => :index(slice[axis])
       :omitted(_) => :gap
     })
 
-    slot_labels(shape[axis], slots, "", limit)
+    slot_labels(shape[axis], slots, "", look.label_limit())
   })
 }
 

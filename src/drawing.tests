@@ -1,9 +1,11 @@
 fn digits(index: [Int]) -> Text { index.map(each => "{each}").join("") + ".5" }
 
+const in_full = Look { style: :full, width: Int.max_value() }
+
 fn drawn(picks: [Pick], width: Count = 80, height: Count = 24) -> Text? {
   shape = picks.map(pick => Axis.numbered(pick.size))
   var canvas = Canvas(shape, Screen { width, height })
-  (try canvas.draw(picks, :full, digits)).join("\n")
+  (try canvas.draw(picks, in_full, digits)).join("\n")
 }
 
 fn corners(size: Count) -> Pick { Pick { size, head: 1, tail: 1 } }
@@ -44,7 +46,7 @@ test "no cell is formatted twice, and none if there are plainly too many" {
   var canvas = Canvas(shape, Screen { width: 80, height: 24 }), calls = 0
   for head in [2, 3, Int.max_value()] {
     pick = Pick { size: Int.max_value(), head }
-    _ = canvas.draw([pick, pick], :full, index => {
+    _ = canvas.draw([pick, pick], in_full, index => {
       calls += 1
       digits(index)
     })
@@ -101,13 +103,13 @@ test "leaving an index out never takes more room than showing it" (
   picks = sizes.first_items(rank).map(size => Pick.whole(size))
   shape = picks.map(pick => Axis.labeled(List.filled(pick.size, name)))
   var canvas = Canvas(shape, Screen { width, height: Int.max_value() })
-  whole = canvas.draw(picks, :full, index => odd_cell(index, columns)) else return
+  whole = canvas.draw(picks, in_full, index => odd_cell(index, columns)) else return
   for axis, pick in picks {
     if pick.size == 1 { continue }
     for head in 0..pick.size {
       var fewer = copy picks
       fewer[axis] = Pick { size: pick.size, head, tail: pick.size - 1 - head }
-      expect canvas.draw(fewer, :full, index => odd_cell(index, columns)) is some(lines)
+      expect canvas.draw(fewer, in_full, index => odd_cell(index, columns)) is some(lines)
         and lines.size <= whole.size
     }
   }

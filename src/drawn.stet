@@ -1,35 +1,35 @@
 // The words in which claims describe a drawing.
 part of drawing
 
-// The drawing of the picks, in this style, is no wider or taller than the screen.
+// The drawing of the picks, with this look, is no wider or taller than the screen.
 pub spec fn fits<E>(
   shape: [Axis],
   picks: [Pick],
-  style: Style,
+  look: Look,
   screen: Screen,
   format: fn([Int]) -> Text fails E,
 ) -> Bool {
   opaque
   any lines: List<Text> {
-    is_drawing(lines, shape, picks, style, screen.width, format) and screen.holds(lines)
+    is_drawing(lines, shape, picks, look, screen.width, format) and screen.holds(lines)
   }
 }
 
-// The lines are what the picked part of the array looks like, when it's drawn in this style and
+// The lines are what the picked part of the array looks like, when it's drawn with this look and
 // width with no cell remembered, and no limit on the number of lines.
 pub spec fn is_drawing<E>(
   lines: [Text],
   shape: [Axis],
   picks: [Pick],
-  style: Style,
+  look: Look,
   width: Count,
   format: fn([Int]) -> Text fails E,
 ) -> Bool {
   opaque
   any excerpt: Excerpt {
     excerpt.is_of(picks, format)
-      and excerpt.lines(shape, style, width) returns _
-      and excerpt.lines(shape, style, width) is some(drawn)
+      and excerpt.lines(shape, look, width) returns _
+      and excerpt.lines(shape, look, width) is some(drawn)
       and drawn == lines
   }
 }

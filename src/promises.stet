@@ -36,7 +36,9 @@ spec fn can_show<E>(
   format: fn([Int]) -> Text fails E,
 ) -> Bool {
   opaque
-  any style in Style.all { drawing.fits(shape, chosen, style, screen, format) }
+  any style in Style.all {
+    drawing.fits(shape, chosen, Look { style, width: screen.width }, screen, format)
+  }
 }
 
 spec fn is_inside(index: [Int], shape: [Axis]) -> Bool {
@@ -112,8 +114,8 @@ spec fn View.draws_only_shown_cells<E>(
     or @is_only_a_mark(shape, screen)
     or any chosen: List<Pick> {
       (every index: List<Int> { picks.is_picked(index, chosen) == @shows(index, shape) })
-        and any style in Style.all {
-          drawing.is_drawing(@lines, shape, chosen, style, screen.width, format)
+        and any look: Look {
+          drawing.is_drawing(@lines, shape, chosen, look, screen.width, format)
         }
     }
 }

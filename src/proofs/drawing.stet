@@ -64,17 +64,17 @@ proof fn excerpt_is_unique<E>(
 proof fn fewer_lines_never_fit<E>(
   shape: [Axis],
   picks: [Pick],
-  style: Style,
+  look: Look,
   screen: Screen,
   format: fn([Int]) -> Text fails E,
 ) {
   claim if screen.width == 0 or fewest_lines(picks, screen.width) > screen.height {
-    not fits(shape, picks, style, screen, format)
+    not fits(shape, picks, look, screen, format)
   }
 
   prove every excerpt: Excerpt {
     if excerpt.is_of(picks, format)
-        and excerpt.lines(shape, style, screen.width) returns some(drawn) {
+        and excerpt.lines(shape, look, screen.width) returns some(drawn) {
       screen.width > 0 and drawn.size >= fewest_lines(picks, screen.width)
     }
   } by {
@@ -86,17 +86,16 @@ proof fn one_excerpt_decides<E>(
   excerpt: Excerpt,
   shape: [Axis],
   picks: [Pick],
-  style: Style,
+  look: Look,
   screen: Screen,
   format: fn([Int]) -> Text fails E,
 ) {
-  claim if excerpt.is_of(picks, format)
-      and excerpt.lines(shape, style, screen.width) returns drawn {
+  claim if excerpt.is_of(picks, format) and excerpt.lines(shape, look, screen.width) returns drawn {
     if drawn is some(lines) {
-      is_drawing(lines, shape, picks, style, screen.width, format)
-        and (screen.holds(lines) or not fits(shape, picks, style, screen, format))
+      is_drawing(lines, shape, picks, look, screen.width, format)
+        and (screen.holds(lines) or not fits(shape, picks, look, screen, format))
     } else {
-      not fits(shape, picks, style, screen, format)
+      not fits(shape, picks, look, screen, format)
     }
   }
 
@@ -112,11 +111,11 @@ pub proof fn drawing_is_complete<E>(
   lines: [Text],
   shape: [Axis],
   picks: [Pick],
-  style: Style,
+  look: Look,
   width: Count,
   format: fn([Int]) -> Text fails E,
 ) {
-  require is_drawing(lines, shape, picks, style, width, format)
+  require is_drawing(lines, shape, picks, look, width, format)
   claim every index: List<Int> {
     if is_picked(index, picks) { has_cell(lines, index, format) }
   }
