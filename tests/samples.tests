@@ -83,9 +83,10 @@ pub fn Sample.label(self, axis: Int, index: Int) -> Text {
   label_text(@labelings[axis], axis, index)
 }
 
-pub fn Sample.view(self) -> View {
+pub fn Sample.view(self) -> View { @view_on(Screen { width: @width, height: @height }) }
+
+pub fn Sample.view_on(self, screen: Screen) -> View {
   shape = @shape()
-  screen = Screen { width: @width, height: @height }
   if @labelings[..@rank].all(labeling => labeling == :numbered) {
     return glance.show(shape, screen, index => @cell(index))
   }

@@ -1,5 +1,6 @@
 // Checks that a larger screen never loses what a smaller one shows. This asks nothing of the model.
 import glance { Axis, Omission, Screen, View }
+import ./samples { Sample }
 
 fn date(index: Int) -> Text { "2027-01-{(index + 1).zero_pad(2)}" }
 
@@ -35,4 +36,42 @@ test "a screen with no limit on its width is answered at once" {
     0         1.5         1.5         1.5         1.5
     ⋮         ⋮           ⋮           ⋮           ⋮
     """
+}
+
+// Tries every screen up to a size, and compares each with the next narrower and the next shorter.
+fn expect_stays_whole(most: Screen, is_whole: fn(Int, Int) -> Bool) {
+  var shorter = List.filled(most.width + 1, false)
+  for height in 1..=most.height {
+    row = List.filled_by(most.width + 1, width => is_whole(width, height))
+    for width in 1..=most.width { expect row[width] or not (row[width - 1] or shorter[width]) }
+
+    shorter = row
+  }
+}
+
+fn expect_sample_stays_whole(sample: Sample) {
+  var small = copy sample
+  small.rank = 1 + sample.rank % 3
+  for edit length in small.lengths { length = 1 + length % [7, 6, 3][small.rank - 1] }
+  expect_stays_whole(Screen { width: 44, height: 12 }, (width, height) => {
+    small.view_on(Screen { width, height }).is_whole
+  })
+}
+
+test "an array that's whole is whole on every screen that's at least as wide and as tall" (
+  sample: Sample,
+) {
+  expect_sample_stays_whole(sample)
+}
+
+test "the same holds of arrays with every kind of label and cell" {
+  for sample in samples.varied(6, 60) { expect_sample_stays_whole(sample) }
+}
+
+test "and of every small table of dates" {
+  rows = each(Axis.numbered(1), Axis.numbered(5), dates(2), dates(5))
+  shape = [rows, dates(each(2..=7))]
+  expect_stays_whole(Screen { width: 48, height: 14 }, (width, height) => {
+    shown(shape, width, height).is_whole
+  })
 }
