@@ -2,7 +2,6 @@
 
 ## Open questions about the spec
 - **When does an array "fit"?** Here, when all its cells fit in the layout that README.md shows, with panels, and with labels shortened and index numbers dropped if need be. Labels that the caller gave, and slices' titles, count as part of the array.
-- **Should labels shrink further to keep an array whole?** Here they keep up to half the screen, unless a column wouldn't fit beside them at all. So with few lines, a wider screen can show less. Four columns labeled with dates are whole at 21 by 2, as `#0` to `#3`, but at 22 by 2 a date fits and only one column is shown. The alternative is to give up any label, on any screen, before a cell.
 - **What if there's no room for all the corners?** Each outer axis doubles the slices that they take, so five long axes need more than 24 lines. Then the view starts from the first cell, and adds the far end of each axis that it can, columns first. If the first cell doesn't fit, it starts from the last. If neither does, the output is a lone `…`, and every index is reported as omitted.
 - **What if the screen has no room even for a mark?** On a screen with no width or no height, "never exceeds" wins over "every omission is marked". No lines are returned, and the omitted ranges cover the array.
 - **Is a decimal comma a decimal point?** Not here. A comma between digits is taken to group them, so `1,5` and `12,25` line up at their ends, and `1.200,5` at its dot. `1,200` could be read either way, so the alternative is for the caller to name the point.
@@ -17,11 +16,13 @@
 6. A number is never cut short, and never stands under another's labels.
 7. However long my axes are, a glance costs only a few screenfuls of cells.
 8. Shortening never makes two different labels of an axis look the same on my screen.
+9. If my array is whole on one screen, it's whole on every screen that's at least as wide and as tall.
 
 ## Other rules
 - The axes take turns: each round adds one index at both ends of each, starting with the columns. An end stops at the first index that doesn't fit, such as one with a very wide number or label, and the others go on. It goes on again if a later index leaves room for it.
 - Columns take their turns even when that opens another panel, so a large matrix may be both wrapped and elided.
 - If the whole array, or else its corners, won't fit otherwise, labels give way in this order: long ones are shortened, then the rows' index numbers are dropped, and then the columns'. Columns with no line of labels are never wrapped.
+- If the whole array still won't fit, but is whole on a narrower screen of the same height, its labels are as on the widest such screen. Panels and titles use the real width.
 - A label is shortened to about half the screen's width, and ends in `…`. A row's is shortened further if a column wouldn't fit beside it. It's never cut in or just after a word that has a digit. If that leaves nothing, it becomes its index, as in `#12`, unless that's no narrower.
 - If shown labels of one axis with different texts then look the same, each shortened one keeps its end in place of its start, by the mirror of that rule, as in `…rature min`. Any that still look like a different one become their indexes, until none do, even a label that was given as `#12`. Labels with the same text are no reason for a change, and nor are those of omitted indexes.
 - Labels look the same if they differ only in the spaces around them, or in how an accent is encoded. Those that look the same when they're all shown in full are left as they are.

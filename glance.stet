@@ -84,7 +84,9 @@ pub fn show_labeled<E>(shape: [Axis], screen: Screen, format: fn([Int]) -> Text 
       and identical(canvas.shape, shape)
     invariant every failed in starts[..tries] { not can_show(failed, shape, screen, format) }
 
-    look = first_look(edit canvas, start, format) else continue
+    look = first_look(edit canvas, start, format)
+      else (if tries == 0 { canvas.narrower_look(start, format) } else { none })
+      else continue
     chosen = sharing.grow(start, tried => {
       invariant canvas.agrees_with(format)
         and canvas.screen == screen

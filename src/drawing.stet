@@ -8,7 +8,7 @@ import ./slices { Entry }
 import ./tables { Labels, Layout, Table }
 import ./wrapping { Run }
 
-part canvas, drawn, proofs/drawing
+part canvas, drawn, narrower, proofs/drawing
 
 // The room for the output, in a terminal's columns and lines.
 pub data Screen { width: Count, height: Count }
@@ -73,6 +73,25 @@ fn Excerpt.lines(self, shape: [Axis], look: Look, width: Count) -> List<Text>? {
   }
 
   lines
+}
+
+// Counts the lines that `lines` would return, at a small part of the cost.
+fn Excerpt.height(self, shape: [Axis], look: Look, width: Count) -> Int? {
+  layout = try Layout(@tables, @labels(shape, look), @grid.columns.size, width)
+  outer = @outer_labels(shape, look)
+  var height = 0
+  for at, entry in @entries {
+    height += match entry {
+      :shown(_) => {
+        title = try title_lines(outer.map(labels => labels[at]), width)
+        blank_lines = if title.is_empty() { layout.panels.size - 1 } else { 0 }
+        layout.panels.size * (title.size + layout.panel_height(@tables[at])) + blank_lines
+      }
+      :omitted(_) => 1
+    }
+  }
+
+  height
 }
 
 // Adds each panel of a slice, under its title. Panels with no title have a blank line between them.
@@ -149,7 +168,10 @@ fn Excerpt.labels(self, shape: [Axis], look: Look) -> Labels {
   if shape.get(@grid.rank - 2) is some(axis) and (style.numbers_rows or axes.has_labels(axis)) {
     // Every column has to fit beside the rows' labels, even one that takes over half the screen.
     row_limit = if style.shortens_labels {
-      min(limit, tables.room_for_row_labels(@tables, labels, @grid.columns.size, look.width))
+      min(
+        limit,
+        look.width - tables.spacing - tables.widest_column(@tables, labels, @grid.columns.size),
+      )
     } else {
       limit
     }

@@ -116,3 +116,24 @@ test "leaving an index out never takes more room than showing it" (
 }
 
 fn odd_cell(index: [Int], columns: [u8]) -> Text { odd_texts[columns[index[index.size - 1]] % 4] }
+
+test "the lines that are counted are those that are written" (
+  sizes: [Few; 4],
+  rank: Few,
+  columns: [u8; 4],
+  width: u8,
+) {
+  picks = sizes.first_items(rank).map(size => Pick { size, head: 1, tail: min(size - 1, 1) })
+  names: List<Text> = ["north wall", "", "2027-01-07", "north door"]
+  shape = picks.map(pick => if columns[pick.size - 1] % 2 == 0 {
+    Axis.numbered(pick.size)
+  } else {
+    Axis.labeled(names[..pick.size])
+  })
+
+  var canvas = Canvas(shape, Screen { width: 80, height: 24 })
+  excerpt = canvas.excerpt(picks, index => odd_cell(index, columns))
+  look = Look { style: each(Style.all), width: each(8, 16) }
+  expect excerpt.height(shape, look, width % 40)
+    == excerpt.lines(shape, look, width % 40).map(lines => lines.size)
+}

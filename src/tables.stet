@@ -38,10 +38,8 @@ pub fn Layout.new(tables: [Table], take labels: Labels, column_count: Size, widt
   Layout { labels, margin, columns, panels }
 }
 
-// Returns the width that the widest column leaves for the labels of the rows.
-pub fn room_for_row_labels(tables: [Table], labels: Labels, column_count: Size, width: Int) -> Int {
-  widths = shared_columns(tables, labels, column_count).map(column => column.width())
-  width - spacing - (widths.max() else 0)
+pub fn widest_column(tables: [Table], labels: Labels, column_count: Size) -> Int {
+  shared_columns(tables, labels, column_count).map(column => column.width()).max() else 0
 }
 
 // Makes each column wide enough for its label, and for its cells in all the tables, so that decimal
@@ -78,7 +76,12 @@ spec fn has_room_for(columns: [Column], row: [Cell]) -> Bool {
   row.size <= columns.size and every at, cell in row { columns[at].has_room_for(cell) }
 }
 
-fn widest(texts: [Text]) -> Size { texts.map(text => unicode.display_width(text)).max() else 0 }
+pub fn widest(texts: [Text]) -> Size { texts.map(text => unicode.display_width(text)).max() else 0 }
+
+// Counts the lines that `draw_panel` adds for a table.
+pub fn Layout.panel_height(self, source: Table) -> Int {
+  source.rows.size + if @labels.columns is none { 0 } else { 1 }
+}
 
 // Adds the lines for one panel of a table. Every panel repeats the labels of the rows.
 pub fn Layout.draw_panel(self, source: Table, panel: Run, edit lines: List<Text>) {

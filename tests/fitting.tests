@@ -8,22 +8,21 @@ fn expect_full(sample: Sample) {
   view = sample.view()
   shape = sample.shape()
   kept = samples.kept(shape, view)
-  expect view.is_whole == (model.first_look(sample, shape.map(samples.up_to)) is not none)
-
   (least, look) = model.start(sample) else {
-    expect view.lines == ["…"]
+    expect view.lines == ["…"] and not view.is_whole
     return
   }
 
+  expect view.is_whole == (least == shape.map(samples.up_to))
   for axis, indexes in least { expect indexes.all(index => kept[axis].has(index)) }
-  expect model.drawing(sample, kept, look) == view.lines
+  expect model.drawing(sample, kept, look, sample.screen()) == view.lines
 
   // One more index, at either end of any omitted range, would be too many.
   for range in view.omitted {
     for index in [range.start, range.end - 1] {
       var more = copy kept
       more[range.axis].push(index)
-      expect model.drawing(sample, more, look) is none
+      expect model.drawing(sample, more, look, sample.screen()) is none
     }
   }
 }

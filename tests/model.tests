@@ -1,10 +1,14 @@
 // Draws chosen indexes of a sample as README.md and NOTES.md describe, slowly and plainly. It calls
 // nothing of the package's.
+import glance { Screen }
 import unicode { display_width }
 import ./samples { Sample }
 
 // The ways that labels give way, in order.
-pub type Look = full | shortened | no_row_numbers | no_numbers
+pub type Style = full | shortened | no_row_numbers | no_numbers
+
+// Labels as they are on a screen of this width.
+pub data Look { style: Style, width: Int }
 
 // Returns the indexes that must at least be shown, and how the labels must look.
 pub fn start(sample: Sample) -> (List<List<Int>>, Look)? {
@@ -13,16 +17,28 @@ pub fn start(sample: Sample) -> (List<List<Int>>, Look)? {
   corners = whole.map(all => all.filter(index => index == 0 or index == all.size - 1))
   first = whole.map(all => copy all.first_items(1))
   last = whole.map(all => copy all.last_items(1))
-  for shown in [whole, corners, first, last] {
-    if first_look(sample, shown) is some(look) { return (shown, look) }
+  screen = sample.screen()
+  if widest_look(sample, whole, screen) is some(look) { return (whole, look) }
+  for shown in [corners, first, last] {
+    if first_look(sample, shown, screen) is some(look) { return (shown, look) }
   }
 
   none
 }
 
-pub fn first_look(sample: Sample, shown: [List<Int>]) -> Look? {
-  for look in Look.all {
-    if drawing(sample, shown, look) is not none { return look }
+// Tries the screen, and then each narrower one.
+fn widest_look(sample: Sample, shown: [List<Int>], screen: Screen) -> Look? {
+  for width in reverse 1..=screen.width {
+    if first_look(sample, shown, Screen { ..screen, width }) is some(look) { return look }
+  }
+
+  none
+}
+
+fn first_look(sample: Sample, shown: [List<Int>], screen: Screen) -> Look? {
+  for style in Style.all {
+    look = Look { style, width: screen.width }
+    if drawing(sample, shown, look, screen) is not none { return look }
   }
 
   none
@@ -31,15 +47,16 @@ pub fn first_look(sample: Sample, shown: [List<Int>]) -> Look? {
 // Says whether the rows or the columns have labels.
 pub fn is_labeled(sample: Sample, axis: Int, look: Look) -> Bool {
   if axis < 0 { return false }
-  is_dropped = look == :no_numbers or (look == :no_row_numbers and axis == sample.rank - 2)
+  is_dropped =
+    look.style == :no_numbers or (look.style == :no_row_numbers and axis == sample.rank - 2)
   sample.labelings[axis] != :numbered or not is_dropped
 }
 
 // Returns the label of each of an axis's shown indexes.
 pub fn labels(sample: Sample, axis: Int, shown: [Int], look: Look, room: Int) -> Map<Int, Text> {
   given = Map.of(shown, index => (index, sample.label(axis, index)))
-  if look == :full or sample.labelings[axis] == :numbered { return given }
-  limit = min((sample.width - 2) / 2, room)
+  if look.style == :full or sample.labelings[axis] == :numbered { return given }
+  limit = min((look.width - 2) / 2, room)
   var seen = Map.of(shown, index => (index, shortened(given[index], index, limit, false)))
   for index in confused(seen, given) {
     if seen[index] != given[index] { seen[index] = shortened(given[index], index, limit, true) }
@@ -77,21 +94,22 @@ fn shortened(text: Text, index: Int, limit: Int, keeps_end: Bool) -> Text {
 
 fn mirrored(text: Str) -> Text { unicode.graphemes(text).list().reversed().join("") }
 
-// Returns the lines, or none if they don't fit on the sample's screen.
-pub fn drawing(sample: Sample, shown: [List<Int>], look: Look) -> List<Text>? {
+// Returns the lines, or none if they don't fit on the screen.
+pub fn drawing(sample: Sample, shown: [List<Int>], look: Look, screen: Screen) -> List<Text>? {
+  if is_crowded(shown, screen) { return none }
   rank = sample.rank
   outer = max(rank - 2, 0)
   all = sample.shape().map(samples.up_to)
   slices = samples.product(shown[..outer])
   rows = places(sample, shown, rank - 2)
-  if slices.size * rows.size > sample.height { return none }
+  if slices.size * rows.size > screen.height { return none }
 
   strips = column_strips(sample, shown, look)
-  margin = margin_strip(sample, shown, look, room_beside(sample, strips))
+  margin = margin_strip(sample, shown, look, room_beside(look, strips))
   panels = try wrapped(
     strips.map(each => display_width(each[0])),
     2,
-    sample.width - display_width(margin[0]),
+    screen.width - display_width(margin[0]),
   )
   has_header = is_labeled(sample, rank - 1, look)
   if panels.size > 1 and not has_header { return none }
@@ -103,12 +121,12 @@ pub fn drawing(sample: Sample, shown: [List<Int>], look: Look) -> List<Text>? {
       continue
     }
 
-    if omitted > 0 { lines.push(slices_mark(omitted, sample.width)) }
+    if omitted > 0 { lines.push(slices_mark(omitted, screen.width)) }
     omitted = 0
     named = slice_labels(sample, shown, slice, look)
     for number, panel in panels {
       if outer > 0 {
-        lines.append(try title(sample, named, number + 1, panels.size))
+        lines.append(try title(named, number + 1, panels.size, screen))
       } else if number > 0 {
         lines.push("")
       }
@@ -122,8 +140,15 @@ pub fn drawing(sample: Sample, shown: [List<Int>], look: Look) -> List<Text>? {
     drawn += 1
   }
 
-  if omitted > 0 { lines.push(slices_mark(omitted, sample.width)) }
-  if lines.size <= sample.height { lines } else { none }
+  if omitted > 0 { lines.push(slices_mark(omitted, screen.width)) }
+  if lines.size <= screen.height { lines } else { none }
+}
+
+// Even single digits would take three places each, apart from the last of a line.
+fn is_crowded(shown: [List<Int>], screen: Screen) -> Bool {
+  var count = 1
+  for indexes in shown { count *= indexes.size }
+  3 * count > (screen.width + 2) * screen.height
 }
 
 // Lists the rows or the columns, with a none for the gap.
@@ -145,13 +170,13 @@ pub fn column_strips(sample: Sample, shown: [List<Int>], look: Look) -> List<Lis
     return columns.map(column => strip(sample, slices, rows, column, ""))
   }
 
-  named = labels(sample, axis, shown[axis], look, sample.width)
+  named = labels(sample, axis, shown[axis], look, look.width)
   columns.map(column => strip(sample, slices, rows, column, column.map(x => named[x]) else "…"))
 }
 
 // Returns the room for a row's label beside the widest strip.
-pub fn room_beside(sample: Sample, strips: [List<Text>]) -> Int {
-  sample.width - 2 - widest(strips.map(each => each[0]))
+pub fn room_beside(look: Look, strips: [List<Text>]) -> Int {
+  look.width - 2 - widest(strips.map(each => each[0]))
 }
 
 fn strip(
@@ -197,18 +222,18 @@ fn margin_strip(sample: Sample, shown: [List<Int>], look: Look, room: Int) -> Li
 
 pub fn slice_labels(sample: Sample, shown: [List<Int>], slice: [Int], look: Look) -> List<Text> {
   List.filled_by(slice.size, axis => {
-    labels(sample, axis, shown[axis], look, sample.width)[slice[axis]]
+    labels(sample, axis, shown[axis], look, look.width)[slice[axis]]
   })
 }
 
-fn title(sample: Sample, named: [Text], panel: Int, panels: Int) -> List<Text>? {
+fn title(named: [Text], panel: Int, panels: Int, screen: Screen) -> List<Text>? {
   parts = List.filled_by(named.size, axis => "{if axis == 0 { "[" } else { "" }}{named[axis]},")
     + [":,", ":]"]
 
-  runs = try wrapped(parts.map(part => display_width(part)), 1, sample.width)
+  runs = try wrapped(parts.map(part => display_width(part)), 1, screen.width)
   var lines = runs.map(run => run.map(at => parts[at]).join(" "))
   counted = "{lines[lines.size - 1]} panel {panel} of {panels}"
-  if panels > 1 and display_width(counted) <= sample.width { lines[lines.size - 1] = counted }
+  if panels > 1 and display_width(counted) <= screen.width { lines[lines.size - 1] = counted }
   lines
 }
 

@@ -152,7 +152,7 @@ fn expect_faithful(sample: Sample) {
   shown = samples.product(kept[..outer])
   strips = model.column_strips(sample, kept, look)
   labels = List.filled_by(sample.rank, axis => {
-    room = if axis == sample.rank - 2 { model.room_beside(sample, strips) } else { sample.width }
+    room = if axis == sample.rank - 2 { model.room_beside(look, strips) } else { look.width }
     model.labels(sample, axis, kept[axis], look, room)
   })
 

@@ -83,7 +83,9 @@ pub fn Sample.label(self, axis: Int, index: Int) -> Text {
   label_text(@labelings[axis], axis, index)
 }
 
-pub fn Sample.view(self) -> View { @view_on(Screen { width: @width, height: @height }) }
+pub fn Sample.screen(self) -> Screen { Screen { width: @width, height: @height } }
+
+pub fn Sample.view(self) -> View { @view_on(@screen()) }
 
 pub fn Sample.view_on(self, screen: Screen) -> View {
   shape = @shape()
