@@ -28,6 +28,16 @@ test "its panels use the real width" {
     """
 }
 
+test "corners that a narrower screen has room for are kept, until their labels fit too" {
+  narrow = shown([dates(31)], 22, 2)
+  expect narrow.omitted == [Omission { axis: 0, start: 2, end: 29 }]
+  expect narrow.lines == [" #0   #1  …  #29  #30", "1.5  1.5  …  1.5  1.5"]
+
+  wide = shown([dates(31)], 26, 2)
+  expect wide.omitted == [Omission { axis: 0, start: 1, end: 30 }]
+  expect wide.lines == ["2027-01-01  …  2027-01-31", "       1.5  …         1.5"]
+}
+
 test "a screen with no limit on its width is answered at once" {
   view = shown([Axis.numbered(3), dates(4)], Int.max_value(), 3)
   expect view.omitted == [Omission { axis: 0, start: 1, end: 3 }]
