@@ -85,3 +85,18 @@ test "and of every small table of dates" {
     shown(shape, width, height).is_whole
   })
 }
+
+test "an array that shows its corners shows them on every wider screen" {
+  for sample in samples.varied(7, 150) {
+    sizes = sample.shape()
+    var had_corners = false
+    for width in 1..=44 {
+      view = sample.view_on(Screen { width, height: 1 + sample.height % 12 })
+      has_corners = view.is_whole
+        or sizes.size > 0
+          and view.omitted.all(range => range.start > 0 and range.end < sizes[range.axis])
+      expect has_corners or not had_corners
+      had_corners = has_corners
+    }
+  }
+}
