@@ -22,7 +22,8 @@
 - The axes take turns: each round adds one index at both ends of each, starting with the columns. An end stops at the first index that doesn't fit, such as one with a very wide number or label, and the others go on. It goes on again if a later index leaves room for it.
 - Columns take their turns even when that opens another panel, so a large matrix may be both wrapped and elided.
 - If the whole array, or else its corners, won't fit otherwise, labels give way in this order: long ones are shortened, then the rows' index numbers are dropped, and then the columns'. Columns with no line of labels are never wrapped.
-- If the whole array still won't fit, but is whole on a narrower screen of the same height, its labels are as on the widest such screen. Panels and titles use the real width.
+- If the whole array still won't fit, but is whole on a narrower screen of the same height, its labels are as on the widest such screen. Panels and titles use the real width. Failing that come the corners with this screen's labels, and then with those of the widest narrower screen that has room for them. Rows and columns are added within the real screen.
+- Corners with a narrower screen's labels can grow to be the whole array, as five dates do at 23 by 2. By rule 9 it's then whole on taller screens too, with those labels, even if no narrower screen of that height shows it whole.
 - A label is shortened to about half the screen's width, and ends in `…`. A row's is shortened further if a column wouldn't fit beside it. It's never cut in or just after a word that has a digit. If that leaves nothing, it becomes its index, as in `#12`, unless that's no narrower.
 - If shown labels of one axis with different texts then look the same, each shortened one keeps its end in place of its start, by the mirror of that rule, as in `…rature min`. Any that still look like a different one become their indexes, until none do, even a label that was given as `#12`. Labels with the same text are no reason for a change, and nor are those of omitted indexes.
 - Labels look the same if they differ only in the spaces around them, or in how an accent is encoded. Those that look the same when they're all shown in full are left as they are.

@@ -85,7 +85,7 @@ pub fn show_labeled<E>(shape: [Axis], screen: Screen, format: fn([Int]) -> Text 
     invariant every failed in starts[..tries] { not can_show(failed, shape, screen, format) }
 
     look = first_look(edit canvas, start, format)
-      else (if tries == 0 { canvas.narrower_look(start, format) } else { none })
+      else look_from_smaller_screens(edit canvas, starts, tries, format)
       else continue
     chosen = sharing.grow(start, tried => {
       invariant canvas.agrees_with(format)
@@ -142,6 +142,24 @@ fn first_look<E>(edit canvas: Canvas, chosen: [Pick], format: fn([Int]) -> Text 
   }
 
   none
+}
+
+// For the whole array and for its corners, labels give way as far as on a smaller screen.
+fn look_from_smaller_screens<E>(
+  edit canvas: Canvas,
+  starts: [List<Pick>],
+  at: Size,
+  format: fn([Int]) -> Text fails E,
+) -> Look? fails E {
+  claim canvas.screen == old canvas.screen and identical(canvas.shape, old canvas.shape)
+  claim if succeeds and (old canvas).agrees_with(format) { canvas.agrees_with(format) }
+
+  (all, ends) = (starts[0], starts[1])
+  match at {
+    0 => canvas.narrower_look(all, format) else canvas.grown_look(all, ends, format)
+    1 => canvas.narrower_look(ends, format)
+    else => none
+  }
 }
 
 // Returns the first of the choices that fits, as a single line, or else no lines.

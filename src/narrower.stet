@@ -9,7 +9,7 @@ pub fn Canvas.narrower_look<E>(edit self, picks: [Pick], format: fn([Int]) -> Te
   claim @screen == old @screen and identical(@shape, old @shape)
   claim if succeeds and (old self).agrees_with(format) { @agrees_with(format) }
 
-  if not @shape.any(axes.has_labels) or not might_fit(picks, @screen) { return none }
+  if not @is_worth_searching(picks) { return none }
   trial = Trial { shape: @shape, picks, excerpt: @excerpt(picks, format) }
 
   // From twice the widest label or column up, no label is shortened, so wider is only better.
@@ -20,6 +20,52 @@ pub fn Canvas.narrower_look<E>(edit self, picks: [Pick], format: fn([Int]) -> Te
   }
 
   none
+}
+
+// Corners that have their look from a narrower screen can grow to be the whole array, which then
+// has to stay whole on every larger screen. Returns the look with which that happens on this screen
+// or a smaller one: the tallest, and of those the narrowest.
+pub fn Canvas.grown_look<E>(
+  edit self,
+  whole: [Pick],
+  corners: [Pick],
+  format: fn([Int]) -> Text fails E,
+) -> Look? fails E {
+  claim @screen == old @screen and identical(@shape, old @shape)
+  claim if succeeds and (old self).agrees_with(format) { @agrees_with(format) }
+
+  if not @is_worth_searching(whole) { return none }
+  all = Trial { shape: @shape, picks: whole, excerpt: @excerpt(whole, format) }
+  ends = Trial { shape: @shape, picks: corners, excerpt: @excerpt(corners, format) }
+
+  // A line of the corners has at most four columns, counting the rows' labels, and a title has a
+  // part for each axis. Where neither is wrapped, the corners need no look but their own.
+  widest = min(@screen.width, max(corners.size, 4) * (ends.widest() + tables.spacing))
+  var height = @screen.height
+  while height > 0 and all.fits_with_blank_labels(Screen { width: widest, height }) {
+    decreases height
+
+    // No corners change their look until the screen is too short for the tallest of them.
+    var narrower: Look? = none, shorter = 0
+    for width in 1..=widest {
+      screen = Screen { width, height }
+      if ends.first_fit(screen) is some(fit) {
+        narrower = fit.look
+        shorter = max(shorter, fit.height - 1)
+      } else if narrower is some(look) and all.fit(look, screen) is not none {
+        return look
+      }
+    }
+
+    height = shorter
+  }
+
+  none
+}
+
+// Index numbers are never shortened, so they fit no better on a narrower screen.
+fn Canvas.is_worth_searching(self, picks: [Pick]) -> Bool {
+  @shape.any(axes.has_labels) and might_fit(picks, @screen)
 }
 
 // Picks that are tried on many screens. Their cells are fetched once, and no line is written.

@@ -10,38 +10,80 @@ pub type Style = full | shortened | no_row_numbers | no_numbers
 // Labels as they are on a screen of this width.
 pub data Look { style: Style, width: Int }
 
+// The indexes to start from, best first.
+type Part = whole | corners | first | last
+
 // Returns the indexes that must at least be shown, and how the labels must look.
 pub fn start(sample: Sample) -> (List<List<Int>>, Look)? {
-  shape = sample.shape()
-  whole = shape.map(samples.up_to)
+  whole = sample.shape().map(samples.up_to)
   corners = whole.map(all => all.filter(index => index == 0 or index == all.size - 1))
   first = whole.map(all => copy all.first_items(1))
   last = whole.map(all => copy all.last_items(1))
   screen = sample.screen()
-  if widest_look(sample, whole, screen) is some(look) { return (whole, look) }
-  for shown in [corners, first, last] {
-    if first_look(sample, shown, screen) is some(look) { return (shown, look) }
+  var search = Search { sample, parts: [whole, corners, first, last] }
+
+  // An array that's whole on a shorter screen has to be whole on this one.
+  for height in reverse 1..=screen.height {
+    if search.whole_look(Screen { ..screen, height }) is some(look) { return (whole, look) }
   }
 
+  if search.widest_look(:corners, screen) is some(look) { return (corners, look) }
+  if search.first_look(:first, screen) is some(look) { return (first, look) }
+  if search.first_look(:last, screen) is some(look) { return (last, look) }
   none
+}
+
+// Remembers how many lines each drawing took, since the same one is tried at every height.
+type Search {
+  sample: Sample,
+  parts: List<List<List<Int>>>,
+  heights: Map<(Part, Style, Int, Int), Int?> = Map(),
+}
+
+// Widens the screen a column at a time. On each, the array is whole with that screen's own labels,
+// or with those that it had on the last, or because its corners have room to grow that far.
+fn Search.whole_look(edit self, most: Screen) -> Look? {
+  var look: Look? = none
+  for width in 1..=most.width {
+    screen = Screen { ..most, width }
+    if is_crowded(@parts[Int(Part.whole)], screen) { continue }
+    look = @first_look(:whole, screen) else look
+    if look is none
+        and @widest_look(:corners, screen) is some(taken)
+        and @fits(:whole, taken, screen) {
+      look = taken
+    }
+  }
+
+  look
 }
 
 // Tries the screen, and then each narrower one.
-fn widest_look(sample: Sample, shown: [List<Int>], screen: Screen) -> Look? {
+fn Search.widest_look(edit self, part: Part, screen: Screen) -> Look? {
   for width in reverse 1..=screen.width {
-    if first_look(sample, shown, Screen { ..screen, width }) is some(look) { return look }
+    if @first_look(part, Screen { ..screen, width }) is some(look) { return look }
   }
 
   none
 }
 
-fn first_look(sample: Sample, shown: [List<Int>], screen: Screen) -> Look? {
+fn Search.first_look(edit self, part: Part, screen: Screen) -> Look? {
   for style in Style.all {
     look = Look { style, width: screen.width }
-    if drawing(sample, shown, look, screen) is not none { return look }
+    if @fits(part, look, screen) { return look }
   }
 
   none
+}
+
+fn Search.fits(edit self, part: Part, look: Look, screen: Screen) -> Bool {
+  key = (part, look.style, look.width, screen.width)
+  if not @heights.has(key) {
+    tallest = Screen { ..screen, height: @sample.height }
+    @heights[key] = drawing(@sample, @parts[Int(part)], look, tallest).map(lines => lines.size)
+  }
+
+  @heights[key] is some(height) and height <= screen.height
 }
 
 // Says whether the rows or the columns have labels.

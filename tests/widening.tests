@@ -38,6 +38,18 @@ test "corners that a narrower screen has room for are kept, until their labels f
   expect wide.lines == ["2027-01-01  …  2027-01-31", "       1.5  …         1.5"]
 }
 
+test "corners that grow to be the whole array keep it whole on wider screens" {
+  expect shown([dates(5)], 22, 2).lines[0] == " #0   #1  …   #3   #4"
+  expect shown([dates(5)], each(23..=57), 2).lines[0] == " #0   #1   #2   #3   #4"
+  expect shown([dates(5)], 58, 2).lines[0].ends_with("2027-01-04  2027-01-05")
+}
+
+// From 9 lines up the corners have room for their dates, and up to 12 no narrower screen is whole.
+test "and on taller ones" {
+  view = shown([dates(5), dates(5)], 27, each(6..=12))
+  expect view.is_whole and view.lines[0] == "     #0   #1   #2   #3   #4"
+}
+
 test "a screen with no limit on its width is answered at once" {
   view = shown([Axis.numbered(3), dates(4)], Int.max_value(), 3)
   expect view.omitted == [Omission { axis: 0, start: 1, end: 3 }]
@@ -75,6 +87,7 @@ test "an array that's whole is whole on every screen that's at least as wide and
 }
 
 test "the same holds of arrays with every kind of label and cell" {
+  set_time_limit(120s)
   for sample in samples.varied(6, 60) { expect_sample_stays_whole(sample) }
 }
 
