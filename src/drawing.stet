@@ -60,14 +60,11 @@ fn Excerpt.lines(self, shape: [Axis], look: Look, width: Count) -> List<Text>? {
   layout = try Layout(@tables, @labels(shape, look), @grid.columns.size, width)
   proof panels_are_enough(layout.panels, @grid.columns.size, width)
   proof mul_monotonic(fewest_panels(@grid.columns.size, width), layout.panels.size, @grid.rows.size)
-  outer = @outer_labels(shape, look)
+  titles = try @titles(shape, look, width)
   var lines = List<Text>()
   for at, entry in @entries {
     match entry {
-      :shown(_) => {
-        title = try title_lines(outer.map(labels => labels[at]), width)
-        draw_slice(@tables[at], title, layout, width, edit lines)
-      }
+      :shown(_) => draw_slice(@tables[at], titles[at], layout, width, edit lines)
       :omitted(count) => lines.push(slices_mark(count, width))
     }
   }
@@ -78,14 +75,13 @@ fn Excerpt.lines(self, shape: [Axis], look: Look, width: Count) -> List<Text>? {
 // Counts the lines that `lines` would return, at a small part of the cost.
 fn Excerpt.height(self, shape: [Axis], look: Look, width: Count) -> Int? {
   layout = try Layout(@tables, @labels(shape, look), @grid.columns.size, width)
-  outer = @outer_labels(shape, look)
+  titles = try @titles(shape, look, width)
   var height = 0
   for at, entry in @entries {
     height += match entry {
       :shown(_) => {
-        title = try title_lines(outer.map(labels => labels[at]), width)
-        blank_lines = if title.is_empty() { layout.panels.size - 1 } else { 0 }
-        layout.panels.size * (title.size + layout.panel_height(@tables[at])) + blank_lines
+        blank_lines = if titles[at].is_empty() { layout.panels.size - 1 } else { 0 }
+        layout.panels.size * (titles[at].size + layout.panel_height(@tables[at])) + blank_lines
       }
       :omitted(_) => 1
     }
@@ -119,7 +115,7 @@ fn draw_slice(slice: Table, title: [Text], layout: Layout, width: Int, edit line
 }
 
 // Writes a title such as "[3, 0, :, :]" on as many lines as it needs. A matrix needs no title.
-fn title_lines(labels: [Text], width: Int) -> List<Text>? {
+fn title_lines(labels: [Str], width: Int) -> List<Text>? {
   if labels.is_empty() { return [] }
   var parts = labels.map(label => "{label},") + [":,", ":]"]
   parts[0].insert(0, "[")
@@ -186,16 +182,29 @@ fn Excerpt.labels(self, shape: [Axis], look: Look) -> Labels {
   labels
 }
 
-// Returns the labels of each outer axis, with one for each entry.
+// Returns the labels of each outer axis, with one for each slice that's shown.
 fn Excerpt.outer_labels(self, shape: [Axis], look: Look) -> List<List<Text>> {
+  shown = @entries.filter_map(entry => if entry is :shown(slice) { slice[..] } else { none })
   List.filled_by(max(@grid.rank - 2, 0), axis => {
-    slots: List<Slot> = @entries.map(entry => match entry {
-      :shown(slice) => :index(slice[axis])
-      :omitted(_) => :gap
-    })
-
-    slot_labels(shape[axis], slots, "", look.label_limit())
+    axes.labels(shape[axis], shown.map(slice => slice[axis]), look.label_limit())
   })
+}
+
+// Returns the lines of each entry's title, or none if one is too wide. A mark has no title.
+fn Excerpt.titles(self, shape: [Axis], look: Look, width: Count) -> List<List<Text>>? {
+  outer = @outer_labels(shape, look)
+  var titles = List<List<Text>>(), number = 0
+  for entry in @entries {
+    if entry is :omitted(_) {
+      titles.push([])
+      continue
+    }
+
+    titles.push(try title_lines(outer.map(labels => labels[number][..]), width))
+    number += 1
+  }
+
+  titles
 }
 
 fn slot_labels(axis: Axis, slots: [Slot], mark: Str, limit: Int) -> List<Text> {

@@ -14,9 +14,11 @@ pub fn Canvas.narrower_look<E>(edit self, picks: [Pick], format: fn([Int]) -> Te
 
   // From twice the widest label or column up, no label is shortened, so wider is only better.
   widest = min(@screen.width - 1, 2 * trial.widest() + tables.spacing)
-  if not trial.fits_with_blank_labels(Screen { ..@screen, width: widest }) { return none }
+  styles = shortening_styles(@shape)
   for width in reverse 1..=widest {
-    if trial.first_fit(Screen { ..@screen, width }) is some(fit) { return fit.look }
+    screen = Screen { ..@screen, width }
+    if not trial.fits_with_blank_labels(screen) { break }
+    if trial.first_fit(styles, screen) is some(fit) { return fit.look }
   }
 
   none
@@ -41,6 +43,7 @@ pub fn Canvas.grown_look<E>(
   // A line of the corners has at most four columns, counting the rows' labels, and a title has a
   // part for each axis. Where neither is wrapped, the corners need no look but their own.
   widest = min(@screen.width, max(corners.size, 4) * (ends.widest() + tables.spacing))
+  styles = [Style.full] + shortening_styles(@shape)
   var height = @screen.height
   while height > 0 and all.fits_with_blank_labels(Screen { width: widest, height }) {
     decreases height
@@ -49,7 +52,7 @@ pub fn Canvas.grown_look<E>(
     var narrower: Look? = none, shorter = 0
     for width in 1..=widest {
       screen = Screen { width, height }
-      if ends.first_fit(screen) is some(fit) {
+      if ends.first_fit(styles, screen) is some(fit) {
         narrower = fit.look
         shorter = max(shorter, fit.height - 1)
       } else if narrower is some(look) and all.fit(look, screen) is not none {
@@ -68,14 +71,25 @@ fn Canvas.is_worth_searching(self, picks: [Pick]) -> Bool {
   @shape.any(axes.has_labels) and might_fit(picks, @screen)
 }
 
+// Leaves out the styles that would only drop the numbers of an axis that has none.
+fn shortening_styles(shape: [Axis]) -> List<Style> {
+  var styles: List<Style> = [:short_labels]
+  if shape.get(shape.size - 2) is some(rows) and not axes.has_labels(rows) {
+    styles.push(:no_row_numbers)
+  }
+
+  if shape.last() is some(columns) and not axes.has_labels(columns) { styles.push(:no_numbers) }
+  styles
+}
+
 // Picks that are tried on many screens. Their cells are fetched once, and no line is written.
 data Trial { shape: [Axis], picks: [Pick], excerpt: Excerpt }
 
 data Fit { look: Look, height: Int }
 
 // Finds the first style in which the picks fit, with labels shortened for that screen.
-fn Trial.first_fit(self, screen: Screen) -> Fit? {
-  for style in Style.all {
+fn Trial.first_fit(self, styles: [Style], screen: Screen) -> Fit? {
+  for style in styles {
     if @fit(Look { style, width: screen.width }, screen) is some(fit) { return fit }
   }
 
@@ -96,7 +110,8 @@ fn Trial.fits_with_blank_labels(self, screen: Screen) -> Bool {
     Axis.numbered(axis.size)
   })
 
-  Trial { shape, picks: @picks, excerpt: @excerpt }.first_fit(screen) is not none
+  Trial { shape, picks: @picks, excerpt: @excerpt }.first_fit(shortening_styles(shape), screen)
+    is not none
 }
 
 fn blank(_index: Int) -> Text { "" }
