@@ -2,7 +2,7 @@
 import glance { Axis, Screen }
 import unicode
 import ./model
-import ./samples { Sample }
+import ./samples { Labeling, Sample }
 
 fn expect_full(sample: Sample) {
   view = sample.view()
@@ -39,6 +39,24 @@ test "the same holds of an even spread of arrays and screens" {
 
 test "and of arrays with every kind of label and cell" {
   for sample in samples.varied(3, 2000) { expect_full(sample) }
+}
+
+// Drawn samples seldom have a screen on which labels come from a smaller one.
+test "and of small arrays with long labels, on every small screen" {
+  (lengths, rank): ([samples.Length; 5], samples.Rank) =
+    each(([5, 1, 1, 1, 1], 1), ([5, 5, 1, 1, 1], 2), ([3, 2, 4, 1, 1], 3))
+
+  labelings: [Labeling; 5] = each(
+    [:dated; 5],
+    [:similar; 5],
+    [:numbered, :worded, :worded, :short, :short],
+    [:similar, :numbered, :dated, :short, :short],
+  )
+
+  height: samples.Height = each(2, 5, 6, 9, 14)
+  for width in 1..=50 {
+    expect_full(Sample { lengths, rank, width, height, seed: 0, labelings, numbers: :digits })
+  }
 }
 
 test "an array is whole on a screen of just the size that it takes" (sample: Sample) {

@@ -3,10 +3,10 @@
 import glance { Axis, Screen, View }
 import random
 
-type Length = Int where 1 <= it <= 24
-type Rank = Int where 0 <= it <= 5
+pub type Length = Int where 1 <= it <= 24
+pub type Rank = Int where 0 <= it <= 5
 type Width = Int where 1 <= it <= 70
-type Height = Int where 1 <= it <= 45
+pub type Height = Int where 1 <= it <= 45
 
 pub type Labeling = short | numbered | worded | wide | dated | blank | similar
 pub type Numbers = decimals | mixed | digits | fractions | sparse | uneven

@@ -60,6 +60,13 @@ test "a screen with no limit on its width is answered at once" {
     """
 }
 
+test "so it is however wide the labels and cells are" {
+  name = "north wall ".repeat(20_000)
+  shape = [Axis.labeled([name, "a", "b"]), Axis.labeled([name + "inside", name + "outside"])]
+  screen = Screen { width: Int.max_value(), height: each(1..=3) }
+  expect not glance.show_labeled(shape, screen, _ => "7".repeat(200_000)).is_whole
+}
+
 // Tries every screen up to a size, and compares each with the next narrower and the next shorter.
 fn expect_stays_whole(most: Screen, is_whole: fn(Int, Int) -> Bool) {
   var shorter = List.filled(most.width + 1, false)
