@@ -78,12 +78,18 @@ demo/main.stet shows four more arrays. Build it with `stet build demo/main.stet 
 
 A negative size, width or height is a caller's mistake, and panics. NOTES.md has the rules for cramped screens and odd cells.
 
-The time depends on the screen, and not on how long the axes are. A million by a million takes under 1 ms at 80 by 24, 13 ms at 300 by 100, and a second at 2,000 by 1,000. It does grow with the square of the number of dimensions, from 10 ms for a hundred to two seconds for a thousand.
+On a cramped screen, a long label keeps its start. If it would then look like another, it keeps its end, or becomes its index, as in `#12`. To keep an array whole, or else its corners, labels give way as far as they would on a narrower screen.
+
+Lining up decimal points has two limits:
+- A comma is never a decimal point, so `1,5` and `12,25` line up at their ends, and `1.200,5` at its dot.
+- In a cell with two numbers, the first point that's written counts. So `12 ± 0.3` lines up the point of its error with that of the value in `12.5 ± 0.3`.
+
+The time depends on the screen, and not on how long the axes are. A million by a million takes under 1 ms at 80 by 24, 13 ms at 300 by 100, and a second at 2,000 by 1,000. It does grow with the square of the number of dimensions, from 10 ms for a hundred to two seconds for a thousand. An array that would fit but for its labels is also tried on narrower screens, at a cost that grows with the width and the labels' length. With labels of 70 to 170 characters, that takes up to 5 ms at 80 by 24, and 30 ms at 300 by 100.
 
 ## What's proved and what's tested
 **Proved of `show` and `show_labeled`,** for every shape and screen:
 - The lines never exceed the width or the height, as `unicode.display_width` counts. This holds because every layout is measured, on every call, before it's accepted.
-- If the package's drawing of the whole array fits, with labels shortened and index numbers dropped if need be, the array is shown whole. If the drawing of its corners fits, they're shown. That the drawing wastes no room, and is refused only when the screen is too narrow for it, is only tested.
+- If the package's drawing of the whole array fits, with labels shortened for this screen and index numbers dropped if need be, the array is shown whole. If the drawing of its corners fits in that way, they're shown. Taking labels from a smaller screen is only tested. That the drawing wastes no room, and is refused only when the screen is too narrow for it, is only tested too.
 - The text of every cell outside the omitted ranges is somewhere on the lines, in full. "In full" means as `format` gave it, with `�` for control characters, and apart from spaces at its end. An equal value or a longer number would count too, so it's only tested that each cell has a place of its own, under its own labels, in every slice.
 - The lines are the drawing of just those cells, so an omitted cell has no part in them. If no cell is shown of an array that has some, they're a lone `…`, or nothing on a screen with no room for that.
 - Each omitted range holds some indexes of its axis, and `is_whole` says whether there are none. A single value has no ranges, and is on its line if `is_whole` says so.
@@ -99,15 +105,16 @@ src/promises.stet has the exact words.
 - A cell's text has no control characters, and is unchanged if `format` gave none.
 
 **Where the proofs stop:**
-- They're about calls that return. Indexes and sums are checked at run time, and so is it that the picks which growing ends with still fit. No test has made one of those checks fail.
+- They're about calls that return. Indexes and sums are checked at run time, and so is it that the picks which growing ends with still fit, even with a smaller screen's labels. No test has made one of those checks fail.
 - Those about cells take `format` to depend only on the index. They say nothing of one that changes a variable or uses a port.
 - They're checked for the formatting functions that this project passes. If a claim of yours relies on them, `stet prove` checks them again for yours, which took about a minute the first time that we tried it.
 
 **Only tested,** on examples and on generated arrays of up to five dimensions. Those have numbered axes, and short, long, wide, similar and blank labels. Their cells are decimals, integers, negative numbers, `NaN`, wide characters, blanks, and numbers wider than half the screen.
 - No further index would fit at either end of any axis, and labels give way in the order that NOTES.md gives. The lines are compared with those of a separate, plain drawing in tests/model.tests.
+- An array that's whole on one screen is whole on every screen that's at least as wide and as tall. Corners that fit on one screen are shown on a wider one.
 - Decimal points line up across slices, every number is under its own labels, every mark is in its gap, and the counts in "98 slices omitted" and "panel 1 of 2" are right. The tests also read the output back to check these.
 - Given enough lines, a cell that fits beside a label as short as `#9` is shown, however long the labels are. A mark never takes more room than the cells that it stands for.
 - The decimal point is found in digits of other scripts, in grouped digits, and after a prefix such as `Rs.`.
-- A shortened label is never cut in a word with a digit, or next to one that it keeps. Shortening never makes two different labels of an axis look the same, in rows, columns or titles.
+- A shortened label is never cut in a word with a digit, and never has one beside its `…`. Shortening never makes two different labels of an axis look the same, in rows, columns or titles.
 - No cell or label can start a new line or move the cursor.
 - `format` is called at most once for a cell, only near the ends of the axes, and for no more than a screenful of cells for each axis and one more.
