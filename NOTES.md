@@ -6,19 +6,24 @@ None.
 ## Rules that must always hold
 1. The output is never wider or taller than my screen.
 2. If my array fits, I see all of it.
-3. If it doesn't, I see its corners, and as much from both ends as there's room for.
+3. If it doesn't, I see its corners, and as much from both ends as there's room for. On an axis that I look around, I see outward from my index instead.
 4. Every slice shows the same rows and columns, with their decimal points lined up.
-5. Nothing is left out without a mark in its place, and the omitted ranges say exactly what's missing.
+5. Nothing of my part is left out without a mark in its place, and the omitted ranges say exactly what's missing.
 6. A number is never cut short, and never stands under another's labels.
 7. However long my axes are, a glance costs only a few screenfuls of cells.
 8. Shortening never makes two different labels of an axis look the same on my screen.
 9. If my array is whole on one screen, it's whole on every screen that's at least as wide and as tall.
+10. I'm never asked for a cell or a label outside my part.
+11. An index that I look around is shown whenever any cell is.
+12. Every number stands under its own indexes in the whole array.
+
+When I choose a part, these rules and the ones below hold of the part as if it were the array.
 
 ## Other rules
 - The axes take turns: each round adds one index at both ends of each, starting with the columns. An end stops at the first index that doesn't fit, such as one with a very wide number or label, and the others go on. It goes on again if a later index leaves room for it.
 - Columns take their turns even when that opens another panel, so a large matrix may be both wrapped and elided.
 - An array "fits" when all its cells fit in the layout that README.md shows, with panels, and with labels giving way as below. Labels that the caller gave, and slices' titles, count as part of the array.
-- On one screen, labels give way in this order: long ones are shortened, then the rows' index numbers are dropped, and then the columns'. Columns with no line of labels are never wrapped.
+- On one screen, labels give way in this order: long ones are shortened, then the rows' index numbers are dropped, and then the columns'. A range that starts after 0 keeps its index numbers, and so does an axis that I look around, unless the view is whole. Columns with no line of labels are never wrapped.
 - The view starts from the first of these that fits, and from 3 on, rows and columns are then added within the real screen. Panels and titles always use the real width.
   1. The whole array.
   2. The whole array, if it's whole on a narrower screen of the same height, with labels as on the widest such screen.
@@ -38,4 +43,13 @@ None.
 - A run of omitted slices has one mark, even if it spans several axes. Its count, and a title's "panel 1 of 2", are left out if they don't fit on the line. So is a count that's too large for an Int.
 - A title that's too wide continues on the next line.
 - A vector is one row, wrapped into panels. An array with no axes is its single value.
-- An array with an axis of size 0 is shown as `empty array of shape [3, 0]`, or on a narrow screen as `[]` or `∅`. It counts as whole.
+- An array with an axis of size 0 is shown as `empty array of shape [3, 0]`, or on a narrow screen as `[]` or `∅`. It counts as whole. A part with an empty range is shown in the same way, with its own shape, less its fixed axes.
+
+## Parts
+- What lies outside a range or a fixed index has no mark, and isn't counted among the omitted slices. With the lone `…`, every index of the part is reported as omitted, on the fixed axes too.
+- A fixed axis's label is shortened as any other in a title is. The title counts as part of the array, so a single value with fixed indexes needs two lines.
+- If the part would be whole with "all" in place of each "around", I get exactly that view. Otherwise the view starts from my indexes, with the corners of the other axes, or else their first indexes, or else their last. Labels then give way for this screen alone.
+- After a start from the first or last indexes, the far ends of those axes are added if they can be, before any neighbor of my index is.
+- On its turn, an axis that I look around gets one index before those shown, and then one after. A side stops at the axis's edge or where the next index doesn't fit, and the other goes on.
+- If I look around in the columns, and there's an axis of rows, the other axes grow as far as they can before the columns do. No index of any axis is added that would give a slice another panel. On a very narrow screen, the start may already have more than one.
+- The wrong number of choices is refused before any of them is looked at. A range that both ends before it starts and reaches outside its axis is refused as reaching outside. An empty range may be anywhere from 0 to the axis's size.
