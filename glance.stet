@@ -9,6 +9,7 @@ pub module
 import unicode
 import ./src/axes
 import ./src/drawing { Canvas, Look, Style }
+import ./src/parts
 import ./src/picks { Pick, has_cells }
 import ./src/sharing
 
@@ -22,6 +23,12 @@ pub type Screen = drawing.Screen
 
 // One dimension of an array. Make it with `Axis.numbered`, `Axis.labeled` or `Axis.labeled_by`.
 pub type Axis = axes.Axis
+
+// What to show of one axis: `:all` or `:range(start, end)`.
+pub type Choice = parts.Choice
+
+// Why choices were refused: `:wrong_count(given, axes)`, `:outside(axis)` or `:backwards(axis)`.
+pub type BadChoice = parts.BadChoice
 
 // The indexes of one axis from `start` up to, but not including, `end`. Axes are numbered from 0.
 pub data Omission { axis: Size, start: Int, end: Int }
@@ -40,44 +47,86 @@ View is Shown {
 pub fn show<E>(shape: [Int], screen: Screen, format: fn([Int]) -> Text fails E) -> View fails E {
   require shape.all(size => size >= 0)
   spec numbered = shape.map(size => Axis.numbered(size))
+  spec part = all_of(numbered)
   claim if succeeds { screen.holds(result.lines) }
-  claim if succeeds and can_show(whole(numbered), numbered, screen, format) { result.is_whole }
-  claim if succeeds and can_show(corners(numbered), numbered, screen, format) {
-    result.has_corners(numbered)
+  claim if succeeds and can_show(whole(part), numbered, screen, format) { result.is_whole }
+  claim if succeeds and can_show(corners(part), numbered, screen, format) {
+    result.has_corners(part)
   }
 
-  claim if succeeds { result.has_proper_ranges(numbered) }
-  claim if succeeds { result.has_shown_cells(numbered, format) }
-  claim if succeeds { result.marks_omissions(numbered, screen) }
-  claim if succeeds { result.draws_only_shown_cells(numbered, screen, format) }
+  claim if succeeds { result.has_proper_ranges(part) }
+  claim if succeeds { result.has_shown_cells(part, format) }
+  claim if succeeds { result.marks_omissions(part, screen) }
+  claim if succeeds {
+    result.draws_only_shown_cells(numbered, part, screen, format)
+  }
 
   show_labeled(shape.map(size => Axis.numbered(size)), screen, format)
 }
 
 // Does the same as `show`, for an array whose axes may have labels. src/promises.stet defines the
-// words that the claims of both use.
+// words that the claims in this file use.
 pub fn show_labeled<E>(shape: [Axis], screen: Screen, format: fn([Int]) -> Text fails E) -> View
     fails E {
+  spec part = all_of(shape)
   claim if succeeds { screen.holds(result.lines) }
-  claim if succeeds and can_show(whole(shape), shape, screen, format) { result.is_whole }
-  claim if succeeds and can_show(corners(shape), shape, screen, format) {
-    result.has_corners(shape)
-  }
+  claim if succeeds and can_show(whole(part), shape, screen, format) { result.is_whole }
+  claim if succeeds and can_show(corners(part), shape, screen, format) { result.has_corners(part) }
+  claim if succeeds { result.has_proper_ranges(part) }
+  claim if succeeds { result.has_shown_cells(part, format) }
+  claim if succeeds { result.marks_omissions(part, screen) }
+  claim if succeeds { result.draws_only_shown_cells(shape, part, screen, format) }
 
-  claim if succeeds { result.has_proper_ranges(shape) }
-  claim if succeeds { result.has_shown_cells(shape, format) }
-  claim if succeeds { result.marks_omissions(shape, screen) }
-  claim if succeeds { result.draws_only_shown_cells(shape, screen, format) }
+  view_of(shape, shape.map(axis => Pick.whole(axis.size)), screen, format)
+}
 
-  sizes = shape.map(axis => axis.size)
+// Shows a part of an array as `show` does all of it, given a choice for each axis. Every index and
+// axis number is still the whole array's, and `format` is only asked for cells of the part. Bad
+// choices are refused before any cell is formatted.
+pub fn show_part<E>(
+  shape: [Int],
+  choices: [Choice],
+  screen: Screen,
+  format: fn([Int]) -> Text fails E,
+) -> View fails BadChoice | E {
+  require shape.all(size => size >= 0)
+
+  show_labeled_part(shape.map(size => Axis.numbered(size)), choices, screen, format)
+}
+
+// Does the same as `show_part`, for an array whose axes may have labels.
+pub fn show_labeled_part<E>(
+  shape: [Axis],
+  choices: [Choice],
+  screen: Screen,
+  format: fn([Int]) -> Text fails E,
+) -> View fails BadChoice | E {
+  view_of(shape, parts.choose(shape.map(axis => axis.size), choices), screen, format)
+}
+
+fn view_of<E>(
+  shape: [Axis],
+  part: [Pick],
+  screen: Screen,
+  format: fn([Int]) -> Text fails E,
+) -> View fails E {
+  claim if succeeds { screen.holds(result.lines) }
+  claim if succeeds and can_show(whole(part), shape, screen, format) { result.is_whole }
+  claim if succeeds and can_show(corners(part), shape, screen, format) { result.has_corners(part) }
+  claim if succeeds { result.has_proper_ranges(part) }
+  claim if succeeds { result.has_shown_cells(part, format) }
+  claim if succeeds { result.marks_omissions(part, screen) }
+  claim if succeeds { result.draws_only_shown_cells(shape, part, screen, format) }
+
+  sizes = part.map(pick => pick.size)
   if sizes.has(0) {
     lines = first_that_fits(["empty array of shape {sizes}", "[]", "∅"], screen)
     return View { lines, omitted: [], is_whole: true }
   }
 
   var canvas = Canvas(shape, screen)
-  starts = sharing.starts(sizes)
-  prove starts[0] == whole(shape) and starts[1] == corners(shape)
+  starts = sharing.starts(part)
+  prove starts[0] == whole(part) and starts[1] == corners(part)
   for tries, start in starts {
     invariant canvas.agrees_with(format)
       and canvas.screen == screen
@@ -98,23 +147,23 @@ pub fn show_labeled<E>(shape: [Axis], screen: Screen, format: fn([Int]) -> Text 
     lines = canvas.draw(chosen, look, format) else panic("growing keeps to picks that fit")
     omitted = omissions(chosen)
     view = View { lines, omitted, is_whole: omitted.is_empty() }
-    proof drawn_view_is_true(view, shape, chosen, look, screen, format)
+    proof drawn_view_is_true(view, shape, part, chosen, look, screen, format)
     return view
   }
 
-  only_a_mark(shape, screen)
+  only_a_mark(part, screen)
 }
 
 // The view for when not even one cell fits.
-fn only_a_mark(shape: [Axis], screen: Screen) -> View {
-  proved require every axis in shape { axis.size > 0 }
+fn only_a_mark(part: [Pick], screen: Screen) -> View {
+  proved require every pick in part { pick.size > 0 }
   claim screen.holds(result.lines)
   claim not result.is_whole
-    and result.has_proper_ranges(shape)
-    and result.is_only_a_mark(shape, screen)
+    and result.has_proper_ranges(part)
+    and result.is_only_a_mark(part, screen)
 
   lines = first_that_fits([drawing.columns_mark], screen)
-  nothing = shape.map(axis => Pick { size: axis.size })
+  nothing = part.map(pick => Pick { start: pick.start, size: pick.size })
   View { lines, omitted: omissions(nothing), is_whole: false }
 }
 

@@ -145,23 +145,46 @@ fn add_if_room(edit line: Text, remark: Str, width: Int) {
 
 // The rows and columns that are shown. They come from the last two axes, and an array with fewer
 // has a single row or column in place of each that it lacks.
-data Grid { rank: Size, rows: List<Slot>, columns: List<Slot> }
+data Grid {
+  rank: Size,
+  rows: List<Slot>,
+  columns: List<Slot>,
+  needs_row_numbers: Bool,
+  needs_column_numbers: Bool,
+}
 
 fn Grid.new(picks: [Pick]) -> Grid {
   rank = picks.size
   rows = picks.get(rank - 2) else Pick.whole(1)
   columns = picks.get(rank - 1) else Pick.whole(1)
-  Grid { rank, rows: rows.slots(), columns: columns.slots() }
+  Grid {
+    rank,
+    rows: rows.slots(),
+    columns: columns.slots(),
+    needs_row_numbers: rows.needs_numbers(),
+    needs_column_numbers: columns.needs_numbers(),
+  }
+}
+
+// Says whether there are rows with index numbers that a style may leave out.
+fn Grid.can_drop_row_numbers(self, shape: [Axis]) -> Bool {
+  shape.get(@rank - 2) is some(axis) and not (axes.has_labels(axis) or @needs_row_numbers)
+}
+
+fn Grid.can_drop_column_numbers(self, shape: [Axis]) -> Bool {
+  shape.get(@rank - 1) is some(axis) and not (axes.has_labels(axis) or @needs_column_numbers)
 }
 
 fn Excerpt.labels(self, shape: [Axis], look: Look) -> Labels {
   (style, limit) = (look.style, look.label_limit())
   var labels = Labels { rows: none, columns: none }
-  if shape.get(@grid.rank - 1) is some(axis) and (style.numbers_columns or axes.has_labels(axis)) {
+  if shape.get(@grid.rank - 1) is some(axis)
+      and (style.numbers_columns or not @grid.can_drop_column_numbers(shape)) {
     labels.columns = slot_labels(axis, @grid.columns, columns_mark, limit)
   }
 
-  if shape.get(@grid.rank - 2) is some(axis) and (style.numbers_rows or axes.has_labels(axis)) {
+  if shape.get(@grid.rank - 2) is some(axis)
+      and (style.numbers_rows or not @grid.can_drop_row_numbers(shape)) {
     // Every column has to fit beside the rows' labels, even one that takes over half the screen.
     row_limit = if style.shortens_labels {
       min(

@@ -14,7 +14,7 @@ pub fn Canvas.narrower_look<E>(edit self, picks: [Pick], format: fn([Int]) -> Te
 
   // From twice the widest label or column up, no label is shortened, so wider is only better.
   widest = min(@screen.width - 1, 2 * trial.widest() + tables.spacing)
-  styles = shortening_styles(@shape)
+  styles = trial.excerpt.grid.shortening_styles(@shape)
   for width in reverse 1..=widest {
     screen = Screen { ..@screen, width }
     if not trial.fits_with_blank_labels(screen) { break }
@@ -43,7 +43,7 @@ pub fn Canvas.grown_look<E>(
   // A line of the corners has at most four columns, counting the rows' labels, and a title has a
   // part for each axis. Where neither is wrapped, the corners need no look but their own.
   widest = min(@screen.width, max(corners.size, 4) * (ends.widest() + tables.spacing))
-  styles = [Style.full] + shortening_styles(@shape)
+  styles = [Style.full] + ends.excerpt.grid.shortening_styles(@shape)
   var height = @screen.height
   while height > 0 and all.fits_with_blank_labels(Screen { width: widest, height }) {
     decreases height
@@ -71,14 +71,11 @@ fn Canvas.is_worth_searching(self, picks: [Pick]) -> Bool {
   @shape.any(axes.has_labels) and might_fit(picks, @screen)
 }
 
-// Leaves out the styles that would only drop the numbers of an axis that has none.
-fn shortening_styles(shape: [Axis]) -> List<Style> {
+// Leaves out the styles that would only drop the numbers of an axis that has none to drop.
+fn Grid.shortening_styles(self, shape: [Axis]) -> List<Style> {
   var styles: List<Style> = [:short_labels]
-  if shape.get(shape.size - 2) is some(rows) and not axes.has_labels(rows) {
-    styles.push(:no_row_numbers)
-  }
-
-  if shape.last() is some(columns) and not axes.has_labels(columns) { styles.push(:no_numbers) }
+  if @can_drop_row_numbers(shape) { styles.push(:no_row_numbers) }
+  if @can_drop_column_numbers(shape) { styles.push(:no_numbers) }
   styles
 }
 
@@ -110,8 +107,8 @@ fn Trial.fits_with_blank_labels(self, screen: Screen) -> Bool {
     Axis.numbered(axis.size)
   })
 
-  Trial { shape, picks: @picks, excerpt: @excerpt }.first_fit(shortening_styles(shape), screen)
-    is not none
+  styles = @excerpt.grid.shortening_styles(shape)
+  Trial { shape, picks: @picks, excerpt: @excerpt }.first_fit(styles, screen) is not none
 }
 
 fn blank(_index: Int) -> Text { "" }

@@ -1,8 +1,8 @@
-// The words in which `show` and `show_labeled` state their claims.
+// The words in which glance.stet states its claims.
 part of glance
 
 spec fn is_gap_of(range: Omission, pick: Pick) -> Bool {
-  range.start < range.end and range.start == pick.head and range.end == pick.size - pick.tail
+  range.start < range.end and range.start == pick.gap_start() and range.end == pick.gap_end()
 }
 
 // Each range is just what its axis leaves out, and no axis that leaves something out is missed.
@@ -16,15 +16,18 @@ spec fn are_gaps_of(omitted: [Omission], chosen: [Pick]) -> Bool {
     and every at in 1..omitted.size { omitted[at - 1].axis < omitted[at].axis }
 }
 
-spec fn whole(shape: [Axis]) -> [Pick] {
+// The part that's all of an array.
+spec fn all_of(shape: [Axis]) -> [Pick] {
   shape.map(axis => Pick { size: axis.size, head: axis.size })
 }
 
-spec fn corners(shape: [Axis]) -> [Pick] {
-  shape.map(axis => Pick {
-    size: axis.size,
-    head: min(axis.size, 1),
-    tail: if axis.size > 1 { 1 } else { 0 },
+spec fn whole(part: [Pick]) -> [Pick] { part }
+
+spec fn corners(part: [Pick]) -> [Pick] {
+  part.map(pick => Pick {
+    ..pick,
+    head: min(pick.size, 1),
+    tail: if pick.size > 1 { 1 } else { 0 },
   })
 }
 
@@ -41,23 +44,24 @@ spec fn can_show<E>(
   }
 }
 
-spec fn is_inside(index: [Int], shape: [Axis]) -> Bool {
-  index.size == shape.size and every at, axis in shape { 0 <= index[at] < axis.size }
+spec fn is_inside(index: [Int], part: [Pick]) -> Bool {
+  index.size == part.size and every axis, pick in part { pick.start <= index[axis] < pick.end() }
 }
 
 // The view says that the cell at this index is shown.
-spec fn View.shows(self, index: [Int], shape: [Axis]) -> Bool {
-  is_inside(index, shape) and (@is_whole or shape.size > 0) and every range in @omitted {
+spec fn View.shows(self, index: [Int], part: [Pick]) -> Bool {
+  is_inside(index, part) and (@is_whole or part.size > 0) and every range in @omitted {
     not (range.axis < index.size and range.start <= index[range.axis] < range.end)
   }
 }
 
-spec fn View.has_corners(self, shape: [Axis]) -> Bool {
+spec fn View.has_corners(self, part: [Pick]) -> Bool {
   opaque
   every index: List<Int> {
-    if is_inside(index, shape)
-        and every at, axis in shape { index[at] == 0 or index[at] == axis.size - 1 } {
-      @shows(index, shape)
+    if is_inside(index, part) and every axis, pick in part {
+      index[axis] == pick.start or index[axis] == pick.end() - 1
+    } {
+      @shows(index, part)
     }
   }
 }
@@ -65,36 +69,37 @@ spec fn View.has_corners(self, shape: [Axis]) -> Bool {
 // Each range holds some of its axis's indexes, the ranges are in the order of their axes, and
 // `is_whole` says whether there are none. A single value has no axes, so it has no ranges either
 // way.
-spec fn View.has_proper_ranges(self, shape: [Axis]) -> Bool {
+spec fn View.has_proper_ranges(self, part: [Pick]) -> Bool {
   opaque
   (every range in @omitted {
-    range.axis < shape.size and 0 <= range.start < range.end <= shape[range.axis].size
+    range.axis < part.size
+      and part[range.axis].start <= range.start < range.end <= part[range.axis].end()
   })
     and (every at in 1..@omitted.size { @omitted[at - 1].axis < @omitted[at].axis })
-    and (shape.size == 0 or @is_whole == @omitted.is_empty())
+    and (part.size == 0 or @is_whole == @omitted.is_empty())
 }
 
 // Every cell that's said to be shown is on one of the lines, in full.
-spec fn View.has_shown_cells<E>(self, shape: [Axis], format: fn([Int]) -> Text fails E) -> Bool {
+spec fn View.has_shown_cells<E>(self, part: [Pick], format: fn([Int]) -> Text fails E) -> Bool {
   opaque
   every index: List<Int> {
-    if @shows(index, shape) { drawing.has_cell(@lines, index, format) }
+    if @shows(index, part) { drawing.has_cell(@lines, index, format) }
   }
 }
 
 // Each range has its axis's mark on a line, unless one mark stands for the whole array.
-spec fn View.marks_omissions(self, shape: [Axis], screen: Screen) -> Bool {
+spec fn View.marks_omissions(self, part: [Pick], screen: Screen) -> Bool {
   opaque
   @is_whole
-    or @is_only_a_mark(shape, screen)
+    or @is_only_a_mark(part, screen)
     or @omitted.size > 0
-      and every range in @omitted { drawing.has_mark(@lines, range.axis, shape.size) }
+      and every range in @omitted { drawing.has_mark(@lines, range.axis, part.size) }
 }
 
 // No cell is said to be shown, and there's only a mark, if the screen has room for one.
-spec fn View.is_only_a_mark(self, shape: [Axis], screen: Screen) -> Bool {
+spec fn View.is_only_a_mark(self, part: [Pick], screen: Screen) -> Bool {
   opaque
-  (every index: List<Int> { not @shows(index, shape) })
+  (every index: List<Int> { not @shows(index, part) })
     and if screen.height > 0 and screen.width >= unicode.display_width("…") {
       @lines.size == 1 and @lines[0] == "…"
     } else {
@@ -106,16 +111,15 @@ spec fn View.is_only_a_mark(self, shape: [Axis], screen: Screen) -> Bool {
 spec fn View.draws_only_shown_cells<E>(
   self,
   shape: [Axis],
+  part: [Pick],
   screen: Screen,
   format: fn([Int]) -> Text fails E,
 ) -> Bool {
   opaque
-  (any axis in shape { axis.size == 0 })
-    or @is_only_a_mark(shape, screen)
-    or any chosen: List<Pick> {
-      (every index: List<Int> { picks.is_picked(index, chosen) == @shows(index, shape) })
-        and any look: Look {
-          drawing.is_drawing(@lines, shape, chosen, look, screen.width, format)
-        }
-    }
+  (any pick in part { pick.size == 0 }) or @is_only_a_mark(part, screen) or any chosen: List<Pick> {
+    (every index: List<Int> { picks.is_picked(index, chosen) == @shows(index, part) })
+      and any look: Look {
+        drawing.is_drawing(@lines, shape, chosen, look, screen.width, format)
+      }
+  }
 }

@@ -1,16 +1,16 @@
 // Shares the screen among the axes. It knows nothing of drawing, and only asks whether picks fit.
 import ./picks { Count, Pick, Side }
 
-// Lists the picks to start from, best first: the whole array, its corners, its first cell, and its
-// last. The whole array isn't reached by growing, so that it's never missed on the way.
-pub fn starts(sizes: [Count]) -> List<List<Pick>> {
-  require sizes.all(size => size > 0)
+// Lists the picks to start from, best first: the whole part, its corners, its first cell, and its
+// last. The whole part isn't reached by growing, so that it's never missed on the way.
+pub fn starts(part: [Pick]) -> List<List<Pick>> {
+  require part.all(pick => pick.size > 0)
 
   [
-    sizes.map(size => Pick.whole(size)),
-    sizes.map(size => Pick { size, head: 1, tail: min(size - 1, 1) }),
-    sizes.map(size => Pick { size, head: 1 }),
-    sizes.map(size => Pick { size, tail: 1 }),
+    copy part,
+    part.map(pick => Pick { ..pick, head: 1, tail: min(pick.size - 1, 1) }),
+    part.map(pick => Pick { ..pick, head: 1, tail: 0 }),
+    part.map(pick => Pick { ..pick, head: 0, tail: 1 }),
   ]
 }
 
@@ -36,10 +36,11 @@ pub fn grow<E>(take start: List<Pick>, fits: fn([Pick]) -> Bool fails E) -> List
   }
 }
 
-// The picks are of the same array as `fewer`, and show every index that those do.
+// The picks are of the same part as `fewer`, and show every index that those do.
 pub spec fn includes(picks: [Pick], fewer: [Pick]) -> Bool {
   picks.size == fewer.size and every axis, pick in picks {
-    pick.size == fewer[axis].size
+    pick.start == fewer[axis].start
+      and pick.size == fewer[axis].size
       and pick.head >= fewer[axis].head
       and pick.tail >= fewer[axis].tail
   }

@@ -6,8 +6,10 @@ fn cell_count(picks: [Pick]) -> Int {
   total
 }
 
+fn starts_of(sizes: [Count]) -> List<List<Pick>> { starts(sizes.map(size => Pick.whole(size))) }
+
 fn shared(sizes: [Count], most_cells: Int) -> List<Int> {
-  counts(grow(starts(sizes)[2], picks => cell_count(picks) <= most_cells))
+  counts(grow(starts_of(sizes)[2], picks => cell_count(picks) <= most_cells))
 }
 
 test "long axes get equal shares, and a short one leaves the rest to the others" {
@@ -17,12 +19,12 @@ test "long axes get equal shares, and a short one leaves the rest to the others"
 }
 
 test "one end goes on when the other is stuck" {
-  picks = grow(starts([100])[1], tried => tried[0].head <= 2 and tried[0].count() <= 90)
+  picks = grow(starts_of([100])[1], tried => tried[0].head <= 2 and tried[0].count() <= 90)
   expect picks == [Pick { size: 100, head: 2, tail: 88 }]
 }
 
 test "an end that stopped goes on if a later index makes room for it" {
-  picks = grow(starts([100, 100])[1], tried => {
+  picks = grow(starts_of([100, 100])[1], tried => {
     tried[1].count() <= 10 and tried[0].count() <= if tried[1].count() < 10 { 3 } else { 20 }
   })
 
@@ -31,7 +33,7 @@ test "an end that stopped goes on if a later index makes room for it" {
 
 test "a large screen takes few tries" {
   var tries = 0
-  picks = grow(starts([Int.max_value()])[1], tried => {
+  picks = grow(starts_of([Int.max_value()])[1], tried => {
     tries += 1
     tried[0].count() <= 1_000_001
   })
@@ -45,7 +47,7 @@ fn grow_slowly(start: [Pick], fits: fn([Pick]) -> Bool) -> List<Pick> {
   for round in 1..=(start.map(pick => pick.size).max() else 0) {
     for axis in reverse 0..picks.size {
       for side in Side.all {
-        Pick { size, head, tail } = picks[axis]
+        Pick { size, head, tail, .. } = picks[axis]
         if head + tail == size or (if side == :head { head } else { tail }) != round - 1 {
           continue
         }
@@ -73,7 +75,7 @@ test "skipping rounds gives what adding one index at a time does" (
   start: Start,
   spare: u16,
 ) {
-  first = starts(sizes.map(size => Count(size)))[start]
+  first = starts_of(sizes.map(size => Count(size)))[start]
   most_cells = 8 + Int(spare) % 5000
   fast = grow(first, picks => cell_count(picks) <= most_cells)
   slow = grow_slowly(first, picks => cell_count(picks) <= most_cells)

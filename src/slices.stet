@@ -23,7 +23,7 @@ pub fn entries(outer: [Pick]) -> List<Entry> {
 
   claim result.count(entry => entry is :shown(_)) == picked_count(outer)
 
-  // In order, the entries account for every slice of the array.
+  // In order, the entries account for every slice of the part.
   claim accounts_for(result, outer, slice_count(outer))
   claim if any pick in outer { not pick.is_whole() } {
     any entry in result { entry is :omitted(_) }
@@ -32,9 +32,9 @@ pub fn entries(outer: [Pick]) -> List<Entry> {
     fewer_are_picked(outer)
   }
 
-  var listed = List<Entry>(), previous = outer.map(_ => 0)
+  var listed = List<Entry>(), previous = outer.map(pick => Int(pick.start))
   all = combinations(outer)
-  proof ends_are_known(previous, outer.map(pick => pick.size - 1), outer)
+  proof ends_are_known(previous, outer.map(pick => pick.end() - 1), outer)
   for done, index in all {
     invariant every slice in all[..done] { listed.has(:shown(slice)) }
     invariant listed.count(entry => entry is :shown(_)) == done
@@ -62,7 +62,7 @@ pub fn entries(outer: [Pick]) -> List<Entry> {
     previous = index
   }
 
-  remaining = distance(previous, outer.map(pick => pick.size - 1), outer)
+  remaining = distance(previous, outer.map(pick => pick.end() - 1), outer)
   if remaining != 0 { listed.push(:omitted(remaining)) }
   listed
 }
@@ -92,11 +92,11 @@ pub spec fn accounts_for(listed: [Entry], outer: [Pick], count: Int) -> Bool {
   }
 }
 
-// Counts the slices of the array that come before this one.
+// Counts the slices of the part that come before this one.
 pub spec fn position(slice: [Int], outer: [Pick]) -> Int {
   last = outer.size - 1
   if last < 0 or slice.size != outer.size { return 0 }
-  position(slice[..last], outer[..last]) * outer[last].size + slice[last]
+  position(slice[..last], outer[..last]) * outer[last].size + slice[last] - outer[last].start
 }
 
 pub spec fn slice_count(outer: [Pick]) -> Int {

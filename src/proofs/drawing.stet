@@ -147,7 +147,11 @@ pub proof fn drawing_is_complete<E>(
 
 // Where a shown index is among its pick's slots.
 spec fn place_of(index: Int, pick: Pick) -> Int {
-  if index < pick.head or pick.is_whole() { index } else { index - pick.gap_end() + pick.head + 1 }
+  if index < pick.gap_start() or pick.is_whole() {
+    index - pick.start
+  } else {
+    index - pick.gap_end() + pick.head + 1
+  }
 }
 
 proof fn cell_is_written<E>(

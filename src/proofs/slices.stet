@@ -2,7 +2,7 @@
 part of slices
 
 spec fn is_inside(slice: [Int], outer: [Pick]) -> Bool {
-  slice.size == outer.size and every axis, pick in outer { 0 <= slice[axis] < pick.size }
+  slice.size == outer.size and every axis, pick in outer { pick.start <= slice[axis] < pick.end() }
 }
 
 // The picked slice that has `number` picked ones before it.
@@ -19,7 +19,8 @@ spec fn number_of(slice: [Int], outer: [Pick]) -> Int {
   last = outer.size - 1
   if last < 0 or slice.size != outer.size { return 0 }
   pick = outer[last]
-  at = if slice[last] < pick.head { slice[last] } else { slice[last] - pick.size + pick.count() }
+  at = slice[last]
+    - if slice[last] < pick.gap_start() { pick.start } else { pick.end() - pick.count() }
   number_of(slice[..last], outer[..last]) * pick.count() + at
 }
 
@@ -33,7 +34,7 @@ proof fn position_is_inside(slice: [Int], outer: [Pick]) {
 
 proof fn ends_are_known(first: [Int], final: [Int], outer: [Pick]) {
   require first.size == outer.size and final.size == outer.size
-  require every axis, pick in outer { first[axis] == 0 and final[axis] == pick.size - 1 }
+  require every axis, pick in outer { first[axis] == pick.start and final[axis] == pick.end() - 1 }
   claim position(first, outer) == 0 and position(final, outer) == slice_count(outer) - 1
 
   last = outer.size - 1

@@ -1,0 +1,107 @@
+// What a user sees of a part of an array.
+import glance { Axis, BadChoice, Choice, Omission, Screen, View }
+
+fn sum(index: [Int]) -> Text { "{index.sum()}" }
+
+fn shown(shape: [Int], choices: [Choice], width: Int, height: Int) -> View {
+  glance.show_part(shape, choices, Screen { width, height }, sum)
+}
+
+fn ranges(view: View) -> List<(Int, Int, Int)> {
+  view.omitted.map(range => (Int(range.axis), range.start, range.end))
+}
+
+fn date(index: Int) -> Text { "2027-01-{(index + 1).zero_pad(2)}" }
+
+fn january(rows: Choice, width: Int, height: Int) -> View {
+  shape = [Axis.labeled_by(31, date), Axis.numbered(2)]
+  glance.show_labeled_part(shape, [rows, :all], Screen { width, height }, sum)
+}
+
+test "an omitted range can be handed back, to see into it" {
+  first = shown([1000], [:all], 30, 2)
+  expect first == glance.show([1000], Screen { width: 30, height: 2 }, sum)
+  expect first.omitted == [Omission { axis: 0, start: 4, end: 997 }]
+
+  second = shown([1000], [:range(first.omitted[0].start, first.omitted[0].end)], 30, 2)
+  expect second.lines == ["4  5  6  7  …  994  995  996", "4  5  6  7  …  994  995  996"]
+  expect ranges(second) == [(0, 8, 994)]
+}
+
+test "a label that becomes its index has the whole array's" {
+  view = january(:range(20, 23), 14, 6)
+  expect view.is_whole and view.omitted.is_empty()
+  expect "{view}" == """
+          0   1
+    #20  20  21
+    #21  21  22
+    #22  22  23
+    """
+}
+
+test "only a range that starts at 0 can do without its index numbers" {
+  start = shown([10], [:range(0, 3)], 30, 1)
+  expect start.is_whole and start.lines == ["0  1  2"]
+
+  middle = shown([10], [:range(5, 8)], 30, 1)
+  expect middle.lines == ["…"] and ranges(middle) == [(0, 5, 8)] and not middle.is_whole
+}
+
+test "rows keep their numbers when the columns lose theirs" {
+  expect shown([10, 10], [:range(5, 7), :range(0, 2)], 30, 2).lines == ["5  5  6", "6  6  7"]
+}
+
+test "slices outside a range aren't marked or counted" {
+  view = shown([100, 1, 1], [:range(10, 20), :all, :all], 30, 7)
+  expect ranges(view) == [(0, 11, 19)]
+  expect "{view}" == """
+    [10, :, :]
+        0
+    0  10
+    ⋮ 8 slices omitted
+    [19, :, :]
+        0
+    0  19
+    """
+}
+
+test "an empty range gives an empty array" {
+  start = each(0, 7, 10)
+  view = shown([10, 512], [:range(start, start), :range(2, 5)], 30, 1)
+  expect view.lines == ["empty array of shape [0, 3]"] and view.is_whole and view.omitted.is_empty()
+}
+
+fn refusal(choices: [Choice]) -> BadChoice? {
+  screen = Screen { width: 30, height: 1 }
+  _ = glance.show_part([10_000, 512, 3], choices, screen, _ => panic("no cell is needed")) catch e {
+    return e
+  }
+
+  none
+}
+
+test refusal {
+  [:range(9, 8), :all, :all]                 => :backwards(0)
+  [:range(0, 10_001), :all, :all]            => :outside(0)
+  [:range(-1, 5), :all, :all]                => :outside(0)
+  [:range(10_001, 10_001), :all, :all]       => :outside(0)
+  [:range(Int.min_value(), Int.max_value()), :all, :all] => :outside(0)
+  [:range(Int.max_value(), Int.min_value()), :all, :all] => :outside(0)
+  [:range(7, 7), :range(2, 1), :range(0, 4)] => :backwards(1)
+  [:all, :all]                               => :wrong_count(2, 3)
+  [:range(9, 8), :all, :all, :all]           => :wrong_count(4, 3)
+}
+
+test "a refusal says what's wrong" {
+  expect "{BadChoice.wrong_count(2, 3)}" == "2 choices for 3 axes"
+  expect "{BadChoice.outside(1)}" == "the choice for axis 1 reaches outside it"
+  expect "{BadChoice.backwards(0)}" == "the range for axis 0 ends before it starts"
+}
+
+data Unreadable { index: List<Int> }
+
+test "the caller's failure is passed on" {
+  expect glance.show_part([9], [:range(4, 5)], Screen { width: 9, height: 9 }, index => {
+    fail Unreadable { index }
+  }) fails Unreadable { index: [4] }
+}
