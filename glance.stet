@@ -11,6 +11,7 @@ import ./src/axes
 import ./src/drawing { Canvas, Look, Style }
 import ./src/parts
 import ./src/picks { Pick, has_cells }
+import ./src/planes { Plane }
 import ./src/sharing
 
 part src/promises, src/proofs/glance
@@ -24,7 +25,7 @@ pub type Screen = drawing.Screen
 // One dimension of an array. Make it with `Axis.numbered`, `Axis.labeled` or `Axis.labeled_by`.
 pub type Axis = axes.Axis
 
-// What to show of one axis: `:all` or `:range(start, end)`.
+// What to show of one axis: `:all`, `:range(start, end)` or `:fixed(index)`.
 pub type Choice = parts.Choice
 
 // Why choices were refused: `:wrong_count(given, axes)`, `:outside(axis)` or `:backwards(axis)`.
@@ -118,7 +119,7 @@ fn view_of<E>(
   claim if succeeds { result.marks_omissions(part, screen) }
   claim if succeeds { result.draws_only_shown_cells(shape, part, screen, format) }
 
-  sizes = part.map(pick => pick.size)
+  sizes = part.filter(pick => pick.kind is not :fixed).map(pick => pick.size)
   if sizes.has(0) {
     lines = first_that_fits(["empty array of shape {sizes}", "[]", "∅"], screen)
     return View { lines, omitted: [], is_whole: true }

@@ -52,24 +52,11 @@ fn might_fit(picks: [Pick], screen: Screen) -> Bool {
 
   if screen.width == 0 { return false }
   most_in_a_line = screen.width.ceil_div(1 + tables.spacing)
-  var lines = 1
-  for axis, pick in picks {
-    invariant if axis < picks.size {
-      lines == slices.picked_count(picks[..axis])
-    } else {
-      lines == fewest_lines(picks, screen.width)
-    }
-
-    factor = if axis == picks.size - 1 {
-      pick.count().ceil_div(most_in_a_line)
-    } else {
-      pick.count()
-    }
-
-    proof later_axes_add_lines(picks, axis + 1, screen.width)
-    lines = lines.checked_mul(factor) else return false
-  }
-
+  plane = Plane(picks)
+  panels = pick_at(picks, plane.columns).count().ceil_div(most_in_a_line)
+  count = slices.count_picked(plane.outer(picks)) else return false
+  rows = count.checked_mul(pick_at(picks, plane.rows).count()) else return false
+  lines = rows.checked_mul(panels) else return false
   lines <= screen.height
 }
 
@@ -82,7 +69,7 @@ fn Canvas.excerpt<E>(edit self, picks: [Pick], format: fn([Int]) -> Text fails E
   }
 
   grid = Grid(picks)
-  entries = slices.entries(picks[..max(picks.size - 2, 0)])
+  entries = slices.entries(grid.plane.outer(picks))
   var shown = List<Table>()
   for done, entry in entries {
     invariant @screen == old @screen and identical(@shape, old @shape) and shown.size == done
@@ -130,7 +117,7 @@ fn Canvas.row<E>(
   row.reserve(grid.columns.size)
   for column_slot in grid.columns {
     if slot is :index(y) and column_slot is :index(x) {
-      row.push(@cell(cell_index(slice, y, x, grid.rank), format))
+      row.push(@cell(grid.plane.cell_index(slice, y, x), format))
     } else {
       row.push(Cell.mark(mark(slot, column_slot)))
     }
@@ -156,10 +143,6 @@ fn formatted<E>(index: [Int], format: fn([Int]) -> Text fails E) -> Cell fails E
   claim if succeeds { result.text == cells.printable(format(index)) }
 
   Cell(format(index))
-}
-
-fn cell_index(slice: [Int], row: Int, column: Int, rank: Size) -> List<Int> {
-  if rank == 0 { [] } else if rank == 1 { [column] } else { slice + [row, column] }
 }
 
 table mark(row: Slot, column: Slot) -> Str {

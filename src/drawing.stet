@@ -4,6 +4,7 @@ import ./axes { Axis }
 import ./cells { Cell }
 import ./finding { has_whole }
 import ./picks { Count, Pick, Slot, has_cells, is_picked }
+import ./planes { Plane, pick_at }
 import ./slices { Entry }
 import ./tables { Labels, Layout, Table }
 import ./wrapping { Run }
@@ -114,10 +115,13 @@ fn draw_slice(slice: Table, title: [Text], layout: Layout, width: Int, edit line
   }
 }
 
-// Writes a title such as "[3, 0, :, :]" on as many lines as it needs. A matrix needs no title.
+// Writes a title such as "[3, :, :, 1]" on as many lines as it needs. It may have no labels at all.
 fn title_lines(labels: [Str], width: Int) -> List<Text>? {
   if labels.is_empty() { return [] }
-  var parts = labels.map(label => "{label},") + [":,", ":]"]
+  var parts = List.filled_by(labels.size, axis => {
+    "{labels[axis]}{if axis == labels.size - 1 { "]" } else { "," }}"
+  })
+
   parts[0].insert(0, "[")
   runs = try wrapping.wrap(parts.map(part => Size(unicode.display_width(part))), 1, width)
   runs.map(run => parts[run.start..run.end].join(" "))
@@ -143,10 +147,9 @@ fn add_if_room(edit line: Text, remark: Str, width: Int) {
   if unicode.display_width(line) + unicode.display_width(remark) <= width { line.add(remark) }
 }
 
-// The rows and columns that are shown. They come from the last two axes, and an array with fewer
-// has a single row or column in place of each that it lacks.
+// The rows and columns that are shown.
 data Grid {
-  rank: Size,
+  plane: Plane,
   rows: List<Slot>,
   columns: List<Slot>,
   needs_row_numbers: Bool,
@@ -154,11 +157,10 @@ data Grid {
 }
 
 fn Grid.new(picks: [Pick]) -> Grid {
-  rank = picks.size
-  rows = picks.get(rank - 2) else Pick.whole(1)
-  columns = picks.get(rank - 1) else Pick.whole(1)
+  plane = Plane(picks)
+  (rows, columns) = (pick_at(picks, plane.rows), pick_at(picks, plane.columns))
   Grid {
-    rank,
+    plane,
     rows: rows.slots(),
     columns: columns.slots(),
     needs_row_numbers: rows.needs_numbers(),
@@ -168,22 +170,22 @@ fn Grid.new(picks: [Pick]) -> Grid {
 
 // Says whether there are rows with index numbers that a style may leave out.
 fn Grid.can_drop_row_numbers(self, shape: [Axis]) -> Bool {
-  shape.get(@rank - 2) is some(axis) and not (axes.has_labels(axis) or @needs_row_numbers)
+  @plane.rows is some(axis) and not (axes.has_labels(shape[axis]) or @needs_row_numbers)
 }
 
 fn Grid.can_drop_column_numbers(self, shape: [Axis]) -> Bool {
-  shape.get(@rank - 1) is some(axis) and not (axes.has_labels(axis) or @needs_column_numbers)
+  @plane.columns is some(axis) and not (axes.has_labels(shape[axis]) or @needs_column_numbers)
 }
 
 fn Excerpt.labels(self, shape: [Axis], look: Look) -> Labels {
   (style, limit) = (look.style, look.label_limit())
   var labels = Labels { rows: none, columns: none }
-  if shape.get(@grid.rank - 1) is some(axis)
+  if @grid.plane.columns is some(axis)
       and (style.numbers_columns or not @grid.can_drop_column_numbers(shape)) {
-    labels.columns = slot_labels(axis, @grid.columns, columns_mark, limit)
+    labels.columns = slot_labels(shape[axis], @grid.columns, columns_mark, limit)
   }
 
-  if shape.get(@grid.rank - 2) is some(axis)
+  if @grid.plane.rows is some(axis)
       and (style.numbers_rows or not @grid.can_drop_row_numbers(shape)) {
     // Every column has to fit beside the rows' labels, even one that takes over half the screen.
     row_limit = if style.shortens_labels {
@@ -196,7 +198,7 @@ fn Excerpt.labels(self, shape: [Axis], look: Look) -> Labels {
     }
 
     // Blank labels have no room for a mark, but the rest of its line is all marks.
-    var texts = slot_labels(axis, @grid.rows, "", row_limit)
+    var texts = slot_labels(shape[axis], @grid.rows, "", row_limit)
     has_room = texts.any(text => unicode.display_width(text) > 0)
     if has_room and @grid.rows.find(:gap) is some(at) { texts[at] = rows_mark }
     labels.rows = texts
@@ -205,17 +207,21 @@ fn Excerpt.labels(self, shape: [Axis], look: Look) -> Labels {
   labels
 }
 
-// Returns the labels of each outer axis, with one for each slice that's shown.
-fn Excerpt.outer_labels(self, shape: [Axis], look: Look) -> List<List<Text>> {
+// Returns what each axis has in the title of each slice that's shown. Rows and columns alone need
+// no title.
+fn Excerpt.title_labels(self, shape: [Axis], look: Look) -> List<List<Text>> {
+  if shape.size == @grid.plane.rank() { return [] }
   shown = @entries.filter_map(entry => if entry is :shown(slice) { slice[..] } else { none })
-  List.filled_by(max(@grid.rank - 2, 0), axis => {
+  List.filled_by(shape.size, axis => if @grid.plane.has(axis) {
+    List<Text>.filled(shown.size, ":")
+  } else {
     axes.labels(shape[axis], shown.map(slice => slice[axis]), look.label_limit())
   })
 }
 
 // Returns the lines of each entry's title, or none if one is too wide. A mark has no title.
 fn Excerpt.titles(self, shape: [Axis], look: Look, width: Count) -> List<List<Text>>? {
-  outer = @outer_labels(shape, look)
+  all = @title_labels(shape, look)
   var titles = List<List<Text>>(), number = 0
   for entry in @entries {
     if entry is :omitted(_) {
@@ -223,7 +229,7 @@ fn Excerpt.titles(self, shape: [Axis], look: Look, width: Count) -> List<List<Te
       continue
     }
 
-    titles.push(try title_lines(outer.map(labels => labels[number][..]), width))
+    titles.push(try title_lines(all.map(labels => labels[number][..]), width))
     number += 1
   }
 

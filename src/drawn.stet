@@ -43,11 +43,13 @@ pub spec fn has_cell<E>(lines: [Text], index: [Int], format: fn([Int]) -> Text f
 }
 
 // One of the lines has the mark for leaving out indexes of this axis.
-pub spec fn has_mark(lines: [Text], axis: Int, rank: Int) -> Bool {
-  if axis < rank - 2 {
-    any line in lines { line.starts_with(rows_mark) }
+pub spec fn has_mark(lines: [Text], axis: Int, plane: Plane) -> Bool {
+  if plane.columns == axis {
+    is_on_a_line(columns_mark, lines)
+  } else if plane.rows == axis {
+    is_on_a_line(rows_mark, lines)
   } else {
-    is_on_a_line(if axis == rank - 1 { columns_mark } else { rows_mark }, lines)
+    any line in lines { line.starts_with(rows_mark) }
   }
 }
 
@@ -63,7 +65,7 @@ pub spec fn Canvas.agrees_with<E>(self, format: fn([Int]) -> Text fails E) -> Bo
 // The excerpt has the picked rows and columns of the picked slices, with marks in the gaps.
 spec fn Excerpt.is_of<E>(self, picks: [Pick], format: fn([Int]) -> Text fails E) -> Bool {
   opaque
-  outer = picks[..max(picks.size - 2, 0)]
+  outer = Plane(picks).outer(picks)
   has_cells(picks)
     and Grid(picks) returns _
     and Grid(picks) == @grid
@@ -91,8 +93,9 @@ spec fn is_row_of<E>(
   grid: Grid,
   format: fn([Int]) -> Text fails E,
 ) -> Bool {
-  row.size == grid.columns.size
-    and every x, cell in row { is_at(cell, slice, slot, grid.columns[x], grid.rank, format) }
+  row.size == grid.columns.size and every x, cell in row {
+    is_at(cell, slice, slot, grid.columns[x], grid.plane, format)
+  }
 }
 
 spec fn is_at<E>(
@@ -100,12 +103,12 @@ spec fn is_at<E>(
   slice: [Int],
   row: Slot,
   column: Slot,
-  rank: Size,
+  plane: Plane,
   format: fn([Int]) -> Text fails E,
 ) -> Bool {
   if row is :index(y) and column is :index(x) {
-    cell_index(slice, y, x, rank) returns _
-      and is_cell_of(cell, cell_index(slice, y, x, rank), format)
+    plane.cell_index(slice, y, x) returns _
+      and is_cell_of(cell, plane.cell_index(slice, y, x), format)
   } else {
     identical(Cell.mark(mark(row, column)), cell)
   }
@@ -146,8 +149,9 @@ spec fn has_table(lines: [Text], source: Table, count: Int) -> Bool {
 
 // Each row of each slice takes a line in every panel.
 spec fn fewest_lines(picks: [Pick], width: Int) -> Int {
-  columns = picks.last() else return 1
-  slices.picked_count(picks[..picks.size - 1]) * fewest_panels(columns.count(), width)
+  plane = Plane(picks)
+  slices.picked_count(plane.outer(picks)) * pick_at(picks, plane.rows).count()
+    * fewest_panels(pick_at(picks, plane.columns).count(), width)
 }
 
 // A column takes one place at least, and the spacing before the next.

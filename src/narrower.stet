@@ -117,7 +117,7 @@ fn blank(_index: Int) -> Text { "" }
 fn Trial.widest(self) -> Int {
   look = Look { style: :full, width: Int.max_value() }
   labels = @excerpt.labels(@shape, look)
-  others = @excerpt.outer_labels(@shape, look) + [labels.rows else []]
+  others = @excerpt.title_labels(@shape, look) + [labels.rows else []]
   max(
     tables.widest_column(@excerpt.tables, labels, @excerpt.grid.columns.size),
     tables.widest(others.flat_map(texts => texts)),

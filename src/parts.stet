@@ -2,7 +2,7 @@
 import ./picks { Count, Pick }
 
 // What to show of one axis. A range goes from its start up to, but not including, its end.
-pub type Choice = all | range(start: Int, end: Int)
+pub type Choice = all | range(start: Int, end: Int) | fixed(Int)
 
 // Why choices were refused. Axes are numbered from 0.
 pub type BadChoice =
@@ -37,6 +37,10 @@ fn pick_for(choice: Choice, axis: Size, size: Count) -> Pick fails BadChoice {
       if not (0 <= start <= size and 0 <= end <= size) { fail :outside(axis) }
       if end < start { fail :backwards(axis) }
       Pick { start, size: end - start, head: end - start }
+    }
+    :fixed(index) => {
+      if not (0 <= index < size) { fail :outside(axis) }
+      Pick { start: index, size: 1, head: 1, kind: :fixed }
     }
   }
 }

@@ -3,10 +3,18 @@
 pub type Count = Int where it >= 0
 pub type Side = head | tail
 
+// An axis is shown from its ends, unless it's fixed at one index, which then stands in the title.
+pub type Kind = ends | fixed
+
 // Of the `size` indexes from `start` on, the first `head` and the last `tail` are shown, and those
 // in between are omitted. The axis's other indexes are outside the part, and count as neither.
-pub data Pick { start: Count = 0, size: Count, head: Count = 0, tail: Count = 0 }
-  where start <= Int.max_value() - size and head <= size - tail
+pub data Pick {
+  start: Count = 0,
+  size: Count,
+  head: Count = 0,
+  tail: Count = 0,
+  kind: Kind = :ends,
+} where start <= Int.max_value() - size and head <= size - tail
 
 // One place in the output, which holds an index or the mark for all the omitted ones.
 pub type Slot = index(Count) | gap
@@ -66,7 +74,8 @@ pub spec fn Pick.nth(self, at: Int) -> Int {
 // Grows one side until it shows `count` indexes, or meets the other.
 pub fn Pick.grow(edit self, side: Side, count: Count) {
   // Growing never hides an index.
-  claim @start == old @start and @size == old @size and @head >= old @head and @tail >= old @tail
+  claim @start == old @start and @size == old @size and @kind == old @kind
+  claim @head >= old @head and @tail >= old @tail
   claim @is_whole() or count <= if side == :head { @head } else { @tail }
 
   match side {

@@ -93,7 +93,7 @@ spec fn View.marks_omissions(self, part: [Pick], screen: Screen) -> Bool {
   @is_whole
     or @is_only_a_mark(part, screen)
     or @omitted.size > 0
-      and every range in @omitted { drawing.has_mark(@lines, range.axis, part.size) }
+      and every range in @omitted { drawing.has_mark(@lines, range.axis, Plane(part)) }
 }
 
 // No cell is said to be shown, and there's only a mark, if the screen has room for one.

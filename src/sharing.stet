@@ -41,6 +41,7 @@ pub spec fn includes(picks: [Pick], fewer: [Pick]) -> Bool {
   picks.size == fewer.size and every axis, pick in picks {
     pick.start == fewer[axis].start
       and pick.size == fewer[axis].size
+      and pick.kind == fewer[axis].kind
       and pick.head >= fewer[axis].head
       and pick.tail >= fewer[axis].tail
   }

@@ -71,6 +71,58 @@ test "an empty range gives an empty array" {
   expect view.lines == ["empty array of shape [0, 3]"] and view.is_whole and view.omitted.is_empty()
 }
 
+test "a fixed axis stands in the title, in its own place" {
+  view = shown([1080, 1920, 3], [:all, :all, :fixed(1)], 34, 7)
+  expect ranges(view) == [(0, 2, 1078), (1, 2, 1918)]
+  expect "{view}" == """
+    [:, :, 1]
+             0     1  …  1918  1919
+       0     1     2  …  1919  1920
+       1     2     3  …  1920  1921
+       ⋮     ⋮     ⋮  ⋱     ⋮     ⋮
+    1078  1079  1080  …  2997  2998
+    1079  1080  1081  …  2998  2999
+    """
+}
+
+test "so it does between the rows and the columns, and slices are counted within the part" {
+  choices: List<Choice> = [:all, :range(4, 5), :fixed(7), :all]
+  view = glance.show_part([9, 9, 9, 2], choices, Screen { width: 30, height: 7 }, index => {
+    index.map(each => "{each}").join("")
+  })
+
+  expect ranges(view) == [(0, 1, 8)]
+  expect "{view}" == """
+    [0, :, 7, :]
+          0     1
+    4  0470  0471
+    ⋮ 7 slices omitted
+    [8, :, 7, :]
+          0     1
+    4  8470  8471
+    """
+}
+
+test "a single value has a title, which it can't be shown without" {
+  view = shown([10_000, 512], [:fixed(5000), :fixed(200)], 30, each(2, 7))
+  expect view.is_whole and view.omitted.is_empty() and view.lines == ["[5000, 200]", "5200"]
+  expect shown([9], [:fixed(4)], 30, 7).lines == ["[4]", "4"]
+
+  cramped = shown([10_000, 512], [:fixed(5000), :fixed(200)], 30, 1)
+  expect cramped.lines == ["…"] and not cramped.is_whole
+  expect ranges(cramped) == [(0, 5000, 5001), (1, 200, 201)]
+}
+
+test "a fixed axis has its label in the title, or else its index" {
+  expect january(:fixed(12), 15, 3).lines == ["[2027-01-13, :]", " 0   1", "12  13"]
+  expect january(:fixed(12), 14, 3).lines == ["[#12, :]", " 0   1", "12  13"]
+}
+
+test "an empty part's shape leaves out its fixed axes" {
+  view = shown([10_000, 512, 3], [:range(7, 7), :all, :fixed(1)], 30, 1)
+  expect view.lines == ["empty array of shape [0, 512]"] and view.is_whole
+}
+
 fn refusal(choices: [Choice]) -> BadChoice? {
   screen = Screen { width: 30, height: 1 }
   _ = glance.show_part([10_000, 512, 3], choices, screen, _ => panic("no cell is needed")) catch e {
@@ -88,6 +140,8 @@ test refusal {
   [:range(Int.min_value(), Int.max_value()), :all, :all] => :outside(0)
   [:range(Int.max_value(), Int.min_value()), :all, :all] => :outside(0)
   [:range(7, 7), :range(2, 1), :range(0, 4)] => :backwards(1)
+  [:fixed(-1), :all, :all]                   => :outside(0)
+  [:all, :all, :fixed(3)]                    => :outside(2)
   [:all, :all]                               => :wrong_count(2, 3)
   [:range(9, 8), :all, :all, :all]           => :wrong_count(4, 3)
 }

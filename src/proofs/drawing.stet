@@ -14,17 +14,6 @@ proof fn panels_are_enough(panels: [Run], columns: Int, width: Count) {
   if last >= 0 { panels_are_enough(panels[..last], panels[last].start, width) }
 }
 
-proof fn later_axes_add_lines(picks: [Pick], rank: Int, width: Count) {
-  require 0 <= rank
-  claim if rank < picks.size and has_cells(picks) {
-    slices.picked_count(picks[..rank]) <= fewest_lines(picks, width)
-  }
-
-  decreases picks.size - rank
-
-  if rank < picks.size - 1 { later_axes_add_lines(picks, rank + 1, width) }
-}
-
 proof fn takes_fewest_lines<E>(
   excerpt: Excerpt,
   picks: [Pick],
@@ -40,9 +29,8 @@ proof fn takes_fewest_lines<E>(
   }
 
   if excerpt.is_of(picks, format) {
-    rank = picks.size
-    rows = if rank >= 2 { picks[rank - 2].count() } else { 1 }
-    least = fewest_panels(if rank >= 1 { picks[rank - 1].count() } else { 1 }, width)
+    rows = pick_at(picks, excerpt.grid.plane.rows).count()
+    least = fewest_panels(pick_at(picks, excerpt.grid.plane.columns).count(), width)
     prove fewest_lines(picks, width) == shown * rows * least
     prove rows * least <= excerpt.grid.rows.size * panels
   }
@@ -120,13 +108,13 @@ pub proof fn drawing_is_complete<E>(
     if is_picked(index, picks) { has_cell(lines, index, format) }
   }
 
-  claim every axis, pick in picks { pick.is_whole() or has_mark(lines, axis, picks.size) }
+  claim every axis, pick in picks { pick.is_whole() or has_mark(lines, axis, Plane(picks)) }
 
   prove every excerpt: Excerpt {
     if excerpt.is_of(picks, format) and excerpt.is_written_in(lines, excerpt.entries.size) {
       (every index: List<Int> {
         if is_picked(index, picks) { has_cell(lines, index, format) }
-      }) and every axis, pick in picks { pick.is_whole() or has_mark(lines, axis, picks.size) }
+      }) and every axis, pick in picks { pick.is_whole() or has_mark(lines, axis, Plane(picks)) }
     }
   } by {
     if excerpt.is_of(picks, format) and excerpt.is_written_in(lines, excerpt.entries.size) {
@@ -137,7 +125,7 @@ pub proof fn drawing_is_complete<E>(
       }
 
       prove every axis in 0..picks.size {
-        picks[axis].is_whole() or has_mark(lines, axis, picks.size)
+        picks[axis].is_whole() or has_mark(lines, axis, Plane(picks))
       } by {
         mark_is_written(excerpt, lines, picks, axis, format)
       }
@@ -165,13 +153,13 @@ proof fn cell_is_written<E>(
   require is_picked(index, picks)
   claim has_cell(lines, index, format)
 
-  rank = picks.size
-  slice = index[..max(rank - 2, 0)]
-  prove is_picked(slice, picks[..max(rank - 2, 0)])
-  row = if rank >= 2 { index[rank - 2] } else { 0 }
-  column = if rank >= 1 { index[rank - 1] } else { 0 }
-  y = if rank >= 2 { place_of(row, picks[rank - 2]) } else { 0 }
-  x = if rank >= 1 { place_of(column, picks[rank - 1]) } else { 0 }
+  plane = excerpt.grid.plane
+  slice = plane.cell_index(index, 0, 0)
+  prove is_picked(slice, plane.outer(picks))
+  row = if plane.rows is some(axis) { index[axis] } else { 0 }
+  column = if plane.columns is some(axis) { index[axis] } else { 0 }
+  y = place_of(row, pick_at(picks, plane.rows))
+  x = place_of(column, pick_at(picks, plane.columns))
   prove 0 <= y < excerpt.grid.rows.size and excerpt.grid.rows[y] is :index(shown) and shown == row
   prove 0 <= x < excerpt.grid.columns.size
     and excerpt.grid.columns[x] is :index(shown)
@@ -179,8 +167,8 @@ proof fn cell_is_written<E>(
   if excerpt.entries.find(:shown(slice)) is some(at) {
     prove is_table_of(excerpt.tables[at], :shown(slice), excerpt.grid, format)
     cell = excerpt.tables[at].rows[y][x]
-    prove is_at(cell, slice, excerpt.grid.rows[y], excerpt.grid.columns[x], rank, format)
-    prove cell_index(slice, row, column, rank) == index
+    prove is_at(cell, slice, excerpt.grid.rows[y], excerpt.grid.columns[x], plane, format)
+    prove plane.cell_index(slice, row, column) == index
   }
 }
 
@@ -193,11 +181,11 @@ proof fn mark_is_written<E>(
 ) {
   require excerpt.is_of(picks, format), excerpt.is_written_in(lines, excerpt.entries.size)
   require 0 <= axis < picks.size, not picks[axis].is_whole()
-  claim has_mark(lines, axis, picks.size)
+  claim has_mark(lines, axis, Plane(picks))
 
-  rank = picks.size
-  outer = picks[..max(rank - 2, 0)]
-  if axis < rank - 2 {
+  plane = excerpt.grid.plane
+  outer = plane.outer(picks)
+  if not plane.has(axis) {
     prove not outer[axis].is_whole()
     prove any entry in excerpt.entries { entry is :omitted(_) }
   } else {
@@ -207,30 +195,15 @@ proof fn mark_is_written<E>(
     if excerpt.entries.find_where(entry => entry is :shown(_)) is some(at)
         and excerpt.entries[at] is :shown(slice) {
       // The mark that's looked for is the one in the first row or column that's shown.
-      y = if rank < 2 {
-        0
-      } else if axis == rank - 2 {
-        picks[axis].head
-      } else if picks[rank - 2].head > 0 or picks[rank - 2].is_whole() {
-        0
-      } else {
-        1
-      }
-
-      x = if axis == rank - 1 {
-        picks[axis].head
-      } else if picks[rank - 1].head > 0 or picks[rank - 1].is_whole() {
-        0
-      } else {
-        1
-      }
-
-      prove y < grid.rows.size and (grid.rows[y] is :gap) == (axis == rank - 2)
-      prove x < grid.columns.size and (grid.columns[x] is :gap) == (axis == rank - 1)
+      (rows, columns) = (pick_at(picks, plane.rows), pick_at(picks, plane.columns))
+      y = if plane.rows == axis { rows.head } else { place_of(rows.nth(0), rows) }
+      x = if plane.columns == axis { columns.head } else { place_of(columns.nth(0), columns) }
+      prove y < grid.rows.size and (grid.rows[y] is :gap) == (plane.rows == axis)
+      prove x < grid.columns.size and (grid.columns[x] is :gap) == (plane.columns == axis)
       prove is_table_of(excerpt.tables[at], :shown(slice), grid, format)
       cell = excerpt.tables[at].rows[y][x]
-      prove is_at(cell, slice, grid.rows[y], grid.columns[x], grid.rank, format)
-      prove cell.text == if axis == rank - 1 { columns_mark } else { rows_mark }
+      prove is_at(cell, slice, grid.rows[y], grid.columns[x], plane, format)
+      prove cell.text == if plane.columns == axis { columns_mark } else { rows_mark }
       prove is_on_a_line(cell.text, lines)
     }
   }

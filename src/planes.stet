@@ -1,0 +1,36 @@
+// Says which axes give the rows and the columns, and which stand in the titles.
+import ./picks { Pick }
+
+// The last two axes that aren't fixed. A vector has no axis of rows, and a single value has
+// neither.
+pub data Plane { rows: Size?, columns: Size? }
+
+pub fn Plane.new(picks: [Pick]) -> Plane {
+  columns = last_free(picks) else return Plane { rows: none, columns: none }
+  Plane { rows: last_free(picks[..columns]), columns }
+}
+
+fn last_free(picks: [Pick]) -> Size? { picks.find_last_where(pick => pick.kind is not :fixed) }
+
+pub fn Plane.has(self, axis: Size) -> Bool { @rows == axis or @columns == axis }
+
+pub fn Plane.rank(self) -> Size {
+  if @rows is not none { 2 } else if @columns is not none { 1 } else { 0 }
+}
+
+// There's a single row or column in place of an axis that's lacking.
+pub fn pick_at(picks: [Pick], axis: Size?) -> Pick {
+  if axis is some(at) { picks[at] } else { Pick.whole(1) }
+}
+
+// Returns picks whose indexes are the slices. A slice has a 0 in the places of its row and column.
+pub fn Plane.outer(self, picks: [Pick]) -> List<Pick> {
+  List.filled_by(picks.size, axis => if @has(axis) { Pick.whole(1) } else { picks[axis] })
+}
+
+pub fn Plane.cell_index(self, slice: [Int], row: Int, column: Int) -> List<Int> {
+  var index = copy slice
+  if @rows is some(axis) { index[axis] = row }
+  if @columns is some(axis) { index[axis] = column }
+  index
+}
