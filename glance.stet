@@ -25,7 +25,7 @@ pub type Screen = drawing.Screen
 // One dimension of an array. Make it with `Axis.numbered`, `Axis.labeled` or `Axis.labeled_by`.
 pub type Axis = axes.Axis
 
-// What to show of one axis: `:all`, `:range(start, end)` or `:fixed(index)`.
+// What to show of one axis: `:all`, `:range(start, end)`, `:fixed(index)` or `:around(index)`.
 pub type Choice = parts.Choice
 
 // Why choices were refused: `:wrong_count(given, axes)`, `:outside(axis)` or `:backwards(axis)`.
@@ -34,8 +34,9 @@ pub type BadChoice = parts.BadChoice
 // The indexes of one axis from `start` up to, but not including, `end`. Axes are numbered from 0.
 pub data Omission { axis: Size, start: Int, end: Int }
 
-// A cell is shown unless one of its indexes is in `omitted`, which has at most one range for each
-// axis. A single value has no axes, so only `is_whole` can tell that it didn't fit.
+// A cell of the array, or of the chosen part, is shown unless one of its indexes is in `omitted`.
+// That has at most one range for each axis, or two for one that's looked around. A single value has
+// no axes, so only `is_whole` can tell that it didn't fit.
 pub data View { lines: List<Text>, omitted: List<Omission>, is_whole: Bool }
 
 View is Shown {
@@ -194,7 +195,8 @@ fn first_look<E>(edit canvas: Canvas, chosen: [Pick], format: fn([Int]) -> Text 
   none
 }
 
-// For the whole array and for its corners, labels give way as far as on a smaller screen.
+// For the whole array and for its corners, labels give way as far as on a smaller screen. They
+// don't for the start of a look around.
 fn look_from_smaller_screens<E>(
   edit canvas: Canvas,
   starts: [List<Pick>],
@@ -206,8 +208,8 @@ fn look_from_smaller_screens<E>(
 
   (all, ends) = (starts[0], starts[1])
   match at {
-    0 => canvas.narrower_look(all, format) else canvas.grown_look(all, ends, format)
-    1 => canvas.narrower_look(ends, format)
+    0 => canvas.narrower_look(all, format) else canvas.grown_look(all, sharing.corners(all), format)
+    1 if not ends.any(pick => pick.is_around()) => canvas.narrower_look(ends, format)
     else => none
   }
 }
@@ -236,7 +238,11 @@ fn omissions(chosen: [Pick]) -> List<Omission> {
 
   var omitted = List<Omission>()
   for axis, pick in chosen {
-    if not pick.is_whole() {
+    if pick.start < pick.run_start() {
+      omitted.push(Omission { axis, start: pick.start, end: pick.run_start() })
+    }
+
+    if pick.gap_start() < pick.gap_end() {
       omitted.push(Omission { axis, start: pick.gap_start(), end: pick.gap_end() })
     }
   }

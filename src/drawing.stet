@@ -200,7 +200,10 @@ fn Excerpt.labels(self, shape: [Axis], look: Look) -> Labels {
     // Blank labels have no room for a mark, but the rest of its line is all marks.
     var texts = slot_labels(shape[axis], @grid.rows, "", row_limit)
     has_room = texts.any(text => unicode.display_width(text) > 0)
-    if has_room and @grid.rows.find(:gap) is some(at) { texts[at] = rows_mark }
+    for at, slot in @grid.rows {
+      if has_room and slot is :gap { texts[at] = rows_mark }
+    }
+
     labels.rows = texts
   }
 

@@ -2,7 +2,7 @@
 import ./picks { Count, Pick }
 
 // What to show of one axis. A range goes from its start up to, but not including, its end.
-pub type Choice = all | range(start: Int, end: Int) | fixed(Int)
+pub type Choice = all | range(start: Int, end: Int) | fixed(Int) | around(Int)
 
 // Why choices were refused. Axes are numbered from 0.
 pub type BadChoice =
@@ -41,6 +41,10 @@ fn pick_for(choice: Choice, axis: Size, size: Count) -> Pick fails BadChoice {
     :fixed(index) => {
       if not (0 <= index < size) { fail :outside(axis) }
       Pick { start: index, size: 1, head: 1, kind: :fixed }
+    }
+    :around(index) => {
+      if not (0 <= index < size) { fail :outside(axis) }
+      Pick { size, head: index + 1, tail: size - index, kind: :around(index) }
     }
   }
 }

@@ -21,3 +21,13 @@ test "an axis can be as long as an Int allows" {
   size = Int.max_value()
   expect Pick { size, head: 1, tail: 1 }.indexes() == [0, size - 1]
 }
+
+test "around an index, each side grows outward until it meets the edge, and has a gap until then" {
+  var pick = Pick { size: 6, head: 1, tail: 1, kind: :around(2) }
+  expect pick.slots() == [:gap, :index(2), :gap]
+  pick.grow(:tail, 2)
+  pick.grow(:head, 99)
+  expect pick.slots() == [:index(0), :index(1), :index(2), :index(3), :gap]
+  pick.grow(:tail, 99)
+  expect pick.indexes() == [0, 1, 2, 3, 4, 5] and pick.is_whole()
+}

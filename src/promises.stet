@@ -2,18 +2,34 @@
 part of glance
 
 spec fn is_gap_of(range: Omission, pick: Pick) -> Bool {
-  range.start < range.end and range.start == pick.gap_start() and range.end == pick.gap_end()
+  range.start < range.end
+    and (range.start == pick.start and range.end == pick.run_start()
+      or range.start == pick.gap_start() and range.end == pick.gap_end())
 }
 
-// Each range is just what its axis leaves out, and no axis that leaves something out is missed.
+// Each range is a run that its axis leaves out, and no such run is missed.
 spec fn are_gaps_of(omitted: [Omission], chosen: [Pick]) -> Bool {
   (every range in omitted {
     range.axis < chosen.size and is_gap_of(range, chosen[range.axis])
   })
     and (every axis, pick in chosen {
-      pick.head + pick.tail == pick.size or any range in omitted { range.axis == axis }
+      pick.start == pick.run_start()
+        or any range in omitted { range.axis == axis and range.end == pick.run_start() }
     })
-    and every at in 1..omitted.size { omitted[at - 1].axis < omitted[at].axis }
+    and (every axis, pick in chosen {
+      pick.gap_start() == pick.gap_end()
+        or any range in omitted { range.axis == axis and range.start == pick.gap_start() }
+    })
+    and every at in 1..omitted.size { comes_before(omitted[at - 1], omitted[at], chosen) }
+}
+
+// Only an axis that's looked around has two ranges, one on each side of that index.
+spec fn comes_before(first: Omission, second: Omission, part: [Pick]) -> Bool {
+  first.axis < second.axis
+    or first.axis == second.axis
+      and first.axis < part.size
+      and part[first.axis].kind is :around(center)
+      and first.end <= center < second.start
 }
 
 // The part that's all of an array.
@@ -21,13 +37,22 @@ spec fn all_of(shape: [Axis]) -> [Pick] {
   shape.map(axis => Pick { size: axis.size, head: axis.size })
 }
 
-spec fn whole(part: [Pick]) -> [Pick] { part }
-
-spec fn corners(part: [Pick]) -> [Pick] {
+// All of the part, with "all" in place of each "around".
+spec fn whole(part: [Pick]) -> [Pick] {
   part.map(pick => Pick {
-    ..pick,
-    head: min(pick.size, 1),
-    tail: if pick.size > 1 { 1 } else { 0 },
+    start: pick.start,
+    size: pick.size,
+    head: pick.size,
+    kind: if pick.kind is :fixed { :fixed } else { :ends },
+  })
+}
+
+// On an axis that's looked around, that index takes the place of both ends.
+spec fn corners(part: [Pick]) -> [Pick] {
+  part.map(pick => if pick.kind is :around(_) {
+    Pick { ..pick, head: 1, tail: 1 }
+  } else {
+    Pick { ..pick, head: min(pick.size, 1), tail: if pick.size > 1 { 1 } else { 0 } }
   })
 }
 
@@ -59,7 +84,11 @@ spec fn View.has_corners(self, part: [Pick]) -> Bool {
   opaque
   every index: List<Int> {
     if is_inside(index, part) and every axis, pick in part {
-      index[axis] == pick.start or index[axis] == pick.end() - 1
+      if pick.kind is :around(center) {
+        index[axis] == center
+      } else {
+        index[axis] == pick.start or index[axis] == pick.end() - 1
+      }
     } {
       @shows(index, part)
     }
@@ -75,7 +104,7 @@ spec fn View.has_proper_ranges(self, part: [Pick]) -> Bool {
     range.axis < part.size
       and part[range.axis].start <= range.start < range.end <= part[range.axis].end()
   })
-    and (every at in 1..@omitted.size { @omitted[at - 1].axis < @omitted[at].axis })
+    and (every at in 1..@omitted.size { comes_before(@omitted[at - 1], @omitted[at], part) })
     and (part.size == 0 or @is_whole == @omitted.is_empty())
 }
 

@@ -2,16 +2,35 @@
 import ./picks { Count, Pick, Side }
 
 // Lists the picks to start from, best first: the whole part, its corners, its first cell, and its
-// last. The whole part isn't reached by growing, so that it's never missed on the way.
+// last. In all but the first, an axis that's looked around has just that index. The whole part
+// isn't reached by growing, so that it's never missed on the way.
 pub fn starts(part: [Pick]) -> List<List<Pick>> {
   require part.all(pick => pick.size > 0)
 
   [
-    copy part,
-    part.map(pick => Pick { ..pick, head: 1, tail: min(pick.size - 1, 1) }),
-    part.map(pick => Pick { ..pick, head: 1, tail: 0 }),
-    part.map(pick => Pick { ..pick, head: 0, tail: 1 }),
+    whole(part),
+    corners(part),
+    part.map(pick => least(pick, 1, 0)),
+    part.map(pick => least(pick, 0, 1)),
   ]
+}
+
+// A part that's whole is shown as if no axis were looked around.
+fn whole(part: [Pick]) -> List<Pick> {
+  part.map(pick => Pick {
+    start: pick.start,
+    size: pick.size,
+    head: pick.size,
+    kind: if pick.is_around() { :ends } else { pick.kind },
+  })
+}
+
+pub fn corners(part: [Pick]) -> List<Pick> {
+  part.map(pick => least(pick, 1, min(pick.size - 1, 1)))
+}
+
+fn least(pick: Pick, head: Count, tail: Count) -> Pick {
+  if pick.is_around() { Pick { ..pick, head: 1, tail: 1 } } else { Pick { ..pick, head, tail } }
 }
 
 data End { axis: Size, side: Side }
@@ -87,7 +106,8 @@ fn one_more<E>(picks: [Pick], fits: fn([Pick]) -> Bool fails E) -> List<Pick>? f
 }
 
 // In each round, both ends of every axis get one more index. An end whose next index doesn't fit
-// drops out, and the others go on.
+// drops out, and the others go on. The first round only completes the corners, so an index that's
+// looked around gets its first neighbors in the second.
 fn grow_in_rounds<E>(edit picks: List<Pick>, fits: fn([Pick]) -> Bool fails E) fails E {
   claim includes(picks, old picks)
 

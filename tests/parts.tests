@@ -1,19 +1,19 @@
 // What a user sees of a part of an array.
 import glance { Axis, BadChoice, Choice, Omission, Screen, View }
 
-fn sum(index: [Int]) -> Text { "{index.sum()}" }
+pub fn sum(index: [Int]) -> Text { "{index.sum()}" }
 
-fn shown(shape: [Int], choices: [Choice], width: Int, height: Int) -> View {
+pub fn shown(shape: [Int], choices: [Choice], width: Int, height: Int) -> View {
   glance.show_part(shape, choices, Screen { width, height }, sum)
 }
 
-fn ranges(view: View) -> List<(Int, Int, Int)> {
+pub fn ranges(view: View) -> List<(Int, Int, Int)> {
   view.omitted.map(range => (Int(range.axis), range.start, range.end))
 }
 
-fn date(index: Int) -> Text { "2027-01-{(index + 1).zero_pad(2)}" }
+pub fn date(index: Int) -> Text { "2027-01-{(index + 1).zero_pad(2)}" }
 
-fn january(rows: Choice, width: Int, height: Int) -> View {
+pub fn january(rows: Choice, width: Int, height: Int) -> View {
   shape = [Axis.labeled_by(31, date), Axis.numbered(2)]
   glance.show_labeled_part(shape, [rows, :all], Screen { width, height }, sum)
 }
@@ -142,6 +142,8 @@ test refusal {
   [:range(7, 7), :range(2, 1), :range(0, 4)] => :backwards(1)
   [:fixed(-1), :all, :all]                   => :outside(0)
   [:all, :all, :fixed(3)]                    => :outside(2)
+  [:all, :around(512), :fixed(3)]            => :outside(1)
+  [:around(-1), :all, :all]                  => :outside(0)
   [:all, :all]                               => :wrong_count(2, 3)
   [:range(9, 8), :all, :all, :all]           => :wrong_count(4, 3)
 }

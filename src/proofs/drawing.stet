@@ -133,15 +133,6 @@ pub proof fn drawing_is_complete<E>(
   }
 }
 
-// Where a shown index is among its pick's slots.
-spec fn place_of(index: Int, pick: Pick) -> Int {
-  if index < pick.gap_start() or pick.is_whole() {
-    index - pick.start
-  } else {
-    index - pick.gap_end() + pick.head + 1
-  }
-}
-
 proof fn cell_is_written<E>(
   excerpt: Excerpt,
   lines: [Text],
@@ -158,8 +149,8 @@ proof fn cell_is_written<E>(
   prove is_picked(slice, plane.outer(picks))
   row = if plane.rows is some(axis) { index[axis] } else { 0 }
   column = if plane.columns is some(axis) { index[axis] } else { 0 }
-  y = place_of(row, pick_at(picks, plane.rows))
-  x = place_of(column, pick_at(picks, plane.columns))
+  y = pick_at(picks, plane.rows).place_of(row)
+  x = pick_at(picks, plane.columns).place_of(column)
   prove 0 <= y < excerpt.grid.rows.size and excerpt.grid.rows[y] is :index(shown) and shown == row
   prove 0 <= x < excerpt.grid.columns.size
     and excerpt.grid.columns[x] is :index(shown)
@@ -170,6 +161,11 @@ proof fn cell_is_written<E>(
     prove is_at(cell, slice, excerpt.grid.rows[y], excerpt.grid.columns[x], plane, format)
     prove plane.cell_index(slice, row, column) == index
   }
+}
+
+// Where the first gap is among the slots of a pick that isn't whole.
+spec fn gap_place(pick: Pick) -> Int {
+  if pick.start < pick.run_start() { 0 } else { pick.place_of(pick.gap_start()) }
 }
 
 proof fn mark_is_written<E>(
@@ -196,8 +192,8 @@ proof fn mark_is_written<E>(
         and excerpt.entries[at] is :shown(slice) {
       // The mark that's looked for is the one in the first row or column that's shown.
       (rows, columns) = (pick_at(picks, plane.rows), pick_at(picks, plane.columns))
-      y = if plane.rows == axis { rows.head } else { place_of(rows.nth(0), rows) }
-      x = if plane.columns == axis { columns.head } else { place_of(columns.nth(0), columns) }
+      y = if plane.rows == axis { gap_place(rows) } else { rows.place_of(rows.nth(0)) }
+      x = if plane.columns == axis { gap_place(columns) } else { columns.place_of(columns.nth(0)) }
       prove y < grid.rows.size and (grid.rows[y] is :gap) == (plane.rows == axis)
       prove x < grid.columns.size and (grid.columns[x] is :gap) == (plane.columns == axis)
       prove is_table_of(excerpt.tables[at], :shown(slice), grid, format)
