@@ -138,14 +138,7 @@ fn view_of<E>(
     look = first_look(edit canvas, start, format)
       else look_from_smaller_screens(edit canvas, starts, tries, format)
       else continue
-    chosen = sharing.grow(start, tried => {
-      invariant canvas.agrees_with(format)
-        and canvas.screen == screen
-        and identical(canvas.shape, shape)
-
-      canvas.draw(tried, look, format) is not none
-    })
-
+    chosen = fill_screen(edit canvas, start, look, format)
     lines = canvas.draw(chosen, look, format) else panic("growing keeps to picks that fit")
     omitted = omissions(chosen)
     view = View { lines, omitted, is_whole: omitted.is_empty() }
@@ -212,6 +205,66 @@ fn look_from_smaller_screens<E>(
     1 if not ends.any(pick => pick.is_around()) => canvas.narrower_look(ends, format)
     else => none
   }
+}
+
+// Adds as many indexes as there's room for.
+fn fill_screen<E>(
+  edit canvas: Canvas,
+  start: [Pick],
+  look: Look,
+  format: fn([Int]) -> Text fails E,
+) -> List<Pick> fails E {
+  claim canvas.screen == old canvas.screen and identical(canvas.shape, old canvas.shape)
+  claim if succeeds and (old canvas).agrees_with(format) { canvas.agrees_with(format) }
+  claim if succeeds { sharing.includes(result, start) }
+
+  plane = Plane(start)
+  if plane.rows is not none and plane.columns is some(columns) and start[columns].is_around() {
+    return fill_side_by_side(edit canvas, start, columns, look, format)
+  }
+
+  sharing.grow(start, tried => {
+    invariant canvas.screen == old canvas.screen and identical(canvas.shape, old canvas.shape)
+    invariant if (old canvas).agrees_with(format) { canvas.agrees_with(format) }
+
+    canvas.draw(tried, look, format) is not none
+  })
+}
+
+// Keeps a column's neighbors beside it. The other axes grow first, and no panel is opened.
+fn fill_side_by_side<E>(
+  edit canvas: Canvas,
+  start: [Pick],
+  columns: Size,
+  look: Look,
+  format: fn([Int]) -> Text fails E,
+) -> List<Pick> fails E {
+  claim canvas.screen == old canvas.screen and identical(canvas.shape, old canvas.shape)
+  claim if succeeds and (old canvas).agrees_with(format) { canvas.agrees_with(format) }
+  claim if succeeds { sharing.includes(result, start) }
+
+  var chosen = copy start
+  var panels = canvas.panel_count(start, look, format) else panic("the start fits")
+  for holds_columns in [true, false] {
+    invariant canvas.screen == old canvas.screen and identical(canvas.shape, old canvas.shape)
+    invariant if (old canvas).agrees_with(format) { canvas.agrees_with(format) }
+    invariant sharing.includes(chosen, start)
+
+    chosen = sharing.grow(chosen, tried => {
+      invariant canvas.screen == old canvas.screen and identical(canvas.shape, old canvas.shape)
+      invariant if (old canvas).agrees_with(format) { canvas.agrees_with(format) }
+
+      if holds_columns and tried[columns] != start[columns] { return false }
+      needed = canvas.panel_count(tried, look, format) else return false
+      if needed > panels { return false }
+
+      // An index can close a panel by shortening labels, and a later one mustn't open it again.
+      panels = needed
+      true
+    })
+  }
+
+  chosen
 }
 
 // Returns the first of the choices that fits, as a single line, or else no lines.

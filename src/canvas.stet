@@ -43,6 +43,21 @@ pub fn Canvas.draw<E>(
   if @screen.has_room_for(lines) { lines } else { none }
 }
 
+// Counts the panels that each slice is wrapped into, or returns none if the picks don't fit.
+pub fn Canvas.panel_count<E>(
+  edit self,
+  picks: [Pick],
+  look: Look,
+  format: fn([Int]) -> Text fails E,
+) -> Size? fails E {
+  claim @screen == old @screen and identical(@shape, old @shape)
+  claim if succeeds and (old self).agrees_with(format) { @agrees_with(format) }
+
+  if @draw(picks, look, format) is none { return none }
+  layout = try @excerpt(picks, format).layout(@shape, look, @screen.width)
+  layout.panels.size
+}
+
 // Returns false if there are too many cells for the screen, however narrow they are. This is what
 // keeps a huge array from being formatted.
 fn might_fit(picks: [Pick], screen: Screen) -> Bool {

@@ -48,6 +48,10 @@ pub fn Screen.has_room_for(self, lines: [Text]) -> Bool {
 // The picked part of an array. There's a table for each entry, which is empty for omitted slices.
 data Excerpt { grid: Grid, entries: List<Entry>, tables: List<Table> }
 
+fn Excerpt.layout(self, shape: [Axis], look: Look, width: Count) -> Layout? {
+  Layout(@tables, @labels(shape, look), @grid.columns.size, width)
+}
+
 // Draws an excerpt on as many lines as it takes. Returns none if it can't be laid out in `width`.
 fn Excerpt.lines(self, shape: [Axis], look: Look, width: Count) -> List<Text>? {
   claim if result is some(lines) { @is_written_in(lines, @entries.size) }
@@ -58,7 +62,7 @@ fn Excerpt.lines(self, shape: [Axis], look: Look, width: Count) -> List<Text>? {
         * (@grid.rows.size * fewest_panels(@grid.columns.size, width))
   }
 
-  layout = try Layout(@tables, @labels(shape, look), @grid.columns.size, width)
+  layout = try @layout(shape, look, width)
   proof panels_are_enough(layout.panels, @grid.columns.size, width)
   proof mul_monotonic(fewest_panels(@grid.columns.size, width), layout.panels.size, @grid.rows.size)
   titles = try @titles(shape, look, width)
@@ -75,7 +79,7 @@ fn Excerpt.lines(self, shape: [Axis], look: Look, width: Count) -> List<Text>? {
 
 // Counts the lines that `lines` would return, at a small part of the cost.
 fn Excerpt.height(self, shape: [Axis], look: Look, width: Count) -> Int? {
-  layout = try Layout(@tables, @labels(shape, look), @grid.columns.size, width)
+  layout = try @layout(shape, look, width)
   titles = try @titles(shape, look, width)
   var height = 0
   for at, entry in @entries {

@@ -35,7 +35,7 @@ fn least(pick: Pick, head: Count, tail: Count) -> Pick {
 
 data End { axis: Size, side: Side }
 
-// Adds indexes to picks that fit, until no more do.
+// Adds indexes to picks that fit, until no more do. Whatever `fits` accepts is kept.
 pub fn grow<E>(take start: List<Pick>, fits: fn([Pick]) -> Bool fails E) -> List<Pick> fails E {
   claim if succeeds { includes(result, old start) }
 

@@ -117,3 +117,48 @@ test "an index can be anywhere on an axis that's as long as an Int allows" {
 
   expect "{view}".count("NaN") == 1
 }
+
+test "around a column, the rows take all the lines, and the neighbors stay side by side" {
+  view = shown([10_000, 512], [:around(5000), :around(200)], 40, 24)
+  expect ranges(view) == [(0, 0, 4990), (0, 5011, 10_000), (1, 0, 198), (1, 203, 512)]
+}
+
+test "no panel is opened even if there are lines to spare" {
+  expect "{shown([2, 512], [:all, :around(200)], 24, 99)}" == """
+       …  199  200  201  …
+    0  …  199  200  201  …
+    1  …  200  201  202  …
+    """
+}
+
+test "a row's wide number comes before a neighbor, unless it would open a panel" {
+  view = glance.show_part(
+    [5, 512],
+    [:all, :around(200)],
+    Screen { width: 24, height: 99 },
+    index => { "7".repeat([1, 10, 16, 1, 1][index[0]]) },
+  )
+
+  expect "{view}" == """
+       …         200  …
+    0  …           7  …
+    1  …  7777777777  …
+    ⋮  ⋱           ⋮  ⋱
+    3  …           7  …
+    4  …           7  …
+    """
+}
+
+test "a start that needs two panels keeps them, and gets no third" {
+  expect "{shown([1, 512], [:all, :around(200)], 11, 99)}" == """
+       …  199
+    0  …  199
+
+       200  …
+    0  200  …
+    """
+}
+
+test "with only the rows looked around, the columns still wrap" {
+  expect shown([1, 512], [:around(0), :all], 24, 9).lines.has("")
+}
