@@ -118,6 +118,6 @@ pub fn Pick.grow(edit self, side: Side, count: Count) {
 }
 
 // Counts the omitted indexes that one side can grow into.
-fn Pick.room(self, side: Side) -> Count {
+pub fn Pick.room(self, side: Side) -> Count {
   if @is_around() and side == :head { @run_start() - @start } else { @gap_end() - @gap_start() }
 }

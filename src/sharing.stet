@@ -117,7 +117,7 @@ fn grow_in_rounds<E>(edit picks: List<Pick>, fits: fn([Pick]) -> Bool fails E) f
     decreases Int.max_value() - round
     invariant includes(picks, old picks)
 
-    open.retain(end => not picks[end.axis].is_whole())
+    open.retain(end => picks[end.axis].room(end.side) > 0)
     last_round = open.map(end => picks[end.axis].size).max() else return
 
     // The rounds in which every end fits are taken at once, since each try draws a screenful.

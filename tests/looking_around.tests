@@ -38,6 +38,14 @@ test "so it does at an index that doesn't fit" {
   expect view.lines == ["…  50  51  52  53  …", "…   7   7   7   7  …"]
 }
 
+test "a longer axis goes on when both sides of a short one have stopped" {
+  view = glance.show_part([100, 2], [:all, :around(0)], Screen { width: 12, height: 12 }, index => {
+    "7".repeat(if index[1] == 1 { 30 } else { 1 })
+  })
+
+  expect ranges(view) == [(0, 5, 95), (1, 1, 2)]
+}
+
 test "slices are counted on each side" {
   view = shown([100, 4, 1, 2], [:around(50), :fixed(3), :all, :all], 30, 11)
   expect ranges(view) == [(0, 0, 49), (0, 52, 100)]
