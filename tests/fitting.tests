@@ -6,23 +6,26 @@ import ./samples { Labeling, Sample }
 
 fn expect_full(sample: Sample) {
   view = sample.view()
-  shape = sample.shape()
-  kept = samples.kept(shape, view)
+  part = sample.part()
+  kept = samples.kept(part, view)
   (least, look) = model.start(sample) else {
     expect view.lines == ["…"] and not view.is_whole
     return
   }
 
-  expect view.is_whole == (least == shape.map(samples.up_to))
+  expect view.is_whole == (least == part)
   for axis, indexes in least { expect indexes.all(index => kept[axis].has(index)) }
   expect model.drawing(sample, kept, look, sample.screen()) == view.lines
+  if model.is_side_by_side(sample) {
+    expect model.panel_count(sample, kept, look) <= model.panel_count(sample, least, look)
+  }
 
-  // One more index, at either end of any omitted range, would be too many.
+  // One more index, beside any that's shown or at a far end, would be too many.
   for range in view.omitted {
     for index in [range.start, range.end - 1] {
-      var more = copy kept
-      more[range.axis].push(index)
-      expect model.drawing(sample, more, look, sample.screen()) is none
+      is_beside = kept[range.axis].any(other => (other - index).abs() == 1)
+      if sample.is_around(range.axis) and not is_beside { continue }
+      expect model.added(sample, kept, range.axis, index, look) is none
     }
   }
 }
@@ -30,7 +33,7 @@ fn expect_full(sample: Sample) {
 test "the whole array is shown if it fits, or else its corners and all that can be added" (
   sample: Sample,
 ) {
-  expect_full(sample)
+  expect_full(sample.uncut())
 }
 
 test "the same holds of an even spread of arrays and screens" {
@@ -39,6 +42,24 @@ test "the same holds of an even spread of arrays and screens" {
 
 test "and of arrays with every kind of label and cell" {
   for sample in samples.varied(3, 2000) { expect_full(sample) }
+}
+
+test "and of a part of an array" (sample: Sample) { expect_full(sample) }
+
+test "and of parts with every kind of label and cell" {
+  for sample in samples.cut(8, samples.varied(8, 2000)) { expect_full(sample) }
+}
+
+// Labels that are shortened can get narrower as indexes are added, so these samples have none.
+test "the axes of a part take their turns as they would one index at a time" {
+  for sample in samples.cut(9, samples.varied(9, 1500)) {
+    (least, look) = model.start(sample) else continue
+    if look.style != :full and sample.labelings.any(each => each is not :numbered | :short) {
+      continue
+    }
+
+    expect samples.kept(sample.part(), sample.view()) == model.grown(sample, least, look)
+  }
 }
 
 // Drawn samples seldom have a screen on which labels come from a smaller one.

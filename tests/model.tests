@@ -7,30 +7,45 @@ import ./samples { Sample }
 // The ways that labels give way, in order.
 pub type Style = full | shortened | no_row_numbers | no_numbers
 
-// Labels as they are on a screen of this width.
-pub data Look { style: Style, width: Int }
+// Labels as they are on a screen of this width. A view that's whole doesn't look around.
+pub data Look { style: Style, width: Int, looks_around: Bool }
 
-// The indexes to start from, best first.
-type Part = whole | corners | first | last
+// The indexes to start from, best first. The last three have any index that's looked around.
+type Part = whole | corners | centers | first | last
 
 // Returns the indexes that must at least be shown, and how the labels must look.
 pub fn start(sample: Sample) -> (List<List<Int>>, Look)? {
-  whole = sample.shape().map(samples.up_to)
-  corners = whole.map(all => all.filter(index => index == 0 or index == all.size - 1))
-  first = whole.map(all => copy all.first_items(1))
-  last = whole.map(all => copy all.last_items(1))
+  whole = sample.part()
+  corners = whole.map(all => all.filter(index => index == all.first() or index == all.last()))
+  centers = centered(sample, corners)
+  first = centered(sample, whole.map(all => copy all.first_items(1)))
+  last = centered(sample, whole.map(all => copy all.last_items(1)))
   screen = sample.screen()
-  var search = Search { sample, parts: [whole, corners, first, last] }
+  var search = Search { sample, parts: [whole, corners, centers, first, last] }
 
   // An array that's whole on a shorter screen has to be whole on this one.
   for height in reverse 1..=screen.height {
     if search.whole_look(Screen { ..screen, height }) is some(look) { return (whole, look) }
   }
 
-  if search.widest_look(:corners, screen) is some(look) { return (corners, look) }
+  if sample.choices().any(choice => choice is :around(_)) {
+    if search.first_look(:centers, screen) is some(look) { return (centers, look) }
+  } else if search.widest_look(:corners, screen) is some(look) {
+    return (corners, look)
+  }
+
   if search.first_look(:first, screen) is some(look) { return (first, look) }
   if search.first_look(:last, screen) is some(look) { return (last, look) }
   none
+}
+
+fn centered(sample: Sample, others: [List<Int>]) -> List<List<Int>> {
+  var all = copy others
+  for axis, choice in sample.choices() {
+    if choice is :around(index) { all[axis] = [index] }
+  }
+
+  all
 }
 
 // Remembers how many lines each drawing took, since the same one is tried at every height.
@@ -69,7 +84,7 @@ fn Search.widest_look(edit self, part: Part, screen: Screen) -> Look? {
 
 fn Search.first_look(edit self, part: Part, screen: Screen) -> Look? {
   for style in Style.all {
-    look = Look { style, width: screen.width }
+    look = Look { style, width: screen.width, looks_around: part is not :whole | :corners }
     if @fits(part, look, screen) { return look }
   }
 
@@ -86,12 +101,88 @@ fn Search.fits(edit self, part: Part, look: Look, screen: Screen) -> Bool {
   @heights[key] is some(height) and height <= screen.height
 }
 
+// Adds one index at a time. Columns that are side by side wait until the other axes have grown.
+pub fn grown(sample: Sample, least: [List<Int>], look: Look) -> List<List<Int>> {
+  var shown = copy least
+  turns = samples.up_to(sample.rank).reversed()
+  phases: List<List<Int>> = if is_side_by_side(sample) {
+    [turns.filter(axis => axis != sample.columns_axis()), [sample.columns_axis()]]
+  } else {
+    [turns]
+  }
+
+  for axes in phases {
+    for axis in axes {
+      if sample.is_around(axis) { continue }
+      all = sample.part()[axis]
+      for end in [all[0], all[all.size - 1]] {
+        shown = added(sample, shown, axis, end, look) else shown
+      }
+    }
+
+    // A side that stops is left behind, since its later indexes aren't beside a shown one.
+    for distance in 1..24 {
+      for axis in axes {
+        all = sample.part()[axis]
+        steps = if sample.choices()[axis] is :around(center) {
+          [(center, -1), (center, 1)]
+        } else {
+          [(all[0], 1), (all[all.size - 1], -1)]
+        }
+
+        for (from, step) in steps {
+          if samples.up_to(distance).any(near => not shown[axis].has(from + step * near)) {
+            continue
+          }
+
+          shown = added(sample, shown, axis, from + step * distance, look) else shown
+        }
+      }
+    }
+  }
+
+  shown
+}
+
+pub fn is_side_by_side(sample: Sample) -> Bool {
+  sample.rows_axis() >= 0 and sample.is_around(sample.columns_axis())
+}
+
+// Returns the indexes with one more, or none if that can't be added.
+pub fn added(
+  sample: Sample,
+  shown: [List<Int>],
+  axis: Int,
+  index: Int,
+  look: Look,
+) -> List<List<Int>>? {
+  if shown[axis].has(index) or not sample.part()[axis].has(index) { return none }
+  var more = copy shown
+  more[axis] = (shown[axis] + [index]).sorted()
+  if drawing(sample, more, look, sample.screen()) is none { return none }
+  opens_panel =
+    is_side_by_side(sample) and panel_count(sample, more, look) > panel_count(sample, shown, look)
+  if opens_panel { none } else { more }
+}
+
+pub fn panel_count(sample: Sample, shown: [List<Int>], look: Look) -> Int {
+  strips = column_strips(sample, shown, look)
+  margin = margin_strip(sample, shown, look, room_beside(look, strips))
+  (in_panels(strips, margin, sample.screen()) else panic("they fit")).size
+}
+
 // Says whether the rows or the columns have labels.
 pub fn is_labeled(sample: Sample, axis: Int, look: Look) -> Bool {
   if axis < 0 { return false }
   is_dropped =
-    look.style == :no_numbers or (look.style == :no_row_numbers and axis == sample.rank - 2)
-  sample.labelings[axis] != :numbered or not is_dropped
+    look.style == :no_numbers or (look.style == :no_row_numbers and axis == sample.rows_axis())
+  is_needed = match sample.choices()[axis] {
+    :range(first, _) => first > 0
+    :around(_) => look.looks_around
+    else => false
+  }
+
+  sample.labelings[axis] != :numbered or is_needed or not is_dropped
 }
 
 // Returns the label of each of an axis's shown indexes.
@@ -139,25 +230,18 @@ fn mirrored(text: Str) -> Text { unicode.graphemes(text).list().reversed().join(
 // Returns the lines, or none if they don't fit on the screen.
 pub fn drawing(sample: Sample, shown: [List<Int>], look: Look, screen: Screen) -> List<Text>? {
   if is_crowded(shown, screen) { return none }
-  rank = sample.rank
-  outer = max(rank - 2, 0)
-  all = sample.shape().map(samples.up_to)
-  slices = samples.product(shown[..outer])
-  rows = places(sample, shown, rank - 2)
+  slices = sample.slices(shown)
+  rows = places(sample, shown, sample.rows_axis())
   if slices.size * rows.size > screen.height { return none }
 
   strips = column_strips(sample, shown, look)
   margin = margin_strip(sample, shown, look, room_beside(look, strips))
-  panels = try wrapped(
-    strips.map(each => display_width(each[0])),
-    2,
-    screen.width - display_width(margin[0]),
-  )
-  has_header = is_labeled(sample, rank - 1, look)
+  panels = try in_panels(strips, margin, screen)
+  has_header = is_labeled(sample, sample.columns_axis(), look)
   if panels.size > 1 and not has_header { return none }
 
   var lines = List<Text>(), omitted = 0, drawn = 0
-  for slice in samples.product(all[..outer]) {
+  for slice in sample.slices(sample.part()) {
     if not slices.has(slice) {
       omitted += 1
       continue
@@ -167,7 +251,7 @@ pub fn drawing(sample: Sample, shown: [List<Int>], look: Look, screen: Screen) -
     omitted = 0
     named = slice_labels(sample, shown, slice, look)
     for number, panel in panels {
-      if outer > 0 {
+      if slice.size > 0 {
         lines.append(try title(named, number + 1, panels.size, screen))
       } else if number > 0 {
         lines.push("")
@@ -186,6 +270,10 @@ pub fn drawing(sample: Sample, shown: [List<Int>], look: Look, screen: Screen) -
   if lines.size <= screen.height { lines } else { none }
 }
 
+fn in_panels(strips: [List<Text>], margin: [Text], screen: Screen) -> List<List<Int>>? {
+  wrapped(strips.map(each => display_width(each[0])), 2, screen.width - display_width(margin[0]))
+}
+
 // Even single digits would take three places each, apart from the last of a line.
 fn is_crowded(shown: [List<Int>], screen: Screen) -> Bool {
   var count = 1
@@ -193,20 +281,16 @@ fn is_crowded(shown: [List<Int>], screen: Screen) -> Bool {
   3 * count > (screen.width + 2) * screen.height
 }
 
-// Lists the rows or the columns, with a none for the gap.
-fn places(sample: Sample, shown: [List<Int>], axis: Int) -> List<Int?> {
-  if axis < 0 {
-    [0]
-  } else {
-    samples.with_gaps(samples.up_to(sample.shape()[axis]), shown[axis])
-  }
+// Lists the rows or the columns, with a none for each gap.
+pub fn places(sample: Sample, shown: [List<Int>], axis: Int) -> List<Int?> {
+  if axis < 0 { [0] } else { samples.with_gaps(sample.part()[axis], shown[axis]) }
 }
 
 // Each strip is one column of the output: its label, and then its cells in every slice.
 pub fn column_strips(sample: Sample, shown: [List<Int>], look: Look) -> List<List<Text>> {
-  slices = samples.product(shown[..max(sample.rank - 2, 0)])
-  rows = places(sample, shown, sample.rank - 2)
-  axis = sample.rank - 1
+  slices = sample.slices(shown)
+  rows = places(sample, shown, sample.rows_axis())
+  axis = sample.columns_axis()
   columns = places(sample, shown, axis)
   if not is_labeled(sample, axis, look) {
     return columns.map(column => strip(sample, slices, rows, column, ""))
@@ -229,7 +313,7 @@ fn strip(
   heading: Text,
 ) -> List<Text> {
   parts: List<(Text, Text)> = slices.flat_map(slice => rows.map(row => match (row, column) {
-    (some(y), some(x)) => sample.cell_parts((slice + [y, x]).last_items(sample.rank))
+    (some(y), some(x)) => sample.cell_parts(sample.index_of(slice, y, x))
     (some(_), none) => ("…", "")
     (none, some(_)) => ("⋮", "")
     (none, none) => ("⋱", "")
@@ -252,7 +336,7 @@ pub fn is_mark(text: Str) -> Bool { text == "…" or text == "⋮" or text == "�
 
 // Returns what each line of a panel starts with, beginning with the line of the columns' labels.
 fn margin_strip(sample: Sample, shown: [List<Int>], look: Look, room: Int) -> List<Text> {
-  axis = sample.rank - 2
+  axis = sample.rows_axis()
   rows = places(sample, shown, axis)
   if not is_labeled(sample, axis, look) { return List.filled(1 + rows.size, "") }
   named = labels(sample, axis, shown[axis], look, room)
@@ -263,15 +347,16 @@ fn margin_strip(sample: Sample, shown: [List<Int>], look: Look, room: Int) -> Li
 }
 
 pub fn slice_labels(sample: Sample, shown: [List<Int>], slice: [Int], look: Look) -> List<Text> {
-  List.filled_by(slice.size, axis => {
-    labels(sample, axis, shown[axis], look, look.width)[slice[axis]]
-  })
+  var named = List<Text>.filled(sample.rank, ":")
+  for at, axis in sample.title_axes() {
+    named[axis] = labels(sample, axis, shown[axis], look, look.width)[slice[at]]
+  }
+
+  named
 }
 
 fn title(named: [Text], panel: Int, panels: Int, screen: Screen) -> List<Text>? {
-  parts = List.filled_by(named.size, axis => "{if axis == 0 { "[" } else { "" }}{named[axis]},")
-    + [":,", ":]"]
-
+  parts = "[{named.join(",\n")}]".lines()
   runs = try wrapped(parts.map(part => display_width(part)), 1, screen.width)
   var lines = runs.map(run => run.map(at => parts[at]).join(" "))
   counted = "{lines[lines.size - 1]} panel {panel} of {panels}"

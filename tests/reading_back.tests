@@ -27,7 +27,7 @@ type Reader {
   flush_left: List<Int?>,        // The columns that have no room before their points.
   lines: List<Text>,
   at: Size = 0,
-  points: Map<Int, Int> = Map(),
+  points: Map<Int, Int> = Map(),  // By a column's distance from the end, since two may be gaps.
 }
 
 fn Reader.next(edit self) -> Text {
@@ -43,8 +43,9 @@ fn Reader.label_or(self, mark: Text, axis: Int, index: Int?) -> Text {
 fn Reader.expect_title(edit self, slice: [Int]) -> Text {
   var parts: List<Text> = [@next()]
   while not parts[parts.size - 1].contains("]") { parts.push(@next()) }
-  labels = List.filled_by(slice.size, axis => @labels[axis][slice[axis]])
-  expect parts.join(" ").cut_text(" panel ").0 == "[{labels.join(", ")}, :, :]"
+  var labels = List<Text>.filled(@sample.rank, ":")
+  for at, axis in @sample.title_axes() { labels[axis] = @labels[axis][slice[at]] }
+  expect parts.join(" ").cut_text(" panel ").0 == "[{labels.join(", ")}]"
   parts[parts.size - 1]
 }
 
@@ -81,21 +82,23 @@ fn Reader.expect_slice(edit self, slice: [Int], rows: [Int?], columns: [Int?]) {
 
 // Reads one panel, which must hold the next of the columns, and returns how many it holds.
 fn Reader.expect_panel(edit self, slice: [Int], rows: [Int?], remaining: [Int?]) -> Int {
-  rank = @sample.rank
-  has_header = model.is_labeled(@sample, rank - 1, @look)
+  (rows_axis, columns_axis) = (@sample.rows_axis(), @sample.columns_axis())
+  has_header = model.is_labeled(@sample, columns_axis, @look)
   header = if has_header { fields_of(@next()) } else { List<Field>() }
   columns = if has_header { remaining[..header.size] } else { remaining }
-  for at, field in header { expect field.text == @label_or("…", rank - 1, columns[at]) }
+  for at, field in header {
+    expect field.text == @label_or("…", columns_axis, columns[at])
+  }
 
   for row in rows {
     var fields = fields_of(@next())
-    if model.is_labeled(@sample, rank - 2, @look) and @sample.labelings[rank - 2] != :blank {
-      expect fields.remove(0).text == @label_or("⋮", rank - 2, row)
+    if model.is_labeled(@sample, rows_axis, @look) and @sample.labelings[rows_axis] != :blank {
+      expect fields.remove(0).text == @label_or("⋮", rows_axis, row)
     }
 
     for at, column in columns {
       (whole, fraction): (Text, Text) = match (row, column) {
-        (some(y), some(x)) => @sample.cell_parts((slice + [y, x]).last_items(rank))
+        (some(y), some(x)) => @sample.cell_parts(@sample.index_of(slice, y, x))
         (some(_), none) => ("…", "")
         (none, some(_)) => ("⋮", "")
         (none, none) => ("⋱", "")
@@ -110,12 +113,12 @@ fn Reader.expect_panel(edit self, slice: [Int], rows: [Int?], remaining: [Int?])
 
       // A mark is under the point if there's no room before it.
       if model.is_mark(whole) and @flush_left.has(column) {
-        expect @points.get_or_insert(column else -1, field.end - 1) == field.end - 1
+        expect @points.get_or_insert(remaining.size - at, field.end - 1) == field.end - 1
         continue
       }
 
       point = field.end - unicode.display_width(fraction)
-      expect @points.get_or_insert(column else -1, point) == point
+      expect @points.get_or_insert(remaining.size - at, point) == point
     }
 
     expect fields.is_empty()
@@ -126,11 +129,16 @@ fn Reader.expect_panel(edit self, slice: [Int], rows: [Int?], remaining: [Int?])
 
 fn expect_faithful(sample: Sample) {
   view = sample.view()
-  shape = sample.shape()
-  kept = samples.kept(shape, view)
+  part = sample.part()
+  kept = samples.kept(part, view)
   expect view.lines.size <= sample.height
     and view.lines.all(line => unicode.display_width(line) <= sample.width)
-  expect view.omitted.all(range => 0 <= range.start < range.end <= shape[range.axis])
+  expect view.omitted.all(range => {
+    range.start < range.end
+      and part[range.axis].has(range.start)
+      and part[range.axis].has(range.end - 1)
+  })
+
   (_, look) = model.start(sample) else {
     expect view.lines == ["…"] and not view.is_whole and kept.all(indexes => indexes.is_empty())
     return
@@ -143,16 +151,14 @@ fn expect_faithful(sample: Sample) {
   }
 
   // Nobody could tell these columns apart, so they're only compared with the model's drawing.
-  if sample.labelings[sample.rank - 1] == :blank { return }
+  if sample.columns_axis() >= 0 and sample.labelings[sample.columns_axis()] == :blank { return }
 
-  all = shape.map(samples.up_to)
-  outer = max(sample.rank - 2, 0)
-  columns = samples.with_gaps(all[sample.rank - 1], kept[sample.rank - 1])
-  rows: List<Int?> = if sample.rank == 1 { [0] } else { samples.with_gaps(all[outer], kept[outer]) }
-  shown = samples.product(kept[..outer])
+  columns = model.places(sample, kept, sample.columns_axis())
+  rows = model.places(sample, kept, sample.rows_axis())
+  shown = sample.slices(kept)
   strips = model.column_strips(sample, kept, look)
   labels = List.filled_by(sample.rank, axis => {
-    room = if axis == sample.rank - 2 { model.room_beside(look, strips) } else { look.width }
+    room = if axis == sample.rows_axis() { model.room_beside(look, strips) } else { look.width }
     model.labels(sample, axis, kept[axis], look, room)
   })
 
@@ -161,7 +167,7 @@ fn expect_faithful(sample: Sample) {
     .map(at => columns[at])
 
   var reader = Reader { sample, look, labels, flush_left, lines: view.lines }, omitted = 0
-  for slice in samples.product(all[..outer]) {
+  for slice in sample.slices(part) {
     if shown.has(slice) {
       reader.expect_omitted(replace(edit omitted, 0))
       reader.expect_slice(slice, rows, columns)
@@ -175,7 +181,7 @@ fn expect_faithful(sample: Sample) {
 }
 
 test "every cell is whole and in its place, or omitted and marked" (sample: Sample) {
-  expect_faithful(sample)
+  expect_faithful(sample.uncut())
 }
 
 test "the same holds of an even spread of arrays and screens" {
@@ -184,6 +190,12 @@ test "the same holds of an even spread of arrays and screens" {
 
 test "and of arrays with every kind of label and cell" {
   for sample in samples.varied(4, 1000) { expect_faithful(sample) }
+}
+
+test "and of a part of an array" (sample: Sample) { expect_faithful(sample) }
+
+test "and of parts with every kind of label and cell" {
+  for sample in samples.cut(10, samples.varied(10, 1000)) { expect_faithful(sample) }
 }
 
 type Side = Int where 0 <= it <= 30

@@ -1,6 +1,6 @@
 // Generated arrays, whose cells and labels say where they belong. These helpers call nothing of the
-// package's but `show` and `show_labeled`.
-import glance { Axis, Screen, View }
+// package's but the functions that show an array.
+import glance { Axis, Choice, Screen, View }
 import random
 
 pub type Length = Int where 1 <= it <= 24
@@ -11,6 +11,9 @@ pub type Height = Int where 1 <= it <= 45
 pub type Labeling = short | numbered | worded | wide | dated | blank | similar
 pub type Numbers = decimals | mixed | digits | fractions | sparse | uneven
 
+// A choice for an axis of any size, into which its numbers are wrapped.
+pub type Cut = uncut | range(u8, u8) | fixed(u8) | around(u8)
+
 pub data Sample {
   lengths: [Length; 5],
   rank: Rank,
@@ -19,6 +22,7 @@ pub data Sample {
   seed: u8,
   labelings: [Labeling; 5] = [:short; 5],
   numbers: Numbers = :decimals,
+  cuts: [Cut; 5] = [:uncut; 5],
 }
 
 // Only the last three axes are long, so that the tests can visit every cell.
@@ -28,6 +32,58 @@ pub fn Sample.shape(self) -> List<Int> {
   } else {
     @lengths[axis]
   })
+}
+
+pub fn Sample.uncut(self) -> Sample { Sample { ..self, cuts: [:uncut; 5] } }
+
+pub fn Sample.choices(self) -> List<Choice> {
+  shape = @shape()
+  List.filled_by(@rank, axis => match @cuts[axis] {
+    :uncut => :all
+    :range(a, b) => {
+      (one, other) = (Int(a) % shape[axis], Int(b) % shape[axis])
+      :range(min(one, other), max(one, other) + 1)
+    }
+    :fixed(index) => :fixed(Int(index) % shape[axis])
+    :around(index) => :around(Int(index) % shape[axis])
+  })
+}
+
+// Lists the indexes of each axis that belong to the part.
+pub fn Sample.part(self) -> List<List<Int>> {
+  (shape, choices) = (@shape(), @choices())
+  List.filled_by(@rank, axis => up_to(shape[axis]).filter(index => match choices[axis] {
+    :all | :around(_) => true
+    :range(start, end) => start <= index < end
+    :fixed(only) => index == only
+  }))
+}
+
+pub fn Sample.is_around(self, axis: Int) -> Bool { axis >= 0 and @cuts[axis] is :around(_) }
+
+// These are -1 if there's no such axis.
+pub fn Sample.columns_axis(self) -> Int { @free_axes().reversed().get(0) else -1 }
+pub fn Sample.rows_axis(self) -> Int { @free_axes().reversed().get(1) else -1 }
+
+fn Sample.free_axes(self) -> List<Int> { up_to(@rank).filter(axis => @cuts[axis] is not :fixed(_)) }
+
+pub fn Sample.title_axes(self) -> List<Int> {
+  (rows, columns) = (@rows_axis(), @columns_axis())
+  up_to(@rank).filter(axis => axis != rows and axis != columns)
+}
+
+// Lists the slices that some indexes make. Each has an index for every axis in the title.
+pub fn Sample.slices(self, indexes: [List<Int>]) -> List<List<Int>> {
+  product(@title_axes().map(axis => indexes[axis]))
+}
+
+pub fn Sample.index_of(self, slice: [Int], row: Int, column: Int) -> List<Int> {
+  var index = copy slice
+  for (axis, place) in [(@rows_axis(), row), (@columns_axis(), column)] {
+    if axis >= 0 { index.insert(axis, place) }
+  }
+
+  index
 }
 
 // Returns a cell's text before its decimal point, and from it on. Most cells hold their position in
@@ -89,7 +145,12 @@ pub fn Sample.view(self) -> View { @view_on(@screen()) }
 
 pub fn Sample.view_on(self, screen: Screen) -> View {
   shape = @shape()
+  is_cut = @cuts[..@rank].any(cut => cut != :uncut)
   if @labelings[..@rank].all(labeling => labeling == :numbered) {
+    if is_cut {
+      return glance.show_part(shape, @choices(), screen, index => @cell(index))
+    }
+
     return glance.show(shape, screen, index => @cell(index))
   }
 
@@ -101,12 +162,16 @@ pub fn Sample.view_on(self, screen: Screen) -> View {
     Axis.labeled(List.filled_by(shape[axis], index => @label(axis, index)))
   })
 
+  if is_cut {
+    return glance.show_labeled_part(axes, @choices(), screen, index => @cell(index))
+  }
+
   glance.show_labeled(axes, screen, index => @cell(index))
 }
 
-// Lists the indexes of each axis that a view doesn't say it omitted.
-pub fn kept(shape: [Int], view: View) -> List<List<Int>> {
-  List.filled_by(shape.size, axis => up_to(shape[axis]).filter(index => {
+// Lists the indexes of each axis of a part that a view doesn't say it omitted.
+pub fn kept(part: [List<Int>], view: View) -> List<List<Int>> {
+  List.filled_by(part.size, axis => part[axis].filter(index => {
     not view.omitted.any(range => range.axis == axis and range.start <= index < range.end)
   }))
 }
@@ -168,4 +233,18 @@ pub fn varied(rng_seed: u64, count: Int) -> List<Sample> {
   }
 
   drawn
+}
+
+// Gives each axis of the samples a choice of any kind.
+pub fn cut(rng_seed: u64, take drawn: List<Sample>) -> List<Sample> {
+  var rng = random.new(rng_seed + 2000), all = drawn
+  for edit sample in all {
+    for edit each in sample.cuts {
+      (a, b) = (u8(rng.below(256)), u8(rng.below(256)))
+      kinds: List<Cut> = [:uncut, :range(a, b), :fixed(a), :around(a)]
+      each = kinds[rng.below(kinds.size)]
+    }
+  }
+
+  all
 }

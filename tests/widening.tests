@@ -90,12 +90,17 @@ fn expect_sample_stays_whole(sample: Sample) {
 test "an array that's whole is whole on every screen that's at least as wide and as tall" (
   sample: Sample,
 ) {
-  expect_sample_stays_whole(sample)
+  expect_sample_stays_whole(sample.uncut())
 }
 
 test "the same holds of arrays with every kind of label and cell" {
   set_time_limit(120s)
   for sample in samples.varied(6, 60) { expect_sample_stays_whole(sample) }
+}
+
+test "and of their parts" {
+  set_time_limit(120s)
+  for sample in samples.cut(11, samples.varied(11, 60)) { expect_sample_stays_whole(sample) }
 }
 
 test "and of every small table of dates" {
