@@ -2,7 +2,7 @@
 import glance { Axis, Screen }
 import unicode
 import ./model
-import ./samples { Labeling, Sample }
+import ./samples { Cut, Labeling, Sample }
 
 fn expect_full(sample: Sample) {
   view = sample.view()
@@ -77,6 +77,29 @@ test "and of small arrays with long labels, on every small screen" {
   height: samples.Height = each(2, 5, 6, 9, 14)
   for width in 1..=50 {
     expect_full(Sample { lengths, rank, width, height, seed: 0, labelings, numbers: :digits })
+  }
+}
+
+test "and of their parts" {
+  cuts: [Cut; 5] = each(
+    [:fixed(2), :uncut, :fixed(1), :range(1, 5), :uncut],
+    [:range(1, 2), :fixed(0), :fixed(3), :around(2), :uncut],
+    [:fixed(1), :around(1), :uncut, :fixed(4), :uncut],
+  )
+
+  labelings: [Labeling; 5] = each([:dated; 5], [:similar, :numbered, :worded, :numbered, :short])
+  (lengths, height): ([samples.Length; 5], samples.Height) = ([2, 3, 4, 6, 1], each(3, 6, 9))
+  for width in 1..=50 {
+    expect_full(Sample {
+      lengths,
+      rank: 4,
+      width,
+      height,
+      seed: 0,
+      labelings,
+      numbers: :digits,
+      cuts,
+    })
   }
 }
 
