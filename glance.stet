@@ -115,10 +115,7 @@ fn view_of<E>(
   claim if succeeds { screen.holds(result.lines) }
   claim if succeeds and can_show(whole(part), shape, screen, format) { result.is_whole }
   claim if succeeds and can_show(corners(part), shape, screen, format) { result.has_corners(part) }
-  claim if succeeds { result.has_proper_ranges(part) }
-  claim if succeeds { result.has_shown_cells(part, format) }
-  claim if succeeds { result.marks_omissions(part, screen) }
-  claim if succeeds { result.draws_only_shown_cells(shape, part, screen, format) }
+  claim if succeeds { result.is_true_of(shape, part, screen, format) }
 
   sizes = part.filter(pick => pick.kind is not :fixed).map(pick => pick.size)
   if sizes.has(0) {

@@ -43,10 +43,11 @@ pub spec fn has_cell<E>(lines: [Text], index: [Int], format: fn([Int]) -> Text f
 }
 
 // One of the lines has the mark for leaving out indexes of this axis.
-pub spec fn has_mark(lines: [Text], axis: Int, plane: Plane) -> Bool {
-  if plane.columns == axis {
+pub spec fn has_mark(lines: [Text], axis: Int, picks: [Pick]) -> Bool {
+  opaque
+  if axis == planes.columns_axis(picks) {
     is_on_a_line(columns_mark, lines)
-  } else if plane.rows == axis {
+  } else if axis == planes.rows_axis(picks) {
     is_on_a_line(rows_mark, lines)
   } else {
     any line in lines { line.starts_with(rows_mark) }

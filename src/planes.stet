@@ -6,9 +6,19 @@ import ./picks { Pick }
 pub data Plane { rows: Size?, columns: Size? }
 
 pub fn Plane.new(picks: [Pick]) -> Plane {
+  claim (result.columns else -1) == columns_axis(picks)
+    and (result.rows else -1) == rows_axis(picks)
+
   columns = last_free(picks) else return Plane { rows: none, columns: none }
   Plane { rows: last_free(picks[..columns]), columns }
 }
+
+// These are -1 if there's no such axis.
+pub spec fn columns_axis(picks: [Pick]) -> Int {
+  picks.find_last_where(pick => pick.kind is not :fixed) else -1
+}
+
+pub spec fn rows_axis(picks: [Pick]) -> Int { columns_axis(picks[..max(columns_axis(picks), 0)]) }
 
 fn last_free(picks: [Pick]) -> Size? { picks.find_last_where(pick => pick.kind is not :fixed) }
 

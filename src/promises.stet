@@ -121,8 +121,7 @@ spec fn View.marks_omissions(self, part: [Pick], screen: Screen) -> Bool {
   opaque
   @is_whole
     or @is_only_a_mark(part, screen)
-    or @omitted.size > 0
-      and every range in @omitted { drawing.has_mark(@lines, range.axis, Plane(part)) }
+    or @omitted.size > 0 and every range in @omitted { drawing.has_mark(@lines, range.axis, part) }
 }
 
 // No cell is said to be shown, and there's only a mark, if the screen has room for one.
@@ -151,4 +150,19 @@ spec fn View.draws_only_shown_cells<E>(
         drawing.is_drawing(@lines, shape, chosen, look, screen.width, format)
       }
   }
+}
+
+// The lines and the ranges tell the truth about the part.
+spec fn View.is_true_of<E>(
+  self,
+  shape: [Axis],
+  part: [Pick],
+  screen: Screen,
+  format: fn([Int]) -> Text fails E,
+) -> Bool {
+  opaque
+  @has_proper_ranges(part)
+    and @has_shown_cells(part, format)
+    and @marks_omissions(part, screen)
+    and @draws_only_shown_cells(shape, part, screen, format)
 }

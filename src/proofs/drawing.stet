@@ -14,6 +14,13 @@ proof fn panels_are_enough(panels: [Run], columns: Int, width: Count) {
   if last >= 0 { panels_are_enough(panels[..last], panels[last].start, width) }
 }
 
+proof fn products_grow(count: Int, rows: Int, panels: Int, more_rows: Int, more_panels: Int) {
+  require 0 <= count, 0 <= rows <= more_rows, 0 <= panels <= more_panels
+  claim count * rows * panels <= count * (more_rows * more_panels)
+
+  prove rows * panels <= more_rows * more_panels
+}
+
 proof fn takes_fewest_lines<E>(
   excerpt: Excerpt,
   picks: [Pick],
@@ -32,7 +39,8 @@ proof fn takes_fewest_lines<E>(
     rows = pick_at(picks, excerpt.grid.plane.rows).count()
     least = fewest_panels(pick_at(picks, excerpt.grid.plane.columns).count(), width)
     prove fewest_lines(picks, width) == shown * rows * least
-    prove rows * least <= excerpt.grid.rows.size * panels
+    prove 0 <= rows <= excerpt.grid.rows.size and 0 <= least <= panels
+    products_grow(shown, rows, least, excerpt.grid.rows.size, panels)
   }
 }
 
@@ -108,13 +116,13 @@ pub proof fn drawing_is_complete<E>(
     if is_picked(index, picks) { has_cell(lines, index, format) }
   }
 
-  claim every axis, pick in picks { pick.is_whole() or has_mark(lines, axis, Plane(picks)) }
+  claim every axis, pick in picks { pick.is_whole() or has_mark(lines, axis, picks) }
 
   prove every excerpt: Excerpt {
     if excerpt.is_of(picks, format) and excerpt.is_written_in(lines, excerpt.entries.size) {
       (every index: List<Int> {
         if is_picked(index, picks) { has_cell(lines, index, format) }
-      }) and every axis, pick in picks { pick.is_whole() or has_mark(lines, axis, Plane(picks)) }
+      }) and every axis, pick in picks { pick.is_whole() or has_mark(lines, axis, picks) }
     }
   } by {
     if excerpt.is_of(picks, format) and excerpt.is_written_in(lines, excerpt.entries.size) {
@@ -125,7 +133,7 @@ pub proof fn drawing_is_complete<E>(
       }
 
       prove every axis in 0..picks.size {
-        picks[axis].is_whole() or has_mark(lines, axis, Plane(picks))
+        picks[axis].is_whole() or has_mark(lines, axis, picks)
       } by {
         mark_is_written(excerpt, lines, picks, axis, format)
       }
@@ -177,7 +185,7 @@ proof fn mark_is_written<E>(
 ) {
   require excerpt.is_of(picks, format), excerpt.is_written_in(lines, excerpt.entries.size)
   require 0 <= axis < picks.size, not picks[axis].is_whole()
-  claim has_mark(lines, axis, Plane(picks))
+  claim has_mark(lines, axis, picks)
 
   plane = excerpt.grid.plane
   outer = plane.outer(picks)

@@ -1,6 +1,39 @@
 // Why a view that was drawn keeps its promises.
 part of glance
 
+// The picks are of this part. They look around the same indexes, unless they're whole.
+spec fn are_of_part(chosen: [Pick], part: [Pick]) -> Bool {
+  chosen.size == part.size and every axis, pick in chosen {
+    pick.start == part[axis].start
+      and pick.size == part[axis].size
+      and (pick.kind == part[axis].kind
+        or part[axis].is_around() and pick.kind is :ends and pick.is_whole())
+  }
+}
+
+proof fn marks_are_the_same(lines: [Text], chosen: [Pick], part: [Pick]) {
+  require are_of_part(chosen, part)
+  claim every axis in 0..part.size {
+    drawing.has_mark(lines, axis, chosen) == drawing.has_mark(lines, axis, part)
+  }
+
+  prove planes.columns_axis(chosen) == planes.columns_axis(part)
+  prove planes.rows_axis(chosen) == planes.rows_axis(part)
+}
+
+proof fn ranges_are_true(view: View, part: [Pick], chosen: [Pick]) {
+  require are_of_part(chosen, part)
+  require are_gaps_of(view.omitted, chosen), view.is_whole == view.omitted.is_empty()
+  claim view.has_proper_ranges(part)
+  claim every index: List<Int> { picks.is_picked(index, chosen) == view.shows(index, part) }
+  claim every range in view.omitted {
+    range.axis < chosen.size and not chosen[range.axis].is_whole()
+  }
+
+  claim if sharing.includes(chosen, whole(part)) { view.is_whole }
+  claim if sharing.includes(chosen, corners(part)) { view.has_corners(part) }
+}
+
 proof fn drawn_view_is_true<E>(
   view: View,
   shape: [Axis],
@@ -11,19 +44,13 @@ proof fn drawn_view_is_true<E>(
   format: fn([Int]) -> Text fails E,
 ) {
   require drawing.is_drawing(view.lines, shape, chosen, look, screen.width, format)
-  require chosen.size == part.size,
-    every axis, pick in part {
-      chosen[axis].start == pick.start and chosen[axis].size == pick.size
-    }
-
+  require are_of_part(chosen, part)
   require are_gaps_of(view.omitted, chosen), view.is_whole == view.omitted.is_empty()
-  claim view.has_proper_ranges(part)
-  claim view.has_shown_cells(part, format)
-  claim view.marks_omissions(part, screen)
-  claim view.draws_only_shown_cells(shape, part, screen, format)
+  claim view.is_true_of(shape, part, screen, format)
   claim if sharing.includes(chosen, whole(part)) { view.is_whole }
   claim if sharing.includes(chosen, corners(part)) { view.has_corners(part) }
 
+  ranges_are_true(view, part, chosen)
+  marks_are_the_same(view.lines, chosen, part)
   drawing.drawing_is_complete(view.lines, shape, chosen, look, screen.width, format)
-  prove every index: List<Int> { picks.is_picked(index, chosen) == view.shows(index, part) }
 }
