@@ -92,6 +92,13 @@ pub fn show_part<E>(
   format: fn([Int]) -> Text fails E,
 ) -> View fails BadChoice | E {
   require shape.all(size => size >= 0)
+  spec numbered = shape.map(size => Axis.numbered(size))
+  claim if not parts.are_good(choices, numbered) {
+    fails BadChoice(refusal) and refusal.is_true_of(choices, numbered)
+  }
+
+  claim if not parts.are_good(choices, numbered) { drawing.formatted never called }
+  claim if succeeds { result.is_view_of(choices, numbered, screen, format) }
 
   show_labeled_part(shape.map(size => Axis.numbered(size)), choices, screen, format)
 }
@@ -103,7 +110,14 @@ pub fn show_labeled_part<E>(
   screen: Screen,
   format: fn([Int]) -> Text fails E,
 ) -> View fails BadChoice | E {
-  view_of(shape, parts.choose(shape.map(axis => axis.size), choices), screen, format)
+  claim if not parts.are_good(choices, shape) {
+    fails BadChoice(refusal) and refusal.is_true_of(choices, shape)
+  }
+
+  claim if not parts.are_good(choices, shape) { drawing.formatted never called }
+  claim if succeeds { result.is_view_of(choices, shape, screen, format) }
+
+  view_of(shape, parts.choose(shape, choices), screen, format)
 }
 
 fn view_of<E>(

@@ -1,4 +1,5 @@
 // Turns a caller's choices into a part of the array. A part is a whole pick for each axis.
+import ./axes { Axis }
 import ./picks { Count, Pick }
 
 // What to show of one axis. A range goes from its start up to, but not including, its end.
@@ -22,10 +23,62 @@ BadChoice is Shown {
   }
 }
 
-pub fn choose(sizes: [Count], choices: [Choice]) -> List<Pick> fails BadChoice {
-  if choices.size != sizes.size { fail :wrong_count(choices.size, sizes.size) }
+pub spec fn Choice.reaches_outside(self, size: Int) -> Bool {
+  match self {
+    :all => false
+    :range(start, end) => min(start, end) < 0 or max(start, end) > size
+    :fixed(index) | :around(index) => index < 0 or index >= size
+  }
+}
+
+pub spec fn Choice.is_good(self, size: Int) -> Bool {
+  not @reaches_outside(size) and if self is :range(start, end) { start <= end }
+}
+
+pub spec fn are_good(choices: [Choice], shape: [Axis]) -> Bool {
+  choices.size == shape.size and every at, axis in shape { choices[at].is_good(axis.size) }
+}
+
+// The count is wrong, or else the refusal names the first bad choice, and says what's wrong with
+// it.
+pub spec fn BadChoice.is_true_of(self, choices: [Choice], shape: [Axis]) -> Bool {
+  match self {
+    :wrong_count(given, count) => given == choices.size and count == shape.size and given != count
+    :outside(axis) | :backwards(axis) => {
+      axis < shape.size
+        and choices.size == shape.size
+        and (every at in 0..axis { choices[at].is_good(shape[at].size) })
+        and not choices[axis].is_good(shape[axis].size)
+        and choices[axis].reaches_outside(shape[axis].size) == (self is :outside(_))
+    }
+  }
+}
+
+// The part has just the indexes that were chosen, and shows each axis in the way that was chosen.
+pub spec fn is_chosen(part: [Pick], choices: [Choice], shape: [Axis]) -> Bool {
+  part.size == shape.size
+    and choices.size == shape.size
+    and every at, pick in part { is_pick_for(pick, choices[at], shape[at].size) }
+}
+
+spec fn is_pick_for(pick: Pick, choice: Choice, size: Int) -> Bool {
+  match choice {
+    :all => pick.start == 0 and pick.size == size and pick.kind is :ends
+    :range(start, end) => pick.start == start and pick.size == end - start and pick.kind is :ends
+    :fixed(index) => pick.start == index and pick.size == 1 and pick.kind is :fixed
+    :around(index) =>
+      pick.start == 0 and pick.size == size and pick.kind is :around(center) and center == index
+  }
+}
+
+pub fn choose(shape: [Axis], choices: [Choice]) -> List<Pick> fails BadChoice {
+  claim succeeds == are_good(choices, shape)
+  claim if succeeds { is_chosen(result, choices, shape) }
+  claim if fails BadChoice(refusal) { refusal.is_true_of(choices, shape) }
+
+  if choices.size != shape.size { fail :wrong_count(choices.size, shape.size) }
   var part = List<Pick>()
-  for axis, size in sizes { part.push(pick_for(choices[axis], axis, size)) }
+  for at, axis in shape { part.push(pick_for(choices[at], at, axis.size)) }
 
   part
 }

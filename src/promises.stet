@@ -152,6 +152,16 @@ spec fn View.draws_only_shown_cells<E>(
   }
 }
 
+// An index that's looked around is shown whenever any cell is.
+spec fn View.has_centers(self, part: [Pick], screen: Screen) -> Bool {
+  opaque
+  @is_only_a_mark(part, screen) or every range in @omitted {
+    if range.axis < part.size and part[range.axis].kind is :around(center) {
+      center < range.start or range.end <= center
+    }
+  }
+}
+
 // The lines and the ranges tell the truth about the part.
 spec fn View.is_true_of<E>(
   self,
@@ -164,5 +174,23 @@ spec fn View.is_true_of<E>(
   @has_proper_ranges(part)
     and @has_shown_cells(part, format)
     and @marks_omissions(part, screen)
+    and @has_centers(part, screen)
     and @draws_only_shown_cells(shape, part, screen, format)
+}
+
+// All that `show` claims of an array is true of the part that was chosen.
+spec fn View.is_view_of<E>(
+  self,
+  choices: [Choice],
+  shape: [Axis],
+  screen: Screen,
+  format: fn([Int]) -> Text fails E,
+) -> Bool {
+  opaque
+  screen.holds(@lines) and any part: List<Pick> {
+    parts.is_chosen(part, choices, shape)
+      and @is_true_of(shape, part, screen, format)
+      and (@is_whole or not can_show(whole(part), shape, screen, format))
+      and (@has_corners(part) or not can_show(corners(part), shape, screen, format))
+  }
 }

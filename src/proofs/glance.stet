@@ -21,10 +21,10 @@ proof fn marks_are_the_same(lines: [Text], chosen: [Pick], part: [Pick]) {
   prove planes.rows_axis(chosen) == planes.rows_axis(part)
 }
 
-proof fn ranges_are_true(view: View, part: [Pick], chosen: [Pick]) {
+proof fn ranges_are_true(view: View, part: [Pick], chosen: [Pick], screen: Screen) {
   require are_of_part(chosen, part)
   require are_gaps_of(view.omitted, chosen), view.is_whole == view.omitted.is_empty()
-  claim view.has_proper_ranges(part)
+  claim view.has_proper_ranges(part) and view.has_centers(part, screen)
   claim every index: List<Int> { picks.is_picked(index, chosen) == view.shows(index, part) }
   claim every range in view.omitted {
     range.axis < chosen.size and not chosen[range.axis].is_whole()
@@ -50,7 +50,7 @@ proof fn drawn_view_is_true<E>(
   claim if sharing.includes(chosen, whole(part)) { view.is_whole }
   claim if sharing.includes(chosen, corners(part)) { view.has_corners(part) }
 
-  ranges_are_true(view, part, chosen)
+  ranges_are_true(view, part, chosen, screen)
   marks_are_the_same(view.lines, chosen, part)
   drawing.drawing_is_complete(view.lines, shape, chosen, look, screen.width, format)
 }
