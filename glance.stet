@@ -98,6 +98,7 @@ pub fn show_part<E>(
   }
 
   claim if not parts.are_good(choices, numbered) { drawing.formatted never called }
+  claim before drawing.formatted(index, _) { parts.is_in_part(index, choices, numbered) }
   claim if succeeds { result.is_view_of(choices, numbered, screen, format) }
 
   show_labeled_part(shape.map(size => Axis.numbered(size)), choices, screen, format)
@@ -115,6 +116,7 @@ pub fn show_labeled_part<E>(
   }
 
   claim if not parts.are_good(choices, shape) { drawing.formatted never called }
+  claim before drawing.formatted(index, _) { parts.is_in_part(index, choices, shape) }
   claim if succeeds { result.is_view_of(choices, shape, screen, format) }
 
   view_of(shape, parts.choose(shape, choices), screen, format)
@@ -130,6 +132,7 @@ fn view_of<E>(
   claim if succeeds and can_show(whole(part), shape, screen, format) { result.is_whole }
   claim if succeeds and can_show(corners(part), shape, screen, format) { result.has_corners(part) }
   claim if succeeds { result.is_true_of(shape, part, screen, format) }
+  claim before drawing.formatted(index, _) { is_inside(index, part) }
 
   sizes = part.filter(pick => pick.kind is not :fixed).map(pick => pick.size)
   if sizes.has(0) {
@@ -182,6 +185,8 @@ fn first_look<E>(edit canvas: Canvas, chosen: [Pick], format: fn([Int]) -> Text 
     not can_show(chosen, canvas.shape, canvas.screen, format)
   }
 
+  claim before drawing.formatted(index, _) { is_inside(index, chosen) }
+
   width = canvas.screen.width
   for tries, style in Style.all {
     invariant canvas.screen == old canvas.screen and identical(canvas.shape, old canvas.shape)
@@ -209,6 +214,9 @@ fn look_from_smaller_screens<E>(
 ) -> Look? fails E {
   claim canvas.screen == old canvas.screen and identical(canvas.shape, old canvas.shape)
   claim if succeeds and (old canvas).agrees_with(format) { canvas.agrees_with(format) }
+  claim before drawing.formatted(index, _) {
+    is_inside(index, starts[0]) or is_inside(index, starts[1])
+  }
 
   (all, ends) = (starts[0], starts[1])
   match at {
@@ -228,6 +236,7 @@ fn fill_screen<E>(
   claim canvas.screen == old canvas.screen and identical(canvas.shape, old canvas.shape)
   claim if succeeds and (old canvas).agrees_with(format) { canvas.agrees_with(format) }
   claim if succeeds { sharing.includes(result, start) }
+  claim before drawing.formatted(index, _) { is_inside(index, start) }
 
   plane = Plane(start)
   if plane.rows is not none and plane.columns is some(columns) and start[columns].is_around() {
@@ -238,6 +247,7 @@ fn fill_screen<E>(
     invariant canvas.screen == old canvas.screen and identical(canvas.shape, old canvas.shape)
     invariant if (old canvas).agrees_with(format) { canvas.agrees_with(format) }
 
+    proof growing_stays_inside(tried, start)
     canvas.draw(tried, look, format) is not none
   })
 }
@@ -253,6 +263,7 @@ fn fill_side_by_side<E>(
   claim canvas.screen == old canvas.screen and identical(canvas.shape, old canvas.shape)
   claim if succeeds and (old canvas).agrees_with(format) { canvas.agrees_with(format) }
   claim if succeeds { sharing.includes(result, start) }
+  claim before drawing.formatted(index, _) { is_inside(index, start) }
 
   var chosen = copy start
   var panels = canvas.panel_count(start, look, format) else panic("the start fits")
@@ -266,6 +277,7 @@ fn fill_side_by_side<E>(
       invariant if (old canvas).agrees_with(format) { canvas.agrees_with(format) }
 
       if holds_columns and tried[columns] != start[columns] { return false }
+      proof growing_stays_inside(tried, start)
       needed = canvas.panel_count(tried, look, format) else return false
       if needed > panels { return false }
 

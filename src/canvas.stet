@@ -23,6 +23,7 @@ pub fn Canvas.draw<E>(
   claim @screen == old @screen and identical(@shape, old @shape)
   claim if succeeds and result is some(lines) { @screen.holds(lines) }
   claim if succeeds and (old self).agrees_with(format) { @agrees_with(format) }
+  claim before formatted(index, _) { is_picked(index, picks) }
 
   // Neither remembering cells nor `might_fit` changes the answer.
   claim if succeeds and (old self).agrees_with(format) and has_cells(picks) {
@@ -83,6 +84,8 @@ fn Canvas.excerpt<E>(edit self, picks: [Pick], format: fn([Int]) -> Text fails E
     result.is_of(picks, format)
   }
 
+  claim before formatted(index, _) { is_picked(index, picks) }
+
   grid = Grid(picks)
   entries = slices.entries(grid.plane.outer(picks))
   var shown = List<Table>()
@@ -93,6 +96,7 @@ fn Canvas.excerpt<E>(edit self, picks: [Pick], format: fn([Int]) -> Text fails E
         and every at in 0..done { is_table_of(shown[at], entries[at], grid, format) }
     }
 
+    proof cells_are_picked(entry, grid, picks)
     shown.push(match entry {
       :shown(slice) => @table(slice, grid, format)
       :omitted(_) => Table { rows: [] }
@@ -108,6 +112,8 @@ fn Canvas.table<E>(edit self, slice: [Int], grid: Grid, format: fn([Int]) -> Tex
   claim if succeeds and (old self).agrees_with(format) {
     @agrees_with(format) and is_table_of(result, :shown(slice), grid, format)
   }
+
+  claim before formatted(index, _) { grid.has_cell(slice, index) }
 
   var rows = List<List<Cell>>()
   for slot in grid.rows { rows.push(@row(slice, slot, grid, format)) }

@@ -3,7 +3,7 @@ import unicode
 import ./axes { Axis }
 import ./cells { Cell }
 import ./finding { has_whole }
-import ./picks { Count, Pick, Slot, has_cells, is_picked }
+import ./picks { Count, Pick, Slot, are_slots_of, has_cells, is_picked }
 import ./planes { Plane, pick_at }
 import ./slices { Entry }
 import ./tables { Labels, Layout, Table }

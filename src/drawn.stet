@@ -122,6 +122,15 @@ spec fn is_cell_of<E>(cell: Cell, index: [Int], format: fn([Int]) -> Text fails 
     and identical(made, cell)
 }
 
+// The index is that of the slice's cell in one of the grid's rows and one of its columns.
+spec fn Grid.has_cell(self, slice: [Int], index: [Int]) -> Bool {
+  any row in @rows {
+    any column in @columns {
+      row is :index(y) and column is :index(x) and @plane.is_cell_index(index, slice, y, x)
+    }
+  }
+}
+
 // Every slice that's shown has the grid's rows.
 spec fn Excerpt.is_regular(self) -> Bool {
   @tables.size == @entries.size and every at, entry in @entries {

@@ -54,6 +54,16 @@ pub spec fn BadChoice.is_true_of(self, choices: [Choice], shape: [Axis]) -> Bool
   }
 }
 
+pub spec fn is_in_part(index: [Int], choices: [Choice], shape: [Axis]) -> Bool {
+  index.size == shape.size and choices.size == shape.size and every at, choice in choices {
+    0 <= index[at] < shape[at].size and match choice {
+      :all | :around(_) => true
+      :range(start, end) => start <= index[at] < end
+      :fixed(only) => index[at] == only
+    }
+  }
+}
+
 // The part has just the indexes that were chosen, and shows each axis in the way that was chosen.
 pub spec fn is_chosen(part: [Pick], choices: [Choice], shape: [Axis]) -> Bool {
   part.size == shape.size

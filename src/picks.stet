@@ -74,6 +74,7 @@ pub fn Pick.slots(self) -> List<Slot> {
   claim result.size == @place_of(@end())
   claim every index in @run_start()..@gap_start() { result[@place_of(index)] == :index(index) }
   claim every index in @gap_end()..@end() { result[@place_of(index)] == :index(index) }
+  claim are_slots_of(result, self)
   claim @start == @run_start() or result[0] == :gap
   claim @gap_start() == @gap_end() or result[@place_of(@gap_start())] == :gap
 
@@ -83,6 +84,12 @@ pub fn Pick.slots(self) -> List<Slot> {
   if @gap_start() < @gap_end() { slots.push(:gap) }
   for index in @gap_end()..@end() { slots.push(:index(index)) }
   slots
+}
+
+pub spec fn are_slots_of(slots: [Slot], pick: Pick) -> Bool {
+  every slot in slots {
+    if slot is :index(index) { pick.has(index) }
+  }
 }
 
 // Counts the slots before an index, where each run of omitted ones has a single slot.

@@ -39,8 +39,16 @@ pub fn Plane.outer(self, picks: [Pick]) -> List<Pick> {
 }
 
 pub fn Plane.cell_index(self, slice: [Int], row: Int, column: Int) -> List<Int> {
+  claim @is_cell_index(result, slice, row, column)
+
   var index = copy slice
   if @rows is some(axis) { index[axis] = row }
   if @columns is some(axis) { index[axis] = column }
   index
+}
+
+pub spec fn Plane.is_cell_index(self, index: [Int], slice: [Int], row: Int, column: Int) -> Bool {
+  index.size == slice.size and every axis, place in index {
+    place == if @columns == axis { column } else if @rows == axis { row } else { slice[axis] }
+  }
 }

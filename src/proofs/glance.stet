@@ -11,6 +11,13 @@ spec fn are_of_part(chosen: [Pick], part: [Pick]) -> Bool {
   }
 }
 
+proof fn growing_stays_inside(tried: [Pick], start: [Pick]) {
+  require sharing.includes(tried, start)
+  claim every index: List<Int> {
+    if picks.is_picked(index, tried) { is_inside(index, start) }
+  }
+}
+
 proof fn marks_are_the_same(lines: [Text], chosen: [Pick], part: [Pick]) {
   require are_of_part(chosen, part)
   claim every axis in 0..part.size {
