@@ -1,5 +1,5 @@
 # glance
-A Stet package that prints an array of any number of dimensions within a width and a height. It keeps the corners, elides the middles, lines up decimal points, and wraps wide slices into labeled panels. You give it a shape and a function that formats one cell, so the array can be stored in any way, or not at all.
+A Stet package that prints an array of any number of dimensions within a width and a height. It keeps the corners, elides the middles, lines up decimal points, and wraps wide slices into labeled panels. It can also show a part of an array, or the cells around one. You give it a shape and a function that formats one cell, so the array can be stored in any way, or not at all.
 
 Add it to your project with `stet add PATH/TO/THIS/FOLDER local/glance`.
 
@@ -61,20 +61,75 @@ Oslo  31.75  32
 Lyon  32     32.25
 ```
 
-demo/main.stet shows four more arrays. Build it with `stet build demo/main.stet -o tmp/demo`, and run `tmp/demo`, or `tmp/demo 40 12` for another screen.
+## Looking at a part
+`show_part` and `show_labeled_part` take a choice for each axis:
+
+| Choice | What's shown |
+|-|-|
+| `:all` | The axis, from both its ends. |
+| `:range(start, end)` | The indexes from `start` up to but not including `end`, from both their ends. |
+| `:fixed(index)` | That index, which stands in the title. The rows and columns are the last two axes that aren't fixed. |
+| `:around(index)` | The axis, outward from that index. Around a column, the rows and slices grow first, and the neighbors stay side by side. |
+
+```stet
+import local/glance { Choice, Screen }
+
+fn sum(index: [Int]) -> Text { "{index.sum()}" }
+
+fn main() {
+  (shape, screen) = ([1080, 1920, 3], Screen { width: 34, height: 7 })
+
+  // One channel of an image, around one pixel.
+  view = glance.show_part(shape, [:around(500), :around(200), :fixed(1)], screen, sum)
+  Console.print("{view}")
+
+  // The rows that it omitted above that pixel, in every channel.
+  rows = view.omitted[0]
+  above: List<Choice> = [:range(rows.start, rows.end), :fixed(200), :all]
+  Console.print("{glance.show_part(shape, above, screen, sum)}")
+
+  // There's no fourth channel.
+  _ = glance.show_part(shape, [:all, :all, :fixed(3)], screen, sum) catch e { Console.print("{e}") }
+}
+```
+```text
+[:, :, 1]
+     …  198  199  200  201  202  …
+  ⋮  ⋱    ⋮    ⋮    ⋮    ⋮    ⋮  ⋱
+499  …  698  699  700  701  702  …
+500  …  699  700  701  702  703  …
+501  …  700  701  702  703  704  …
+  ⋮  ⋱    ⋮    ⋮    ⋮    ⋮    ⋮  ⋱
+[:, 200, :]
+       0    1    2
+  0  200  201  202
+  1  201  202  203
+  ⋮    ⋮    ⋮    ⋮
+497  697  698  699
+498  698  699  700
+the choice for axis 2 reaches outside it
+```
+
+Every index and axis number is the whole array's, on the lines, in `view.omitted` and in the calls of your functions. What's outside a range or a fixed index is never asked for, marked or reported as omitted.
+
+## The demo
+demo/main.stet shows four more arrays, and parts of two. Build it with `stet build demo/main.stet -o tmp/demo`, and run `tmp/demo`, or `tmp/demo 40 12` for another screen.
 
 ## The interface
 | Name | What it is |
 |-|-|
 | `show(shape, screen, format)` | Returns a View of an array, given the size of each axis. `format` gets an index for each axis and returns plain text. It's called at most once for a cell, and may be called for one that then doesn't fit. If it fails, so does `show`. |
 | `show_labeled(axes, screen, format)` | The same, with an Axis in place of each size. |
+| `show_part(shape, choices, screen, format)` | Returns a View of a part, given a Choice for each axis. It fails with a BadChoice before any cell is formatted. |
+| `show_labeled_part(axes, choices, screen, format)` | The same, with an Axis in place of each size. |
+| `BadChoice` | `:wrong_count(given, axes)`, or for the first axis whose choice is bad, `:outside(axis)` or `:backwards(axis)`. `"{e}"` says it in words. |
 | `Axis.numbered(size)` | An axis whose indexes are shown as numbers, from 0. |
 | `Axis.labeled(labels)` | An axis with one index for each label. |
 | `Axis.labeled_by(size, label)` | An axis whose labels come from a named function, such as `year` or `year_from(_, 1900)`. |
 | `Screen { width, height }` | The room, in a terminal's columns and lines. Use `Int.max_value()` for no limit. |
 | `view.lines` | The lines, without line endings. `"{view}"` joins them. |
-| `view.omitted` | At most one range for each axis, from `start` up to but not including `end`. A cell is shown unless one of its indexes is in a range. |
-| `view.is_whole` | Whether every cell is shown. |
+| `view.omitted` | At most one range for each axis, or two for one that's looked around, from `start` up to but not including `end`. They're in the order of their axes, and then of their starts. A cell of the array, or of the part, is shown unless one of its indexes is in a range. |
+| `view.is_whole` | Whether every cell of the array, or of the part, is shown. |
 
 A negative size, width or height is a caller's mistake, and panics. NOTES.md has the rules for cramped screens and odd cells.
 
@@ -84,7 +139,7 @@ Lining up decimal points has two limits:
 - A comma is never a decimal point, so `1,5` and `12,25` line up at their ends, and `1.200,5` at its dot.
 - In a cell with two numbers, the first point that's written counts. So `12 ± 0.3` lines up the point of its error with that of the value in `12.5 ± 0.3`.
 
-The time depends on the screen, and not on how long the axes are. A million by a million takes under 1 ms at 80 by 24, 13 ms at 300 by 100, and a second at 2,000 by 1,000. It does grow with the square of the number of dimensions, from 10 ms for a hundred to two seconds for a thousand. An array that would fit but for its labels is also tried on narrower screens, at a cost that grows with the width and the labels' length. With labels of 70 to 170 characters, that takes up to 5 ms at 80 by 24, and 30 ms at 300 by 100.
+The time depends on the screen, and not on how long the axes are or where you look. A million by a million takes under 1 ms at 80 by 24, 13 ms at 300 by 100, and a second at 2,000 by 1,000. It does grow with the square of the number of dimensions, from 10 ms for a hundred to two seconds for a thousand, and takes two to four times that if they're all looked around. An array that would fit but for its labels is also tried on narrower screens, at a cost that grows with the width and the labels' length. With labels of 70 to 170 characters, that takes up to 5 ms at 80 by 24, and 30 ms at 300 by 100.
 
 ## What's proved and what's tested
 **Proved of `show` and `show_labeled`,** for every shape and screen:
@@ -92,14 +147,20 @@ The time depends on the screen, and not on how long the axes are. A million by a
 - If the package's drawing of the whole array fits, with labels shortened for this screen and index numbers dropped if need be, the array is shown whole. If the drawing of its corners fits in that way, they're shown. Taking labels from a smaller screen is only tested. That the drawing wastes no room, and is refused only when the screen is too narrow for it, is only tested too.
 - The text of every cell outside the omitted ranges is somewhere on the lines, in full. "In full" means as `format` gave it, with `�` for control characters, and apart from spaces at its end. An equal value or a longer number would count too, so it's only tested that each cell has a place of its own, under its own labels, in every slice.
 - The lines are the drawing of just those cells, so an omitted cell has no part in them. If no cell is shown of an array that has some, they're a lone `…`, or nothing on a screen with no room for that.
-- Each omitted range holds some indexes of its axis, and `is_whole` says whether there are none. A single value has no ranges, and is on its line if `is_whole` says so.
+- Each omitted range holds some indexes of its axis, and `is_whole` says whether there are none. An array with no axes has no ranges, and is on its line if `is_whole` says so.
 - Each omitted range has its mark, `…` or `⋮`, on one of the lines, unless the output is that lone `…` or nothing. Another range's mark or a shortened label would count too, so it's only tested that each gap has its own.
 
-src/promises.stet has the exact words.
+**Proved of `show_part` and `show_labeled_part`:**
+- All of the above, with the chosen part in place of the array. On an axis that's looked around, that index takes the place of the corners.
+- No cell outside the part is asked for. That no label is, is only tested.
+- An index that's looked around is in no omitted range, unless no cell is shown. Only such an axis has two ranges, one on each side of it.
+- Bad choices are refused before any cell is formatted, and the failure gives the wrong count or the first bad axis. The function that checks them refuses no others.
 
-**Proved of the parts.** What these give reaches the lines only as far as the list above says:
+src/promises.stet and src/parts.stet have the exact words.
+
+**Proved of the helpers.** What these give reaches the lines only as far as the lists above say:
 - The list of slices has the picked ones in order, and a mark with the right count for each run of omitted ones. A count may be left out from `Int.max_value()` up.
-- Rows and columns are listed in order, with one gap exactly where some are left out.
+- Rows and columns are listed in order, with one gap exactly where each run of them is left out.
 - A column has room for its label, and for each side of the decimal point of its cells in every slice. It's at least one wide. Finding the decimal point is only tested.
 - Each column is in exactly one panel, and a panel ends only where the next column wouldn't fit.
 - A cell's text has no control characters, and is unchanged if `format` gave none.
@@ -109,12 +170,13 @@ src/promises.stet has the exact words.
 - Those about cells take `format` to depend only on the index. They say nothing of one that changes a variable or uses a port.
 - They're checked for the formatting functions that this project passes. If a claim of yours relies on them, `stet prove` checks them again for yours, which took about a minute the first time that we tried it.
 
-**Only tested,** on examples and on generated arrays of up to five dimensions. Those have numbered axes, and short, long, wide, similar and blank labels. Their cells are decimals, integers, negative numbers, `NaN`, wide characters, blanks, and numbers wider than half the screen.
+**Only tested,** on examples, and on generated arrays of up to five dimensions and their parts. Those have numbered axes, and short, long, wide, similar and blank labels. Their cells are decimals, integers, negative numbers, `NaN`, wide characters, blanks, and numbers wider than half the screen.
 - No further index would fit at either end of any axis, and labels give way in the order that NOTES.md gives. The lines are compared with those of a separate, plain drawing in tests/model.tests.
-- An array that's whole on one screen is whole on every screen that's at least as wide and as tall. Corners that fit on one screen are shown on a wider one.
-- Decimal points line up across slices, every number is under its own labels, every mark is in its gap, and the counts in "98 slices omitted" and "panel 1 of 2" are right. The tests also read the output back to check these.
+- The axes of a part take their turns in the order that NOTES.md gives, and no panel is opened around a column. A part that's whole looks just as it does with `:all` in place of each `:around`.
+- An array or a part that's whole on one screen is whole on every screen that's at least as wide and as tall. An array's corners that fit on one screen are shown on a wider one.
+- Decimal points line up across slices, every number is under its own labels or indexes in the whole array, every mark is in its gap, and the counts in "98 slices omitted" and "panel 1 of 2" are right. The tests also read the output back to check these.
 - Given enough lines, a cell that fits beside a label as short as `#9` is shown, however long the labels are. A mark never takes more room than the cells that it stands for.
 - The decimal point is found in digits of other scripts, in grouped digits, and after a prefix such as `Rs.`.
 - A shortened label is never cut in a word with a digit, and never has one beside its `…`. Shortening never makes two different labels of an axis look the same, in rows, columns or titles.
 - No cell or label can start a new line or move the cursor.
-- `format` is called at most once for a cell, only near the ends of the axes, and for no more than a screenful of cells for each axis and one more.
+- `format` is called at most once for a cell, only near the ends of the axes or ranges or an index that's looked around, and for no more than a screenful of cells for each axis and one more.

@@ -1,5 +1,6 @@
 // Prints an array of any number of dimensions within a width and a height. It keeps the corners,
-// elides the middles, and wraps wide slices into labeled panels.
+// elides the middles, and wraps wide slices into labeled panels. It can also show a part of an
+// array, or the cells around one.
 //
 // The array stays with the caller, who gives a function that formats one cell. Only a few
 // screenfuls of cells are ever asked for.

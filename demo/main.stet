@@ -1,5 +1,6 @@
-// Glances at four arrays. It takes the screen's width and height as optional arguments.
-import glance { Axis, Screen }
+// Glances at four arrays, and at parts of two. It takes the screen's width and height as optional
+// arguments.
+import glance { Axis, Choice, Screen }
 
 fn day(index: Int) -> Text { "day {index + 1}" }
 
@@ -8,19 +9,24 @@ fn temperature(index: [Int]) -> Text {
   (F64(index[1] * 7 - 2) + season * 9.0 - (F64(index[2]) / 3.8).cos() * 3.0).to_fixed(1)
 }
 
+fn quotient(index: [Int]) -> Text {
+  "{(F64(index[0]) * 1000.0 / F64(index[1])).round() / 1000.0}"
+}
+
 fn print_arrays(screen: Screen) {
   Console.print("The first 40 powers of two, wrapped into panels:")
   Console.print("{glance.show([40], screen, index => 2.pow(index[0]).with_commas())}")
 
   Console.print("\nA million by a million quotients:")
-  quotients = glance.show([1_000_000, 1_000_000], screen, index => {
-    "{(F64(index[0]) * 1000.0 / F64(index[1])).round() / 1000.0}"
-  })
-
+  sizes = [1_000_000, 1_000_000]
+  quotients = glance.show(sizes, screen, quotient)
   Console.print("{quotients}")
   for range in quotients.omitted {
     Console.print("Axis {range.axis} omits the indexes {range.start} to {range.end - 1}.")
   }
+
+  Console.print("\nThe quotients around [5000, 200]:")
+  Console.print("{glance.show_part(sizes, [:around(5000), :around(200)], screen, quotient)}")
 
   Console.print("\nTen years of hourly temperatures, with labels:")
   shape = [
@@ -30,6 +36,10 @@ fn print_arrays(screen: Screen) {
   ]
 
   Console.print("{glance.show_labeled(shape, screen, temperature)}")
+
+  Console.print("\nOne week of them, in Lyon:")
+  week: List<Choice> = [:range(182, 189), :fixed(1), :all]
+  Console.print("{glance.show_labeled_part(shape, week, screen, temperature)}")
 
   Console.print("\nFour dimensions:")
   Console.print("{glance.show([100, 100, 100, 100], screen, index => "{F64(index.sum()) / 8.0}")}")

@@ -15,7 +15,8 @@ pub fn Axis.labeled(take labels: List<Text>) -> Axis {
   Axis { size: labels.size, labeling: :listed(labels) }
 }
 
-// An axis that's too long to list its labels. `label` is only asked for those near its ends.
+// An axis that's too long to list its labels. `label` is only asked for those near its ends, or
+// near where a part is shown from.
 pub fn Axis.labeled_by(size: Count, take label: fn(Int) -> Text) -> Axis {
   Axis { size, labeling: :computed(label) }
 }
