@@ -17,8 +17,6 @@ proof fn panels_are_enough(panels: [Run], columns: Int, width: Count) {
 proof fn products_grow(count: Int, rows: Int, panels: Int, more_rows: Int, more_panels: Int) {
   require 0 <= count, 0 <= rows <= more_rows, 0 <= panels <= more_panels
   claim count * rows * panels <= count * (more_rows * more_panels)
-
-  prove rows * panels <= more_rows * more_panels
 }
 
 proof fn takes_fewest_lines<E>(
@@ -51,10 +49,6 @@ proof fn excerpt_is_unique<E>(
   format: fn([Int]) -> Text fails E,
 ) {
   claim if a.is_of(picks, format) and b.is_of(picks, format) { identical(a, b) }
-
-  if a.is_of(picks, format) and b.is_of(picks, format) {
-    prove every at in 0..a.tables.size { a.tables[at] == b.tables[at] }
-  }
 }
 
 proof fn fewer_lines_never_fit<E>(

@@ -25,7 +25,6 @@ proof fn marks_are_the_same(lines: [Text], chosen: [Pick], part: [Pick]) {
   }
 
   prove planes.columns_axis(chosen) == planes.columns_axis(part)
-  prove planes.rows_axis(chosen) == planes.rows_axis(part)
 }
 
 proof fn ranges_are_true(view: View, part: [Pick], chosen: [Pick], screen: Screen) {
