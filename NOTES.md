@@ -1,7 +1,7 @@
 # Notes
 
 ## Open questions about the spec
-None.
+- What should point out a cell whose text ends in the screen's last column? A `◄` there would make the line too wide (rule 1), and making room would change the view (rule 14). For now that cell gets no pointer, as in a 2 x 3 matrix around 1 and 2, at 10 by 4.
 
 ## Rules that must always hold
 1. The output is never wider or taller than my screen.
@@ -16,6 +16,8 @@ None.
 10. I'm never asked for a cell or a label outside my part.
 11. An index that I look around is shown whenever any cell is.
 12. Every number stands under its own indexes in the whole array.
+13. No cell but the one that I named is ever pointed out.
+14. Apart from the pointer, my view is what it would be without one.
 
 When I choose a part, these rules and the ones below hold of the part as if it were the array.
 
@@ -48,8 +50,14 @@ When I choose a part, these rules and the ones below hold of the part as if it w
 ## Parts
 - What lies outside a range or a fixed index has no mark, and isn't counted among the omitted slices. With the lone `…`, every index of the part is reported as omitted, on the fixed axes too.
 - A fixed axis's label is shortened as any other in a title is. The title counts as part of the array, so a single value with fixed indexes needs two lines.
-- If the part would be whole with "all" in place of each "around", I get exactly that view. Otherwise the view starts from my indexes, with the corners of the other axes, or else their first indexes, or else their last. Labels then give way for this screen alone.
+- If the part would be whole with "all" in place of each "around", I get exactly that view, apart from the pointer. Otherwise the view starts from my indexes, with the corners of the other axes, or else their first indexes, or else their last. Labels then give way for this screen alone.
 - After a start from the first or last indexes, the far ends of those axes are added if they can be, before any neighbor of my index is.
 - On its turn, an axis that I look around gets one index before those shown, and then one after. A side stops at the axis's edge or where the next index doesn't fit, and the other goes on.
 - If I look around in the columns, and there's an axis of rows, the other axes grow as far as they can before the columns do. No index of any axis is added that would give a slice another panel. On a very narrow screen, the start may already have more than one.
 - The wrong number of choices is refused before any of them is looked at. A range that both ends before it starts and reaches outside its axis is refused as reaching outside. An empty range may be anywhere from 0 to the axis's size.
+
+## The pointer
+- My choices name a cell when every axis is looked around or fixed, and at least one is looked around. That cell has a `◄` directly after its text, in place of a space, in a whole view too. The lone `…` has none.
+- Spaces at the end of my cell's text are part of it, so the pointer comes after them. In a blank cell, it stands where the decimal point would be.
+- The pointer is left out if, and only if, its place is past the screen's last column.
+- A `◄` that I put in a cell or a label myself is shown as any other character is.
