@@ -22,6 +22,11 @@ pub fn Cell.mark(text: Str) -> Cell {
   Cell { text, left: 0, right: 0, is_mark: true }
 }
 
+pub const pointer = "◄"
+
+// The pointer asks for no room, so the cell is then one wider than its column when it's aligned.
+pub fn Cell.with_pointer(self) -> Cell { Cell { ..self, text: @text + pointer } }
+
 // Replaces each character that could start a new line or move the cursor, since the width of text
 // that has one can't be known.
 pub fn printable(text: Str) -> Text {

@@ -10,6 +10,9 @@ pub const spacing = 2
 // Each row has a cell for each column.
 pub data Table { rows: List<List<Cell>> }
 
+// Where a cell is in its table.
+pub data Spot { row: Size, column: Size }
+
 // The labels that the tables share. Either kind can be absent.
 pub data Labels { rows: List<Text>?, columns: List<Text>? }
 
@@ -83,8 +86,15 @@ pub fn Layout.panel_height(self, source: Table) -> Int {
   source.rows.size + if @labels.columns is none { 0 } else { 1 }
 }
 
-// Adds the lines for one panel of a table. Every panel repeats the labels of the rows.
-pub fn Layout.draw_panel(self, source: Table, panel: Run, edit lines: List<Text>) {
+// Adds the lines for one panel of a table. Every panel repeats the labels of the rows. The cell
+// at `pointed` gets the pointer, if it's in this panel.
+pub fn Layout.draw_panel(
+  self,
+  source: Table,
+  panel: Run,
+  edit lines: List<Text>,
+  pointed: Spot? = none,
+) {
   claim (old lines).is_prefix_of(lines) and lines.size >= old lines.size + source.rows.size
 
   // The panel ends with a line for each row, and that line has the row's cells in full.
@@ -98,7 +108,8 @@ pub fn Layout.draw_panel(self, source: Table, panel: Run, edit lines: List<Text>
 
   for number, row in source.rows {
     label: Str = if @labels.rows is some(texts) { texts[number] } else { "" }
-    lines.push(@row_line(label, panel, row))
+    column = if pointed is some(spot) and spot.row == number { spot.column } else { none }
+    lines.push(@row_line(label, panel, row, column))
   }
 }
 
@@ -106,11 +117,16 @@ pub spec fn has_row(line: Text, row: [Cell], panel: Run) -> Bool {
   every at in panel.start..panel.end { at < row.size and has_whole(line, row[at].text) }
 }
 
-fn Layout.row_line(self, label: Str, panel: Run, row: [Cell]) -> Text {
+fn Layout.row_line(self, label: Str, panel: Run, row: [Cell], pointed: Size?) -> Text {
   claim has_row(result, row, panel)
 
-  padded = in_panel(panel, at => @columns[at].aligned(row[at]))
-  line = @line(label, padded)
+  padded = in_panel(panel, at => if pointed == at {
+    @columns[at].aligned(row[at].with_pointer())
+  } else {
+    @columns[at].aligned(row[at])
+  })
+
+  line = @line(label, padded, pointed.map(column => column - panel.start))
   prove every at in panel.start..panel.end { at < row.size and has_whole(line, row[at].text) } by {
     finding.part_is_whole(line, padded[at - panel.start], row[at].text)
   }
@@ -122,12 +138,18 @@ fn in_panel(panel: Run, text_in_column: fn(Size) -> Text) -> List<Text> {
   List.filled_by(panel.end - panel.start, offset => text_in_column(panel.start + offset))
 }
 
-fn Layout.line(self, label: Str, padded: [Text]) -> Text {
+// The text at `pointed` is one wider than its column, and takes that from the spacing after it.
+fn Layout.line(self, label: Str, padded: [Text], pointed: Int? = none) -> Text {
   claim every text in padded { has_whole(result, text) }
 
   var line = unicode.pad_start(label, @margin - spacing)
   for at, text in padded {
-    if at > 0 or @labels.rows is not none { line.add(" ".repeat(spacing)) }
+    if at > 0 {
+      line.add(" ".repeat(if pointed == at - 1 { spacing - 1 } else { spacing }))
+    } else if @labels.rows is not none {
+      line.add(" ".repeat(spacing))
+    }
+
     line.add(text)
   }
 

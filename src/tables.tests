@@ -2,11 +2,11 @@ fn table_of(rows: [List<Text>]) -> Table {
   Table { rows: rows.map(row => row.map(text => Cell(text))) }
 }
 
-fn drawn(tables: [Table], labels: Labels, width: Int) -> Text? {
+fn drawn(tables: [Table], labels: Labels, width: Int, pointed: Spot? = none) -> Text? {
   layout = try Layout(tables, labels, tables[0].rows[0].size, width)
   var lines = List<Text>()
   for each in tables {
-    for panel in layout.panels { layout.draw_panel(each, panel, edit lines) }
+    for panel in layout.panels { layout.draw_panel(each, panel, edit lines, pointed) }
   }
 
   lines.join("\n")
@@ -48,4 +48,41 @@ test "there's no layout if a column doesn't fit beside the labels of the rows" {
 test "columns without labels aren't wrapped" {
   expect drawn([sample()], unlabeled(), 14) is not none
   expect drawn([sample()], unlabeled(), 13) is none
+}
+
+fn pointed_at(row: Size, column: Size) -> Text? {
+  drawn([sample()], labeled(), 21, Spot { row, column })
+}
+
+test "the pointer takes the place of a space between two columns" {
+  expect pointed_at(0, 0) == """
+           a      b
+     x   1.5◄ 20
+    yy  -4     0.25
+        total
+     x      3
+    yy      6
+    """
+}
+
+test "it follows the text, and not the column's edge" {
+  expect pointed_at(1, 0) == """
+           a      b
+     x   1.5  20
+    yy  -4◄    0.25
+        total
+     x      3
+    yy      6
+    """
+}
+
+test "it's only in its cell's panel, and moves nothing in the next" {
+  expect pointed_at(1, 1) == """
+           a      b
+     x   1.5  20
+    yy  -4     0.25◄
+        total
+     x      3
+    yy      6
+    """
 }
