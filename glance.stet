@@ -86,6 +86,9 @@ pub fn show_labeled<E>(shape: [Axis], screen: Screen, format: fn([Int]) -> Text 
 // Shows a part of an array as `show` does all of it, given a choice for each axis. Every index and
 // axis number is still the whole array's, and `format` is only asked for cells of the part. Bad
 // choices are refused before any cell is formatted.
+//
+// If every axis is looked around or fixed, and at least one is looked around, the choices name a
+// cell. It gets a `◄` after its text, unless that would be past the screen's edge.
 pub fn show_part<E>(
   shape: [Int],
   choices: [Choice],
@@ -154,7 +157,13 @@ fn view_of<E>(
       else look_from_smaller_screens(edit canvas, starts, tries, format)
       else continue
     chosen = fill_screen(edit canvas, start, look, format)
-    lines = canvas.draw(chosen, look, format) else panic("growing keeps to picks that fit")
+
+    // The pointer comes last, so it has no say in what's shown. It's left out if it would be past
+    // the screen's edge.
+    with_pointer = Look { ..look, pointed: parts.named_cell(part) }
+    lines = canvas.draw(chosen, with_pointer, format)
+      else canvas.draw(chosen, look, format)
+      else panic("growing keeps to picks that fit")
     omitted = omissions(chosen)
     view = View { lines, omitted, is_whole: omitted.is_empty() }
     proof drawn_view_is_true(view, shape, part, chosen, look, screen, format)

@@ -6,7 +6,7 @@ import ./finding { has_whole }
 import ./picks { Count, Pick, Slot, are_slots_of, has_cells, is_picked }
 import ./planes { Plane, pick_at }
 import ./slices { Entry }
-import ./tables { Labels, Layout, Table }
+import ./tables { Labels, Layout, Spot, Table }
 import ./wrapping { Run }
 
 part canvas, drawn, narrower, proofs/drawing
@@ -23,8 +23,9 @@ pub table Style  | shortens_labels: Bool | numbers_rows: Bool | numbers_columns:
   no_numbers     | true                  | false              | false
 }
 
-// Labels in this style, shortened as they are on a screen of this width.
-pub data Look { style: Style, width: Count }
+// Labels in this style, shortened as they are on a screen of this width. `pointed` is the
+// index of a cell to point out.
+pub data Look { style: Style, width: Count, pointed: List<Int>? = none }
 
 // At this limit, a row's label and a column's fit side by side.
 fn Look.label_limit(self) -> Int {
@@ -69,7 +70,10 @@ fn Excerpt.lines(self, shape: [Axis], look: Look, width: Count) -> List<Text>? {
   var lines = List<Text>()
   for at, entry in @entries {
     match entry {
-      :shown(_) => draw_slice(@tables[at], titles[at], layout, width, edit lines)
+      :shown(slice) => {
+        pointed = if look.pointed is some(index) { @grid.spot_of(index, slice) } else { none }
+        draw_slice(@tables[at], pointed, titles[at], layout, width, edit lines)
+      }
       :omitted(count) => lines.push(slices_mark(count, width))
     }
   }
@@ -96,7 +100,14 @@ fn Excerpt.height(self, shape: [Axis], look: Look, width: Count) -> Int? {
 }
 
 // Adds each panel of a slice, under its title. Panels with no title have a blank line between them.
-fn draw_slice(slice: Table, title: [Text], layout: Layout, width: Int, edit lines: List<Text>) {
+fn draw_slice(
+  slice: Table,
+  pointed: Spot?,
+  title: [Text],
+  layout: Layout,
+  width: Int,
+  edit lines: List<Text>,
+) {
   claim (old lines).is_prefix_of(lines)
   claim lines.size >= old lines.size + layout.panels.size * slice.rows.size
   claim every count: Int {
@@ -115,7 +126,7 @@ fn draw_slice(slice: Table, title: [Text], layout: Layout, width: Int, edit line
       add_if_room(edit lines[lines.size - 1], " panel {number + 1} of {layout.panels.size}", width)
     }
 
-    layout.draw_panel(slice, panel, edit lines)
+    layout.draw_panel(slice, panel, edit lines, pointed)
   }
 }
 
@@ -170,6 +181,20 @@ fn Grid.new(picks: [Pick]) -> Grid {
     needs_row_numbers: rows.needs_numbers(),
     needs_column_numbers: columns.needs_numbers(),
   }
+}
+
+// Finds the cell at an index in a slice's table, or returns none if it isn't there.
+fn Grid.spot_of(self, index: [Int], slice: [Int]) -> Spot? {
+  if @plane.cell_index(index, 0, 0) != slice { return none }
+  row = try find_slot(@rows, index, @plane.rows)
+  column = try find_slot(@columns, index, @plane.columns)
+  Spot { row, column }
+}
+
+// There's a single slot in place of an axis that's lacking.
+fn find_slot(slots: [Slot], index: [Int], axis: Size?) -> Size? {
+  wanted = if axis is some(at) { index[at] } else { 0 }
+  slots.find_where(slot => slot is :index(shown) and shown == wanted)
 }
 
 // Says whether there are rows with index numbers that a style may leave out.

@@ -111,3 +111,18 @@ fn pick_for(choice: Choice, axis: Size, size: Count) -> Pick fails BadChoice {
     }
   }
 }
+
+// A part names a cell if every axis is looked around or fixed, and at least one is looked around.
+pub fn named_cell(part: [Pick]) -> List<Int>? {
+  if not part.any(pick => pick.is_around()) { return none }
+  var index = List<Int>()
+  for pick in part {
+    match pick.kind {
+      :around(center) => index.push(center)
+      :fixed => index.push(pick.start)
+      :ends => return none
+    }
+  }
+
+  index
+}

@@ -1,5 +1,5 @@
 // Checks the rules that must hold of every part. This asks nothing of the model.
-import glance { Axis, Choice, Screen }
+import glance { Axis, Choice, Screen, View }
 import ./samples { Sample }
 
 type Side = Int where 0 <= it <= 120
@@ -78,13 +78,21 @@ fn expect_looks_around(sample: Sample) {
   }
 
   expect view.is_whole == all.view().is_whole
-  if view.is_whole { expect view == all.view() }
+  if view.is_whole {
+    lines: List<Text> = view.lines.map(line => if sample.named_cell() is none {
+      line
+    } else {
+      line.replace("◄", " ").trim_end()
+    })
+
+    expect View { ..view, lines } == all.view()
+  }
 
   order = view.omitted.map(range => (range.axis, range.start))
   expect order.is_sorted()
 }
 
-test "an index that I look around is shown if any cell is, and a whole view is that of all" (
+test "an index that I look around is shown if any cell is, and a whole view is that of all but for the pointer" (
   sample: Sample,
 ) {
   expect_looks_around(sample)

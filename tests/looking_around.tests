@@ -1,5 +1,5 @@
 // What a user sees around an index.
-import glance { Axis, Choice, Screen }
+import glance { Axis, Choice, Screen, View }
 import ./parts { date, january, ranges, shown, sum }
 
 test "a cell is shown among its neighbors, and each side has its mark and its range" {
@@ -10,7 +10,7 @@ test "a cell is shown among its neighbors, and each side has its mark and its ra
        ⋮  ⋱     ⋮     ⋮     ⋮     ⋮     ⋮  ⋱
     4998  …  5196  5197  5198  5199  5200  …
     4999  …  5197  5198  5199  5200  5201  …
-    5000  …  5198  5199  5200  5201  5202  …
+    5000  …  5198  5199  5200◄ 5201  5202  …
     5001  …  5199  5200  5201  5202  5203  …
     5002  …  5200  5201  5202  5203  5204  …
        ⋮  ⋱     ⋮     ⋮     ⋮     ⋮     ⋮  ⋱
@@ -35,7 +35,7 @@ test "so it does at an index that doesn't fit" {
     "7".repeat(if index == [49] { 30 } else { 1 })
   })
 
-  expect view.lines == ["…  50  51  52  53  …", "…   7   7   7   7  …"]
+  expect view.lines == ["…  50  51  52  53  …", "…   7◄  7   7   7  …"]
 }
 
 test "a longer axis goes on when both sides of a short one have stopped" {
@@ -73,13 +73,13 @@ test "a vector wraps" {
     …  5196  5197  5198  5199
     [5000, :] panel 2 of 2
      200   201   202   203  …
-    5200  5201  5202  5203  …
+    5200◄ 5201  5202  5203  …
     """
 }
 
 test "index numbers are only dropped if the view is then whole" {
   all = shown([10], [:around(5)], 28, 1)
-  expect all.is_whole and all.lines == ["0  1  2  3  4  5  6  7  8  9"]
+  expect all.is_whole and all.lines == ["0  1  2  3  4  5◄ 6  7  8  9"]
 
   cramped = shown([10], [:around(each(0, 5))], 27, 1)
   expect cramped.lines == ["…"] and ranges(cramped) == [(0, 0, 10)] and not cramped.is_whole
@@ -89,7 +89,9 @@ test "labels give way as on a narrower screen only if the view is then whole" {
   five = [Axis.labeled_by(5, date)]
   screen = Screen { width: each(23..=57), height: 2 }
   view = glance.show_labeled_part(five, [:around(2)], screen, _ => "1.5")
-  expect view.is_whole and view == glance.show_labeled(five, screen, _ => "1.5")
+  all = glance.show_labeled(five, screen, _ => "1.5")
+  expect view.is_whole
+  expect view == View { ..all, lines: [all.lines[0], "1.5  1.5  1.5◄ 1.5  1.5"] }
 }
 
 test "so corners that only a narrower screen has room for aren't kept" {

@@ -259,7 +259,7 @@ pub fn drawing(sample: Sample, shown: [List<Int>], look: Look, screen: Screen) -
 
       for y in (if has_header { 0 } else { 1 })..=rows.size {
         at = if y == 0 { 0 } else { drawn * rows.size + y }
-        lines.push((margin[y] + panel.map(x => strips[x][at]).join("  ")).trim_end())
+        lines.push(finished(margin[y] + panel.map(x => strips[x][at]).join("  "), screen.width))
       }
     }
 
@@ -268,6 +268,14 @@ pub fn drawing(sample: Sample, shown: [List<Int>], look: Look, screen: Screen) -
 
   if omitted > 0 { lines.push(slices_mark(omitted, screen.width)) }
   if lines.size <= screen.height { lines } else { none }
+}
+
+// The pointer takes the place of the space after it, and is left out if it's past the edge.
+fn finished(line: Str, width: Int) -> Text {
+  (before, after) = line.cut_text("◄")
+  rest = after else return line.trim_end()
+  if display_width(before) == width { return before.trim_end() }
+  "{before}◄{rest.trim_prefix(" ")}".trim_end()
 }
 
 fn in_panels(strips: [List<Text>], margin: [Text], screen: Screen) -> List<List<Int>>? {
@@ -286,7 +294,8 @@ pub fn places(sample: Sample, shown: [List<Int>], axis: Int) -> List<Int?> {
   if axis < 0 { [0] } else { samples.with_gaps(sample.part()[axis], shown[axis]) }
 }
 
-// Each strip is one column of the output: its label, and then its cells in every slice.
+// Each strip is one column of the output: its label, and then its cells in every slice. The cell
+// that's named has the pointer after its text, and so is one wider.
 pub fn column_strips(sample: Sample, shown: [List<Int>], look: Look) -> List<List<Text>> {
   slices = sample.slices(shown)
   rows = places(sample, shown, sample.rows_axis())
@@ -329,7 +338,19 @@ fn strip(
     part.0 + unicode.pad_end(part.1, right)
   })
 
-  texts.map(text => unicode.pad_start(text, width))
+  var padded = texts.map(text => unicode.pad_start(text, width))
+  if sample.named_cell() is some(named) and column is some(x) {
+    is_named = slices.flat_map(slice => rows.map(row => {
+      row is some(y) and sample.index_of(slice, y, x) == named
+    }))
+
+    if is_named.find(true) is some(at) {
+      edit text = padded[1 + at]
+      text.insert(text.size - (right - display_width(parts[at].1)), "◄")
+    }
+  }
+
+  padded
 }
 
 pub fn is_mark(text: Str) -> Bool { text == "…" or text == "⋮" or text == "⋱" }

@@ -28,11 +28,18 @@ type Reader {
   lines: List<Text>,
   at: Size = 0,
   points: Map<Int, Int> = Map(),  // By a column's distance from the end, since two may be gaps.
+  pointer: Int? = none,           // The pointer's screen column on this line, until it's explained.
 }
 
+// Returns the line with a space in place of the pointer.
 fn Reader.next(edit self) -> Text {
+  expect @pointer is none
   @at += 1
-  @lines[@at - 1]
+  line = @lines[@at - 1]
+  (before, after) = line.cut_text("◄")
+  rest = after else return line
+  @pointer = unicode.display_width(before)
+  "{before} {rest}".trim_end()
 }
 
 fn Reader.label_or(self, mark: Text, axis: Int, index: Int?) -> Text {
@@ -90,6 +97,7 @@ fn Reader.expect_panel(edit self, slice: [Int], rows: [Int?], remaining: [Int?])
     expect field.text == @label_or("…", columns_axis, columns[at])
   }
 
+  named = @sample.named_cell()
   for row in rows {
     var fields = fields_of(@next())
     if model.is_labeled(@sample, rows_axis, @look) and @sample.labelings[rows_axis] != :blank {
@@ -104,9 +112,20 @@ fn Reader.expect_panel(edit self, slice: [Int], rows: [Int?], remaining: [Int?])
         (none, none) => ("⋱", "")
       }
 
-      if (whole + fraction).is_empty() { continue }
+      // The named cell ends at the pointer, or else at the screen's edge.
+      is_named = row is some(y) and column is some(x) and named == @sample.index_of(slice, y, x)
+      named_end = if is_named { some(@pointer.take() else @sample.width) } else { none }
+      if (whole + fraction).is_empty() {
+        if named_end is some(end) {
+          expect @points.get_or_insert(remaining.size - at, end) == end
+        }
+
+        continue
+      }
+
       field = fields.remove(0)
       expect field.text == whole + fraction
+      if named_end is some(end) { expect field.end == end }
       if has_header {
         expect field.end <= header[at].end and (at == 0 or field.end > header[at - 1].end)
       }
@@ -177,7 +196,7 @@ fn expect_faithful(sample: Sample) {
   }
 
   reader.expect_omitted(omitted)
-  expect reader.at == view.lines.size
+  expect reader.at == view.lines.size and reader.pointer is none
 }
 
 test "every cell is whole and in its place, or omitted and marked" (sample: Sample) {

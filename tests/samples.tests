@@ -61,6 +61,17 @@ pub fn Sample.part(self) -> List<List<Int>> {
 
 pub fn Sample.is_around(self, axis: Int) -> Bool { axis >= 0 and @cuts[axis] is :around(_) }
 
+// Returns the index of the cell that the choices name.
+pub fn Sample.named_cell(self) -> List<Int>? {
+  choices = @choices()
+  index: List<Int> = choices.filter_map(choice => match choice {
+    :around(at) | :fixed(at) => at
+    else => none
+  })
+
+  if index.size == @rank and choices.any(choice => choice is :around(_)) { index } else { none }
+}
+
 // These are -1 if there's no such axis.
 pub fn Sample.columns_axis(self) -> Int { @free_axes().reversed().get(0) else -1 }
 pub fn Sample.rows_axis(self) -> Int { @free_axes().reversed().get(1) else -1 }
