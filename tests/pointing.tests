@@ -1,5 +1,6 @@
 // What a user sees of the cell that their choices name.
 import glance { Axis, Choice, Screen, View }
+import unicode
 import ./parts { ranges, shown }
 
 test "the cell that I look around is pointed out, and others with its text aren't" {
@@ -84,4 +85,92 @@ test "it's left out where it would be past the screen's edge, and nothing else c
 
   // Only my own cell's text has to end before the edge.
   expect shown([2, 3], [:around(1), :around(1)], 10, 4).lines[2] == "1  1  2◄ 3"
+}
+
+// Looks around the first of two rows, in the first of two columns.
+fn first_row(text: Text, below: Text) -> Text {
+  screen = Screen { width: 30, height: 3 }
+  view = glance.show_part([2, 2], [:around(0), :around(0)], screen, index => {
+    if index[1] == 1 { "7" } else { [text, below][index[0]] }
+  })
+
+  view.lines[1]
+}
+
+test first_row {
+  "1 ", "1.25"  => "0  1 ◄   7"
+  "  ", "1.25"  => "0    ◄    7"
+  "", "1.25"    => "0   ◄    7"
+  "", ".25"     => "0  ◄    7"
+  "", ""        => "0   ◄ 7"
+  "円", "1.25"  => "0  円◄    7"
+  "1\n", "1.25" => "0  1\u{fffd}◄   7"
+  "◄", "1.25"   => "0  ◄◄    7"
+}
+
+test "it's found however far along the axes my cell is, with a fixed axis in any place" {
+  center = each(0, Int.max_value() / 2, Int.max_value() - 1)
+  var choices = List<Choice>.filled(4, :around(center))
+  choices[each(0..4)] = :fixed(center)
+  screen = Screen { width: 99, height: 40 }
+  view = glance.show_part([Int.max_value(); 4], choices, screen, index => {
+    if index.all(at => at == center) { "NaN" } else { "1" }
+  })
+
+  expect "{view}".count("◄") == 1 and "{view}".contains("NaN◄")
+}
+
+// These end in a space, join with their neighbors, take no column or two, or look like a pointer.
+const odd_texts: List<Text> = [
+  "",
+  " ",
+  "1.5 ",
+  ".25",
+  "-100.125",
+  "a b",
+  "円",
+  "1\u{fe0f}\u{20e3}",
+  "👩\u{200d}",
+  "\u{301}",
+  "◄",
+]
+
+// This asks nothing of the model. Both views are whole or neither is, so they can be compared.
+test "whatever the cells and labels are, the pointer moves nothing and hides nothing" (
+  drawn: [u8; 6],
+  place: u8,
+) {
+  texts = drawn.map(at => odd_texts[at % odd_texts.size])
+  shape = [Axis.labeled(texts[..2]), Axis.labeled(texts[3..])]
+  choices: List<Choice> = [:around(place % 6 / 3), :around(place % 3)]
+  for width in 1..=39 {
+    screen = Screen { width, height: 12 }
+    plain = glance.show_labeled(shape, screen, index => texts[3 * index[0] + index[1]])
+    view = glance.show_labeled_part(shape, choices, screen, index => texts[3 * index[0] + index[1]])
+    expect view.lines.all(line => unicode.display_width(line) <= width)
+    expect view.is_whole == plain.is_whole
+    if not view.is_whole { continue }
+
+    expect view.lines.size == plain.lines.size
+    var pointers = 0
+    for at, line in view.lines {
+      if line == plain.lines[at] { continue }
+      expect has_pointer_after(texts[place % 6], line, plain.lines[at])
+      pointers += 1
+    }
+
+    // Four texts and their spacing take at most 38 columns, so on 39 no cell is at the edge.
+    expect pointers == 1 or pointers == 0 and width < 39
+  }
+}
+
+// Says whether the lines differ only in a pointer that follows the text, in place of a space.
+fn has_pointer_after(text: Str, line: Str, plain: Str) -> Bool {
+  parts = line.split_text("◄").list()
+  for at in 1..parts.size {
+    (before, after) = (parts[..at].join("◄"), parts[at..].join("◄"))
+    if before.ends_with(text) and "{before} {after}".trim_end() == plain { return true }
+  }
+
+  false
 }
