@@ -157,20 +157,40 @@ fn view_of<E>(
       else look_from_smaller_screens(edit canvas, starts, tries, format)
       else continue
     chosen = fill_screen(edit canvas, start, look, format)
-
-    // The pointer comes last, so it has no say in what's shown. It's left out if it would be past
-    // the screen's edge.
-    with_pointer = Look { ..look, pointed: parts.named_cell(part) }
-    lines = canvas.draw(chosen, with_pointer, format)
-      else canvas.draw(chosen, look, format)
-      else panic("growing keeps to picks that fit")
+    (lines, drawn) = draw_with_pointer(edit canvas, part, chosen, look, format)
     omitted = omissions(chosen)
     view = View { lines, omitted, is_whole: omitted.is_empty() }
-    proof drawn_view_is_true(view, shape, part, chosen, look, screen, format)
+    proof drawn_view_is_true(view, shape, part, chosen, drawn, screen, format)
     return view
   }
 
   only_a_mark(part, screen)
+}
+
+// The pointer comes last, so it has no say in what's shown. It's left out if it would be past the
+// screen's edge. Returns the lines, and the look that they have.
+fn draw_with_pointer<E>(
+  edit canvas: Canvas,
+  part: [Pick],
+  chosen: [Pick],
+  look: Look,
+  format: fn([Int]) -> Text fails E,
+) -> (List<Text>, Look) fails E {
+  spec shape = old canvas.shape
+  spec screen = old canvas.screen
+  claim if succeeds { screen.holds(result.0) }
+  claim if succeeds and (old canvas).agrees_with(format) and has_cells(chosen) {
+    drawing.is_drawing(result.0, shape, chosen, result.1, screen.width, format)
+      and has_right_pointer(result.1, shape, part, chosen, screen, format)
+  }
+
+  claim before drawing.formatted(index, _) { picks.is_picked(index, chosen) }
+
+  pointing = Look { ..look, pointed: parts.named_cell(part) }
+  if canvas.draw(chosen, pointing, format) is some(lines) { return (lines, pointing) }
+  plain = Look { ..look, pointed: none }
+  lines = canvas.draw(chosen, plain, format) else panic("growing keeps to picks that fit")
+  (lines, plain)
 }
 
 // The view for when not even one cell fits.

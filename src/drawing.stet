@@ -185,6 +185,12 @@ fn Grid.new(picks: [Pick]) -> Grid {
 
 // Finds the cell at an index in a slice's table, or returns none if it isn't there.
 fn Grid.spot_of(self, index: [Int], slice: [Int]) -> Spot? {
+  claim if result is some(spot) {
+    @rows[spot.row] is :index(y)
+      and @columns[spot.column] is :index(x)
+      and @plane.is_cell_index(index, slice, y, x)
+  }
+
   if @plane.cell_index(index, 0, 0) != slice { return none }
   row = try find_slot(@rows, index, @plane.rows)
   column = try find_slot(@columns, index, @plane.columns)

@@ -113,7 +113,24 @@ fn pick_for(choice: Choice, axis: Size, size: Count) -> Pick fails BadChoice {
 }
 
 // A part names a cell if every axis is looked around or fixed, and at least one is looked around.
+pub spec fn is_named(index: [Int], part: [Pick]) -> Bool {
+  index.size == part.size
+    and (any pick in part { pick.kind is :around(_) })
+    and every axis, pick in part {
+      if pick.kind is :around(center) {
+        index[axis] == center
+      } else {
+        pick.kind is :fixed and index[axis] == pick.start
+      }
+    }
+}
+
 pub fn named_cell(part: [Pick]) -> List<Int>? {
+  claim if result is some(index) { is_named(index, part) }
+  claim every index: List<Int> {
+    if is_named(index, part) { result == index }
+  }
+
   if not part.any(pick => pick.is_around()) { return none }
   var index = List<Int>()
   for pick in part {
