@@ -1,5 +1,5 @@
 # glance
-A Stet package that prints an array of any number of dimensions within a width and a height. It keeps the corners, elides the middles, lines up decimal points, and wraps wide slices into labeled panels. It can also show a part of an array, or the cells around one. You give it a shape and a function that formats one cell, so the array can be stored in any way, or not at all.
+A Stet package that prints an array of any number of dimensions within a width and a height. It keeps the corners, elides the middles, lines up decimal points, and wraps wide slices into labeled panels. It can also show a part of an array, or the cells around one, which it points out. You give it a shape and a function that formats one cell, so the array can be stored in any way, or not at all.
 
 Add it to your project with `stet add PATH/TO/THIS/FOLDER local/glance`.
 
@@ -97,7 +97,7 @@ fn main() {
      …  198  199  200  201  202  …
   ⋮  ⋱    ⋮    ⋮    ⋮    ⋮    ⋮  ⋱
 499  …  698  699  700  701  702  …
-500  …  699  700  701  702  703  …
+500  …  699  700  701◄ 702  703  …
 501  …  700  701  702  703  704  …
   ⋮  ⋱    ⋮    ⋮    ⋮    ⋮    ⋮  ⋱
 [:, 200, :]
@@ -111,6 +111,37 @@ the choice for axis 2 reaches outside it
 ```
 
 Every index and axis number is the whole array's, on the lines, in `view.omitted` and in the calls of your functions. What's outside a range or a fixed index is never asked for, marked or reported as omitted.
+
+### The pointer
+Your choices name a cell when every axis is looked around or fixed, and at least one is looked around. That cell has a `◄` directly after its text, as `701◄` has above, even if the view is whole. It takes the place of a space, so nothing moves. In a blank cell it stands where the decimal point would be:
+
+```stet
+import local/glance { Axis, Screen }
+
+const readings: List<List<Text>> = [["1.5", "20"], ["2.125", ""]]
+
+fn main() {
+  shape = [Axis.labeled(["Oslo", "Lyon"]), Axis.labeled(["min", "max"])]
+  screen = Screen { width: 30, height: 4 }
+  for at in 0..2 {
+    view = glance.show_labeled_part(shape, [:around(at), :around(at)], screen, index => {
+      readings[index[0]][index[1]]
+    })
+
+    Console.print("{view}")
+  }
+}
+```
+```text
+        min  max
+Oslo  1.5◄    20
+Lyon  2.125
+        min  max
+Oslo  1.5     20
+Lyon  2.125     ◄
+```
+
+If your cell's text ends in the screen's last column, there's no room for the pointer, and it's left out.
 
 ## The demo
 demo/main.stet shows four more arrays, and parts of two. Build it with `stet build demo/main.stet -o tmp/demo`, and run `tmp/demo`, or `tmp/demo 40 12` for another screen.
@@ -154,6 +185,7 @@ The time depends on the screen, and not on how long the axes are or where you lo
 - All of the above, with the chosen part in place of the array. On an axis that's looked around, that index takes the place of the corners.
 - No cell outside the part is asked for. That no label is, is only tested.
 - An index that's looked around is in no omitted range, unless no cell is shown. Only such an axis has two ranges, one on each side of it.
+- The drawing is told to point out no cell but the one that the choices name. It's told to point that one out, unless the lines would then not fit. Where it puts the `◄`, and that nothing else changes, is only tested.
 - Bad choices are refused before any cell is formatted, and the failure gives the wrong count or the first bad axis. The function that checks them refuses no others.
 
 src/promises.stet and src/parts.stet have the exact words.
@@ -163,6 +195,7 @@ src/promises.stet and src/parts.stet have the exact words.
 - Rows and columns are listed in order, with one gap exactly where each run of them is left out.
 - A column has room for its label, and for each side of the decimal point of its cells in every slice. It's at least one wide. Finding the decimal point is only tested.
 - Each column is in exactly one panel, and a panel ends only where the next column wouldn't fit.
+- The row and column that are picked for the pointer are the named cell's, in its own slice.
 - A cell's text has no control characters, and is unchanged if `format` gave none.
 
 **Where the proofs stop:**
@@ -172,7 +205,8 @@ src/promises.stet and src/parts.stet have the exact words.
 
 **Only tested,** on examples, and on generated arrays of up to five dimensions and their parts. Those have numbered axes, and short, long, wide, similar and blank labels. Their cells are decimals, integers, negative numbers, `NaN`, wide characters, blanks, and numbers wider than half the screen.
 - No further index would fit at either end of any axis, and labels give way in the order that NOTES.md gives. The lines are compared with those of a separate, plain drawing in tests/model.tests.
-- The axes of a part take their turns in the order that NOTES.md gives, and no panel is opened around a column. A part that's whole looks just as it does with `:all` in place of each `:around`.
+- The axes of a part take their turns in the order that NOTES.md gives, and no panel is opened around a column. A part that's whole looks just as it does with `:all` in place of each `:around`, apart from the pointer.
+- The pointer is directly after the named cell's text, and nowhere else. It moves and hides nothing, and is left out only where it would be past the screen's edge. Without a named cell there's none.
 - An array or a part that's whole on one screen is whole on every screen that's at least as wide and as tall. An array's corners that fit on one screen are shown on a wider one.
 - Decimal points line up across slices, every number is under its own labels or indexes in the whole array, every mark is in its gap, and the counts in "98 slices omitted" and "panel 1 of 2" are right. The tests also read the output back to check these.
 - Given enough lines, a cell that fits beside a label as short as `#9` is shown, however long the labels are. A mark never takes more room than the cells that it stands for.

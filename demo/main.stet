@@ -25,7 +25,7 @@ fn print_arrays(screen: Screen) {
     Console.print("Axis {range.axis} omits the indexes {range.start} to {range.end - 1}.")
   }
 
-  Console.print("\nThe quotients around [5000, 200]:")
+  Console.print("\nThe quotients around [5000, 200], which is pointed out:")
   Console.print("{glance.show_part(sizes, [:around(5000), :around(200)], screen, quotient)}")
 
   Console.print("\nTen years of hourly temperatures, with labels:")
@@ -40,6 +40,10 @@ fn print_arrays(screen: Screen) {
   Console.print("\nOne week of them, in Lyon:")
   week: List<Choice> = [:range(182, 189), :fixed(1), :all]
   Console.print("{glance.show_labeled_part(shape, week, screen, temperature)}")
+
+  Console.print("\nAround day 901, in Lyon at noon:")
+  noon: List<Choice> = [:around(900), :fixed(1), :around(12)]
+  Console.print("{glance.show_labeled_part(shape, noon, screen, temperature)}")
 
   Console.print("\nFour dimensions:")
   Console.print("{glance.show([100, 100, 100, 100], screen, index => "{F64(index.sum()) / 8.0}")}")

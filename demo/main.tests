@@ -8,6 +8,7 @@ test "each of the demo's arrays keeps to the width that it's given" {
   printed = stdout.out.utf8_lossy()
   expect code == 0 and printed.contains("549,755,813,888") and printed.contains("[day 3652, :, :]")
   expect printed.contains("\n5000  …") and printed.contains("[:, Lyon, :]")
+  expect printed.count("◄") == 2 and printed.contains(" 25◄")
   expect printed.lines().all(line => unicode.display_width(line) <= 60)
 }
 
