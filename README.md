@@ -175,31 +175,33 @@ The time depends on the screen, and not on how long the axes are or where you lo
 ## What's proved and what's tested
 **Proved of `show` and `show_labeled`,** for every shape and screen:
 - The lines never exceed the width or the height, as `unicode.display_width` counts. This holds because every layout is measured, on every call, before it's accepted.
-- If the package's drawing of the whole array fits, with labels shortened for this screen and index numbers dropped if need be, the array is shown whole. If the drawing of its corners fits in that way, they're shown. Taking labels from a smaller screen is only tested. That the drawing wastes no room, and is refused only when the screen is too narrow for it, is only tested too.
-- The text of every cell outside the omitted ranges is somewhere on the lines, in full. "In full" means as `format` gave it, with `�` for control characters, and apart from spaces at its end. An equal value or a longer number would count too, so it's only tested that each cell has a place of its own, under its own labels, in every slice.
-- The lines are the drawing of just those cells, so an omitted cell has no part in them. If no cell is shown of an array that has some, they're a lone `…`, or nothing on a screen with no room for that.
-- Each omitted range holds some indexes of its axis, and `is_whole` says whether there are none. An array with no axes has no ranges, and is on its line if `is_whole` says so.
-- Each omitted range has its mark, `…` or `⋮`, on one of the lines, unless the output is that lone `…` or nothing. Another range's mark or a shortened label would count too, so it's only tested that each gap has its own.
+- An array that fits is shown whole. Failing that, its corners are shown if they fit. "Fits" here means in the package's own layout, with labels shortened for this screen and index numbers dropped where NOTES.md allows. It's only tested that this layout wastes no room, and that labels give way as far as on a smaller screen.
+- Every cell outside the omitted ranges has its text somewhere on the lines, in full, apart from spaces at its end. If `format` put a control character in a cell, it's only tested that the rest of that cell is kept.
+- The lines are drawn from those cells and no others. If no cell is shown of an array that has some, they're a lone `…`, or nothing on a screen with no room for that.
+- Each omitted range holds some indexes of its axis, and `is_whole` says whether there are no such ranges. An array with no axes has no ranges, and its value is shown if `is_whole` says so.
+- Each omitted range has its mark, `…` or `⋮`, somewhere on the lines, unless no cell is shown.
 
 **Proved of `show_part` and `show_labeled_part`:**
 - All of the above, with the chosen part in place of the array. On an axis that's looked around, that index takes the place of the corners.
-- No cell outside the part is asked for. That no label is, is only tested.
-- An index that's looked around is in no omitted range, unless no cell is shown. Only such an axis has two ranges, one on each side of it.
-- The drawing is told to point out no cell but the one that the choices name. It's told to point that one out, unless the lines would then not fit. Where it puts the `◄`, and that nothing else changes, is only tested.
-- Bad choices are refused before any cell is formatted, and the failure gives the wrong count or the first bad axis. The function that checks them refuses no others.
+- No cell outside the part is asked for. For labels, that's only tested.
+- An index that's looked around is shown whenever any cell is. Only such an axis can have two omitted ranges, one on each side of the index.
+- The cell that's chosen for the pointer is the one that your choices name. None is chosen only if they name none, or if the lines wouldn't fit with it. Drawing the `◄` is only tested: that it appears at all, that it follows that cell and no other, and that nothing else changes.
+- Bad choices are refused before any cell is asked for, and the failure gives the wrong count or the first bad axis. The check of the choices accepts all good ones.
 
 src/promises.stet and src/parts.stet have the exact words.
 
-**Proved of the helpers.** What these give reaches the lines only as far as the lists above say:
-- The list of slices has the picked ones in order, and a mark with the right count for each run of omitted ones. A count may be left out from `Int.max_value()` up.
+**Proved of single steps.** That these are put together rightly is only tested, beyond what's listed above:
+- The shown slices are listed in order, with a mark and the right count for each run of omitted ones. A count may be left out from `Int.max_value()` up.
 - Rows and columns are listed in order, with one gap exactly where each run of them is left out.
 - A column has room for its label, and for each side of the decimal point of its cells in every slice. It's at least one wide. Finding the decimal point is only tested.
 - Each column is in exactly one panel, and a panel ends only where the next column wouldn't fit.
-- The row and column that are picked for the pointer are the named cell's, in its own slice.
-- A cell's text has no control characters, and is unchanged if `format` gave none.
+- If a row and a column are found for the pointer, they're the named cell's, in its own slice.
+- A cell's text has no control characters or marks that change the direction of text, and is unchanged if `format` gave none.
 
 **Where the proofs stop:**
-- They're about calls that return. Indexes and sums are checked at run time, and so is it that the picks which growing ends with still fit, even with a smaller screen's labels. No test has made one of those checks fail.
+- They don't say where on the lines a cell or a mark is. An equal value or a longer number would count for a cell, and another gap's mark or a shortened label for a mark. It's only tested that each has a place of its own, and that a cell is under its own labels in every slice.
+- Those about which cells are asked for cover the one helper that calls `format`. It's only tested that `format` gets no other calls.
+- They're about calls that return, so they don't rule out a panic. Indexes and sums are checked at run time, and so is the fit of the final view. No test has made one of those checks fail.
 - Those about cells take `format` to depend only on the index. They say nothing of one that changes a variable or uses a port.
 - They're checked for the formatting functions that this project passes. If a claim of yours relies on them, `stet prove` checks them again for yours, which took about a minute the first time that we tried it.
 
