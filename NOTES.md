@@ -18,6 +18,7 @@
 12. Every number stands under its own indexes in the whole array.
 13. No cell but the one that I named is ever pointed out.
 14. Apart from the pointer, my view is what it would be without one.
+15. Whatever the script, a display that follows Unicode's rules keeps my labels and cells in their order.
 
 When I choose a part, these rules and the ones below hold of the part as if it were the array.
 
@@ -41,7 +42,8 @@ When I choose a part, these rules and the ones below hold of the part as if it w
 - A cell's decimal point is its first `.` beside a digit of any script, unless it follows a letter, as in `Rs.12`. Without one, it's after the first run of digits, or at the end of a word such as `NaN`. A run goes on past a comma, and past a space, an apostrophe or `_` that has just three digits after it. So a comma is never a decimal point, and in a cell with two numbers the first point that's written counts.
 - A mark takes no more room than the cells that it stands for. `⋮` is under the point in a column of cells such as `.5`, and is left out of the rows' labels if they're all blank.
 - A blank cell still takes a column, even at the end of a line, where its spaces aren't written.
-- Control characters in a cell or a label are shown as `�`, so color codes don't work there.
+- Control characters in a cell or a label are shown as `�`, so color codes don't work there. So are any marks of direction that I put there myself.
+- A character is of a right-to-left script if it's in a block that Unicode keeps for those, so their punctuation and vowel signs count too. Only what's shown of a label counts, so one that's shortened to `#12` has no marks.
 - A run of omitted slices has one mark, even if it spans several axes. Its count, and a title's "panel 1 of 2", are left out if they don't fit on the line. So is a count that's too large for an Int.
 - A title that's too wide continues on the next line.
 - A vector is one row, wrapped into panels. An array with no axes is its single value.

@@ -143,6 +143,11 @@ Lyon  2.125     ◄
 
 If your cell's text ends in the screen's last column, there's no room for the pointer, and it's left out.
 
+## Right-to-left text
+A label or a cell that has a character of a right-to-left script, such as a Hebrew letter or an Arabic digit, gets a left-to-right mark (U+200E) directly before and after it. The marks take no room, and keep it from changing places with its neighbors. A shortened label's `…` is inside them, and a pointer is outside. Other text gets none.
+
+This relies on the display following Unicode's rules for right-to-left text. One that reorders text in another way, or is set to lay out every line from the right, may still put numbers under the wrong labels.
+
 ## The demo
 demo/main.stet shows four more arrays, and parts of two. Build it with `stet build demo/main.stet -o tmp/demo`, and run `tmp/demo`, or `tmp/demo 40 12` for another screen.
 
@@ -196,7 +201,7 @@ src/promises.stet and src/parts.stet have the exact words.
 - A column has room for its label, and for each side of the decimal point of its cells in every slice. It's at least one wide. Finding the decimal point is only tested.
 - Each column is in exactly one panel, and a panel ends only where the next column wouldn't fit.
 - If a row and a column are found for the pointer, they're the named cell's, in its own slice.
-- A cell's text has no control characters or marks that change the direction of text, and is unchanged if `format` gave none.
+- A cell's text has none of the control characters or marks of direction that `format` gave, and is unchanged if it gave none, apart from a pair of marks around right-to-left text. Telling which characters go right to left is only tested.
 
 **Where the proofs stop:**
 - They don't say where on the lines a cell or a mark is. An equal value or a longer number would count for a cell, and another gap's mark or a shortened label for a mark. It's only tested that each has a place of its own, and that a cell is under its own labels in every slice.
@@ -205,7 +210,7 @@ src/promises.stet and src/parts.stet have the exact words.
 - Those about cells take `format` to depend only on the index. They say nothing of one that changes a variable or uses a port.
 - They're checked for the formatting functions that this project passes. If a claim of yours relies on them, `stet prove` checks them again for yours, which took about a minute the first time that we tried it.
 
-**Only tested,** on examples, and on generated arrays of up to five dimensions and their parts. Those have numbered axes, and short, long, wide, similar and blank labels. Their cells are decimals, integers, negative numbers, `NaN`, wide characters, blanks, and numbers wider than half the screen.
+**Only tested,** on examples, and on generated arrays of up to five dimensions and their parts. Those have numbered axes, and short, long, wide, similar, Hebrew and blank labels. Their cells are decimals, integers, negative numbers, `NaN`, wide characters, Arabic digits, blanks, and numbers wider than half the screen.
 - No further index would fit at either end of any axis, and labels give way in the order that NOTES.md gives. The lines are compared with those of a separate, plain drawing in tests/model.tests.
 - The axes of a part take their turns in the order that NOTES.md gives, and no panel is opened around a column. A part that's whole looks just as it does with `:all` in place of each `:around`, apart from the pointer.
 - The pointer is directly after the named cell's text, and nowhere else. It moves and hides nothing, and is left out only where it would be past the screen's edge. Without a named cell there's none.
@@ -215,4 +220,5 @@ src/promises.stet and src/parts.stet have the exact words.
 - The decimal point is found in digits of other scripts, in grouped digits, and after a prefix such as `Rs.`.
 - A shortened label is never cut in a word with a digit, and never has one beside its `…`. Shortening never makes two different labels of an axis look the same, in rows, columns or titles.
 - No cell or label can start a new line or move the cursor.
+- Unicode's rules for right-to-left text move no label or cell past another. The tests use a small version of those rules, and no real display.
 - `format` is called at most once for a cell, only near the ends of the axes or ranges or an index that's looked around, and for no more than a screenful of cells for each axis and one more.

@@ -1,6 +1,7 @@
 // An array's axes, and the labels of their indexes.
 import unicode
 import ./cells
+import ./directions
 import ./picks { Count, Side }
 
 type Labeling = numbered | listed(List<Text>) | computed(fn(Int) -> Text)
@@ -31,7 +32,7 @@ pub fn labels(axis: Axis, indexes: [Int], limit: Int) -> List<Text> {
   if not has_labels(axis) { return indexes.map(index => "{index}") }
   var all = indexes.map(index => Label(index, given_text(axis, index), limit, :head))
   if all.any(label => label.is_shortened) { keep_apart(edit all, limit) }
-  all.map(label => label.shown)
+  all.map(label => directions.marked(label.shown))
 }
 
 fn given_text(axis: Axis, index: Int) -> Text {

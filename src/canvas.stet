@@ -161,7 +161,9 @@ fn Canvas.cell<E>(edit self, index: [Int], format: fn([Int]) -> Text fails E) ->
 
 // Claims call this too, to name the cell at an index.
 pub fn formatted<E>(index: [Int], format: fn([Int]) -> Text fails E) -> Cell fails E {
-  claim if succeeds { result.text == cells.printable(format(index)) }
+  claim if succeeds {
+    result.text == directions.marked(cells.printable(format(index)))
+  }
 
   Cell(format(index))
 }

@@ -1,14 +1,15 @@
 // Measures cells, and lines up their decimal points in a column.
 import unicode
+import ./directions
 
 // One cell's text. `left` and `right` are its widths on screen before and from its decimal point.
 pub type Cell { pub readonly text: Text, left: Size, right: Size, is_mark: Bool = false }
 
 pub fn Cell.new(formatted: Str) -> Cell {
-  claim result.text == printable(formatted)
+  claim result.text == directions.marked(printable(formatted))
   claim result.left + result.right == unicode.display_width(result.text)
 
-  text = printable(formatted)
+  text = directions.marked(printable(formatted))
   left = unicode.display_width(text[..decimal_point(text)])
 
   // The right isn't measured by itself, since an emoji that starts with a digit can span the point.

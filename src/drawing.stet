@@ -2,6 +2,7 @@
 import unicode
 import ./axes { Axis }
 import ./cells { Cell }
+import ./directions
 import ./finding { has_whole }
 import ./picks { Count, Pick, Slot, are_slots_of, has_cells, is_picked }
 import ./planes { Plane, pick_at }

@@ -187,6 +187,24 @@ pub fn is_labeled(sample: Sample, axis: Int, look: Look) -> Bool {
 
 // Returns the label of each of an axis's shown indexes.
 pub fn labels(sample: Sample, axis: Int, shown: [Int], look: Look, room: Int) -> Map<Int, Text> {
+  texts = label_texts(sample, axis, shown, look, room)
+  Map.of(shown, index => (index, mark_for(texts[index]) + texts[index] + mark_for(texts[index])))
+}
+
+// Returns a cell's text as it's shown, before its decimal point and from it on.
+pub fn cell_parts(sample: Sample, index: [Int]) -> (Text, Text) {
+  (whole, fraction) = sample.cell_parts(index)
+  mark = mark_for(whole + fraction)
+  (mark + whole, fraction + mark)
+}
+
+// Returns what goes on each side of a text. The samples have no other right-to-left scripts.
+fn mark_for(text: Str) -> Text {
+  is_marked = text.char_list().any(char => unicode.script(char) is :hebrew | :arabic)
+  if is_marked { "\u{200e}" } else { "" }
+}
+
+fn label_texts(sample: Sample, axis: Int, shown: [Int], look: Look, room: Int) -> Map<Int, Text> {
   given = Map.of(shown, index => (index, sample.label(axis, index)))
   if look.style == :full or sample.labelings[axis] == :numbered { return given }
   limit = min((look.width - 2) / 2, room)
@@ -322,7 +340,7 @@ fn strip(
   heading: Text,
 ) -> List<Text> {
   parts: List<(Text, Text)> = slices.flat_map(slice => rows.map(row => match (row, column) {
-    (some(y), some(x)) => sample.cell_parts(sample.index_of(slice, y, x))
+    (some(y), some(x)) => cell_parts(sample, sample.index_of(slice, y, x))
     (some(_), none) => ("…", "")
     (none, some(_)) => ("⋮", "")
     (none, none) => ("⋱", "")

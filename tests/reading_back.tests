@@ -1,6 +1,7 @@
 // Reads the output as a person would, and checks it against the array and the omitted ranges.
 import glance { Axis, Screen }
 import unicode
+import /src/directions
 import ./model { Look }
 import ./samples { Sample }
 
@@ -106,7 +107,7 @@ fn Reader.expect_panel(edit self, slice: [Int], rows: [Int?], remaining: [Int?])
 
     for at, column in columns {
       (whole, fraction): (Text, Text) = match (row, column) {
-        (some(y), some(x)) => @sample.cell_parts(@sample.index_of(slice, y, x))
+        (some(y), some(x)) => model.cell_parts(@sample, @sample.index_of(slice, y, x))
         (some(_), none) => ("…", "")
         (none, some(_)) => ("⋮", "")
         (none, none) => ("⋱", "")
@@ -165,7 +166,8 @@ fn expect_faithful(sample: Sample) {
 
   expect view.is_whole == view.omitted.is_empty()
   if sample.rank == 0 {
-    expect view.lines == [sample.cell([])]
+    (whole, fraction) = model.cell_parts(sample, [])
+    expect view.lines == [whole + fraction]
     return
   }
 
@@ -227,5 +229,13 @@ test "no text can overflow the screen" (texts: [Text; 3], width: Side, height: S
   view = glance.show_labeled(shape, Screen { width, height }, index => texts[index.sum() % 3])
   printed = "{view}".lines()
   expect printed.size <= height and printed.all(line => unicode.display_width(line) <= width)
-  expect view.lines.all(line => not line.char_list().any(char => char.is_unsafe_to_print()))
+  for line in view.lines {
+    // The only marks of direction are a pair around each text that goes right to left.
+    parts = line.split_text("\u{200e}").list()
+    expect parts.size % 2 == 1
+    for at, part in parts {
+      expect directions.has_right_to_left(part) == (at % 2 == 1)
+      expect not part.char_list().any(char => char.is_unsafe_to_print())
+    }
+  }
 }

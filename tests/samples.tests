@@ -8,8 +8,8 @@ pub type Rank = Int where 0 <= it <= 5
 type Width = Int where 1 <= it <= 70
 pub type Height = Int where 1 <= it <= 45
 
-pub type Labeling = short | numbered | worded | wide | dated | blank | similar
-pub type Numbers = decimals | mixed | digits | fractions | sparse | uneven
+pub type Labeling = short | numbered | worded | wide | dated | blank | similar | hebrew
+pub type Numbers = decimals | mixed | digits | fractions | sparse | uneven | arabic
 
 // A choice for an axis of any size, into which its numbers are wrapped.
 pub type Cut = uncut | range(u8, u8) | fixed(u8) | around(u8)
@@ -110,6 +110,7 @@ pub fn Sample.cell_parts(self, index: [Int]) -> (Text, Text) {
     :fractions => ("", ".{position}")
     :sparse => (if position % 3 == Int(@seed) % 3 { "{position}" } else { "" }, "")
     :uneven => ("{position}", if choice == 0 { ".{"3".repeat(@width / 2)}" } else { "" })
+    :arabic => (if choice % 3 == 0 { "{position}" } else { "٣{position}" }, fraction)
     :mixed => match choice % 8 {
       0 => ("-{position}", fraction)
       1 => ("{position}", "")
@@ -138,6 +139,7 @@ fn label_text(labeling: Labeling, axis: Int, index: Int) -> Text {
     :wide => "{letter}{"東京都".repeat(index % 3)}e\u{301} {index}"
     :dated => "2027-01-{index.zero_pad(2)}{letter}"
     :blank => ""
+    :hebrew => "{letter}{index} {["חיפה", "by the port of אילת", "north"][index % 3]}"
     :similar => if index % 7 == 4 {
       "#{index + 1}"
     } else {
