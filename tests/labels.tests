@@ -147,6 +147,45 @@ test "so do the titles of slices" {
     """
 }
 
+test "an unseen character doesn't let rows look the same" {
+  questions: List<Text> = [
+    "How{each("\u{a0}", "\u{200b} ")}satisfied were you with the service at the front desk",
+    "How satisfied were you with the service at the restaurant",
+  ]
+
+  expect glimpse([Axis.labeled(questions), Axis.labeled(["mean", "median"])], 50, 24) == """
+                              mean  median
+    …rvice at the front desk   1.5     1.5
+    …rvice at the restaurant   1.5     1.5
+    """
+}
+
+test "nor columns" {
+  shape = [Axis.labeled(["\u{feff}temperature min", "temperature max"])]
+  expect glance.show_labeled(shape, Screen { width: 24, height: 2 }, _ => "1").lines
+    == ["…rature min  …rature max", "          1            1"]
+}
+
+test "nor titles, and it's still shown as I gave it" {
+  sensors =
+    Axis.labeled(["air\u{2009}sensor on the north\u{a0}wall", "air sensor on the south wall"])
+  expect glimpse([sensors, Axis.numbered(1), Axis.numbered(1)], 30, 24) == """
+    […he north\u{a0}wall, :, :]
+         0
+    0  1.5
+    […he south wall, :, :]
+         0
+    0  1.5
+    """
+}
+
+test "a Cyrillic letter is different from the Latin one that it resembles" {
+  expect glimpse([Axis.labeled(["temper\u{430}ture min", "temperature max"])], 24, 2) == """
+    temper\u{430}tur…  temperatur…
+            1.5          1.5
+    """
+}
+
 test "labels that start and end alike become their indexes, and the others stay" {
   rows = Axis.labeled([
     "temperature of the north wall inside",
