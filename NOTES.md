@@ -11,7 +11,7 @@
 5. Nothing of my part is left out without a mark in its place, and the omitted ranges say exactly what's missing.
 6. A number is never cut short, and never stands under another's labels.
 7. However long my axes are, a glance costs only a few screenfuls of cells.
-8. Shortening never makes two different labels of an axis look the same on my screen.
+8. Shortening never makes two different labels of an axis look the same on my screen, whatever unseen characters they have.
 9. If my array is whole on one screen, it's whole on every screen that's at least as wide and as tall.
 10. I'm never asked for a cell or a label outside my part.
 11. An index that I look around is shown whenever any cell is.
@@ -38,7 +38,7 @@ When I choose a part, these rules and the ones below hold of the part as if it w
 - On a screen with no room even for a mark, there are no lines, and the omitted ranges cover the array.
 - A label is shortened to about half the screen's width, and ends in `…`. A row's is shortened further if a column wouldn't fit beside it. It's never cut in or just after a word that has a digit. If that leaves nothing, it becomes its index, as in `#12`, unless that's no narrower.
 - If shown labels of one axis with different texts then look the same, each shortened one keeps its end in place of its start, by the mirror of that rule, as in `…rature min`. Any that still look like a different one become their indexes, until none do, even a label that was given as `#12`. Labels with the same text are no reason for a change, and nor are those of omitted indexes.
-- Labels look the same if they differ only in the spaces around them, or in how an accent is encoded. Those that look the same when they're all shown in full are left as they are.
+- Labels look the same if they differ only in the spaces around them, in their kinds of space, in characters that can't be seen, or in how an accent is encoded. A blank Braille pattern counts as a space, and what Unicode calls a format character or ignorable by default counts as unseen. Those that look the same when they're all shown in full are left as they are.
 - A cell's decimal point is its first `.` beside a digit of any script, unless it follows a letter, as in `Rs.12`. Without one, it's after the first run of digits, or at the end of a word such as `NaN`. A run goes on past a comma, and past a space, an apostrophe or `_` that has just three digits after it. So a comma is never a decimal point, and in a cell with two numbers the first point that's written counts.
 - A mark takes no more room than the cells that it stands for. `⋮` is under the point in a column of cells such as `.5`, and is left out of the rows' labels if they're all blank.
 - A blank cell still takes a column, even at the end of a line, where its spaces aren't written.

@@ -169,7 +169,9 @@ demo/main.stet shows four more arrays, and parts of two. Build it with `stet bui
 
 A negative size, width or height is a caller's mistake, and panics. NOTES.md has the rules for cramped screens and odd cells.
 
-On a cramped screen, a long label keeps its start. If it would then look like another, it keeps its end, or becomes its index, as in `#12`. To keep an array whole, or else its corners, labels give way as far as they would on a narrower screen.
+On a cramped screen, a long label keeps its start. If it would then look like another, it keeps its end, or becomes its index, as in `#12`. In judging that, every kind of space counts as a plain one, and characters that can't be seen are ignored, though labels are still shown as you gave them. Letters that merely resemble each other, such as Latin and Cyrillic `a`, count as different, so two shortened labels may differ only in those.
+
+To keep an array whole, or else its corners, labels give way as far as they would on a narrower screen.
 
 Lining up decimal points has two limits:
 - A comma is never a decimal point, so `1,5` and `12,25` line up at their ends, and `1.200,5` at its dot.
@@ -210,7 +212,7 @@ src/promises.stet and src/parts.stet have the exact words.
 - Those about cells take `format` to depend only on the index. They say nothing of one that changes a variable or uses a port.
 - They're checked for the formatting functions that this project passes. If a claim of yours relies on them, `stet prove` checks them again for yours, which took about a minute the first time that we tried it.
 
-**Only tested,** on examples, and on generated arrays of up to five dimensions and their parts. Those have numbered axes, and short, long, wide, similar, Hebrew and blank labels. Their cells are decimals, integers, negative numbers, `NaN`, wide characters, Arabic digits, blanks, and numbers wider than half the screen.
+**Only tested,** on examples, and on generated arrays of up to five dimensions and their parts. Those have numbered axes, and short, long, wide, similar, Hebrew and blank labels, and some with unseen characters. Their cells are decimals, integers, negative numbers, `NaN`, wide characters, Arabic digits, blanks, and numbers wider than half the screen.
 - No further index would fit at either end of any axis, and labels give way in the order that NOTES.md gives. The lines are compared with those of a separate, plain drawing in tests/model.tests.
 - The axes of a part take their turns in the order that NOTES.md gives, and no panel is opened around a column. A part that's whole looks just as it does with `:all` in place of each `:around`, apart from the pointer.
 - The pointer is directly after the named cell's text, and nowhere else. It moves and hides nothing, and is left out only where it would be past the screen's edge. Without a named cell there's none.
@@ -218,7 +220,7 @@ src/promises.stet and src/parts.stet have the exact words.
 - Decimal points line up across slices, every number is under its own labels or indexes in the whole array, every mark is in its gap, and the counts in "98 slices omitted" and "panel 1 of 2" are right. The tests also read the output back to check these.
 - Given enough lines, a cell that fits beside a label as short as `#9` is shown, however long the labels are. A mark never takes more room than the cells that it stands for.
 - The decimal point is found in digits of other scripts, in grouped digits, and after a prefix such as `Rs.`.
-- A shortened label is never cut in a word with a digit, and never has one beside its `…`. Shortening never makes two different labels of an axis look the same, in rows, columns or titles.
+- A shortened label is never cut in a word with a digit, and never has one beside its `…`. Shortening never makes two different labels of an axis look the same, in rows, columns or titles, even with odd spaces and unseen characters.
 - No cell or label can start a new line or move the cursor.
 - Unicode's rules for right-to-left text move no label or cell past another. The tests use a small version of those rules, and no real display.
 - `format` is called at most once for a cell, only near the ends of the axes or ranges or an index that's looked around, and for no more than a screenful of cells for each axis and one more.

@@ -80,15 +80,34 @@ fn keep_apart(edit all: List<Label>, limit: Int) {
   }
 }
 
-// Groups the positions of the labels that look the same. Padding hides the spaces around a label,
-// and an accent looks the same however it's encoded.
+// Groups the positions of the labels that look the same.
 fn by_appearance(all: [Label]) -> Map<Text, List<Size>> {
   var groups = Map<Text, List<Size>>()
-  for at, label in all {
-    groups.get_or_insert(unicode.nfc(unicode.trim(label.shown)), []).push(at)
-  }
+  for at, label in all { groups.get_or_insert(appearance(label.shown), []).push(at) }
 
   groups
+}
+
+// Every kind of space looks like a plain one, and padding hides those around a label. An accent
+// looks the same however it's encoded, even with an unseen character between it and its letter.
+fn appearance(label: Str) -> Text {
+  if label.is_ascii() { return label.trim() }
+  var seen = ""
+  for char in label.chars {
+    if char.is_space() or char == blank_braille {
+      seen.push(' ')
+    } else if not is_unseen(char) {
+      seen.push_char(char)
+    }
+  }
+
+  unicode.nfc(seen.trim())
+}
+
+const blank_braille = '\u{2800}'
+
+fn is_unseen(char: Char) -> Bool {
+  unicode.is_default_ignorable(char) or unicode.category(char) is :format
 }
 
 // Lists the positions in each group that has different texts, unless they're all there in full.

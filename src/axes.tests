@@ -73,6 +73,19 @@ test together {
   ["a", " a", "north wall"], 6                  => ["a", " a", "north…"]
 }
 
+test appearance {
+  " a  b "                     => "a  b"
+  "a\u{a0}b\u{3000}c"          => "a b c"
+  "\u{feff} a\u{ad}b \u{200b}" => "ab"
+  "e\u{34f}\u{301}"            => "é"
+  "\u{430}²"                   => "\u{430}²"
+}
+
+test "a label that looks like another's index gives way, and those in full stay as they are" {
+  expect together(["#\u{200b}1", "2027-01-07"], 6) == ["#0", "#1"]
+  expect together(["a b", "a\u{a0}b", "north wall"], 6) == ["a b", "a\u{a0}b", "north…"]
+}
+
 test "a label that isn't shown is no reason for a change, and nor is one that's shown twice" {
   axis = Axis.labeled(["north wall", "north door", "cellar"])
   expect labels(axis, [0, 0, 2], 6) == ["north…", "north…", "cellar"]

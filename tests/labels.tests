@@ -167,8 +167,10 @@ test "nor columns" {
 }
 
 test "nor titles, and it's still shown as I gave it" {
-  sensors =
-    Axis.labeled(["air\u{2009}sensor on the north\u{a0}wall", "air sensor on the south wall"])
+  sensors = Axis.labeled([
+    "air\u{2009}sensor high on the north\u{a0}wall",
+    "air sensor high on the south wall",
+  ])
   expect glimpse([sensors, Axis.numbered(1), Axis.numbered(1)], 30, 24) == """
     […he north\u{a0}wall, :, :]
          0

@@ -221,8 +221,15 @@ fn label_texts(sample: Sample, axis: Int, shown: [Int], look: Look, room: Int) -
 }
 
 fn confused(seen: Map<Int, Text>, given: Map<Int, Text>) -> List<Int> {
-  seen.keys().filter(a => seen.any((b, label) => label == seen[a] and given[b] != given[a]))
+  looks = Map.of(seen.keys(), index => (index, as_seen(seen[index])))
+  seen.keys().filter(a => {
+    alike = looks.keys().filter(b => looks[b] == looks[a])
+    alike.any(b => given[b] != given[a]) and alike.any(b => seen[b] != given[b])
+  })
 }
+
+// The samples have no other odd spaces or unseen characters.
+fn as_seen(label: Str) -> Text { label.replace("\u{a0}", " ").replace("\u{200b}", "") }
 
 // To keep a text's end, this keeps the start of its mirror image.
 fn shortened(text: Text, index: Int, limit: Int, keeps_end: Bool) -> Text {

@@ -8,7 +8,7 @@ pub type Rank = Int where 0 <= it <= 5
 type Width = Int where 1 <= it <= 70
 pub type Height = Int where 1 <= it <= 45
 
-pub type Labeling = short | numbered | worded | wide | dated | blank | similar | hebrew
+pub type Labeling = short | numbered | worded | wide | dated | blank | similar | hebrew | pasted
 pub type Numbers = decimals | mixed | digits | fractions | sparse | uneven | arabic
 
 // A choice for an axis of any size, into which its numbers are wrapped.
@@ -140,6 +140,7 @@ fn label_text(labeling: Labeling, axis: Int, index: Int) -> Text {
     :dated => "2027-01-{index.zero_pad(2)}{letter}"
     :blank => ""
     :hebrew => "{letter}{index} {["חיפה", "by the port of אילת", "north"][index % 3]}"
+    :pasted => "{letter}{["i", "\u{200b}i"][index % 2]}r{[" ", "\u{a0}"][index / 2 % 2]}by the {["wall", "door", "roof"][index % 3]}"
     :similar => if index % 7 == 4 {
       "#{index + 1}"
     } else {
