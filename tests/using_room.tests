@@ -1,0 +1,78 @@
+// What a user sees when long labels fit, but would waste the screen.
+import glance { Axis, Choice, Screen, View }
+import ./parts { ranges }
+
+// Labels an axis of 1,000, on which two indexes have 76 characters.
+fn two_long(first: Int, second: Int) -> Axis {
+  var labels = List.filled_by(1000, index => "row {index}")
+  labels[first] = "a".repeat(76)
+  labels[second] = "b".repeat(76)
+  Axis.labeled(labels)
+}
+
+fn shown(shape: [Axis], width: Int, height: Int) -> View {
+  glance.show_labeled(shape, Screen { width, height }, _ => "1.5")
+}
+
+test "long labels are shortened if they'd leave half of my lines empty" {
+  shape = [two_long(1, 998), Axis.numbered(3)]
+  expect ranges(shown(shape, 80, 24)) == [(0, 11, 989)]
+  expect ranges(shown(shape, 80, 8)) == [(0, 3, 997)]
+  expect "{shown(shape, 80, 8)}" == """
+                                               0    1    2
+                                      row 0  1.5  1.5  1.5
+    aaaaaaaaaaaaaaaaaaaaaaaaaaaaaaaaaaaaaa…  1.5  1.5  1.5
+                                      row 2  1.5  1.5  1.5
+                                          ⋮  ⋮    ⋮    ⋮
+                                    row 997  1.5  1.5  1.5
+    bbbbbbbbbbbbbbbbbbbbbbbbbbbbbbbbbbbbbb…  1.5  1.5  1.5
+                                    row 999  1.5  1.5  1.5
+    """
+}
+
+test "a view with more than half of my lines stays" {
+  view = shown([two_long(1, 998), Axis.numbered(3)], 80, 7)
+  expect ranges(view) == [(0, 1, 999)] and view.lines.size == 4
+}
+
+test "they're shortened beside a row that I look around" {
+  choices: List<Choice> = [:around(500), :all]
+  shape = [two_long(499, 501), Axis.numbered(3)]
+  view = glance.show_labeled_part(shape, choices, Screen { width: 80, height: 24 }, _ => "1.5")
+  expect ranges(view) == [(0, 0, 490), (0, 511, 1000)]
+}
+
+test "so are those of columns and of slices" {
+  expect "{shown([two_long(1, 998)], 30, 5)}" == """
+    row 0  aaaaaaaaaaaaa…  row 2
+      1.5             1.5    1.5
+
+    …  bbbbbbbbbbbbb…  row 999
+    …             1.5      1.5
+    """
+
+  slices = shown([two_long(1, 998), Axis.numbered(1), Axis.numbered(1)], 30, 14)
+  expect ranges(slices) == [(0, 2, 998)] and slices.lines[3] == "[aaaaaaaaaaaaa…, :, :]"
+}
+
+test "so is a row's label that's only too long beside a wide number" {
+  shape = [Axis.labeled(["Oslo", "Lyon Bron", "Rome"]), Axis.numbered(3)]
+  view = glance.show_labeled(shape, Screen { width: 30, height: 99 }, index => {
+    "7".repeat([1, 22, 40][index[1]])
+  })
+
+  expect ranges(view) == [(1, 2, 3)] and "{view}".contains("\nLyon…  7777")
+}
+
+test "labels stay in full if the view is whole, or if shortening would show no more" {
+  name = "a".repeat(70)
+  shape = [Axis.labeled([name, "b", "c"]), Axis.numbered(2)]
+  whole = shown(shape, 80, 24)
+  expect whole.is_whole and "{whole}".contains(name)
+
+  view = glance.show_labeled(shape, Screen { width: 80, height: 24 }, index => {
+    "7".repeat(if index[0] == 1 { 90 } else { 1 })
+  })
+
+  expect ranges(view) == [(0, 1, 2)] and "{view}".contains(name)
+}
