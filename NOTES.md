@@ -34,7 +34,8 @@ When I choose a part, these rules and the ones below hold of the part as if it w
   4. The corners, if a narrower screen of the same height has room for them, with labels as on the widest such screen.
   5. The first cell, and else the last. The far end of each axis is added if it can be, columns first.
   6. A lone `…`, with every index reported as omitted.
-- The corners of 4 can grow to be the whole array, as five dates do at 23 by 2, and that counts for 2. It stays whole on taller screens too, with the shorter screen's labels if no narrower one shows it whole. Only there do labels give way further than on a narrower screen of the same height.
+- The corners of 4 can grow to be the whole array, as five dates do at 23 by 2, and that counts for 2. It stays whole on taller screens too, with the shorter screen's labels if no narrower one shows it whole. Only there, and by the next rule, do labels give way further than on a narrower screen of the same height.
+- A view that isn't whole, and has its labels in full, is grown again from the same start with long labels shortened, on every axis. I get that view instead if the first used half of my lines or fewer, counting titles and blank lines, and this one has more cells. No index numbers are dropped for it.
 - On a screen with no room even for a mark, there are no lines, and the omitted ranges cover the array.
 - A label is shortened to about half the screen's width, and ends in `…`. A row's is shortened further if a column wouldn't fit beside it. It's never cut in or just after a word that has a digit. If that leaves nothing, it becomes its index, as in `#12`, unless that's no narrower.
 - If shown labels of one axis with different texts then look the same, each shortened one keeps its end in place of its start, by the mirror of that rule, as in `…rature min`. Any that still look like a different one become their indexes, until none do, even a label that was given as `#12`. Labels with the same text are no reason for a change, and nor are those of omitted indexes.

@@ -171,7 +171,7 @@ A negative size, width or height is a caller's mistake, and panics. NOTES.md has
 
 On a cramped screen, a long label keeps its start. If it would then look like another, it keeps its end, or becomes its index, as in `#12`. In judging that, every kind of space counts as a plain one, and characters that can't be seen are ignored, though labels are still shown as you gave them. Letters that merely resemble each other, such as Latin and Cyrillic `a`, count as different, so two shortened labels may differ only in those.
 
-To keep an array whole, or else its corners, labels give way as far as they would on a narrower screen.
+To keep an array whole, or else its corners, labels give way as far as they would on a narrower screen. Long labels are also shortened if a view that isn't whole would use half of your lines or fewer with them in full, and that shows more cells.
 
 Lining up decimal points has two limits:
 - A comma is never a decimal point, so `1,5` and `12,25` line up at their ends, and `1.200,5` at its dot.
@@ -218,6 +218,7 @@ src/promises.stet and src/parts.stet have the exact words.
 - The pointer is directly after the named cell's text, and nowhere else. It moves and hides nothing, and is left out only where it would be past the screen's edge. Without a named cell there's none.
 - An array or a part that's whole on one screen is whole on every screen that's at least as wide and as tall. An array's corners that fit on one screen are shown on a wider one.
 - Decimal points line up across slices, every number is under its own labels or indexes in the whole array, every mark is in its gap, and the counts in "98 slices omitted" and "panel 1 of 2" are right. The tests also read the output back to check these.
+- A view that uses half of the lines or fewer has as many cells as if you had shortened its long labels yourself.
 - Given enough lines, a cell that fits beside a label as short as `#9` is shown, however long the labels are. A mark never takes more room than the cells that it stands for.
 - The decimal point is found in digits of other scripts, in grouped digits, and after a prefix such as `Rs.`.
 - A shortened label is never cut in a word with a digit, and never has one beside its `…`. Shortening never makes two different labels of an axis look the same, in rows, columns or titles, even with odd spaces and unseen characters.

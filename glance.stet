@@ -14,6 +14,7 @@ import ./src/parts
 import ./src/picks { Pick, has_cells }
 import ./src/planes { Plane }
 import ./src/sharing
+import ./src/slices
 
 part src/promises, src/proofs/glance
 
@@ -156,8 +157,8 @@ fn view_of<E>(
     look = first_look(edit canvas, start, format)
       else look_from_smaller_screens(edit canvas, starts, tries, format)
       else continue
-    chosen = fill_screen(edit canvas, start, look, format)
-    (lines, drawn) = draw_with_pointer(edit canvas, part, chosen, look, format)
+    (chosen, best) = fill_with_best_look(edit canvas, start, look, format)
+    (lines, drawn) = draw_with_pointer(edit canvas, part, chosen, best, format)
     omitted = omissions(chosen)
     view = View { lines, omitted, is_whole: omitted.is_empty() }
     proof drawn_view_is_true(view, shape, part, chosen, drawn, screen, format)
@@ -254,6 +255,39 @@ fn look_from_smaller_screens<E>(
     1 if not ends.any(pick => pick.is_around()) => canvas.narrower_look(ends, format)
     else => none
   }
+}
+
+// Long labels can fit in full and still waste the screen. It's then filled again with them
+// shortened, and the better of the two is kept.
+fn fill_with_best_look<E>(
+  edit canvas: Canvas,
+  start: [Pick],
+  look: Look,
+  format: fn([Int]) -> Text fails E,
+) -> (List<Pick>, Look) fails E {
+  claim canvas.screen == old canvas.screen and identical(canvas.shape, old canvas.shape)
+  claim if succeeds and (old canvas).agrees_with(format) { canvas.agrees_with(format) }
+  claim if succeeds { sharing.includes(result.0, start) }
+  claim before drawing.formatted(index, _) { is_inside(index, start) }
+
+  chosen = fill_screen(edit canvas, start, look, format)
+  short = Look { ..look, style: :short_labels }
+  is_whole = chosen.all(pick => pick.is_whole())
+  if is_whole or look.style != :full or not canvas.may_shorten(chosen, short) {
+    return (chosen, look)
+  }
+
+  lines = canvas.draw(chosen, look, format) else panic("growing keeps to picks that fit")
+  is_half_empty = lines.size <= canvas.screen.height / 2
+
+  // A label that becomes its index, to be told from another, can get wider.
+  if not is_half_empty or canvas.draw(start, short, format) is none { return (chosen, look) }
+  other = fill_screen(edit canvas, start, short, format)
+  if cell_count(other) > cell_count(chosen) { (other, short) } else { (chosen, look) }
+}
+
+fn cell_count(chosen: [Pick]) -> Int {
+  slices.count_picked(chosen) else panic("the cells fit on the screen")
 }
 
 // Adds as many indexes as there's room for.

@@ -1,7 +1,7 @@
 // Draws a chosen part of an array, if it fits on the screen.
 import unicode
 import ./axes { Axis }
-import ./cells { Cell }
+import ./cells { Cell, Column }
 import ./directions
 import ./finding { has_whole }
 import ./picks { Count, Pick, Slot, are_slots_of, has_cells, is_picked }

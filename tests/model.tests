@@ -15,6 +15,23 @@ type Part = whole | corners | centers | first | last
 
 // Returns the indexes that must at least be shown, and how the labels must look.
 pub fn start(sample: Sample) -> (List<List<Int>>, Look)? {
+  (least, look) = try first_that_fits(sample)
+  if look.style != :full or least == sample.part() { return (least, look) }
+  short = Look { ..look, style: :shortened }
+  (least, if is_better(sample, least, short, look) { short } else { look })
+}
+
+// Says whether shortened labels give a better view than those in full.
+fn is_better(sample: Sample, least: [List<Int>], short: Look, full: Look) -> Bool {
+  screen = sample.screen()
+  if drawing(sample, least, short, screen) is none { return false }
+  (with_short, with_full) = (grown(sample, least, short), grown(sample, least, full))
+  lines = drawing(sample, with_full, full, screen) else panic("they fit")
+  2 * lines.size <= screen.height
+    and samples.product(with_short).size > samples.product(with_full).size
+}
+
+fn first_that_fits(sample: Sample) -> (List<List<Int>>, Look)? {
   whole = sample.part()
   corners = whole.map(all => all.filter(index => index == all.first() or index == all.last()))
   centers = centered(sample, corners)

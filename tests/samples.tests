@@ -8,7 +8,18 @@ pub type Rank = Int where 0 <= it <= 5
 type Width = Int where 1 <= it <= 70
 pub type Height = Int where 1 <= it <= 45
 
-pub type Labeling = short | numbered | worded | wide | dated | blank | similar | hebrew | pasted
+pub type Labeling =
+  | short
+  | numbered
+  | worded
+  | wide
+  | dated
+  | blank
+  | similar
+  | hebrew
+  | pasted
+  | lopsided
+
 pub type Numbers = decimals | mixed | digits | fractions | sparse | uneven | arabic
 
 // A choice for an axis of any size, into which its numbers are wrapped.
@@ -141,6 +152,8 @@ fn label_text(labeling: Labeling, axis: Int, index: Int) -> Text {
     :blank => ""
     :hebrew => "{letter}{index} {["חיפה", "by the port of אילת", "north"][index % 3]}"
     :pasted => "{letter}{["i", "\u{200b}i"][index % 2]}r{[" ", "\u{a0}"][index / 2 % 2]}by the {["wall", "door", "roof"][index % 3]}"
+    :lopsided =>
+      "{letter}{index}{" and more".repeat(if index % 5 == 1 { 2 + index % 4 } else { 0 })}"
     :similar => if index % 7 == 4 {
       "#{index + 1}"
     } else {
