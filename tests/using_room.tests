@@ -76,3 +76,43 @@ test "labels stay in full if the view is whole, or if shortening would show no m
 
   expect ranges(view) == [(0, 1, 2)] and "{view}".contains(name)
 }
+
+// Looks around a cell of 1,000 rows, whose labels have this length.
+fn around_with_labels_of(length: Int) -> View {
+  rows = Axis.labeled(List.filled_by(1000, index => "{index.zero_pad(3)} {"x".repeat(length - 4)}"))
+  choices: List<Choice> = [:around(500), :around(20)]
+  screen = Screen { width: 80, height: 24 }
+  glance.show_labeled_part([rows, Axis.numbered(50)], choices, screen, _ => "12.5")
+}
+
+test "long labels of rows are shortened if they'd part my cell from its neighbors" {
+  view = around_with_labels_of(each(69, 72, 74))
+  expect ranges(view) == [(0, 0, 490), (0, 511, 1000), (1, 0, 18), (1, 23, 50)]
+  expect view.lines.size == 24 and not view.lines.has("")
+  expect [view.lines[0], view.lines[12]] == [
+    "                                         …    18    19    20    21    22  …",
+    "500 xxxxxxxxxxxxxxxxxxxxxxxxxxxxxxxxxx…  …  12.5  12.5  12.5◄ 12.5  12.5  …",
+  ]
+
+  expect view == around_with_labels_of(75)
+}
+
+test "they stay in full if there's one panel with them" {
+  view = around_with_labels_of(68)
+  expect view.lines.size == 24 and view.lines[12] == "500 {"x".repeat(64)}  …  12.5◄ …"
+}
+
+test "a long label of the column that I look around is shortened too" {
+  choices: List<Choice> = [:all, :around(500)]
+  shape = [Axis.numbered(1), two_long(500, 999)]
+  view = glance.show_labeled_part(shape, choices, Screen { width: 80, height: 9 }, _ => "1.5")
+  expect view.lines.size == 2 and view.lines[0].contains("row 499  {"a".repeat(38)}…  row 501")
+}
+
+test "a whole view keeps its labels and its panels" {
+  name = "a".repeat(72)
+  choices: List<Choice> = [:all, :around(1)]
+  shape = [Axis.labeled([name]), Axis.numbered(3)]
+  view = glance.show_labeled_part(shape, choices, Screen { width: 80, height: 24 }, _ => "12.5")
+  expect view.is_whole and "{view}".count(name) == 3
+}
