@@ -55,3 +55,24 @@ test "a view with half of my lines or fewer has as many cells as if I had cut it
     expect cell_count(view) >= cell_count(array.view_cut_by_hand())
   }
 }
+
+// Each panel of a slice has a title, and without titles there's a blank line between panels.
+fn panel_count(view: View) -> Int {
+  first = view.lines.first_where(line => line.starts_with("["))
+    else return 1 + view.lines.count(line => line.is_empty())
+
+  // Labels of one axis start differently, and only the first axis is in a title.
+  view.lines.count(line => line.starts_with(first.cut(',').0 + ","))
+}
+
+test "around a column, a view that isn't whole has as few panels as if I had cut its labels" {
+  var rng = random.new(15)
+  for _ in 0..1500 {
+    var array = drawn(edit rng)
+    columns = array.sizes.size - 1
+    if columns == 0 or array.choices[columns - 1] is :fixed(_) { continue }
+    array.choices[columns] = :around(rng.below(array.sizes[columns]))
+    view = array.view()
+    expect view.is_whole or panel_count(view) <= panel_count(array.view_cut_by_hand())
+  }
+}
