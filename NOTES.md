@@ -56,7 +56,8 @@ When I choose a part, these rules and the ones below hold of the part as if it w
 - If the part would be whole with "all" in place of each "around", I get exactly that view, apart from the pointer. Otherwise the view starts from my indexes, with the corners of the other axes, or else their first indexes, or else their last. Labels then give way for this screen alone.
 - After a start from the first or last indexes, the far ends of those axes are added if they can be, before any neighbor of my index is.
 - On its turn, an axis that I look around gets one index before those shown, and then one after. A side stops at the axis's edge or where the next index doesn't fit, and the other goes on.
-- If I look around in the columns, and there's an axis of rows, the other axes grow as far as they can before the columns do. No index of any axis is added that would give a slice another panel. On a very narrow screen, the start may already have more than one.
+- If I look around in the columns, and there's an axis of rows, the other axes grow as far as they can before the columns do. No index of any axis is added that would give a slice another panel. The start may already have more than one, on a screen that's narrow for its cells and labels.
+- Such a view that isn't whole, and has its labels in full, is also grown again with long labels shortened, on every axis. I get that view instead if it has fewer panels, however many lines and cells the first had.
 - The wrong number of choices is refused before any of them is looked at. A range that both ends before it starts and reaches outside its axis is refused as reaching outside. An empty range may be anywhere from 0 to the axis's size.
 
 ## The pointer

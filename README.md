@@ -69,7 +69,7 @@ Lyon  32     32.25
 | `:all` | The axis, from both its ends. |
 | `:range(start, end)` | The indexes from `start` up to but not including `end`, from both their ends. |
 | `:fixed(index)` | That index, which stands in the title. The rows and columns are the last two axes that aren't fixed. |
-| `:around(index)` | The axis, outward from that index. Around a column, the rows and slices grow first, and the neighbors stay side by side. |
+| `:around(index)` | The axis, outward from that index. Around a column, the rows and slices grow first, and the neighbors stay side by side. Long labels are shortened if that gives fewer panels, unless the view is whole. |
 
 ```stet
 import local/glance { Choice, Screen }
@@ -218,7 +218,7 @@ src/promises.stet and src/parts.stet have the exact words.
 - The pointer is directly after the named cell's text, and nowhere else. It moves and hides nothing, and is left out only where it would be past the screen's edge. Without a named cell there's none.
 - An array or a part that's whole on one screen is whole on every screen that's at least as wide and as tall. An array's corners that fit on one screen are shown on a wider one.
 - Decimal points line up across slices, every number is under its own labels or indexes in the whole array, every mark is in its gap, and the counts in "98 slices omitted" and "panel 1 of 2" are right. The tests also read the output back to check these.
-- A view that uses half of the lines or fewer has as many cells as if you had shortened its long labels yourself.
+- A view that uses half of the lines or fewer has as many cells as if you had shortened its long labels yourself. Around a column, with an axis of rows, one that isn't whole has as few panels.
 - Given enough lines, a cell that fits beside a label as short as `#9` is shown, however long the labels are. A mark never takes more room than the cells that it stands for.
 - The decimal point is found in digits of other scripts, in grouped digits, and after a prefix such as `Rs.`.
 - A shortened label is never cut in a word with a digit, and never has one beside its `…`. Shortening never makes two different labels of an axis look the same, in rows, columns or titles, even with odd spaces and unseen characters.

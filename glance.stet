@@ -257,8 +257,8 @@ fn look_from_smaller_screens<E>(
   }
 }
 
-// Long labels can fit in full and still waste the screen. It's then filled again with them
-// shortened, and the better of the two is kept.
+// Long labels can fit in full, and still leave the screen half empty or part a column from its
+// neighbors. It's then filled again with them shortened, and that's kept if it helps.
 fn fill_with_best_look<E>(
   edit canvas: Canvas,
   start: [Pick],
@@ -278,12 +278,17 @@ fn fill_with_best_look<E>(
   }
 
   lines = canvas.draw(chosen, look, format) else panic("growing keeps to picks that fit")
+  panels = canvas.panel_count(chosen, look, format) else panic("growing keeps to picks that fit")
   is_half_empty = lines.size <= canvas.screen.height / 2
+  is_parted = panels > 1 and side_by_side_axis(start) is not none
+  if not (is_half_empty or is_parted) { return (chosen, look) }
 
   // A label that becomes its index, to be told from another, can get wider.
-  if not is_half_empty or canvas.draw(start, short, format) is none { return (chosen, look) }
+  if canvas.draw(start, short, format) is none { return (chosen, look) }
   other = fill_screen(edit canvas, start, short, format)
-  if cell_count(other) > cell_count(chosen) { (other, short) } else { (chosen, look) }
+  needed = canvas.panel_count(other, short, format) else panic("growing keeps to picks that fit")
+  helps = is_half_empty and cell_count(other) > cell_count(chosen) or is_parted and needed < panels
+  if helps { (other, short) } else { (chosen, look) }
 }
 
 fn cell_count(chosen: [Pick]) -> Int {
@@ -302,8 +307,7 @@ fn fill_screen<E>(
   claim if succeeds { sharing.includes(result, start) }
   claim before drawing.formatted(index, _) { is_inside(index, start) }
 
-  plane = Plane(start)
-  if plane.rows is not none and plane.columns is some(columns) and start[columns].is_around() {
+  if side_by_side_axis(start) is some(columns) {
     return fill_side_by_side(edit canvas, start, columns, look, format)
   }
 
@@ -314,6 +318,13 @@ fn fill_screen<E>(
     proof growing_stays_inside(tried, start)
     canvas.draw(tried, look, format) is not none
   })
+}
+
+// Returns the axis of columns, if it's looked around and there's an axis of rows.
+fn side_by_side_axis(start: [Pick]) -> Size? {
+  plane = Plane(start)
+  columns = try plane.columns
+  if plane.rows is not none and start[columns].is_around() { columns } else { none }
 }
 
 // Keeps a column's neighbors beside it. The other axes grow first, and no panel is opened.

@@ -26,6 +26,11 @@ fn is_better(sample: Sample, least: [List<Int>], short: Look, full: Look) -> Boo
   screen = sample.screen()
   if drawing(sample, least, short, screen) is none { return false }
   (with_short, with_full) = (grown(sample, least, short), grown(sample, least, full))
+  if is_side_by_side(sample)
+      and panel_count(sample, with_short, short) < panel_count(sample, with_full, full) {
+    return true
+  }
+
   lines = drawing(sample, with_full, full, screen) else panic("they fit")
   2 * lines.size <= screen.height
     and samples.product(with_short).size > samples.product(with_full).size
