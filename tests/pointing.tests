@@ -78,13 +78,52 @@ test "it follows my text, or stands at a blank cell's decimal point" {
   expect weather(1, 1, 30).lines == ["        min  max", "Oslo  1.5     20", "Lyon  2.125     ◄"]
 }
 
-test "it's left out where it would be past the screen's edge, and nothing else changes" {
+test "it comes before my text where it would be past the screen's edge, and nothing moves" {
   view = shown([2, 3], [:around(1), :around(2)], 10, 4)
-  expect view.is_whole and view.lines == ["   0  1  2", "0  0  1  2", "1  1  2  3"]
-  expect weather(1, 1, 16).lines == ["        min  max", "Oslo  1.5     20", "Lyon  2.125"]
+  expect view.is_whole and view.lines == ["   0  1  2", "0  0  1  2", "1  1  2 ►3"]
+  expect weather(1, 1, 16).lines == ["        min  max", "Oslo  1.5     20", "Lyon  2.125    ►"]
 
   // Only my own cell's text has to end before the edge.
   expect shown([2, 3], [:around(1), :around(1)], 10, 4).lines[2] == "1  1  2◄ 3"
+}
+
+test "so a roomy screen has one too" {
+  var lines = shown([100], [:all], 80, 24).lines
+  expect lines[1].ends_with("20  21  22")
+  lines[1] = lines[1].replace(" 22", "►22")
+  expect shown([100], [:around(22)], 80, 24).lines == lines
+}
+
+test "a blank cell at the edge has it in the last column" {
+  shape = [Axis.labeled(["Oslo", "Lyon"]), Axis.labeled(["min", "max"])]
+  screen = Screen { width: 14, height: 3 }
+  view = glance.show_labeled_part(shape, [:around(1), :around(1)], screen, index => {
+    ["1", "20", "2", ""][2 * index[0] + index[1]]
+  })
+
+  expect view.lines == ["      min  max", "Oslo    1   20", "Lyon    2    ►"]
+}
+
+// Looks around a vector's only cell, on a screen that's three wide.
+fn only_cell(label: Text, text: Text) -> Text {
+  screen = Screen { width: 3, height: 2 }
+  glance.show_labeled_part([Axis.labeled([label])], [:around(0)], screen, _ => text).lines[1]
+}
+
+test only_cell {
+  "a", "12"        => "12◄"
+  "abc", "12"      => "►12"
+  "abc", " 1"      => "► 1"
+  "abc", "1 "      => "►1"
+  "abc", ""        => "  ►"
+  "abc", "\u{661}" => " ►\u{200e}\u{661}\u{200e}"
+  "a", "12 "       => "12"
+  "a", " 12"       => " 12"
+}
+
+test "there's none if there's no room on either side" {
+  view = glance.show_part([1], [:around(0)], Screen { width: 3, height: 2 }, _ => "123")
+  expect view.lines == ["  0", "123"]
 }
 
 // Looks around the first of two rows, in the first of two columns.
