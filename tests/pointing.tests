@@ -2,6 +2,7 @@
 import glance { Axis, Choice, Screen, View }
 import unicode
 import ./parts { ranges, shown }
+import ./samples
 
 test "the cell that I look around is pointed out, and others with its text aren't" {
   view = shown([10_000, 512], [:around(5000), :around(200)], 40, 6)
@@ -172,6 +173,7 @@ const odd_texts: List<Text> = [
   "👩\u{200d}",
   "\u{301}",
   "◄",
+  "►",
 ]
 
 // This asks nothing of the model. Both views are whole or neither is, so they can be compared.
@@ -195,11 +197,12 @@ test "whatever the cells and labels are, the pointer moves nothing and hides not
     for at, line in view.lines {
       if line == plain.lines[at] { continue }
       expect has_pointer_after(texts[place % 6], line, plain.lines[at])
+        or has_pointer_before(texts[place % 6], line, plain.lines[at], width)
       pointers += 1
     }
 
-    // Four texts and their spacing take at most 38 columns, so on 39 no cell is at the edge.
-    expect pointers == 1 or pointers == 0 and width < 39
+    // The rows have labels, so there's always a space before a cell.
+    expect pointers == 1
   }
 }
 
@@ -212,4 +215,25 @@ fn has_pointer_after(text: Str, line: Str, plain: Str) -> Bool {
   }
 
   false
+}
+
+// The same, for a pointer before a text that ends in the screen's last column.
+fn has_pointer_before(text: Str, line: Str, plain: Str, width: Int) -> Bool {
+  before = line.strip_suffix("►{text}".trim_end()) else return false
+  restored = "{before} {text}"
+  restored.trim_end() == plain and unicode.display_width(restored) == width
+}
+
+test "a named cell that's shown has exactly one pointer, unless it's as wide as the screen" {
+  var drawn = samples.cut(16, samples.varied(16, 2000))
+  for edit sample in drawn {
+    for edit cut in sample.cuts {
+      if cut is not :fixed(_) { cut = :around(sample.seed) }
+    }
+
+    named = sample.named_cell() else continue
+    view = sample.view()
+    has_room = view.lines != ["…"] and unicode.display_width(sample.cell(named)) < sample.width
+    expect "{view}".count("◄") + "{view}".count("►") == if has_room { 1 } else { 0 }
+  }
 }
