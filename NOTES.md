@@ -1,7 +1,7 @@
 # Notes
 
 ## Open questions about the spec
-- What should point out a cell whose text ends in the screen's last column? A `◄` there would make the line too wide (rule 1), and making room would change the view (rule 14). For now that cell gets no pointer, as in a 2 x 3 matrix around 1 and 2, at 10 by 4.
+None.
 
 ## Rules that must always hold
 1. The output is never wider or taller than my screen.
@@ -19,6 +19,7 @@
 13. No cell but the one that I named is ever pointed out.
 14. Apart from the pointer, my view is what it would be without one.
 15. Whatever the script, a display that follows Unicode's rules keeps my labels and cells in their order.
+16. A named cell that's shown has exactly one pointer, unless there's no room on either side.
 
 When I choose a part, these rules and the ones below hold of the part as if it were the array.
 
@@ -62,6 +63,6 @@ When I choose a part, these rules and the ones below hold of the part as if it w
 
 ## The pointer
 - My choices name a cell when every axis is looked around or fixed, and at least one is looked around. That cell has a `◄` directly after its text, in place of a space, in a whole view too. The lone `…` has none.
-- Spaces at the end of my cell's text are part of it, so the pointer comes after them. In a blank cell, it stands where the decimal point would be.
-- The pointer is left out if, and only if, its place is past the screen's last column.
-- A `◄` that I put in a cell or a label myself is shown as any other character is.
+- Spaces at either end of my cell's text are part of it, so the pointer is outside them. In a blank cell, a `◄` stands where the decimal point would be, and a `►` just before that.
+- If the place of the `◄` is past the screen's last column, there's a `►` in place of the space directly before my cell's text. So only a cell that's as wide as the screen has no pointer.
+- A `◄` or a `►` that I put in a cell or a label myself is shown as any other character is.

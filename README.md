@@ -141,7 +141,7 @@ Oslo  1.5     20
 Lyon  2.125     ◄
 ```
 
-If your cell's text ends in the screen's last column, there's no room for the pointer, and it's left out.
+If your cell's text ends in the screen's last column, there's no room for the `◄`. A `►` then takes the place of the space directly before the text, as in `20  21 ►22`. Only a cell that's as wide as the screen has no pointer.
 
 ## Right-to-left text
 A label or a cell that has a character of a right-to-left script, such as a Hebrew letter or an Arabic digit, gets a left-to-right mark (U+200E) directly before and after it. The marks take no room, and keep it from changing places with its neighbors. A shortened label's `…` is inside them, and a pointer is outside. Other text gets none.
@@ -192,7 +192,7 @@ The time depends on the screen, and not on how long the axes are or where you lo
 - All of the above, with the chosen part in place of the array. On an axis that's looked around, that index takes the place of the corners.
 - No cell outside the part is asked for. For labels, that's only tested.
 - An index that's looked around is shown whenever any cell is. Only such an axis can have two omitted ranges, one on each side of the index.
-- The cell that's chosen for the pointer is the one that your choices name. None is chosen only if they name none, or if the lines wouldn't fit with it. Drawing the `◄` is only tested: that it appears at all, that it follows that cell and no other, and that nothing else changes.
+- The cell that's chosen for the pointer is the one that your choices name. None is chosen only if they name none. Drawing the `◄` or `►` is only tested: that it appears at all, that it's beside that cell and no other, and that nothing else changes.
 - Bad choices are refused before any cell is asked for, and the failure gives the wrong count or the first bad axis. The check of the choices accepts all good ones.
 
 src/promises.stet and src/parts.stet have the exact words.
@@ -215,7 +215,7 @@ src/promises.stet and src/parts.stet have the exact words.
 **Only tested,** on examples, and on generated arrays of up to five dimensions and their parts. Those have numbered axes, and short, long, wide, similar, Hebrew and blank labels, and some with unseen characters. Their cells are decimals, integers, negative numbers, `NaN`, wide characters, Arabic digits, blanks, and numbers wider than half the screen.
 - No further index would fit at either end of any axis, and labels give way in the order that NOTES.md gives. The lines are compared with those of a separate, plain drawing in tests/model.tests.
 - The axes of a part take their turns in the order that NOTES.md gives, and no panel is opened around a column. A part that's whole looks just as it does with `:all` in place of each `:around`, apart from the pointer.
-- The pointer is directly after the named cell's text, and nowhere else. It moves and hides nothing, and is left out only where it would be past the screen's edge. Without a named cell there's none.
+- The pointer is directly after the named cell's text, or directly before it at the screen's edge, and nowhere else. It moves and hides nothing, and is left out only if there's no room on either side. Without a named cell there's none.
 - An array or a part that's whole on one screen is whole on every screen that's at least as wide and as tall. An array's corners that fit on one screen are shown on a wider one.
 - Decimal points line up across slices, every number is under its own labels or indexes in the whole array, every mark is in its gap, and the counts in "98 slices omitted" and "panel 1 of 2" are right. The tests also read the output back to check these.
 - A view that uses half of the lines or fewer has as many cells as if you had shortened its long labels yourself. Around a column, with an axis of rows, one that isn't whole has as few panels.

@@ -89,7 +89,7 @@ pub fn show_labeled<E>(shape: [Axis], screen: Screen, format: fn([Int]) -> Text 
 // choices are refused before any cell is formatted.
 //
 // If every axis is looked around or fixed, and at least one is looked around, the choices name a
-// cell. It gets a `◄` after its text, unless that would be past the screen's edge.
+// cell. It gets a `◄` after its text, or a `►` before it if it ends at the screen's edge.
 pub fn show_part<E>(
   shape: [Int],
   choices: [Choice],
@@ -158,7 +158,11 @@ fn view_of<E>(
       else look_from_smaller_screens(edit canvas, starts, tries, format)
       else continue
     (chosen, best) = fill_with_best_look(edit canvas, start, look, format)
-    (lines, drawn) = draw_with_pointer(edit canvas, part, chosen, best, format)
+
+    // The pointer comes last, so it has no say in what's shown.
+    drawn = Look { ..best, pointed: parts.named_cell(part) }
+    lines =
+      canvas.draw(chosen, drawn, format) else panic("the picks fit, and a pointer takes no room")
     omitted = omissions(chosen)
     view = View { lines, omitted, is_whole: omitted.is_empty() }
     proof drawn_view_is_true(view, shape, part, chosen, drawn, screen, format)
@@ -166,32 +170,6 @@ fn view_of<E>(
   }
 
   only_a_mark(part, screen)
-}
-
-// The pointer comes last, so it has no say in what's shown. It's left out if it would be past the
-// screen's edge. Returns the lines, and the look that they have.
-fn draw_with_pointer<E>(
-  edit canvas: Canvas,
-  part: [Pick],
-  chosen: [Pick],
-  look: Look,
-  format: fn([Int]) -> Text fails E,
-) -> (List<Text>, Look) fails E {
-  spec shape = old canvas.shape
-  spec screen = old canvas.screen
-  claim if succeeds { screen.holds(result.0) }
-  claim if succeeds and (old canvas).agrees_with(format) and has_cells(chosen) {
-    drawing.is_drawing(result.0, shape, chosen, result.1, screen.width, format)
-      and has_right_pointer(result.1, shape, part, chosen, screen, format)
-  }
-
-  claim before drawing.formatted(index, _) { picks.is_picked(index, chosen) }
-
-  pointing = Look { ..look, pointed: parts.named_cell(part) }
-  if canvas.draw(chosen, pointing, format) is some(lines) { return (lines, pointing) }
-  plain = Look { ..look, pointed: none }
-  lines = canvas.draw(chosen, plain, format) else panic("growing keeps to picks that fit")
-  (lines, plain)
 }
 
 // The view for when not even one cell fits.

@@ -23,10 +23,12 @@ pub fn Cell.mark(text: Str) -> Cell {
   Cell { text, left: 0, right: 0, is_mark: true }
 }
 
-pub const pointer = "◄"
+// This pointer asks for no room, so the cell is then one wider than its column when it's aligned.
+pub fn Cell.with_pointer_after(self) -> Cell { Cell { ..self, text: @text + "◄" } }
 
-// The pointer asks for no room, so the cell is then one wider than its column when it's aligned.
-pub fn Cell.with_pointer(self) -> Cell { Cell { ..self, text: @text + pointer } }
+pub fn Cell.with_pointer_before(self) -> Cell {
+  Cell { ..self, text: "►" + @text, left: @left + 1 }
+}
 
 // Replaces each character that could start a new line or move the cursor, since the width of text
 // that has one can't be known.
@@ -93,6 +95,9 @@ fn is_letter_at(chars: [Char], at: Int) -> Bool {
 pub data Column { left: Size = 0, right: Size = 0 }
 
 pub fn Column.width(self) -> Int { @left + @right }
+
+// Returns how far into the column the cell's text ends.
+pub fn Column.end_of(self, cell: Cell) -> Int { @left + cell.right }
 
 pub fn Column.has_room_for(self, cell: Cell) -> Bool { cell.left <= @left and cell.right <= @right }
 

@@ -136,7 +136,7 @@ spec fn View.is_only_a_mark(self, part: [Pick], screen: Screen) -> Bool {
 }
 
 // The lines are the drawing of just the cells that are said to be shown, if there are any. It
-// points out no cell but the one that's named.
+// points out the cell that's named, and no other.
 spec fn View.draws_only_shown_cells<E>(
   self,
   shape: [Axis],
@@ -149,27 +149,15 @@ spec fn View.draws_only_shown_cells<E>(
     (every index: List<Int> { picks.is_picked(index, chosen) == @shows(index, part) })
       and any look: Look {
         drawing.is_drawing(@lines, shape, chosen, look, screen.width, format)
-          and has_right_pointer(look, shape, part, chosen, screen, format)
+          and has_right_pointer(look, part)
       }
   }
 }
 
-// The look points out the cell that's named, unless the drawing then doesn't fit, and no other.
-spec fn has_right_pointer<E>(
-  look: Look,
-  shape: [Axis],
-  part: [Pick],
-  chosen: [Pick],
-  screen: Screen,
-  format: fn([Int]) -> Text fails E,
-) -> Bool {
+// The look points out the cell that's named, if there is one, and no other.
+spec fn has_right_pointer(look: Look, part: [Pick]) -> Bool {
   opaque
-  if look.pointed is some(pointed) { return parts.is_named(pointed, part) }
-  every index: List<Int> {
-    if parts.is_named(index, part) {
-      not drawing.fits(shape, chosen, Look { ..look, pointed: index }, screen, format)
-    }
-  }
+  every index: List<Int> { parts.is_named(index, part) == (look.pointed == index) }
 }
 
 // An index that's looked around is shown whenever any cell is.

@@ -18,6 +18,7 @@ pub data Labels { rows: List<Text>?, columns: List<Text>? }
 
 // The columns that the tables share, and the panels that those are split into.
 pub type Layout {
+  width: Int,
   labels: Labels,
   margin: Size,
   columns: List<Column>,
@@ -38,7 +39,7 @@ pub fn Layout.new(tables: [Table], take labels: Labels, column_count: Size, widt
 
   // Without a line of labels, one panel couldn't be told from the next.
   if panels.size > 1 and labels.columns is none { return none }
-  Layout { labels, margin, columns, panels }
+  Layout { width, labels, margin, columns, panels }
 }
 
 pub fn widest_column(tables: [Table], labels: Labels, column_count: Size) -> Int {
@@ -120,13 +121,12 @@ pub spec fn has_row(line: Text, row: [Cell], panel: Run) -> Bool {
 fn Layout.row_line(self, label: Str, panel: Run, row: [Cell], pointed: Size?) -> Text {
   claim has_row(result, row, panel)
 
-  padded = in_panel(panel, at => if pointed == at {
-    @columns[at].aligned(row[at].with_pointer())
-  } else {
-    @columns[at].aligned(row[at])
-  })
+  var padded = in_panel(panel, at => @columns[at].aligned(row[at])), tight: Int? = none
+  if pointed is some(column) and panel.start <= column < panel.end {
+    (padded[column - panel.start], tight) = @with_pointer(row[column], column, panel)
+  }
 
-  line = @line(label, padded, pointed.map(column => column - panel.start))
+  line = @line(label, padded, tight)
   prove every at in panel.start..panel.end { at < row.size and has_whole(line, row[at].text) } by {
     finding.part_is_whole(line, padded[at - panel.start], row[at].text)
   }
@@ -134,20 +134,35 @@ fn Layout.row_line(self, label: Str, panel: Run, row: [Cell], pointed: Size?) ->
   line
 }
 
+// Pads a cell, and puts the pointer in place of the space after its text, or at the screen's edge,
+// of the one before it. If that space is taken from between two texts, this also returns the
+// place in the panel of the second.
+fn Layout.with_pointer(self, cell: Cell, at: Size, panel: Run) -> (Text, Int?) {
+  claim result.0.contains(cell.text)
+
+  (column, place) = (@columns[at], at - panel.start)
+  start = @margin + @columns[panel.start..at].sum(earlier => earlier.width() + spacing)
+  if start + column.end_of(cell) < @width {
+    return (column.aligned(cell.with_pointer_after()), place + 1)
+  }
+
+  pointing = cell.with_pointer_before()
+  if column.has_room_for(pointing) { return (column.aligned(pointing), none) }
+  if start > 0 { (pointing.text, place) } else { (column.aligned(cell), none) }
+}
+
 fn in_panel(panel: Run, text_in_column: fn(Size) -> Text) -> List<Text> {
   List.filled_by(panel.end - panel.start, offset => text_in_column(panel.start + offset))
 }
 
-// The text at `pointed` is one wider than its column, and takes that from the spacing after it.
-fn Layout.line(self, label: Str, padded: [Text], pointed: Int? = none) -> Text {
+// The spacing before the text at `tight` has given one space to the pointer.
+fn Layout.line(self, label: Str, padded: [Text], tight: Int? = none) -> Text {
   claim every text in padded { has_whole(result, text) }
 
   var line = unicode.pad_start(label, @margin - spacing)
   for at, text in padded {
-    if at > 0 {
-      line.add(" ".repeat(if pointed == at - 1 { spacing - 1 } else { spacing }))
-    } else if @labels.rows is not none {
-      line.add(" ".repeat(spacing))
+    if at > 0 or @labels.rows is not none {
+      line.add(" ".repeat(if tight == at { spacing - 1 } else { spacing }))
     }
 
     line.add(text)

@@ -82,7 +82,7 @@ fn expect_looks_around(sample: Sample) {
     lines: List<Text> = view.lines.map(line => if sample.named_cell() is none {
       line
     } else {
-      line.replace("◄", " ").trim_end()
+      line.replace("◄", " ").replace("►", " ").trim_end()
     })
 
     expect View { ..view, lines } == all.view()

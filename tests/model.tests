@@ -317,12 +317,17 @@ pub fn drawing(sample: Sample, shown: [List<Int>], look: Look, screen: Screen) -
   if lines.size <= screen.height { lines } else { none }
 }
 
-// The pointer takes the place of the space after it, and is left out if it's past the edge.
+// The named cell comes with both pointers. The first that has room is kept, in place of a space:
+// the one after it, or else the one before.
 fn finished(line: Str, width: Int) -> Text {
-  (before, after) = line.cut_text("◄")
-  rest = after else return line.trim_end()
-  if display_width(before) == width { return before.trim_end() }
-  "{before}◄{rest.trim_prefix(" ")}".trim_end()
+  (before, after) = line.cut_text("►")
+  (text, end) = (after else return line.trim_end()).cut_text("◄")
+  rest = end else panic("it has both")
+  if display_width(before + text) < width {
+    return "{before}{text}◄{rest.trim_prefix(" ")}".trim_end()
+  }
+
+  if before.strip_suffix(" ") is some(start) { "{start}►{text}" } else { before + text }
 }
 
 fn in_panels(strips: [List<Text>], margin: [Text], screen: Screen) -> List<List<Int>>? {
@@ -342,7 +347,7 @@ pub fn places(sample: Sample, shown: [List<Int>], axis: Int) -> List<Int?> {
 }
 
 // Each strip is one column of the output: its label, and then its cells in every slice. The cell
-// that's named has the pointer after its text, and so is one wider.
+// that's named has a pointer on each side of its text, and so is two wider.
 pub fn column_strips(sample: Sample, shown: [List<Int>], look: Look) -> List<List<Text>> {
   slices = sample.slices(shown)
   rows = places(sample, shown, sample.rows_axis())
@@ -393,7 +398,9 @@ fn strip(
 
     if is_named.find(true) is some(at) {
       edit text = padded[1 + at]
-      text.insert(text.size - (right - display_width(parts[at].1)), "◄")
+      end = text.size - (right - display_width(parts[at].1))
+      text.insert(end, "◄")
+      text.insert(end - parts[at].0.size - parts[at].1.size, "►")
     }
   }
 

@@ -20,6 +20,9 @@ fn fields_of(line: Str) -> List<Field> {
   fields
 }
 
+// The screen column of a `◄` or a `►`.
+type Pointer = after(Int) | before(Int)
+
 // Takes the lines in order. It remembers where each column's decimal points were first seen.
 type Reader {
   sample: Sample,
@@ -29,7 +32,7 @@ type Reader {
   lines: List<Text>,
   at: Size = 0,
   points: Map<Int, Int> = Map(),  // By a column's distance from the end, since two may be gaps.
-  pointer: Int? = none,           // The pointer's screen column on this line, until it's explained.
+  pointer: Pointer? = none,       // The one on this line, until it's explained.
 }
 
 // Returns the line with a space in place of the pointer.
@@ -37,10 +40,22 @@ fn Reader.next(edit self) -> Text {
   expect @pointer is none
   @at += 1
   line = @lines[@at - 1]
-  (before, after) = line.cut_text("◄")
+  is_after = line.contains("◄")
+  (before, after) = line.cut_text(if is_after { "◄" } else { "►" })
   rest = after else return line
-  @pointer = unicode.display_width(before)
+  column = unicode.display_width(before)
+  @pointer = if is_after { :after(column) } else { :before(column) }
   "{before} {rest}".trim_end()
+}
+
+// Returns where the named cell ends. That's at a `◄`, or else at the screen's edge, and it then
+// starts at a `►`, or else at the other edge.
+fn Reader.expect_pointer(edit self, text: Str) -> Int {
+  pointer = @pointer.take()
+  if pointer is some(:after(column)) { return column }
+  start = if pointer is some(:before(column)) { column + 1 } else { 0 }
+  expect start + unicode.display_width(text) == @sample.width
+  @sample.width
 }
 
 fn Reader.label_or(self, mark: Text, axis: Int, index: Int?) -> Text {
@@ -113,9 +128,8 @@ fn Reader.expect_panel(edit self, slice: [Int], rows: [Int?], remaining: [Int?])
         (none, none) => ("⋱", "")
       }
 
-      // The named cell ends at the pointer, or else at the screen's edge.
       is_named = row is some(y) and column is some(x) and named == @sample.index_of(slice, y, x)
-      named_end = if is_named { some(@pointer.take() else @sample.width) } else { none }
+      named_end = if is_named { some(@expect_pointer(whole + fraction)) } else { none }
       if (whole + fraction).is_empty() {
         if named_end is some(end) {
           expect @points.get_or_insert(remaining.size - at, end) == end
@@ -184,7 +198,7 @@ fn expect_faithful(sample: Sample) {
   })
 
   flush_left = samples.up_to(columns.size)
-    .filter(at => strips[at][1..].any(cell => cell.starts_with(".")))
+    .filter(at => strips[at][1..].any(cell => cell.trim_prefix("►").starts_with(".")))
     .map(at => columns[at])
 
   var reader = Reader { sample, look, labels, flush_left, lines: view.lines }, omitted = 0

@@ -50,7 +50,7 @@ proof fn drawn_view_is_true<E>(
   format: fn([Int]) -> Text fails E,
 ) {
   require drawing.is_drawing(view.lines, shape, chosen, look, screen.width, format)
-  require has_right_pointer(look, shape, part, chosen, screen, format)
+  require has_right_pointer(look, part)
   require are_of_part(chosen, part)
   require are_gaps_of(view.omitted, chosen), view.is_whole == view.omitted.is_empty()
   claim view.is_true_of(shape, part, screen, format)
