@@ -91,7 +91,6 @@ fn by_appearance(all: [Label]) -> Map<Text, List<Size>> {
 // Every kind of space looks like a plain one, and padding hides those around a label. An accent
 // looks the same however it's encoded, even with an unseen character between it and its letter.
 fn appearance(label: Str) -> Text {
-  if label.is_ascii() { return label.trim() }
   var seen = ""
   for char in label.chars {
     if char.is_space() or char == blank_braille {
@@ -107,7 +106,7 @@ fn appearance(label: Str) -> Text {
 const blank_braille = '\u{2800}'
 
 fn is_unseen(char: Char) -> Bool {
-  unicode.is_default_ignorable(char) or unicode.category(char) is :format
+  char > '\u{7f}' and (unicode.is_default_ignorable(char) or unicode.category(char) is :format)
 }
 
 // Lists the positions in each group that has different texts, unless they're all there in full.

@@ -11,7 +11,12 @@ pub fn marked(take text: Text) -> Text {
 }
 
 pub fn has_right_to_left(text: Str) -> Bool {
-  not text.is_ascii() and text.char_list().any(is_right_to_left)
+  if text.is_ascii() { return false }
+  for char in text.chars {
+    if is_right_to_left(char) { return true }
+  }
+
+  false
 }
 
 // These are the blocks that Unicode keeps for right-to-left scripts. `unicode.script` would miss
