@@ -255,22 +255,39 @@ fn fill_with_best_look<E>(
     return (chosen, look)
   }
 
-  lines = canvas.draw(chosen, look, format) else panic("growing keeps to picks that fit")
-  panels = canvas.panel_count(chosen, look, format) else panic("growing keeps to picks that fit")
-  is_half_empty = lines.size <= canvas.screen.height / 2
-  is_parted = panels > 1 and side_by_side_axis(start) is not none
+  proof growing_stays_inside(chosen, start)
+  full = measure(edit canvas, chosen, look, format)
+  is_half_empty = full.lines <= canvas.screen.height / 2
+  is_parted = full.panels > 1 and side_by_side_axis(start) is not none
   if not (is_half_empty or is_parted) { return (chosen, look) }
 
   // A label that becomes its index, to be told from another, can get wider.
   if canvas.draw(start, short, format) is none { return (chosen, look) }
   other = fill_screen(edit canvas, start, short, format)
-  needed = canvas.panel_count(other, short, format) else panic("growing keeps to picks that fit")
-  helps = is_half_empty and cell_count(other) > cell_count(chosen) or is_parted and needed < panels
-  if helps { (other, short) } else { (chosen, look) }
+  proof growing_stays_inside(other, start)
+  shortened = measure(edit canvas, other, short, format)
+  if is_half_empty and shortened.cells > full.cells { return (other, short) }
+  if is_parted and shortened.panels < full.panels { return (other, short) }
+  (chosen, look)
 }
 
-fn cell_count(chosen: [Pick]) -> Int {
-  slices.count_picked(chosen) else panic("the cells fit on the screen")
+data Measures { cells: Int, lines: Size, panels: Size }
+
+// The picks have to fit.
+fn measure<E>(
+  edit canvas: Canvas,
+  chosen: [Pick],
+  look: Look,
+  format: fn([Int]) -> Text fails E,
+) -> Measures fails E {
+  claim canvas.screen == old canvas.screen and identical(canvas.shape, old canvas.shape)
+  claim if succeeds and (old canvas).agrees_with(format) { canvas.agrees_with(format) }
+  claim before drawing.formatted(index, _) { picks.is_picked(index, chosen) }
+
+  lines = canvas.draw(chosen, look, format) else panic("the picks fit")
+  panels = canvas.panel_count(chosen, look, format) else panic("the picks fit")
+  cells = slices.count_picked(chosen) else panic("the picks fit")
+  Measures { cells, lines: lines.size, panels }
 }
 
 // Adds as many indexes as there's room for.
