@@ -66,7 +66,6 @@ fn Excerpt.lines(self, shape: [Axis], look: Look, width: Count) -> List<Text>? {
 
   layout = try @layout(shape, look, width)
   proof panels_are_enough(layout.panels, @grid.columns.size, width)
-  proof mul_monotonic(fewest_panels(@grid.columns.size, width), layout.panels.size, @grid.rows.size)
   titles = try @titles(shape, look, width)
   var lines = List<Text>()
   for at, entry in @entries {

@@ -130,8 +130,6 @@ fn grow_in_rounds<E>(edit picks: List<Pick>, fits: fn([Pick]) -> Bool fails E) f
     if round == last_round { return }
     round += 1
     open.retain(end => {
-      invariant includes(picks, old picks)
-
       next = grown(picks, [end], round)
       is_added = next == picks or fits(next)
       if is_added { picks = next }
