@@ -177,7 +177,7 @@ Lining up decimal points has two limits:
 - A comma is never a decimal point, so `1,5` and `12,25` line up at their ends, and `1.200,5` at its dot.
 - In a cell with two numbers, the first point that's written counts. So `12 ± 0.3` lines up the point of its error with that of the value in `12.5 ± 0.3`.
 
-The time depends on the screen, and not on how long the axes are or where you look. A million by a million takes under 1 ms at 80 by 24, 13 ms at 300 by 100, and a second at 2,000 by 1,000. It does grow with the square of the number of dimensions, from 10 ms for a hundred to two seconds for a thousand, and takes two to four times that if they're all looked around. An array that would fit but for its labels is also tried on narrower screens, at a cost that grows with the width and the labels' length. With labels of 70 to 170 characters, that takes up to 5 ms at 80 by 24, and 30 ms at 300 by 100.
+The time depends on the screen, and not on how long the axes are or where you look. A million by a million takes under 1 ms at 80 by 24, 13 ms at 300 by 100, and a second at 2,000 by 1,000. It does grow with the square of the number of dimensions, from 10 ms for a hundred to two seconds for a thousand, and takes two to four times that if they're all looked around. Where long labels leave a view half empty or in several panels, the screen is filled a second time. An array that would fit but for its labels is also tried on narrower screens, at a cost that grows with the width and the labels' length. With labels of 70 to 170 characters, that takes up to 5 ms at 80 by 24, and 30 ms at 300 by 100.
 
 ## What's proved and what's tested
 **Proved of `show` and `show_labeled`,** for every shape and screen:
