@@ -169,6 +169,56 @@ test "a start that needs two panels keeps them, and gets no third" {
     """
 }
 
+test "a panel that a row closes, by shortening labels, isn't opened again by a column" {
+  shape = [Axis.labeled(["b", "temperature min", "temperature max"]), Axis.numbered(30)]
+  screen = Screen { width: 13, height: 12 }
+  view = glance.show_labeled_part(shape, [:all, :around(8)], screen, _ => "1")
+  expect ranges(view) == [(1, 0, 8), (1, 9, 30)]
+  expect "{view}" == """
+          …  8  …
+       b  …  1  …
+    …min  …  1  …
+    …max  …  1  …
+    """
+}
+
 test "with only the rows looked around, the columns still wrap" {
   expect shown([1, 512], [:around(0), :all], 24, 9).lines.has("")
+}
+
+fn day_of_2027(index: Int) -> Text {
+  var day = index
+  for month, length in [31, 28, 31, 30, 31, 30, 31, 31, 30, 31, 30, 31] {
+    if day < length {
+      return "2027-{(month + 1).zero_pad(2)}-{(day + 1).zero_pad(2)}"
+    }
+
+    day -= length
+  }
+
+  panic("the year has ended")
+}
+
+fn around_mid_january(width: Int) -> View {
+  shape = List.filled(2, Axis.labeled_by(365, day_of_2027))
+  screen = Screen { width, height: 4 }
+  glance.show_labeled_part(shape, [:around(15), :around(15)], screen, _ => "1.5")
+}
+
+test "a view that isn't whole can lose my cell on a wider screen, until its labels fit" {
+  expect "{around_mid_january(21)}" == """
+         …  #14  #15  …
+      ⋮  ⋱  ⋮    ⋮    ⋱
+    #15  …  1.5  1.5◄ …
+      ⋮  ⋱  ⋮    ⋮    ⋱
+    """
+
+  lost = around_mid_january(each(22..=27))
+  expect lost.lines == ["…"] and ranges(lost) == [(0, 0, 365), (1, 0, 365)]
+  expect "{around_mid_january(28)}" == """
+                …  2027-01-16  …
+             ⋮  ⋱         ⋮    ⋱
+    2027-01-16  …         1.5◄ …
+             ⋮  ⋱         ⋮    ⋱
+    """
 }

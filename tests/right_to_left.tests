@@ -52,3 +52,8 @@ test "a label that's shortened to other text has none" {
 test "a mark that I give is still replaced, and gets no marks of its own" {
   expect headings(["\u{200f}a", "\u{61c}b", "\u{200e}c"]) == "\u{fffd}a  \u{fffd}b  \u{fffd}c"
 }
+
+test "a mark of direction that I put in a cell is replaced" {
+  view = glance.show([1], Screen { width: 20, height: 5 }, _ => "\u{200e}-1.5")
+  expect view.lines == ["    0", "\u{fffd}-1.5"]
+}

@@ -100,6 +100,12 @@ test "an empty array says so, and has nothing to format or omit" {
   expect glance.show([3, 0], Screen { width: 9, height: 1 }, product).lines == ["[]"]
 }
 
+test "an empty array is whole however little of that there's room to say" {
+  (width, lines): (Int, List<Text>) = each((2, ["[]"]), (1, ["∅"]), (0, []))
+  view = glance.show([3, 0], Screen { width, height: 1 }, product)
+  expect view.lines == lines and view.is_whole and view.omitted.is_empty()
+}
+
 data Unreadable { index: List<Int> }
 
 test "the caller's failure is passed on" {
@@ -204,6 +210,36 @@ test "cells that are emoji with a digit in them fit as any others do" {
   keycap = "1\u{fe0f}\u{20e3}"
   view = glance.show([3], Screen { width: 7, height: 9 }, _ => keycap)
   expect view.lines == [" 0   1", "{keycap}  {keycap}", "", " 2", keycap]
+}
+
+fn in_a_column(texts: [Str]) -> Text {
+  "{glance.show([texts.size, 1], Screen { width: 20, height: 5 }, index => texts[index[0]])}"
+}
+
+test "hexadecimal cells are ragged, since they line up after their first digits" {
+  expect in_a_column(["0a", "ff", "3c"]) == """
+         0
+    0   0a
+    1  ff
+    2   3c
+    """
+}
+
+test "a comma is never a decimal point" {
+  expect in_a_column(["1,5", "12,25", "1.200,5"]) == """
+                 0
+    0    1,5
+    1  12,25
+    2      1.200,5
+    """
+}
+
+test "in a cell with two numbers, the first point that's written counts" {
+  expect in_a_column(["12 ± 0.3", "12.5 ± 0.3"]) == """
+                    0
+    0  12 ± 0.3
+    1      12.5 ± 0.3
+    """
 }
 
 test "a mark for rows takes no room from the columns" {

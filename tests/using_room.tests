@@ -77,6 +77,15 @@ test "labels stay in full if the view is whole, or if shortening would show no m
   expect ranges(view) == [(0, 1, 2)] and "{view}".contains(name)
 }
 
+test "labels stay in full if the corners wouldn't fit with them shortened" {
+  var labels = List<Text>.filled(10_000, "north wall")
+  labels[0] = "2027"
+  labels[9999] = "#0"
+  view = glance.show_labeled([Axis.labeled(labels)], Screen { width: 4, height: 24 }, _ => "1")
+  expect ranges(view) == [(0, 1, 9999)]
+  expect view.lines == ["2027", "   1", "", "…", "…", "", "#0", " 1"]
+}
+
 // Looks around a cell of 1,000 rows, whose labels have this length.
 fn around_with_labels_of(length: Int) -> View {
   rows = Axis.labeled(List.filled_by(1000, index => "{index.zero_pad(3)} {"x".repeat(length - 4)}"))
@@ -107,6 +116,14 @@ test "a long label of the column that I look around is shortened too" {
   shape = [Axis.numbered(1), two_long(500, 999)]
   view = glance.show_labeled_part(shape, choices, Screen { width: 80, height: 9 }, _ => "1.5")
   expect view.lines.size == 2 and view.lines[0].contains("row 499  {"a".repeat(38)}…  row 501")
+}
+
+test "around a column, the view with fewer panels wins even if it has fewer cells" {
+  shape = [Axis.labeled(["north wall"]), Axis.numbered(9)]
+  screen = Screen { width: 17, height: 7 }
+  view = glance.show_labeled_part(shape, [:all, :around(4)], screen, _ => "1")
+  expect ranges(view) == [(1, 0, 4), (1, 5, 9)]
+  expect view.lines == ["        …  4  …", "north…  …  1  …"]
 }
 
 test "a whole view keeps its labels and its panels" {
