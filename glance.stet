@@ -9,12 +9,12 @@ pub module
 
 import unicode
 import ./src/axes
-import ./src/drawing { Canvas, Look, Style }
-import ./src/parts
-import ./src/picks { Pick, has_cells }
-import ./src/planes { Plane }
+import ./src/drawing { Canvas, Look, can_show }
+import ./src/parts { all_of, are_of_part, corners, is_inside, whole }
+import ./src/picks { Pick }
+import ./src/planes
+import ./src/search
 import ./src/sharing
-import ./src/slices
 
 part src/promises, src/proofs/glance
 
@@ -146,30 +146,16 @@ fn view_of<E>(
   }
 
   var canvas = Canvas(shape, screen)
-  starts = sharing.starts(part)
-  prove starts[0] == whole(part) and starts[1] == corners(part)
-  for tries, start in starts {
-    invariant canvas.agrees_with(format)
-      and canvas.screen == screen
-      and identical(canvas.shape, shape)
-    invariant every failed in starts[..tries] { not can_show(failed, shape, screen, format) }
+  plan = search.best_plan(edit canvas, part, format) else return only_a_mark(part, screen)
 
-    look = first_look(edit canvas, start, format)
-      else look_from_smaller_screens(edit canvas, starts, tries, format)
-      else continue
-    (chosen, best) = fill_with_best_look(edit canvas, start, look, format)
-
-    // The pointer comes last, so it has no say in what's shown.
-    drawn = Look { ..best, pointed: parts.named_cell(part) }
-    lines =
-      canvas.draw(chosen, drawn, format) else panic("the picks fit, and a pointer takes no room")
-    omitted = omissions(chosen)
-    view = View { lines, omitted, is_whole: omitted.is_empty() }
-    proof drawn_view_is_true(view, shape, part, chosen, drawn, screen, format)
-    return view
-  }
-
-  only_a_mark(part, screen)
+  // The pointer comes last, so it has no say in what's shown.
+  drawn = Look { ..plan.look, pointed: parts.named_cell(part) }
+  lines =
+    canvas.draw(plan.picks, drawn, format) else panic("the picks fit, and a pointer takes no room")
+  omitted = omissions(plan.picks)
+  view = View { lines, omitted, is_whole: omitted.is_empty() }
+  proof drawn_view_is_true(view, shape, part, plan.picks, drawn, screen, format)
+  view
 }
 
 // The view for when not even one cell fits.
@@ -183,181 +169,6 @@ fn only_a_mark(part: [Pick], screen: Screen) -> View {
   lines = first_that_fits([drawing.columns_mark], screen)
   nothing = part.map(pick => Pick { start: pick.start, size: pick.size })
   View { lines, omitted: omissions(nothing), is_whole: false }
-}
-
-// Labels give way before cells do.
-fn first_look<E>(edit canvas: Canvas, chosen: [Pick], format: fn([Int]) -> Text fails E) -> Look?
-    fails E {
-  claim canvas.screen == old canvas.screen and identical(canvas.shape, old canvas.shape)
-  claim if succeeds and (old canvas).agrees_with(format) { canvas.agrees_with(format) }
-  claim if succeeds and (old canvas).agrees_with(format) and has_cells(chosen) and result is none {
-    not can_show(chosen, canvas.shape, canvas.screen, format)
-  }
-
-  claim before drawing.formatted(index, _) { is_inside(index, chosen) }
-
-  width = canvas.screen.width
-  for tries, style in Style.all {
-    invariant canvas.screen == old canvas.screen and identical(canvas.shape, old canvas.shape)
-    invariant if (old canvas).agrees_with(format) { canvas.agrees_with(format) }
-    invariant if (old canvas).agrees_with(format) and has_cells(chosen) {
-      every failed in Style.all[..tries] {
-        not drawing.fits(canvas.shape, chosen, Look { style: failed, width }, canvas.screen, format)
-      }
-    }
-
-    look = Look { style, width }
-    if canvas.draw(chosen, look, format) is not none { return look }
-  }
-
-  none
-}
-
-// For the whole array and for its corners, labels give way as far as on a smaller screen. They
-// don't for the start of a look around.
-fn look_from_smaller_screens<E>(
-  edit canvas: Canvas,
-  starts: [List<Pick>],
-  at: Size,
-  format: fn([Int]) -> Text fails E,
-) -> Look? fails E {
-  claim canvas.screen == old canvas.screen and identical(canvas.shape, old canvas.shape)
-  claim if succeeds and (old canvas).agrees_with(format) { canvas.agrees_with(format) }
-  claim before drawing.formatted(index, _) {
-    is_inside(index, starts[0]) or is_inside(index, starts[1])
-  }
-
-  (all, ends) = (starts[0], starts[1])
-  match at {
-    0 => canvas.narrower_look(all, format) else canvas.grown_look(all, sharing.corners(all), format)
-    1 if not ends.any(pick => pick.is_around()) => canvas.narrower_look(ends, format)
-    else => none
-  }
-}
-
-// Long labels can fit in full, and still leave the screen half empty or part a column from its
-// neighbors. It's then filled again with them shortened, and that's kept if it helps.
-fn fill_with_best_look<E>(
-  edit canvas: Canvas,
-  start: [Pick],
-  look: Look,
-  format: fn([Int]) -> Text fails E,
-) -> (List<Pick>, Look) fails E {
-  claim canvas.screen == old canvas.screen and identical(canvas.shape, old canvas.shape)
-  claim if succeeds and (old canvas).agrees_with(format) { canvas.agrees_with(format) }
-  claim if succeeds { sharing.includes(result.0, start) }
-  claim before drawing.formatted(index, _) { is_inside(index, start) }
-
-  chosen = fill_screen(edit canvas, start, look, format)
-  short = Look { ..look, style: :short_labels }
-  is_whole = chosen.all(pick => pick.is_whole())
-  if is_whole or look.style != :full or not canvas.may_shorten(chosen, short) {
-    return (chosen, look)
-  }
-
-  proof growing_stays_inside(chosen, start)
-  full = measure(edit canvas, chosen, look, format)
-  is_half_empty = full.lines <= canvas.screen.height / 2
-  is_parted = full.panels > 1 and side_by_side_axis(start) is not none
-  if not (is_half_empty or is_parted) { return (chosen, look) }
-
-  // A label that becomes its index, to be told from another, can get wider.
-  if canvas.draw(start, short, format) is none { return (chosen, look) }
-  other = fill_screen(edit canvas, start, short, format)
-  proof growing_stays_inside(other, start)
-  shortened = measure(edit canvas, other, short, format)
-  if is_half_empty and shortened.cells > full.cells { return (other, short) }
-  if is_parted and shortened.panels < full.panels { return (other, short) }
-  (chosen, look)
-}
-
-data Measures { cells: Int, lines: Size, panels: Size }
-
-// The picks have to fit.
-fn measure<E>(
-  edit canvas: Canvas,
-  chosen: [Pick],
-  look: Look,
-  format: fn([Int]) -> Text fails E,
-) -> Measures fails E {
-  claim canvas.screen == old canvas.screen and identical(canvas.shape, old canvas.shape)
-  claim if succeeds and (old canvas).agrees_with(format) { canvas.agrees_with(format) }
-  claim before drawing.formatted(index, _) { picks.is_picked(index, chosen) }
-
-  lines = canvas.draw(chosen, look, format) else panic("the picks fit")
-  panels = canvas.panel_count(chosen, look, format) else panic("the picks fit")
-  cells = slices.count_picked(chosen) else panic("the picks fit")
-  Measures { cells, lines: lines.size, panels }
-}
-
-// Adds as many indexes as there's room for.
-fn fill_screen<E>(
-  edit canvas: Canvas,
-  start: [Pick],
-  look: Look,
-  format: fn([Int]) -> Text fails E,
-) -> List<Pick> fails E {
-  claim canvas.screen == old canvas.screen and identical(canvas.shape, old canvas.shape)
-  claim if succeeds and (old canvas).agrees_with(format) { canvas.agrees_with(format) }
-  claim if succeeds { sharing.includes(result, start) }
-  claim before drawing.formatted(index, _) { is_inside(index, start) }
-
-  if side_by_side_axis(start) is some(columns) {
-    return fill_side_by_side(edit canvas, start, columns, look, format)
-  }
-
-  sharing.grow(start, tried => {
-    invariant canvas.screen == old canvas.screen and identical(canvas.shape, old canvas.shape)
-    invariant if (old canvas).agrees_with(format) { canvas.agrees_with(format) }
-
-    proof growing_stays_inside(tried, start)
-    canvas.draw(tried, look, format) is not none
-  })
-}
-
-// Returns the axis of columns, if it's looked around and there's an axis of rows.
-fn side_by_side_axis(start: [Pick]) -> Size? {
-  plane = Plane(start)
-  columns = try plane.columns
-  if plane.rows is not none and start[columns].is_around() { columns } else { none }
-}
-
-// Keeps a column's neighbors beside it. The other axes grow first, and no panel is opened.
-fn fill_side_by_side<E>(
-  edit canvas: Canvas,
-  start: [Pick],
-  columns: Size,
-  look: Look,
-  format: fn([Int]) -> Text fails E,
-) -> List<Pick> fails E {
-  claim canvas.screen == old canvas.screen and identical(canvas.shape, old canvas.shape)
-  claim if succeeds and (old canvas).agrees_with(format) { canvas.agrees_with(format) }
-  claim if succeeds { sharing.includes(result, start) }
-  claim before drawing.formatted(index, _) { is_inside(index, start) }
-
-  var chosen = copy start
-  var panels = canvas.panel_count(start, look, format) else panic("the start fits")
-  for holds_columns in [true, false] {
-    invariant canvas.screen == old canvas.screen and identical(canvas.shape, old canvas.shape)
-    invariant if (old canvas).agrees_with(format) { canvas.agrees_with(format) }
-    invariant sharing.includes(chosen, start)
-
-    chosen = sharing.grow(chosen, tried => {
-      invariant canvas.screen == old canvas.screen and identical(canvas.shape, old canvas.shape)
-      invariant if (old canvas).agrees_with(format) { canvas.agrees_with(format) }
-
-      if holds_columns and tried[columns] != start[columns] { return false }
-      proof growing_stays_inside(tried, start)
-      needed = canvas.panel_count(tried, look, format) else return false
-      if needed > panels { return false }
-
-      // An index can close a panel by shortening labels, and a later one mustn't open it again.
-      panels = needed
-      true
-    })
-  }
-
-  chosen
 }
 
 // Returns the first of the choices that fits, as a single line, or else no lines.

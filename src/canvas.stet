@@ -81,7 +81,7 @@ pub fn Canvas.may_shorten(self, picks: [Pick], look: Look) -> Bool {
 
 // Returns false if there are too many cells for the screen, however narrow they are. This is what
 // keeps a huge array from being formatted.
-fn might_fit(picks: [Pick], screen: Screen) -> Bool {
+pub fn might_fit(picks: [Pick], screen: Screen) -> Bool {
   claim if has_cells(picks) {
     result == (screen.width > 0 and fewest_lines(picks, screen.width) <= screen.height)
   }

@@ -10,7 +10,7 @@ import ./slices { Entry }
 import ./tables { Labels, Layout, Spot, Table }
 import ./wrapping { Run }
 
-part canvas, drawn, narrower, proofs/drawing
+part canvas, drawn, trials, proofs/drawing
 
 // The room for the output, in a terminal's columns and lines.
 pub data Screen { width: Count, height: Count }

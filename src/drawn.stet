@@ -15,6 +15,19 @@ pub spec fn fits<E>(
   }
 }
 
+// The drawing of these picks fits on the screen, in one style or another.
+pub spec fn can_show<E>(
+  chosen: [Pick],
+  shape: [Axis],
+  screen: Screen,
+  format: fn([Int]) -> Text fails E,
+) -> Bool {
+  opaque
+  any style in Style.all {
+    fits(shape, chosen, Look { style, width: screen.width }, screen, format)
+  }
+}
+
 // The lines are what the picked part of the array looks like, when it's drawn with this look and
 // width with no cell remembered, and no limit on the number of lines.
 pub spec fn is_drawing<E>(

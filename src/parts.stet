@@ -81,6 +81,44 @@ spec fn is_pick_for(pick: Pick, choice: Choice, size: Int) -> Bool {
   }
 }
 
+// The part that's all of an array.
+pub spec fn all_of(shape: [Axis]) -> [Pick] {
+  shape.map(axis => Pick { size: axis.size, head: axis.size })
+}
+
+// All of the part, with "all" in place of each "around".
+pub spec fn whole(part: [Pick]) -> [Pick] {
+  part.map(pick => Pick {
+    start: pick.start,
+    size: pick.size,
+    head: pick.size,
+    kind: if pick.kind is :fixed { :fixed } else { :ends },
+  })
+}
+
+// On an axis that's looked around, that index takes the place of both ends.
+pub spec fn corners(part: [Pick]) -> [Pick] {
+  part.map(pick => if pick.kind is :around(_) {
+    Pick { ..pick, head: 1, tail: 1 }
+  } else {
+    Pick { ..pick, head: min(pick.size, 1), tail: if pick.size > 1 { 1 } else { 0 } }
+  })
+}
+
+pub spec fn is_inside(index: [Int], part: [Pick]) -> Bool {
+  index.size == part.size and every axis, pick in part { pick.start <= index[axis] < pick.end() }
+}
+
+// The picks are of this part. They look around the same indexes, unless they're whole.
+pub spec fn are_of_part(chosen: [Pick], part: [Pick]) -> Bool {
+  chosen.size == part.size and every axis, pick in chosen {
+    pick.start == part[axis].start
+      and pick.size == part[axis].size
+      and (pick.kind == part[axis].kind
+        or part[axis].is_around() and pick.kind is :ends and pick.is_whole())
+  }
+}
+
 pub fn choose(shape: [Axis], choices: [Choice]) -> List<Pick> fails BadChoice {
   claim succeeds == are_good(choices, shape)
   claim if succeeds { is_chosen(result, choices, shape) }

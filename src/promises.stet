@@ -32,47 +32,6 @@ spec fn comes_before(first: Omission, second: Omission, part: [Pick]) -> Bool {
       and first.end <= center < second.start
 }
 
-// The part that's all of an array.
-spec fn all_of(shape: [Axis]) -> [Pick] {
-  shape.map(axis => Pick { size: axis.size, head: axis.size })
-}
-
-// All of the part, with "all" in place of each "around".
-spec fn whole(part: [Pick]) -> [Pick] {
-  part.map(pick => Pick {
-    start: pick.start,
-    size: pick.size,
-    head: pick.size,
-    kind: if pick.kind is :fixed { :fixed } else { :ends },
-  })
-}
-
-// On an axis that's looked around, that index takes the place of both ends.
-spec fn corners(part: [Pick]) -> [Pick] {
-  part.map(pick => if pick.kind is :around(_) {
-    Pick { ..pick, head: 1, tail: 1 }
-  } else {
-    Pick { ..pick, head: min(pick.size, 1), tail: if pick.size > 1 { 1 } else { 0 } }
-  })
-}
-
-// The drawing of these picks fits on the screen, in one style or another.
-spec fn can_show<E>(
-  chosen: [Pick],
-  shape: [Axis],
-  screen: Screen,
-  format: fn([Int]) -> Text fails E,
-) -> Bool {
-  opaque
-  any style in Style.all {
-    drawing.fits(shape, chosen, Look { style, width: screen.width }, screen, format)
-  }
-}
-
-spec fn is_inside(index: [Int], part: [Pick]) -> Bool {
-  index.size == part.size and every axis, pick in part { pick.start <= index[axis] < pick.end() }
-}
-
 // The view says that the cell at this index is shown.
 spec fn View.shows(self, index: [Int], part: [Pick]) -> Bool {
   is_inside(index, part) and (@is_whole or part.size > 0) and every range in @omitted {

@@ -1,23 +1,6 @@
 // Why a view that was drawn keeps its promises.
 part of glance
 
-// The picks are of this part. They look around the same indexes, unless they're whole.
-spec fn are_of_part(chosen: [Pick], part: [Pick]) -> Bool {
-  chosen.size == part.size and every axis, pick in chosen {
-    pick.start == part[axis].start
-      and pick.size == part[axis].size
-      and (pick.kind == part[axis].kind
-        or part[axis].is_around() and pick.kind is :ends and pick.is_whole())
-  }
-}
-
-proof fn growing_stays_inside(tried: [Pick], start: [Pick]) {
-  require sharing.includes(tried, start)
-  claim every index: List<Int> {
-    if picks.is_picked(index, tried) { is_inside(index, start) }
-  }
-}
-
 proof fn marks_are_the_same(lines: [Text], chosen: [Pick], part: [Pick]) {
   require are_of_part(chosen, part)
   claim every axis in 0..part.size {

@@ -1,0 +1,237 @@
+// Searches for the view to show: which indexes it starts from, how its labels look, and how far it
+// grows.
+import ./axes
+import ./drawing { Canvas, Look, Screen, Style, can_show }
+import ./parts { are_of_part, corners, is_inside, whole }
+import ./picks { Pick, has_cells }
+import ./planes { Plane }
+import ./sharing
+import ./slices
+import ./tables
+
+part narrower
+
+// What to draw.
+pub data Plan { picks: List<Pick>, look: Look }
+
+// Grows the first start that fits, or returns none if not even one cell does.
+pub fn best_plan<E>(edit canvas: Canvas, part: [Pick], format: fn([Int]) -> Text fails E) -> Plan?
+    fails E {
+  proved require canvas.agrees_with(format), every pick in part { pick.size > 0 }
+  claim canvas.screen == old canvas.screen and identical(canvas.shape, old canvas.shape)
+  claim if succeeds { canvas.agrees_with(format) }
+  claim if succeeds and result is some(plan) {
+    has_cells(plan.picks) and are_of_part(plan.picks, part)
+  }
+
+  claim if succeeds and can_show(whole(part), canvas.shape, canvas.screen, format) {
+    result is some(plan) and sharing.includes(plan.picks, whole(part))
+  }
+
+  claim if succeeds and can_show(corners(part), canvas.shape, canvas.screen, format) {
+    result is some(plan)
+      and (sharing.includes(plan.picks, whole(part)) or sharing.includes(plan.picks, corners(part)))
+  }
+
+  claim before drawing.formatted(index, _) { is_inside(index, part) }
+
+  starts = sharing.starts(part)
+  prove starts[0] == whole(part) and starts[1] == corners(part)
+  for tries, start in starts {
+    invariant canvas.screen == old canvas.screen and identical(canvas.shape, old canvas.shape)
+    invariant canvas.agrees_with(format)
+    invariant every failed in starts[..tries] {
+      not can_show(failed, canvas.shape, canvas.screen, format)
+    }
+
+    look = first_look(edit canvas, start, format)
+      else look_from_smaller_screens(edit canvas, starts, tries, format)
+      else continue
+    return fill_with_best_look(edit canvas, start, look, format)
+  }
+
+  none
+}
+
+// Labels give way before cells do.
+fn first_look<E>(edit canvas: Canvas, chosen: [Pick], format: fn([Int]) -> Text fails E) -> Look?
+    fails E {
+  claim canvas.screen == old canvas.screen and identical(canvas.shape, old canvas.shape)
+  claim if succeeds and (old canvas).agrees_with(format) { canvas.agrees_with(format) }
+  claim if succeeds and (old canvas).agrees_with(format) and has_cells(chosen) and result is none {
+    not can_show(chosen, canvas.shape, canvas.screen, format)
+  }
+
+  claim before drawing.formatted(index, _) { is_inside(index, chosen) }
+
+  width = canvas.screen.width
+  for tries, style in Style.all {
+    invariant canvas.screen == old canvas.screen and identical(canvas.shape, old canvas.shape)
+    invariant if (old canvas).agrees_with(format) { canvas.agrees_with(format) }
+    invariant if (old canvas).agrees_with(format) and has_cells(chosen) {
+      every failed in Style.all[..tries] {
+        not drawing.fits(canvas.shape, chosen, Look { style: failed, width }, canvas.screen, format)
+      }
+    }
+
+    look = Look { style, width }
+    if canvas.draw(chosen, look, format) is not none { return look }
+  }
+
+  none
+}
+
+// For the whole array and for its corners, labels give way as far as on a smaller screen. They
+// don't for the start of a look around.
+fn look_from_smaller_screens<E>(
+  edit canvas: Canvas,
+  starts: [List<Pick>],
+  at: Size,
+  format: fn([Int]) -> Text fails E,
+) -> Look? fails E {
+  claim canvas.screen == old canvas.screen and identical(canvas.shape, old canvas.shape)
+  claim if succeeds and (old canvas).agrees_with(format) { canvas.agrees_with(format) }
+  claim before drawing.formatted(index, _) {
+    is_inside(index, starts[0]) or is_inside(index, starts[1])
+  }
+
+  (all, ends) = (starts[0], starts[1])
+  match at {
+    0 => narrower_look(edit canvas, all, format)
+      else grown_look(edit canvas, all, sharing.corners(all), format)
+    1 if not ends.any(pick => pick.is_around()) => narrower_look(edit canvas, ends, format)
+    else => none
+  }
+}
+
+// Long labels can fit in full, and still leave the screen half empty or part a column from its
+// neighbors. It's then filled again with them shortened, and that's kept if it helps.
+fn fill_with_best_look<E>(
+  edit canvas: Canvas,
+  start: [Pick],
+  look: Look,
+  format: fn([Int]) -> Text fails E,
+) -> Plan fails E {
+  claim canvas.screen == old canvas.screen and identical(canvas.shape, old canvas.shape)
+  claim if succeeds and (old canvas).agrees_with(format) { canvas.agrees_with(format) }
+  claim if succeeds { sharing.includes(result.picks, start) }
+  claim before drawing.formatted(index, _) { is_inside(index, start) }
+
+  chosen = fill_screen(edit canvas, start, look, format)
+  short = Look { ..look, style: :short_labels }
+  is_whole = chosen.all(pick => pick.is_whole())
+  if is_whole or look.style != :full or not canvas.may_shorten(chosen, short) {
+    return Plan { picks: chosen, look }
+  }
+
+  proof growing_stays_inside(chosen, start)
+  full = measure(edit canvas, chosen, look, format)
+  is_half_empty = full.lines <= canvas.screen.height / 2
+  is_parted = full.panels > 1 and side_by_side_axis(start) is not none
+  if not (is_half_empty or is_parted) { return Plan { picks: chosen, look } }
+
+  // A label that becomes its index, to be told from another, can get wider.
+  if canvas.draw(start, short, format) is none { return Plan { picks: chosen, look } }
+  other = fill_screen(edit canvas, start, short, format)
+  proof growing_stays_inside(other, start)
+  shortened = measure(edit canvas, other, short, format)
+  if is_half_empty and shortened.cells > full.cells { return Plan { picks: other, look: short } }
+  if is_parted and shortened.panels < full.panels { return Plan { picks: other, look: short } }
+  Plan { picks: chosen, look }
+}
+
+data Measures { cells: Int, lines: Size, panels: Size }
+
+// The picks have to fit.
+fn measure<E>(
+  edit canvas: Canvas,
+  chosen: [Pick],
+  look: Look,
+  format: fn([Int]) -> Text fails E,
+) -> Measures fails E {
+  claim canvas.screen == old canvas.screen and identical(canvas.shape, old canvas.shape)
+  claim if succeeds and (old canvas).agrees_with(format) { canvas.agrees_with(format) }
+  claim before drawing.formatted(index, _) { picks.is_picked(index, chosen) }
+
+  lines = canvas.draw(chosen, look, format) else panic("the picks fit")
+  panels = canvas.panel_count(chosen, look, format) else panic("the picks fit")
+  cells = slices.count_picked(chosen) else panic("the picks fit")
+  Measures { cells, lines: lines.size, panels }
+}
+
+// Adds as many indexes as there's room for.
+fn fill_screen<E>(
+  edit canvas: Canvas,
+  start: [Pick],
+  look: Look,
+  format: fn([Int]) -> Text fails E,
+) -> List<Pick> fails E {
+  claim canvas.screen == old canvas.screen and identical(canvas.shape, old canvas.shape)
+  claim if succeeds and (old canvas).agrees_with(format) { canvas.agrees_with(format) }
+  claim if succeeds { sharing.includes(result, start) }
+  claim before drawing.formatted(index, _) { is_inside(index, start) }
+
+  if side_by_side_axis(start) is some(columns) {
+    return fill_side_by_side(edit canvas, start, columns, look, format)
+  }
+
+  sharing.grow(start, tried => {
+    invariant canvas.screen == old canvas.screen and identical(canvas.shape, old canvas.shape)
+    invariant if (old canvas).agrees_with(format) { canvas.agrees_with(format) }
+
+    proof growing_stays_inside(tried, start)
+    canvas.draw(tried, look, format) is not none
+  })
+}
+
+// Returns the axis of columns, if it's looked around and there's an axis of rows.
+fn side_by_side_axis(start: [Pick]) -> Size? {
+  plane = Plane(start)
+  columns = try plane.columns
+  if plane.rows is not none and start[columns].is_around() { columns } else { none }
+}
+
+// Keeps a column's neighbors beside it. The other axes grow first, and no panel is opened.
+fn fill_side_by_side<E>(
+  edit canvas: Canvas,
+  start: [Pick],
+  columns: Size,
+  look: Look,
+  format: fn([Int]) -> Text fails E,
+) -> List<Pick> fails E {
+  claim canvas.screen == old canvas.screen and identical(canvas.shape, old canvas.shape)
+  claim if succeeds and (old canvas).agrees_with(format) { canvas.agrees_with(format) }
+  claim if succeeds { sharing.includes(result, start) }
+  claim before drawing.formatted(index, _) { is_inside(index, start) }
+
+  var chosen = copy start
+  var panels = canvas.panel_count(start, look, format) else panic("the start fits")
+  for holds_columns in [true, false] {
+    invariant canvas.screen == old canvas.screen and identical(canvas.shape, old canvas.shape)
+    invariant if (old canvas).agrees_with(format) { canvas.agrees_with(format) }
+    invariant sharing.includes(chosen, start)
+
+    chosen = sharing.grow(chosen, tried => {
+      invariant canvas.screen == old canvas.screen and identical(canvas.shape, old canvas.shape)
+      invariant if (old canvas).agrees_with(format) { canvas.agrees_with(format) }
+
+      if holds_columns and tried[columns] != start[columns] { return false }
+      proof growing_stays_inside(tried, start)
+      needed = canvas.panel_count(tried, look, format) else return false
+      if needed > panels { return false }
+
+      // An index can close a panel by shortening labels, and a later one mustn't open it again.
+      panels = needed
+      true
+    })
+  }
+
+  chosen
+}
+
+proof fn growing_stays_inside(tried: [Pick], start: [Pick]) {
+  require sharing.includes(tried, start)
+  claim every index: List<Int> {
+    if picks.is_picked(index, tried) { is_inside(index, start) }
+  }
+}
