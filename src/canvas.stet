@@ -7,6 +7,7 @@ pub type Canvas {
   pub readonly screen: Screen,
   known: Map<List<Int>, Cell>,
 }
+  claim every method { @screen == old @screen and identical(@shape, old @shape) }
 
 pub fn Canvas.new(shape: [Axis], screen: Screen) -> Canvas {
   Canvas { shape, screen, known: Map() }
@@ -20,7 +21,6 @@ pub fn Canvas.draw<E>(
   look: Look,
   format: fn([Int]) -> Text fails E,
 ) -> List<Text>? fails E {
-  claim @screen == old @screen and identical(@shape, old @shape)
   claim if succeeds and result is some(lines) { @screen.holds(lines) }
   claim if succeeds and (old self).agrees_with(format) { @agrees_with(format) }
   claim before formatted(index, _) { is_picked(index, picks) }
@@ -51,7 +51,6 @@ pub fn Canvas.panel_count<E>(
   look: Look,
   format: fn([Int]) -> Text fails E,
 ) -> Size? fails E {
-  claim @screen == old @screen and identical(@shape, old @shape)
   claim if succeeds and (old self).agrees_with(format) { @agrees_with(format) }
 
   if @draw(picks, look, format) is none { return none }
@@ -98,7 +97,6 @@ pub fn might_fit(picks: [Pick], screen: Screen) -> Bool {
 
 fn Canvas.excerpt<E>(edit self, picks: [Pick], format: fn([Int]) -> Text fails E) -> Excerpt
     fails E {
-  claim @screen == old @screen and identical(@shape, old @shape)
   claim if succeeds and (old self).agrees_with(format) { @agrees_with(format) }
   claim if succeeds and (old self).agrees_with(format) and has_cells(picks) {
     result.is_of(picks, format)
@@ -110,7 +108,7 @@ fn Canvas.excerpt<E>(edit self, picks: [Pick], format: fn([Int]) -> Text fails E
   entries = slices.entries(grid.plane.outer(picks))
   var shown = List<Table>()
   for done, entry in entries {
-    invariant @screen == old @screen and identical(@shape, old @shape) and shown.size == done
+    invariant shown.size == done
     invariant if (old self).agrees_with(format) {
       @agrees_with(format)
         and every at in 0..done { is_table_of(shown[at], entries[at], grid, format) }
@@ -128,7 +126,6 @@ fn Canvas.excerpt<E>(edit self, picks: [Pick], format: fn([Int]) -> Text fails E
 
 fn Canvas.table<E>(edit self, slice: [Int], grid: Grid, format: fn([Int]) -> Text fails E) -> Table
     fails E {
-  claim @screen == old @screen and identical(@shape, old @shape)
   claim if succeeds and (old self).agrees_with(format) {
     @agrees_with(format) and is_table_of(result, :shown(slice), grid, format)
   }
@@ -149,7 +146,6 @@ fn Canvas.row<E>(
   grid: Grid,
   format: fn([Int]) -> Text fails E,
 ) -> List<Cell> fails E {
-  claim @screen == old @screen and identical(@shape, old @shape)
   claim if succeeds and (old self).agrees_with(format) {
     @agrees_with(format) and is_row_of(result, slice, slot, grid, format)
   }
@@ -168,7 +164,6 @@ fn Canvas.row<E>(
 }
 
 fn Canvas.cell<E>(edit self, index: [Int], format: fn([Int]) -> Text fails E) -> Cell fails E {
-  claim @screen == old @screen and identical(@shape, old @shape)
   claim if succeeds and (old self).agrees_with(format) {
     @agrees_with(format) and is_cell_of(result, index, format)
   }

@@ -6,7 +6,6 @@ part of search
 // must have been tried on this one.
 fn narrower_look<E>(edit canvas: Canvas, picks: [Pick], format: fn([Int]) -> Text fails E) -> Look?
     fails E {
-  claim canvas.screen == old canvas.screen and identical(canvas.shape, old canvas.shape)
   claim if succeeds and (old canvas).agrees_with(format) { canvas.agrees_with(format) }
 
   if not is_worth_searching(canvas, picks) { return none }
@@ -33,7 +32,6 @@ fn grown_look<E>(
   least: [Pick],
   format: fn([Int]) -> Text fails E,
 ) -> Look? fails E {
-  claim canvas.screen == old canvas.screen and identical(canvas.shape, old canvas.shape)
   claim if succeeds and (old canvas).agrees_with(format) { canvas.agrees_with(format) }
 
   if not is_worth_searching(canvas, every_index) { return none }

@@ -18,7 +18,6 @@ pub data Plan { picks: List<Pick>, look: Look }
 pub fn best_plan<E>(edit canvas: Canvas, part: [Pick], format: fn([Int]) -> Text fails E) -> Plan?
     fails E {
   proved require canvas.agrees_with(format), every pick in part { pick.size > 0 }
-  claim canvas.screen == old canvas.screen and identical(canvas.shape, old canvas.shape)
   claim if succeeds { canvas.agrees_with(format) }
   claim if succeeds and result is some(plan) {
     has_cells(plan.picks) and are_of_part(plan.picks, part)
@@ -38,7 +37,6 @@ pub fn best_plan<E>(edit canvas: Canvas, part: [Pick], format: fn([Int]) -> Text
   starts = sharing.starts(part)
   prove starts[0] == whole(part) and starts[1] == corners(part)
   for tries, start in starts {
-    invariant canvas.screen == old canvas.screen and identical(canvas.shape, old canvas.shape)
     invariant canvas.agrees_with(format)
     invariant every failed in starts[..tries] {
       not can_show(failed, canvas.shape, canvas.screen, format)
@@ -56,7 +54,6 @@ pub fn best_plan<E>(edit canvas: Canvas, part: [Pick], format: fn([Int]) -> Text
 // Labels give way before cells do.
 fn first_look<E>(edit canvas: Canvas, chosen: [Pick], format: fn([Int]) -> Text fails E) -> Look?
     fails E {
-  claim canvas.screen == old canvas.screen and identical(canvas.shape, old canvas.shape)
   claim if succeeds and (old canvas).agrees_with(format) { canvas.agrees_with(format) }
   claim if succeeds and (old canvas).agrees_with(format) and has_cells(chosen) and result is none {
     not can_show(chosen, canvas.shape, canvas.screen, format)
@@ -66,7 +63,6 @@ fn first_look<E>(edit canvas: Canvas, chosen: [Pick], format: fn([Int]) -> Text 
 
   width = canvas.screen.width
   for tries, style in Style.all {
-    invariant canvas.screen == old canvas.screen and identical(canvas.shape, old canvas.shape)
     invariant if (old canvas).agrees_with(format) { canvas.agrees_with(format) }
     invariant if (old canvas).agrees_with(format) and has_cells(chosen) {
       every failed in Style.all[..tries] {
@@ -89,7 +85,6 @@ fn look_from_smaller_screens<E>(
   at: Size,
   format: fn([Int]) -> Text fails E,
 ) -> Look? fails E {
-  claim canvas.screen == old canvas.screen and identical(canvas.shape, old canvas.shape)
   claim if succeeds and (old canvas).agrees_with(format) { canvas.agrees_with(format) }
   claim before drawing.formatted(index, _) {
     is_inside(index, starts[0]) or is_inside(index, starts[1])
@@ -112,7 +107,6 @@ fn fill_with_best_look<E>(
   look: Look,
   format: fn([Int]) -> Text fails E,
 ) -> Plan fails E {
-  claim canvas.screen == old canvas.screen and identical(canvas.shape, old canvas.shape)
   claim if succeeds and (old canvas).agrees_with(format) { canvas.agrees_with(format) }
   claim if succeeds { sharing.includes(result.picks, start) }
   claim before drawing.formatted(index, _) { is_inside(index, start) }
@@ -149,7 +143,6 @@ fn measure<E>(
   look: Look,
   format: fn([Int]) -> Text fails E,
 ) -> Measures fails E {
-  claim canvas.screen == old canvas.screen and identical(canvas.shape, old canvas.shape)
   claim if succeeds and (old canvas).agrees_with(format) { canvas.agrees_with(format) }
   claim before drawing.formatted(index, _) { picks.is_picked(index, chosen) }
 
@@ -166,7 +159,6 @@ fn fill_screen<E>(
   look: Look,
   format: fn([Int]) -> Text fails E,
 ) -> List<Pick> fails E {
-  claim canvas.screen == old canvas.screen and identical(canvas.shape, old canvas.shape)
   claim if succeeds and (old canvas).agrees_with(format) { canvas.agrees_with(format) }
   claim if succeeds { sharing.includes(result, start) }
   claim before drawing.formatted(index, _) { is_inside(index, start) }
@@ -176,7 +168,6 @@ fn fill_screen<E>(
   }
 
   sharing.grow(start, tried => {
-    invariant canvas.screen == old canvas.screen and identical(canvas.shape, old canvas.shape)
     invariant if (old canvas).agrees_with(format) { canvas.agrees_with(format) }
 
     proof growing_stays_inside(tried, start)
@@ -199,7 +190,6 @@ fn fill_side_by_side<E>(
   look: Look,
   format: fn([Int]) -> Text fails E,
 ) -> List<Pick> fails E {
-  claim canvas.screen == old canvas.screen and identical(canvas.shape, old canvas.shape)
   claim if succeeds and (old canvas).agrees_with(format) { canvas.agrees_with(format) }
   claim if succeeds { sharing.includes(result, start) }
   claim before drawing.formatted(index, _) { is_inside(index, start) }
@@ -207,12 +197,10 @@ fn fill_side_by_side<E>(
   var chosen = copy start
   var panels = canvas.panel_count(start, look, format) else panic("the start fits")
   for holds_columns in [true, false] {
-    invariant canvas.screen == old canvas.screen and identical(canvas.shape, old canvas.shape)
     invariant if (old canvas).agrees_with(format) { canvas.agrees_with(format) }
     invariant sharing.includes(chosen, start)
 
     chosen = sharing.grow(chosen, tried => {
-      invariant canvas.screen == old canvas.screen and identical(canvas.shape, old canvas.shape)
       invariant if (old canvas).agrees_with(format) { canvas.agrees_with(format) }
 
       if holds_columns and tried[columns] != start[columns] { return false }

@@ -9,7 +9,6 @@ pub data Fit { look: Look, height: Int }
 // Fetches the cells of picks that `might_fit`.
 pub fn Canvas.trial<E>(edit self, picks: [Pick], format: fn([Int]) -> Text fails E) -> Trial
     fails E {
-  claim @screen == old @screen and identical(@shape, old @shape)
   claim if succeeds and (old self).agrees_with(format) { @agrees_with(format) }
 
   Trial { shape: @shape, picks, excerpt: @excerpt(picks, format) }
