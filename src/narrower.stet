@@ -2,20 +2,39 @@
 // so picks may fit there though they don't here. They then fit here too, with those labels.
 part of search
 
-// Returns the look that the picks have on the widest narrower screen that has room for them. They
-// must have been tried on this one.
-fn narrower_look<E>(edit canvas: Canvas, picks: [Pick], format: fn([Int]) -> Text fails E) -> Look?
-    fails E {
+// For the whole array and for its corners, labels give way as far as on a smaller screen. They
+// don't for the start of a look around. The start's picks must have been tried on this screen.
+fn look_from_smaller_screens<E>(
+  edit canvas: Canvas,
+  start: Start,
+  picks: [Pick],
+  format: fn([Int]) -> Text fails E,
+) -> Look? fails E {
   claim if succeeds and (old canvas).agrees_with(format) { canvas.agrees_with(format) }
+  claim before drawing.formatted(index, _) { is_inside(index, picks) }
 
   if not is_worth_searching(canvas, picks) { return none }
-  trial = canvas.trial(picks, format)
+  match start {
+    :whole => {
+      all = canvas.trial(picks, format)
+      if narrower_look(all, canvas.screen) is some(look) { return look }
+      ends = Start.corners.picks_in(picks)
+      grown_look(all, canvas.trial(ends, format), canvas.screen)
+    }
+    :corners if not picks.any(pick => pick.is_around()) => {
+      narrower_look(canvas.trial(picks, format), canvas.screen)
+    }
+    :corners | :first_cell | :last_cell => none
+  }
+}
 
+// Returns the look that the picks have on the widest narrower screen that has room for them.
+fn narrower_look(trial: Trial, real: Screen) -> Look? {
   // From twice the widest label or column up, no label is shortened, so wider is only better.
-  widest = min(canvas.screen.width - 1, 2 * trial.widest() + tables.spacing)
+  widest = min(real.width - 1, 2 * trial.widest() + tables.spacing)
   styles = trial.shortening_styles()
   for width in reverse 1..=widest {
-    screen = Screen { ..canvas.screen, width }
+    screen = Screen { ..real, width }
     if not trial.fits_with_blank_labels(screen) { break }
     if trial.first_fit(styles, screen) is some(fit) { return fit.look }
   }
@@ -26,23 +45,12 @@ fn narrower_look<E>(edit canvas: Canvas, picks: [Pick], format: fn([Int]) -> Tex
 // Corners that have their look from a narrower screen can grow to be the whole array, which then
 // has to stay whole on every larger screen. Returns the look with which that happens on this screen
 // or a smaller one: the tallest, and of those the narrowest.
-fn grown_look<E>(
-  edit canvas: Canvas,
-  every_index: [Pick],
-  least: [Pick],
-  format: fn([Int]) -> Text fails E,
-) -> Look? fails E {
-  claim if succeeds and (old canvas).agrees_with(format) { canvas.agrees_with(format) }
-
-  if not is_worth_searching(canvas, every_index) { return none }
-  all = canvas.trial(every_index, format)
-  ends = canvas.trial(least, format)
-
+fn grown_look(all: Trial, ends: Trial, real: Screen) -> Look? {
   // A line of the corners has at most four columns, counting the rows' labels, and a title has a
   // part for each axis. Where neither is wrapped, the corners need no look but their own.
-  widest = min(canvas.screen.width, max(least.size, 4) * (ends.widest() + tables.spacing))
+  widest = min(real.width, max(ends.picks.size, 4) * (ends.widest() + tables.spacing))
   styles = [Style.full] + ends.shortening_styles()
-  var height = canvas.screen.height
+  var height = real.height
   while height > 0 and all.fits_with_blank_labels(Screen { width: widest, height }) {
     decreases height
 

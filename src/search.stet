@@ -1,11 +1,11 @@
 // Searches for the view to show: which indexes it starts from, how its labels look, and how far it
 // grows.
 import ./axes
-import ./drawing { Canvas, Look, Screen, Style, can_show }
+import ./drawing { Canvas, Look, Screen, Style, Trial, can_show }
 import ./parts { are_of_part, corners, is_inside, whole }
 import ./picks { Pick, has_cells }
 import ./planes { Plane }
-import ./sharing
+import ./sharing { Start }
 import ./slices
 import ./tables
 
@@ -34,18 +34,23 @@ pub fn best_plan<E>(edit canvas: Canvas, part: [Pick], format: fn([Int]) -> Text
 
   claim before drawing.formatted(index, _) { is_inside(index, part) }
 
-  starts = sharing.starts(part)
-  prove starts[0] == whole(part) and starts[1] == corners(part)
-  for tries, start in starts {
+  for tries, start in Start.all {
     invariant canvas.agrees_with(format)
-    invariant every failed in starts[..tries] {
-      not can_show(failed, canvas.shape, canvas.screen, format)
+    invariant if Start.all[..tries].has(:whole) {
+      not can_show(whole(part), canvas.shape, canvas.screen, format)
     }
 
-    look = first_look(edit canvas, start, format)
-      else look_from_smaller_screens(edit canvas, starts, tries, format)
+    invariant if Start.all[..tries].has(:corners) {
+      not can_show(corners(part), canvas.shape, canvas.screen, format)
+    }
+
+    picks = start.picks_in(part)
+    prove if start == :whole { picks == whole(part) }
+    prove if start == :corners { picks == corners(part) }
+    look = first_look(edit canvas, picks, format)
+      else look_from_smaller_screens(edit canvas, start, picks, format)
       else continue
-    return fill_with_best_look(edit canvas, start, look, format)
+    return fill_with_best_look(edit canvas, picks, look, format)
   }
 
   none
@@ -75,28 +80,6 @@ fn first_look<E>(edit canvas: Canvas, chosen: [Pick], format: fn([Int]) -> Text 
   }
 
   none
-}
-
-// For the whole array and for its corners, labels give way as far as on a smaller screen. They
-// don't for the start of a look around.
-fn look_from_smaller_screens<E>(
-  edit canvas: Canvas,
-  starts: [List<Pick>],
-  at: Size,
-  format: fn([Int]) -> Text fails E,
-) -> Look? fails E {
-  claim if succeeds and (old canvas).agrees_with(format) { canvas.agrees_with(format) }
-  claim before drawing.formatted(index, _) {
-    is_inside(index, starts[0]) or is_inside(index, starts[1])
-  }
-
-  (all, ends) = (starts[0], starts[1])
-  match at {
-    0 => narrower_look(edit canvas, all, format)
-      else grown_look(edit canvas, all, sharing.corners(all), format)
-    1 if not ends.any(pick => pick.is_around()) => narrower_look(edit canvas, ends, format)
-    else => none
-  }
 }
 
 // Long labels can fit in full, and still leave the screen half empty or part a column from its

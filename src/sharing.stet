@@ -1,32 +1,26 @@
 // Shares the screen among the axes. It knows nothing of drawing, and only asks whether picks fit.
-import ./picks { Count, Pick, Side }
+import ./picks { Count, Kind, Pick, Side }
 
-// Lists the picks to start from, best first: the whole part, its corners, its first cell, and its
-// last. In all but the first, an axis that's looked around has just that index. The whole part
-// isn't reached by growing, so that it's never missed on the way.
-pub fn starts(part: [Pick]) -> List<List<Pick>> {
+// What a view can start from, best first. The whole part isn't reached by growing, so that it's
+// never missed on the way.
+pub type Start = whole | corners | first_cell | last_cell
+
+// Unless the start is the whole part, an axis that's looked around has just that index.
+pub fn Start.picks_in(self, part: [Pick]) -> List<Pick> {
   require part.all(pick => pick.size > 0)
 
-  [
-    whole(part),
-    corners(part),
-    part.map(pick => least(pick, 1, 0)),
-    part.map(pick => least(pick, 0, 1)),
-  ]
-}
-
-// A part that's whole is shown as if no axis were looked around.
-fn whole(part: [Pick]) -> List<Pick> {
-  part.map(pick => Pick {
-    start: pick.start,
-    size: pick.size,
-    head: pick.size,
-    kind: if pick.is_around() { :ends } else { pick.kind },
+  part.map(pick => match self {
+    :whole => all_of(pick)
+    :corners => least(pick, 1, min(pick.size - 1, 1))
+    :first_cell => least(pick, 1, 0)
+    :last_cell => least(pick, 0, 1)
   })
 }
 
-pub fn corners(part: [Pick]) -> List<Pick> {
-  part.map(pick => least(pick, 1, min(pick.size - 1, 1)))
+// A part that's whole is shown as if no axis were looked around.
+fn all_of(pick: Pick) -> Pick {
+  kind = if pick.is_around() { Kind.ends } else { pick.kind }
+  Pick { start: pick.start, size: pick.size, head: pick.size, kind }
 }
 
 fn least(pick: Pick, head: Count, tail: Count) -> Pick {

@@ -6,10 +6,12 @@ fn cell_count(picks: [Pick]) -> Int {
   total
 }
 
-fn starts_of(sizes: [Count]) -> List<List<Pick>> { starts(sizes.map(size => Pick.whole(size))) }
+fn start_of(sizes: [Count], start: Start) -> List<Pick> {
+  start.picks_in(sizes.map(size => Pick.whole(size)))
+}
 
 fn shared(sizes: [Count], most_cells: Int) -> List<Int> {
-  counts(grow(starts_of(sizes)[2], picks => cell_count(picks) <= most_cells))
+  counts(grow(start_of(sizes, :first_cell), picks => cell_count(picks) <= most_cells))
 }
 
 test "long axes get equal shares, and a short one leaves the rest to the others" {
@@ -19,12 +21,12 @@ test "long axes get equal shares, and a short one leaves the rest to the others"
 }
 
 test "one end goes on when the other is stuck" {
-  picks = grow(starts_of([100])[1], tried => tried[0].head <= 2 and tried[0].count() <= 90)
+  picks = grow(start_of([100], :corners), tried => tried[0].head <= 2 and tried[0].count() <= 90)
   expect picks == [Pick { size: 100, head: 2, tail: 88 }]
 }
 
 test "an end that stopped goes on if a later index makes room for it" {
-  picks = grow(starts_of([100, 100])[1], tried => {
+  picks = grow(start_of([100, 100], :corners), tried => {
     tried[1].count() <= 10 and tried[0].count() <= if tried[1].count() < 10 { 3 } else { 20 }
   })
 
@@ -33,7 +35,7 @@ test "an end that stopped goes on if a later index makes room for it" {
 
 test "a large screen takes few tries" {
   var tries = 0
-  picks = grow(starts_of([Int.max_value()])[1], tried => {
+  picks = grow(start_of([Int.max_value()], :corners), tried => {
     tries += 1
     tried[0].count() <= 1_000_001
   })
@@ -68,14 +70,14 @@ fn grow_slowly(start: [Pick], fits: fn([Pick]) -> Bool) -> List<Pick> {
 }
 
 type Length = Int where 1 <= it <= 40
-type Start = Int where 1 <= it <= 3
+type SmallStart = Start where it != :whole
 
 test "skipping rounds gives what adding one index at a time does" (
   sizes: [Length; 3],
-  start: Start,
+  start: SmallStart,
   spare: u16,
 ) {
-  first = starts_of(sizes.map(size => Count(size)))[start]
+  first = start_of(sizes.map(size => Count(size)), start)
   most_cells = 8 + Int(spare) % 5000
   fast = grow(first, picks => cell_count(picks) <= most_cells)
   slow = grow_slowly(first, picks => cell_count(picks) <= most_cells)

@@ -1,7 +1,7 @@
 // Tries the same picks on many screens. Their cells are fetched once, and no line is written.
 part of drawing
 
-pub type Trial { shape: [Axis], picks: [Pick], excerpt: Excerpt }
+pub type Trial { shape: [Axis], pub readonly picks: [Pick], excerpt: Excerpt }
 
 // A look that fits, and the lines that it takes.
 pub data Fit { look: Look, height: Int }
