@@ -13,22 +13,22 @@ pub fn Canvas.new(shape: [Axis], screen: Screen) -> Canvas {
   Canvas { shape, screen, known: Map() }
 }
 
-// Returns the lines that show the picked indexes, or none if they don't fit. There's a pick for
-// each axis, and each has at least one index.
+// Draws the picked indexes, or returns none if they don't fit. There's a pick for each axis, and
+// each has at least one index.
 pub fn Canvas.draw<E>(
   edit self,
   picks: [Pick],
   look: Look,
   format: fn([Int]) -> Text fails E,
-) -> List<Text>? fails E {
-  claim if succeeds and result is some(lines) { @screen.holds(lines) }
+) -> Drawing? fails E {
+  claim if succeeds and result is some(drawn) { @screen.holds(drawn.lines) }
   claim if succeeds and (old self).agrees_with(format) { @agrees_with(format) }
   claim before formatted(index, _) { is_picked(index, picks) }
 
   // Neither remembering cells nor `might_fit` changes the answer.
   claim if succeeds and (old self).agrees_with(format) and has_cells(picks) {
-    if result is some(lines) {
-      is_drawing(lines, @shape, picks, look, @screen.width, format)
+    if result is some(drawn) {
+      is_drawing(drawn.lines, @shape, picks, look, @screen.width, format)
     } else {
       not fits(@shape, picks, look, @screen, format)
     }
@@ -38,24 +38,10 @@ pub fn Canvas.draw<E>(
   if not might_fit(picks, @screen) { return none }
   excerpt = @excerpt(picks, format)
   proof one_excerpt_decides(excerpt, @shape, picks, look, @screen, format)
-  lines = try excerpt.lines(@shape, look, @screen.width)
+  drawn = try excerpt.draw(@shape, look, @screen.width)
 
   // The lines themselves are measured, so no slip in laying them out can overflow the screen.
-  if @screen.has_room_for(lines) { lines } else { none }
-}
-
-// Counts the panels that each slice is wrapped into, or returns none if the picks don't fit.
-pub fn Canvas.panel_count<E>(
-  edit self,
-  picks: [Pick],
-  look: Look,
-  format: fn([Int]) -> Text fails E,
-) -> Size? fails E {
-  claim if succeeds and (old self).agrees_with(format) { @agrees_with(format) }
-
-  if @draw(picks, look, format) is none { return none }
-  layout = try @excerpt(picks, format).layout(@shape, look, @screen.width)
-  layout.panels.size
+  if @screen.has_room_for(drawn.lines) { drawn } else { none }
 }
 
 // Returns false if this look would have shortened no label while the picks grew. That spares short
@@ -89,7 +75,7 @@ pub fn might_fit(picks: [Pick], screen: Screen) -> Bool {
   most_in_a_line = screen.width.ceil_div(1 + tables.spacing)
   plane = Plane(picks)
   panels = pick_at(picks, plane.columns).count().ceil_div(most_in_a_line)
-  count = slices.count_picked(plane.outer(picks)) else return false
+  count = count_picked(plane.outer(picks)) else return false
   rows = count.checked_mul(pick_at(picks, plane.rows).count()) else return false
   lines = rows.checked_mul(panels) else return false
   lines <= screen.height

@@ -4,7 +4,7 @@ import ./axes { Axis }
 import ./cells { Cell, Column }
 import ./directions
 import ./finding { has_whole }
-import ./picks { Count, Pick, Slot, are_slots_of, has_cells, is_picked }
+import ./picks { Count, Pick, Slot, are_slots_of, count_picked, has_cells, is_picked, picked_count }
 import ./planes { Plane, pick_at }
 import ./slices { Entry }
 import ./tables { Labels, Layout, Spot, Table }
@@ -47,6 +47,9 @@ pub fn Screen.has_room_for(self, lines: [Text]) -> Bool {
   lines.size <= @height and lines.all(line => unicode.display_width(line) <= @width)
 }
 
+// The lines that show some picks, and the number of panels that each slice is wrapped into.
+pub data Drawing { lines: List<Text>, panel_count: Size }
+
 // The picked part of an array. There's a table for each entry, which is empty for omitted slices.
 data Excerpt { grid: Grid, entries: List<Entry>, tables: List<Table> }
 
@@ -55,11 +58,11 @@ fn Excerpt.layout(self, shape: [Axis], look: Look, width: Count) -> Layout? {
 }
 
 // Draws an excerpt on as many lines as it takes. Returns none if it can't be laid out in `width`.
-fn Excerpt.lines(self, shape: [Axis], look: Look, width: Count) -> List<Text>? {
-  claim if result is some(lines) { @is_written_in(lines, @entries.size) }
+fn Excerpt.draw(self, shape: [Axis], look: Look, width: Count) -> Drawing? {
+  claim if result is some(drawn) { @is_written_in(drawn.lines, @entries.size) }
   claim if result is not none and @grid.columns.size > 0 { width > 0 }
-  claim if result is some(lines) and @is_regular() {
-    lines.size
+  claim if result is some(drawn) and @is_regular() {
+    drawn.lines.size
       >= @entries.count(entry => entry is :shown(_))
         * (@grid.rows.size * fewest_panels(@grid.columns.size, width))
   }
@@ -78,10 +81,10 @@ fn Excerpt.lines(self, shape: [Axis], look: Look, width: Count) -> List<Text>? {
     }
   }
 
-  lines
+  Drawing { lines, panel_count: layout.panels.size }
 }
 
-// Counts the lines that `lines` would return, at a small part of the cost.
+// Counts the lines that `draw` would write, at a small part of the cost.
 fn Excerpt.height(self, shape: [Axis], look: Look, width: Count) -> Int? {
   layout = try @layout(shape, look, width)
   titles = try @titles(shape, look, width)

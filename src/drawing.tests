@@ -5,7 +5,7 @@ const in_full = Look { style: :full, width: Int.max_value() }
 fn drawn(picks: [Pick], width: Count = 80, height: Count = 24) -> Text? {
   shape = picks.map(pick => Axis.numbered(pick.size))
   var canvas = Canvas(shape, Screen { width, height })
-  (try canvas.draw(picks, in_full, digits)).join("\n")
+  (try canvas.draw(picks, in_full, digits)).lines.join("\n")
 }
 
 fn corners(size: Count) -> Pick { Pick { size, head: 1, tail: 1 } }
@@ -109,8 +109,8 @@ test "leaving an index out never takes more room than showing it" (
     for head in 0..pick.size {
       var fewer = copy picks
       fewer[axis] = Pick { size: pick.size, head, tail: pick.size - 1 - head }
-      expect canvas.draw(fewer, in_full, index => odd_cell(index, columns)) is some(lines)
-        and lines.size <= whole.size
+      expect canvas.draw(fewer, in_full, index => odd_cell(index, columns)) is some(elided)
+        and elided.lines.size <= whole.lines.size
     }
   }
 }
@@ -135,5 +135,5 @@ test "the lines that are counted are those that are written" (
   excerpt = canvas.excerpt(picks, index => odd_cell(index, columns))
   look = Look { style: each(Style.all), width: each(8, 16) }
   expect excerpt.height(shape, look, width % 40)
-    == excerpt.lines(shape, look, width % 40).map(lines => lines.size)
+    == excerpt.draw(shape, look, width % 40).map(each => each.lines.size)
 }

@@ -41,9 +41,9 @@ pub spec fn is_drawing<E>(
   opaque
   any excerpt: Excerpt {
     excerpt.is_of(picks, format)
-      and excerpt.lines(shape, look, width) returns _
-      and excerpt.lines(shape, look, width) is some(drawn)
-      and drawn == lines
+      and excerpt.draw(shape, look, width) returns _
+      and excerpt.draw(shape, look, width) is some(drawn)
+      and drawn.lines == lines
   }
 }
 
@@ -173,7 +173,7 @@ spec fn has_table(lines: [Text], source: Table, count: Int) -> Bool {
 // Each row of each slice takes a line in every panel.
 spec fn fewest_lines(picks: [Pick], width: Int) -> Int {
   plane = Plane(picks)
-  slices.picked_count(plane.outer(picks)) * pick_at(picks, plane.rows).count()
+  picked_count(plane.outer(picks)) * pick_at(picks, plane.rows).count()
     * fewest_panels(pick_at(picks, plane.columns).count(), width)
 }
 

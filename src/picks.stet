@@ -128,3 +128,47 @@ pub fn Pick.grow(edit self, side: Side, count: Count) {
 pub fn Pick.room(self, side: Side) -> Count {
   if @is_around() and side == :head { @run_start() - @start } else { @gap_end() - @gap_start() }
 }
+
+pub spec fn picked_count(picks: [Pick]) -> Int {
+  claim result >= 0
+  claim if every pick in picks { pick.count() > 0 } { result >= 1 }
+
+  if picks.size == 0 {
+    1
+  } else {
+    picked_count(picks[..picks.size - 1]) * picks[picks.size - 1].count()
+  }
+}
+
+// Counts the ways to take a shown index from each pick, or returns none if an Int can't hold them.
+// For all of an array's axes those are its shown cells, and for the outer ones its shown slices.
+pub fn count_picked(picks: [Pick]) -> Int? {
+  claim if every pick in picks { pick.count() > 0 } {
+    if result is some(count) {
+      count == picked_count(picks)
+    } else {
+      picked_count(picks) > Int.max_value()
+    }
+  }
+
+  var count = 1
+  for axis, pick in picks {
+    invariant count == picked_count(picks[..axis])
+
+    proof later_axes_add_more(picks, axis + 1)
+    count = try count.checked_mul(pick.count())
+  }
+
+  count
+}
+
+proof fn later_axes_add_more(picks: [Pick], rank: Int) {
+  require 0 <= rank <= picks.size
+  claim if every pick in picks { pick.count() > 0 } {
+    picked_count(picks[..rank]) <= picked_count(picks)
+  }
+
+  decreases picks.size - rank
+
+  if rank < picks.size { later_axes_add_more(picks, rank + 1) }
+}

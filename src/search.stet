@@ -3,16 +3,17 @@
 import ./axes
 import ./drawing { Canvas, Look, Screen, Style, Trial, can_show }
 import ./parts { are_of_part, corners, is_inside, whole }
-import ./picks { Pick, has_cells }
+import ./picks { Pick, count_picked, has_cells }
 import ./planes { Plane }
 import ./sharing { Start }
-import ./slices
 import ./tables
 
 part narrower
 
 // What to draw.
 pub data Plan { picks: List<Pick>, look: Look }
+
+fn Plan.cell_count(self) -> Int { count_picked(@picks) else panic("they fit on a screen") }
 
 // Grows the first start that fits, or returns none if not even one cell does.
 pub fn best_plan<E>(edit canvas: Canvas, part: [Pick], format: fn([Int]) -> Text fails E) -> Plan?
@@ -94,45 +95,28 @@ fn fill_with_best_look<E>(
   claim if succeeds { sharing.includes(result.picks, start) }
   claim before drawing.formatted(index, _) { is_inside(index, start) }
 
-  chosen = fill_screen(edit canvas, start, look, format)
-  short = Look { ..look, style: :short_labels }
-  is_whole = chosen.all(pick => pick.is_whole())
-  if is_whole or look.style != :full or not canvas.may_shorten(chosen, short) {
-    return Plan { picks: chosen, look }
+  full = Plan { picks: fill_screen(edit canvas, start, look, format), look }
+  short_look = Look { ..look, style: :short_labels }
+  is_whole = full.picks.all(pick => pick.is_whole())
+  if is_whole or look.style != :full or not canvas.may_shorten(full.picks, short_look) {
+    return full
   }
 
-  proof growing_stays_inside(chosen, start)
-  full = measure(edit canvas, chosen, look, format)
-  is_half_empty = full.lines <= canvas.screen.height / 2
-  is_parted = full.panels > 1 and side_by_side_axis(start) is not none
-  if not (is_half_empty or is_parted) { return Plan { picks: chosen, look } }
+  proof growing_stays_inside(full.picks, start)
+  in_full = canvas.draw(full.picks, look, format) else panic("the picks fit")
+  is_half_empty = in_full.lines.size <= canvas.screen.height / 2
+  is_parted = in_full.panel_count > 1 and side_by_side_axis(start) is not none
+  if not (is_half_empty or is_parted) { return full }
 
   // A label that becomes its index, to be told from another, can get wider.
-  if canvas.draw(start, short, format) is none { return Plan { picks: chosen, look } }
-  other = fill_screen(edit canvas, start, short, format)
-  proof growing_stays_inside(other, start)
-  shortened = measure(edit canvas, other, short, format)
-  if is_half_empty and shortened.cells > full.cells { return Plan { picks: other, look: short } }
-  if is_parted and shortened.panels < full.panels { return Plan { picks: other, look: short } }
-  Plan { picks: chosen, look }
-}
+  if canvas.draw(start, short_look, format) is none { return full }
+  short = Plan { picks: fill_screen(edit canvas, start, short_look, format), look: short_look }
+  if is_half_empty and short.cell_count() > full.cell_count() { return short }
+  if not is_parted { return full }
 
-data Measures { cells: Int, lines: Size, panels: Size }
-
-// The picks have to fit.
-fn measure<E>(
-  edit canvas: Canvas,
-  chosen: [Pick],
-  look: Look,
-  format: fn([Int]) -> Text fails E,
-) -> Measures fails E {
-  claim if succeeds and (old canvas).agrees_with(format) { canvas.agrees_with(format) }
-  claim before drawing.formatted(index, _) { picks.is_picked(index, chosen) }
-
-  lines = canvas.draw(chosen, look, format) else panic("the picks fit")
-  panels = canvas.panel_count(chosen, look, format) else panic("the picks fit")
-  cells = slices.count_picked(chosen) else panic("the picks fit")
-  Measures { cells, lines: lines.size, panels }
+  proof growing_stays_inside(short.picks, start)
+  shortened = canvas.draw(short.picks, short_look, format) else panic("the picks fit")
+  if shortened.panel_count < in_full.panel_count { short } else { full }
 }
 
 // Adds as many indexes as there's room for.
@@ -178,7 +162,7 @@ fn fill_side_by_side<E>(
   claim before drawing.formatted(index, _) { is_inside(index, start) }
 
   var chosen = copy start
-  var panels = canvas.panel_count(start, look, format) else panic("the start fits")
+  var panel_count = (canvas.draw(start, look, format) else panic("the start fits")).panel_count
   for holds_columns in [true, false] {
     invariant if (old canvas).agrees_with(format) { canvas.agrees_with(format) }
     invariant sharing.includes(chosen, start)
@@ -188,11 +172,11 @@ fn fill_side_by_side<E>(
 
       if holds_columns and tried[columns] != start[columns] { return false }
       proof growing_stays_inside(tried, start)
-      needed = canvas.panel_count(tried, look, format) else return false
-      if needed > panels { return false }
+      drawn = canvas.draw(tried, look, format) else return false
+      if drawn.panel_count > panel_count { return false }
 
       // An index can close a panel by shortening labels, and a later one mustn't open it again.
-      panels = needed
+      panel_count = drawn.panel_count
       true
     })
   }

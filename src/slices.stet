@@ -1,6 +1,6 @@
 // Lists the slices that are shown. A slice is the matrix at one index of all the outer axes, which
 // are those that give neither its rows nor its columns.
-import ./picks { Pick, is_picked }
+import ./picks { Pick, is_picked, picked_count }
 
 part proofs/slices
 
@@ -107,38 +107,6 @@ pub spec fn slice_count(outer: [Pick]) -> Int {
   } else {
     slice_count(outer[..outer.size - 1]) * outer[outer.size - 1].size
   }
-}
-
-pub spec fn picked_count(outer: [Pick]) -> Int {
-  claim result >= 0
-  claim if every pick in outer { pick.count() > 0 } { result >= 1 }
-
-  if outer.size == 0 {
-    1
-  } else {
-    picked_count(outer[..outer.size - 1]) * outer[outer.size - 1].count()
-  }
-}
-
-// Counts the picked slices, or returns none if an Int can't hold them.
-pub fn count_picked(outer: [Pick]) -> Int? {
-  claim if every pick in outer { pick.count() > 0 } {
-    if result is some(count) {
-      count == picked_count(outer)
-    } else {
-      picked_count(outer) > Int.max_value()
-    }
-  }
-
-  var count = 1
-  for axis, pick in outer {
-    invariant count == picked_count(outer[..axis])
-
-    proof later_axes_add_slices(outer, axis + 1)
-    count = try count.checked_mul(pick.count())
-  }
-
-  count
 }
 
 // Lists each way to take a picked index from every axis, with the last axis changing fastest.

@@ -64,8 +64,8 @@ proof fn fewer_lines_never_fit<E>(
 
   prove every excerpt: Excerpt {
     if excerpt.is_of(picks, format)
-        and excerpt.lines(shape, look, screen.width) returns some(drawn) {
-      screen.width > 0 and drawn.size >= fewest_lines(picks, screen.width)
+        and excerpt.draw(shape, look, screen.width) returns some(drawn) {
+      screen.width > 0 and drawn.lines.size >= fewest_lines(picks, screen.width)
     }
   } by {
     takes_fewest_lines(excerpt, picks, screen.width, format)
@@ -80,10 +80,11 @@ proof fn one_excerpt_decides<E>(
   screen: Screen,
   format: fn([Int]) -> Text fails E,
 ) {
-  claim if excerpt.is_of(picks, format) and excerpt.lines(shape, look, screen.width) returns drawn {
-    if drawn is some(lines) {
-      is_drawing(lines, shape, picks, look, screen.width, format)
-        and (screen.holds(lines) or not fits(shape, picks, look, screen, format))
+  claim if excerpt.is_of(picks, format)
+      and excerpt.draw(shape, look, screen.width) returns outcome {
+    if outcome is some(drawn) {
+      is_drawing(drawn.lines, shape, picks, look, screen.width, format)
+        and (screen.holds(drawn.lines) or not fits(shape, picks, look, screen, format))
     } else {
       not fits(shape, picks, look, screen, format)
     }

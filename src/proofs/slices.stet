@@ -124,14 +124,3 @@ proof fn fewer_are_picked(outer: [Pick]) {
   last = outer.size - 1
   if last >= 0 { fewer_are_picked(outer[..last]) }
 }
-
-proof fn later_axes_add_slices(outer: [Pick], rank: Int) {
-  require 0 <= rank <= outer.size
-  claim if every pick in outer { pick.count() > 0 } {
-    picked_count(outer[..rank]) <= picked_count(outer)
-  }
-
-  decreases outer.size - rank
-
-  if rank < outer.size { later_axes_add_slices(outer, rank + 1) }
-}
