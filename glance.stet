@@ -149,12 +149,12 @@ fn view_of<E>(
   plan = search.best_plan(edit canvas, part, format) else return only_a_mark(part, screen)
 
   // The pointer comes last, so it has no say in what's shown.
-  look = Look { ..plan.look, pointed: parts.named_cell(part) }
-  drawn =
-    canvas.draw(plan.picks, look, format) else panic("the picks fit, and a pointer takes no room")
+  named_index = parts.named_cell(part)
+  drawn = canvas.draw(plan.picks, plan.look, format, named_index)
+    else panic("the picks fit, and a pointer takes no room")
   omitted = omissions(plan.picks)
   view = View { lines: drawn.lines, omitted, is_whole: omitted.is_empty() }
-  proof drawn_view_is_true(view, shape, part, plan.picks, look, screen, format)
+  proof drawn_view_is_true(view, shape, part, plan.picks, plan.look, named_index, screen, format)
   view
 }
 

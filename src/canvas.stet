@@ -14,12 +14,13 @@ pub fn Canvas.new(shape: [Axis], screen: Screen) -> Canvas {
 }
 
 // Draws the picked indexes, or returns none if they don't fit. There's a pick for each axis, and
-// each has at least one index.
+// each has at least one index. The cell at `named_index` gets the pointer.
 pub fn Canvas.draw<E>(
   edit self,
   picks: [Pick],
   look: Look,
   format: fn([Int]) -> Text fails E,
+  named_index: List<Int>? = none,
 ) -> Drawing? fails E {
   claim if succeeds and result is some(drawn) { @screen.holds(drawn.lines) }
   claim if succeeds and (old self).agrees_with(format) { @agrees_with(format) }
@@ -28,17 +29,17 @@ pub fn Canvas.draw<E>(
   // Neither remembering cells nor `might_fit` changes the answer.
   claim if succeeds and (old self).agrees_with(format) and has_cells(picks) {
     if result is some(drawn) {
-      is_drawing(drawn.lines, @shape, picks, look, @screen.width, format)
+      is_drawing(drawn.lines, @shape, picks, look, named_index, @screen.width, format)
     } else {
-      not fits(@shape, picks, look, @screen, format)
+      not fits(@shape, picks, look, named_index, @screen, format)
     }
   }
 
-  proof fewer_lines_never_fit(@shape, picks, look, @screen, format)
+  proof fewer_lines_never_fit(@shape, picks, look, named_index, @screen, format)
   if not might_fit(picks, @screen) { return none }
   excerpt = @excerpt(picks, format)
-  proof one_excerpt_decides(excerpt, @shape, picks, look, @screen, format)
-  drawn = try excerpt.draw(@shape, look, @screen.width)
+  proof one_excerpt_decides(excerpt, @shape, picks, look, named_index, @screen, format)
+  drawn = try excerpt.draw(@shape, look, @screen.width, named_index)
 
   // The lines themselves are measured, so no slip in laying them out can overflow the screen.
   if @screen.has_room_for(drawn.lines) { drawn } else { none }

@@ -24,9 +24,8 @@ pub table Style  | shortens_labels: Bool | numbers_rows: Bool | numbers_columns:
   no_numbers     | true                  | false              | false
 }
 
-// Labels in this style, shortened as they are on a screen of this width. `pointed` is the
-// index of a cell to point out.
-pub data Look { style: Style, width: Count, pointed: List<Int>? = none }
+// Labels in this style, shortened as they are on a screen of this width.
+pub data Look { style: Style, width: Count }
 
 // At this limit, a row's label and a column's fit side by side.
 fn Look.label_limit(self) -> Int {
@@ -58,7 +57,13 @@ fn Excerpt.layout(self, shape: [Axis], look: Look, width: Count) -> Layout? {
 }
 
 // Draws an excerpt on as many lines as it takes. Returns none if it can't be laid out in `width`.
-fn Excerpt.draw(self, shape: [Axis], look: Look, width: Count) -> Drawing? {
+fn Excerpt.draw(
+  self,
+  shape: [Axis],
+  look: Look,
+  width: Count,
+  named_index: List<Int>? = none,
+) -> Drawing? {
   claim if result is some(drawn) { @is_written_in(drawn.lines, @entries.size) }
   claim if result is not none and @grid.columns.size > 0 { width > 0 }
   claim if result is some(drawn) and @is_regular() {
@@ -74,8 +79,8 @@ fn Excerpt.draw(self, shape: [Axis], look: Look, width: Count) -> Drawing? {
   for at, entry in @entries {
     match entry {
       :shown(slice) => {
-        pointed = if look.pointed is some(index) { @grid.spot_of(index, slice) } else { none }
-        draw_slice(@tables[at], pointed, titles[at], layout, width, edit lines)
+        named_spot = if named_index is some(index) { @grid.spot_of(index, slice) } else { none }
+        draw_slice(@tables[at], named_spot, titles[at], layout, width, edit lines)
       }
       :omitted(count) => lines.push(slices_mark(count, width))
     }
@@ -105,7 +110,7 @@ fn Excerpt.height(self, shape: [Axis], look: Look, width: Count) -> Int? {
 // Adds each panel of a slice, under its title. Panels with no title have a blank line between them.
 fn draw_slice(
   slice: Table,
-  pointed: Spot?,
+  named_spot: Spot?,
   title: [Text],
   layout: Layout,
   width: Int,
@@ -129,7 +134,7 @@ fn draw_slice(
       add_if_room(edit lines[lines.size - 1], " panel {number + 1} of {layout.panels.size}", width)
     }
 
-    layout.draw_panel(slice, panel, edit lines, pointed)
+    layout.draw_panel(slice, panel, edit lines, named_spot)
   }
 }
 

@@ -1,17 +1,18 @@
 // The words in which claims describe a drawing.
 part of drawing
 
-// The drawing of the picks, with this look, is no wider or taller than the screen.
+// The drawing of the picks, with this look and pointer, is no wider or taller than the screen.
 pub spec fn fits<E>(
   shape: [Axis],
   picks: [Pick],
   look: Look,
+  named_index: List<Int>?,
   screen: Screen,
   format: fn([Int]) -> Text fails E,
 ) -> Bool {
   opaque
   any lines: List<Text> {
-    is_drawing(lines, shape, picks, look, screen.width, format) and screen.holds(lines)
+    is_drawing(lines, shape, picks, look, named_index, screen.width, format) and screen.holds(lines)
   }
 }
 
@@ -24,25 +25,26 @@ pub spec fn can_show<E>(
 ) -> Bool {
   opaque
   any style in Style.all {
-    fits(shape, chosen, Look { style, width: screen.width }, screen, format)
+    fits(shape, chosen, Look { style, width: screen.width }, none, screen, format)
   }
 }
 
-// The lines are what the picked part of the array looks like, when it's drawn with this look and
-// width with no cell remembered, and no limit on the number of lines.
+// The lines are what the picked part of the array looks like, when it's drawn with this look,
+// pointer and width, with no cell remembered, and no limit on the number of lines.
 pub spec fn is_drawing<E>(
   lines: [Text],
   shape: [Axis],
   picks: [Pick],
   look: Look,
+  named_index: List<Int>?,
   width: Count,
   format: fn([Int]) -> Text fails E,
 ) -> Bool {
   opaque
   any excerpt: Excerpt {
     excerpt.is_of(picks, format)
-      and excerpt.draw(shape, look, width) returns _
-      and excerpt.draw(shape, look, width) is some(drawn)
+      and excerpt.draw(shape, look, width, named_index) returns _
+      and excerpt.draw(shape, look, width, named_index) is some(drawn)
       and drawn.lines == lines
   }
 }

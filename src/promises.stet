@@ -107,16 +107,18 @@ spec fn View.draws_only_shown_cells<E>(
   (any pick in part { pick.size == 0 }) or @is_only_a_mark(part, screen) or any chosen: List<Pick> {
     (every index: List<Int> { picks.is_picked(index, chosen) == @shows(index, part) })
       and any look: Look {
-        drawing.is_drawing(@lines, shape, chosen, look, screen.width, format)
-          and has_right_pointer(look, part)
+        any named_index: List<Int>? {
+          drawing.is_drawing(@lines, shape, chosen, look, named_index, screen.width, format)
+            and is_right_pointer(named_index, part)
+        }
       }
   }
 }
 
-// The look points out the cell that's named, if there is one, and no other.
-spec fn has_right_pointer(look: Look, part: [Pick]) -> Bool {
+// This is the index of the cell that's named, or none if no cell is.
+spec fn is_right_pointer(named_index: List<Int>?, part: [Pick]) -> Bool {
   opaque
-  every index: List<Int> { parts.is_named(index, part) == (look.pointed == index) }
+  every index: List<Int> { parts.is_named(index, part) == (named_index == index) }
 }
 
 // An index that's looked around is shown whenever any cell is.

@@ -72,7 +72,14 @@ fn first_look<E>(edit canvas: Canvas, chosen: [Pick], format: fn([Int]) -> Text 
     invariant if (old canvas).agrees_with(format) { canvas.agrees_with(format) }
     invariant if (old canvas).agrees_with(format) and has_cells(chosen) {
       every failed in Style.all[..tries] {
-        not drawing.fits(canvas.shape, chosen, Look { style: failed, width }, canvas.screen, format)
+        not drawing.fits(
+          canvas.shape,
+          chosen,
+          Look { style: failed, width },
+          none,
+          canvas.screen,
+          format,
+        )
       }
     }
 

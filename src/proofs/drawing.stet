@@ -55,16 +55,17 @@ proof fn fewer_lines_never_fit<E>(
   shape: [Axis],
   picks: [Pick],
   look: Look,
+  named_index: List<Int>?,
   screen: Screen,
   format: fn([Int]) -> Text fails E,
 ) {
   claim if screen.width == 0 or fewest_lines(picks, screen.width) > screen.height {
-    not fits(shape, picks, look, screen, format)
+    not fits(shape, picks, look, named_index, screen, format)
   }
 
   prove every excerpt: Excerpt {
     if excerpt.is_of(picks, format)
-        and excerpt.draw(shape, look, screen.width) returns some(drawn) {
+        and excerpt.draw(shape, look, screen.width, named_index) returns some(drawn) {
       screen.width > 0 and drawn.lines.size >= fewest_lines(picks, screen.width)
     }
   } by {
@@ -77,16 +78,17 @@ proof fn one_excerpt_decides<E>(
   shape: [Axis],
   picks: [Pick],
   look: Look,
+  named_index: List<Int>?,
   screen: Screen,
   format: fn([Int]) -> Text fails E,
 ) {
   claim if excerpt.is_of(picks, format)
-      and excerpt.draw(shape, look, screen.width) returns outcome {
+      and excerpt.draw(shape, look, screen.width, named_index) returns outcome {
     if outcome is some(drawn) {
-      is_drawing(drawn.lines, shape, picks, look, screen.width, format)
-        and (screen.holds(drawn.lines) or not fits(shape, picks, look, screen, format))
+      is_drawing(drawn.lines, shape, picks, look, named_index, screen.width, format)
+        and (screen.holds(drawn.lines) or not fits(shape, picks, look, named_index, screen, format))
     } else {
-      not fits(shape, picks, look, screen, format)
+      not fits(shape, picks, look, named_index, screen, format)
     }
   }
 
@@ -112,10 +114,11 @@ pub proof fn drawing_is_complete<E>(
   shape: [Axis],
   picks: [Pick],
   look: Look,
+  named_index: List<Int>?,
   width: Count,
   format: fn([Int]) -> Text fails E,
 ) {
-  require is_drawing(lines, shape, picks, look, width, format)
+  require is_drawing(lines, shape, picks, look, named_index, width, format)
   claim every index: List<Int> {
     if is_picked(index, picks) { has_cell(lines, index, format) }
   }

@@ -29,11 +29,12 @@ proof fn drawn_view_is_true<E>(
   part: [Pick],
   chosen: List<Pick>,
   look: Look,
+  named_index: List<Int>?,
   screen: Screen,
   format: fn([Int]) -> Text fails E,
 ) {
-  require drawing.is_drawing(view.lines, shape, chosen, look, screen.width, format)
-  require has_right_pointer(look, part)
+  require drawing.is_drawing(view.lines, shape, chosen, look, named_index, screen.width, format)
+  require is_right_pointer(named_index, part)
   require are_of_part(chosen, part)
   require are_gaps_of(view.omitted, chosen), view.is_whole == view.omitted.is_empty()
   claim view.is_true_of(shape, part, screen, format)
@@ -42,5 +43,5 @@ proof fn drawn_view_is_true<E>(
 
   ranges_are_true(view, part, chosen, screen)
   marks_are_the_same(view.lines, chosen, part)
-  drawing.drawing_is_complete(view.lines, shape, chosen, look, screen.width, format)
+  drawing.drawing_is_complete(view.lines, shape, chosen, look, named_index, screen.width, format)
 }
