@@ -23,13 +23,6 @@ pub fn Cell.mark(text: Str) -> Cell {
   Cell { text, left: 0, right: 0, is_mark: true }
 }
 
-// This pointer asks for no room, so the cell is then one wider than its column when it's aligned.
-pub fn Cell.with_pointer_after(self) -> Cell { Cell { ..self, text: @text + "◄" } }
-
-pub fn Cell.with_pointer_before(self) -> Cell {
-  Cell { ..self, text: "►" + @text, left: @left + 1 }
-}
-
 // Replaces each character that could start a new line or move the cursor, since the width of text
 // that has one can't be known.
 pub fn printable(text: Str) -> Text {
@@ -96,7 +89,8 @@ pub data Column { left: Size = 0, right: Size = 0 }
 
 pub fn Column.width(self) -> Int { @left + @right }
 
-// Returns how far into the column the cell's text ends.
+// These say how far into the column a cell's text starts and ends, once it's aligned.
+pub fn Column.start_of(self, cell: Cell) -> Int { @left - cell.left }
 pub fn Column.end_of(self, cell: Cell) -> Int { @left + cell.right }
 
 pub fn Column.has_room_for(self, cell: Cell) -> Bool { cell.left <= @left and cell.right <= @right }

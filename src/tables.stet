@@ -1,6 +1,7 @@
 // Lays out tables that share their columns, and wraps them into panels.
 import unicode
 import ./cells { Cell, Column }
+import ./fields { Field }
 import ./finding { has_whole }
 import ./wrapping { Run }
 
@@ -88,13 +89,13 @@ pub fn Layout.panel_height(self, source: Table) -> Int {
 }
 
 // Adds the lines for one panel of a table. Every panel repeats the labels of the rows. The cell
-// at `pointed` gets the pointer, if it's in this panel.
+// at `named_spot` gets the pointer, if it's in this panel.
 pub fn Layout.draw_panel(
   self,
   source: Table,
   panel: Run,
   edit lines: List<Text>,
-  pointed: Spot? = none,
+  named_spot: Spot? = none,
 ) {
   claim (old lines).is_prefix_of(lines) and lines.size >= old lines.size + source.rows.size
 
@@ -104,13 +105,15 @@ pub fn Layout.draw_panel(
   }
 
   if @labels.columns is some(texts) {
-    lines.push(@line("", in_panel(panel, at => unicode.pad_start(texts[at], @columns[at].width()))))
+    lines.push(fields.line(@fields("", panel, at => {
+      unicode.pad_start(texts[at], @columns[at].width())
+    })))
   }
 
   for number, row in source.rows {
     label: Str = if @labels.rows is some(texts) { texts[number] } else { "" }
-    column = if pointed is some(spot) and spot.row == number { spot.column } else { none }
-    lines.push(@row_line(label, panel, row, column))
+    named_column = if named_spot is some(spot) and spot.row == number { spot.column } else { none }
+    lines.push(@row_line(label, panel, row, named_column))
   }
 }
 
@@ -118,59 +121,39 @@ pub spec fn has_row(line: Text, row: [Cell], panel: Run) -> Bool {
   every at in panel.start..panel.end { at < row.size and has_whole(line, row[at].text) }
 }
 
-fn Layout.row_line(self, label: Str, panel: Run, row: [Cell], pointed: Size?) -> Text {
+fn Layout.row_line(self, label: Str, panel: Run, row: [Cell], named_column: Size?) -> Text {
   claim has_row(result, row, panel)
 
-  var padded = in_panel(panel, at => @columns[at].aligned(row[at])), tight: Int? = none
-  if pointed is some(column) and panel.start <= column < panel.end {
-    (padded[column - panel.start], tight) = @with_pointer(row[column], column, panel)
+  var placed = @fields(label, panel, at => @columns[at].aligned(row[at]))
+  if named_column is some(at) and panel.start <= at < panel.end {
+    edit field = placed[1 + at - panel.start]
+    field = text_field(row[at], @columns[at], field.start).with_pointer(@width)
   }
 
-  line = @line(label, padded, tight)
+  line = fields.line(placed)
   prove every at in panel.start..panel.end { at < row.size and has_whole(line, row[at].text) } by {
-    finding.part_is_whole(line, padded[at - panel.start], row[at].text)
+    finding.part_is_whole(line, placed[1 + at - panel.start].text, row[at].text)
   }
 
   line
 }
 
-// Pads a cell, and puts the pointer in place of the space after its text, or at the screen's edge,
-// of the one before it. If that space is taken from between two texts, this also returns the
-// place in the panel of the second.
-fn Layout.with_pointer(self, cell: Cell, at: Size, panel: Run) -> (Text, Int?) {
-  claim result.0.contains(cell.text)
-
-  (column, place) = (@columns[at], at - panel.start)
-  start = @margin + @columns[panel.start..at].sum(earlier => earlier.width() + spacing)
-  if start + column.end_of(cell) < @width {
-    return (column.aligned(cell.with_pointer_after()), place + 1)
+// Places a row's label, and then a text as wide as each of the panel's columns.
+fn Layout.fields(self, label: Str, panel: Run, padded: fn(Size) -> Text) -> List<Field> {
+  var placed = List<Field>(), start = Int(@margin)
+  placed.reserve(1 + panel.end - panel.start)
+  label_width = max(@margin - spacing, 0)
+  placed.push(Field { text: unicode.pad_start(label, label_width), start: 0, end: label_width })
+  for at in panel.start..panel.end {
+    end = start + @columns[at].width()
+    placed.push(Field { text: padded(at), start, end })
+    start = end + spacing
   }
 
-  pointing = cell.with_pointer_before()
-  if column.has_room_for(pointing) { return (column.aligned(pointing), none) }
-  if start > 0 { (pointing.text, place) } else { (column.aligned(cell), none) }
+  placed
 }
 
-fn in_panel(panel: Run, text_in_column: fn(Size) -> Text) -> List<Text> {
-  List.filled_by(panel.end - panel.start, offset => text_in_column(panel.start + offset))
-}
-
-// The spacing before the text at `tight` has given one space to the pointer.
-fn Layout.line(self, label: Str, padded: [Text], tight: Int? = none) -> Text {
-  claim every text in padded { has_whole(result, text) }
-
-  var line = unicode.pad_start(label, @margin - spacing)
-  for at, text in padded {
-    if at > 0 or @labels.rows is not none {
-      line.add(" ".repeat(if tight == at { spacing - 1 } else { spacing }))
-    }
-
-    line.add(text)
-  }
-
-  prove every text in padded { has_whole(line.trim_end(), text) } by {
-    finding.trimming_keeps(line, text)
-  }
-
-  line.trim_end()
+// Places a cell's text without its padding, in a column that begins at `start`.
+fn text_field(cell: Cell, column: Column, start: Int) -> Field {
+  Field { text: cell.text, start: start + column.start_of(cell), end: start + column.end_of(cell) }
 }

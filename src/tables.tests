@@ -2,11 +2,11 @@ fn table_of(rows: [List<Text>]) -> Table {
   Table { rows: rows.map(row => row.map(text => Cell(text))) }
 }
 
-fn drawn(tables: [Table], labels: Labels, width: Int, pointed: Spot? = none) -> Text? {
+fn drawn(tables: [Table], labels: Labels, width: Int, named_spot: Spot? = none) -> Text? {
   layout = try Layout(tables, labels, tables[0].rows[0].size, width)
   var lines = List<Text>()
   for each in tables {
-    for panel in layout.panels { layout.draw_panel(each, panel, edit lines, pointed) }
+    for panel in layout.panels { layout.draw_panel(each, panel, edit lines, named_spot) }
   }
 
   lines.join("\n")
