@@ -11,7 +11,7 @@ import unicode
 import ./src/axes
 import ./src/drawing { Canvas, Look, can_show }
 import ./src/parts { all_of, are_of_part, corners, is_inside, whole }
-import ./src/picks { Pick }
+import ./src/picks { Gap, Pick }
 import ./src/planes
 import ./src/search
 import ./src/sharing
@@ -195,12 +195,10 @@ fn omissions(chosen: [Pick]) -> List<Omission> {
 
   var omitted = List<Omission>()
   for axis, pick in chosen {
-    if pick.start < pick.run_start() {
-      omitted.push(Omission { axis, start: pick.start, end: pick.run_start() })
-    }
-
-    if pick.gap_start() < pick.gap_end() {
-      omitted.push(Omission { axis, start: pick.gap_start(), end: pick.gap_end() })
+    for gap in [pick.gap_before(), pick.gap_after()] {
+      if not gap.is_empty() {
+        omitted.push(Omission { axis, start: gap.start, end: gap.end })
+      }
     }
   }
 

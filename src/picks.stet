@@ -25,6 +25,12 @@ pub data Pick {
       head <= size - tail
     }
 
+// The omitted indexes from `start` up to, but not including, `end`.
+pub data Gap { start: Count, end: Count }
+
+pub fn Gap.size(self) -> Count { @end - @start }
+pub fn Gap.is_empty(self) -> Bool { @start == @end }
+
 // One place in the output, which holds an index or the mark for a run of omitted ones.
 pub type Slot = index(Count) | gap
 
@@ -39,25 +45,25 @@ pub fn Pick.count(self) -> Count {
 
 pub fn Pick.is_whole(self) -> Bool { @count() == @size }
 
-// The omitted indexes are those from `start` up to `run_start`, which there only are around an
-// index, and those from `gap_start` up to `gap_end`.
-pub fn Pick.run_start(self) -> Count {
-  if @kind is :around(center) { center - (@head - 1) } else { @start }
+// The omitted indexes are in two gaps, before and after the first run of shown ones. Either may be
+// empty, and the one before always is, unless an index is looked around.
+pub fn Pick.gap_before(self) -> Gap {
+  Gap { start: @start, end: if @kind is :around(center) { center - (@head - 1) } else { @start } }
 }
 
-pub fn Pick.gap_start(self) -> Count {
-  if @kind is :around(center) { center + @tail } else { @start + @head }
-}
-
-pub fn Pick.gap_end(self) -> Count {
-  if @is_around() { @end() } else { @end() - @tail }
+pub fn Pick.gap_after(self) -> Gap {
+  if @kind is :around(center) {
+    Gap { start: center + @tail, end: @end() }
+  } else {
+    Gap { start: @start + @head, end: @end() - @tail }
+  }
 }
 
 // Without its index numbers, nobody could tell where on its axis this is.
 pub fn Pick.needs_numbers(self) -> Bool { @start > 0 or @is_around() }
 
 pub spec fn Pick.has(self, index: Int) -> Bool {
-  @run_start() <= index < @gap_start() or @gap_end() <= index < @end()
+  @gap_before().end <= index < @gap_after().start or @gap_after().end <= index < @end()
 }
 
 pub spec fn has_cells(picks: [Pick]) -> Bool {
@@ -72,17 +78,21 @@ pub spec fn is_picked(index: [Int], picks: [Pick]) -> Bool {
 // Lists the shown indexes in order, with a gap where each run of the others would be.
 pub fn Pick.slots(self) -> List<Slot> {
   claim result.size == @place_of(@end())
-  claim every index in @run_start()..@gap_start() { result[@place_of(index)] == :index(index) }
-  claim every index in @gap_end()..@end() { result[@place_of(index)] == :index(index) }
-  claim are_slots_of(result, self)
-  claim @start == @run_start() or result[0] == :gap
-  claim @gap_start() == @gap_end() or result[@place_of(@gap_start())] == :gap
+  claim every index in @gap_before().end..@gap_after().start {
+    result[@place_of(index)] == :index(index)
+  }
 
+  claim every index in @gap_after().end..@end() { result[@place_of(index)] == :index(index) }
+  claim are_slots_of(result, self)
+  claim @gap_before().is_empty() or result[0] == :gap
+  claim @gap_after().is_empty() or result[@place_of(@gap_after().start)] == :gap
+
+  (before, after) = (@gap_before(), @gap_after())
   var slots = List<Slot>()
-  if @start < @run_start() { slots.push(:gap) }
-  for index in @run_start()..@gap_start() { slots.push(:index(index)) }
-  if @gap_start() < @gap_end() { slots.push(:gap) }
-  for index in @gap_end()..@end() { slots.push(:index(index)) }
+  if not before.is_empty() { slots.push(:gap) }
+  for index in before.end..after.start { slots.push(:index(index)) }
+  if not after.is_empty() { slots.push(:gap) }
+  for index in after.end..@end() { slots.push(:index(index)) }
   slots
 }
 
@@ -94,8 +104,9 @@ pub spec fn are_slots_of(slots: [Slot], pick: Pick) -> Bool {
 
 // Counts the slots before an index, where each run of omitted ones has a single slot.
 pub spec fn Pick.place_of(self, index: Int) -> Int {
-  place = index - @run_start() + if @start < @run_start() { 1 } else { 0 }
-  if @gap_start() < @gap_end() <= index { place - (@gap_end() - @gap_start()) + 1 } else { place }
+  (before, after) = (@gap_before(), @gap_after())
+  place = index - before.end + if before.is_empty() { 0 } else { 1 }
+  if not after.is_empty() and after.end <= index { place - after.size() + 1 } else { place }
 }
 
 // Returns the shown index that has `at` shown ones before it.
@@ -103,12 +114,13 @@ pub fn Pick.index_at(self, at: Count) -> Count {
   require at < @count()
   claim result == @nth(at)
 
-  index = @run_start() + at
-  if index < @gap_start() { index } else { index - @gap_start() + @gap_end() }
+  (index, gap) = (@gap_before().end + at, @gap_after())
+  if index < gap.start { index } else { index + gap.size() }
 }
 
 pub spec fn Pick.nth(self, at: Int) -> Int {
-  if @run_start() + at < @gap_start() { @run_start() + at } else { @end() - @count() + at }
+  index = @gap_before().end + at
+  if index < @gap_after().start { index } else { @end() - @count() + at }
 }
 
 // Grows one side until it shows `count` indexes, or has no more to show.
@@ -126,7 +138,7 @@ pub fn Pick.grow(edit self, side: Side, count: Count) {
 
 // Counts the omitted indexes that one side can grow into.
 pub fn Pick.room(self, side: Side) -> Count {
-  if @is_around() and side == :head { @run_start() - @start } else { @gap_end() - @gap_start() }
+  if @is_around() and side == :head { @gap_before().size() } else { @gap_after().size() }
 }
 
 pub spec fn picked_count(picks: [Pick]) -> Int {

@@ -1,25 +1,24 @@
 // The words in which glance.stet states its claims.
 part of glance
 
+spec fn Omission.is_same_as(self, gap: Gap) -> Bool { @start == gap.start and @end == gap.end }
+
 spec fn is_gap_of(range: Omission, pick: Pick) -> Bool {
   range.start < range.end
-    and (range.start == pick.start and range.end == pick.run_start()
-      or range.start == pick.gap_start() and range.end == pick.gap_end())
+    and (range.is_same_as(pick.gap_before()) or range.is_same_as(pick.gap_after()))
 }
 
-// Each range is a run that its axis leaves out, and no such run is missed.
+spec fn is_reported(gap: Gap, axis: Int, omitted: [Omission]) -> Bool {
+  gap.is_empty() or any range in omitted { range.axis == axis and range.is_same_as(gap) }
+}
+
+// Each range is a gap of its axis, and no gap is missed.
 spec fn are_gaps_of(omitted: [Omission], chosen: [Pick]) -> Bool {
   (every range in omitted {
     range.axis < chosen.size and is_gap_of(range, chosen[range.axis])
   })
-    and (every axis, pick in chosen {
-      pick.start == pick.run_start()
-        or any range in omitted { range.axis == axis and range.end == pick.run_start() }
-    })
-    and (every axis, pick in chosen {
-      pick.gap_start() == pick.gap_end()
-        or any range in omitted { range.axis == axis and range.start == pick.gap_start() }
-    })
+    and (every axis, pick in chosen { is_reported(pick.gap_before(), axis, omitted) })
+    and (every axis, pick in chosen { is_reported(pick.gap_after(), axis, omitted) })
     and every at in 1..omitted.size { comes_before(omitted[at - 1], omitted[at], chosen) }
 }
 

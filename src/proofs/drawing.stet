@@ -180,7 +180,7 @@ proof fn cell_is_written<E>(
 
 // Where the first gap is among the slots of a pick that isn't whole.
 spec fn gap_place(pick: Pick) -> Int {
-  if pick.start < pick.run_start() { 0 } else { pick.place_of(pick.gap_start()) }
+  if pick.gap_before().is_empty() { pick.place_of(pick.gap_after().start) } else { 0 }
 }
 
 proof fn mark_is_written<E>(

@@ -20,7 +20,12 @@ spec fn number_of(slice: [Int], outer: [Pick]) -> Int {
   if last < 0 or slice.size != outer.size { return 0 }
   pick = outer[last]
   at = slice[last]
-    - if slice[last] < pick.gap_start() { pick.run_start() } else { pick.end() - pick.count() }
+    - if slice[last] < pick.gap_after().start {
+      pick.gap_before().end
+    } else {
+      pick.end() - pick.count()
+    }
+
   number_of(slice[..last], outer[..last]) * pick.count() + at
 }
 
