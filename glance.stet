@@ -10,8 +10,8 @@ pub module
 import unicode
 import ./src/axes
 import ./src/drawing { Canvas, Look, can_show }
-import ./src/parts { all_of, are_of_part, corners, is_inside, whole }
-import ./src/picks { Gap, Pick }
+import ./src/parts { Span, all_of, are_of_part, corners, is_inside, whole }
+import ./src/picks { Gap, Pick, is_picked }
 import ./src/planes
 import ./src/search
 import ./src/sharing
@@ -81,7 +81,7 @@ pub fn show_labeled<E>(shape: [Axis], screen: Screen, format: fn([Int]) -> Text 
   claim if succeeds { result.marks_omissions(part, screen) }
   claim if succeeds { result.draws_only_shown_cells(shape, part, screen, format) }
 
-  view_of(shape, shape.map(axis => Pick.whole(axis.size)), screen, format)
+  view_of(shape, shape.map(axis => Span { size: axis.size }), screen, format)
 }
 
 // Shows a part of an array as `show` does all of it, given a choice for each axis. Every index and
@@ -129,7 +129,7 @@ pub fn show_labeled_part<E>(
 
 fn view_of<E>(
   shape: [Axis],
-  part: [Pick],
+  part: [Span],
   screen: Screen,
   format: fn([Int]) -> Text fails E,
 ) -> View fails E {
@@ -139,7 +139,7 @@ fn view_of<E>(
   claim if succeeds { result.is_true_of(shape, part, screen, format) }
   claim before drawing.formatted(index, _) { is_inside(index, part) }
 
-  sizes = part.filter(pick => pick.kind is not :fixed).map(pick => pick.size)
+  sizes = part.filter(span => span.kind is not :fixed).map(span => span.size)
   if sizes.has(0) {
     lines = first_that_fits(["empty array of shape {sizes}", "[]", "∅"], screen)
     return View { lines, omitted: [], is_whole: true }
@@ -159,16 +159,19 @@ fn view_of<E>(
 }
 
 // The view for when not even one cell fits.
-fn only_a_mark(part: [Pick], screen: Screen) -> View {
-  proved require every pick in part { pick.size > 0 }
+fn only_a_mark(part: [Span], screen: Screen) -> View {
+  proved require every span in part { span.size > 0 }
   claim screen.holds(result.lines)
   claim not result.is_whole
     and result.has_proper_ranges(part)
     and result.is_only_a_mark(part, screen)
 
   lines = first_that_fits([drawing.columns_mark], screen)
-  nothing = part.map(pick => Pick { start: pick.start, size: pick.size })
-  View { lines, omitted: omissions(nothing), is_whole: false }
+  omitted = List.filled_by(part.size, axis => {
+    Omission { axis, start: part[axis].start, end: part[axis].end() }
+  })
+
+  View { lines, omitted, is_whole: false }
 }
 
 // Returns the first of the choices that fits, as a single line, or else no lines.
@@ -190,11 +193,11 @@ fn first_that_fits(choices: [Str], screen: Screen) -> List<Text> {
   []
 }
 
-fn omissions(chosen: [Pick]) -> List<Omission> {
-  claim are_gaps_of(result, chosen)
+fn omissions(picks: [Pick]) -> List<Omission> {
+  claim are_gaps_of(result, picks)
 
   var omitted = List<Omission>()
-  for axis, pick in chosen {
+  for axis, pick in picks {
     for gap in [pick.gap_before(), pick.gap_after()] {
       if not gap.is_empty() {
         omitted.push(Omission { axis, start: gap.start, end: gap.end })

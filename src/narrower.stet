@@ -7,21 +7,22 @@ part of search
 fn look_from_smaller_screens<E>(
   edit canvas: Canvas,
   start: Start,
-  picks: [Pick],
+  part: [Span],
   format: fn([Int]) -> Text fails E,
 ) -> Look? fails E {
   claim if succeeds and (old canvas).agrees_with(format) { canvas.agrees_with(format) }
-  claim before drawing.formatted(index, _) { is_inside(index, picks) }
+  claim before drawing.formatted(index, _) { is_inside(index, part) }
 
+  picks = start.picks_in(part)
   if not is_worth_searching(canvas, picks) { return none }
   match start {
     :whole => {
       all = canvas.trial(picks, format)
       if narrower_look(all, canvas.screen) is some(look) { return look }
-      ends = Start.corners.picks_in(picks)
+      ends = Start.corners.picks_in(part.map(span => span.without_center()))
       grown_look(all, canvas.trial(ends, format), canvas.screen)
     }
-    :corners if not picks.any(pick => pick.is_around()) => {
+    :corners if not part.any(span => span.is_around()) => {
       narrower_look(canvas.trial(picks, format), canvas.screen)
     }
     :corners | :first_cell | :last_cell => none

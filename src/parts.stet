@@ -1,9 +1,26 @@
-// Turns a caller's choices into a part of the array. A part is a whole pick for each axis.
+// Turns a caller's choices into a part of the array. A part has a span for each axis, and says
+// nothing of how much of it fits on a screen. That's what picks are for.
 import ./axes { Axis }
-import ./picks { Count, Pick }
+import ./picks { Count, Kind, Pick }
 
 // What to show of one axis. A range goes from its start up to, but not including, its end.
 pub type Choice = all | range(start: Int, end: Int) | fixed(Int) | around(Int)
+
+// A choice that was accepted: the `size` indexes from `start` on, and the way to show them.
+pub data Span { start: Count = 0, size: Count, kind: Kind = :ends }
+  where start <= Int.max_value() - size and match kind {
+    :ends => true
+    :around(center) => start <= center < start + size
+    :fixed => size == 1
+  }
+
+pub fn Span.end(self) -> Count { @start + @size }
+pub fn Span.is_around(self) -> Bool { @kind is :around(_) }
+
+// Returns the span that "all" would give in place of "around".
+pub fn Span.without_center(self) -> Span {
+  if @is_around() { Span { ..self, kind: :ends } } else { self }
+}
 
 // Why choices were refused. Axes are numbered from 0.
 pub type BadChoice =
@@ -65,53 +82,53 @@ pub spec fn is_in_part(index: [Int], choices: [Choice], shape: [Axis]) -> Bool {
 }
 
 // The part has just the indexes that were chosen, and shows each axis in the way that was chosen.
-pub spec fn is_chosen(part: [Pick], choices: [Choice], shape: [Axis]) -> Bool {
+pub spec fn is_chosen(part: [Span], choices: [Choice], shape: [Axis]) -> Bool {
   part.size == shape.size
     and choices.size == shape.size
-    and every at, pick in part { is_pick_for(pick, choices[at], shape[at].size) }
+    and every at, span in part { is_span_for(span, choices[at], shape[at].size) }
 }
 
-spec fn is_pick_for(pick: Pick, choice: Choice, size: Int) -> Bool {
+spec fn is_span_for(span: Span, choice: Choice, size: Int) -> Bool {
   match choice {
-    :all => pick.start == 0 and pick.size == size and pick.kind is :ends
-    :range(start, end) => pick.start == start and pick.size == end - start and pick.kind is :ends
-    :fixed(index) => pick.start == index and pick.size == 1 and pick.kind is :fixed
+    :all => span.start == 0 and span.size == size and span.kind is :ends
+    :range(start, end) => span.start == start and span.size == end - start and span.kind is :ends
+    :fixed(index) => span.start == index and span.size == 1 and span.kind is :fixed
     :around(index) =>
-      pick.start == 0 and pick.size == size and pick.kind is :around(center) and center == index
+      span.start == 0 and span.size == size and span.kind is :around(center) and center == index
   }
 }
 
 // The part that's all of an array.
-pub spec fn all_of(shape: [Axis]) -> [Pick] {
-  shape.map(axis => Pick { size: axis.size, head: axis.size })
-}
+pub spec fn all_of(shape: [Axis]) -> [Span] { shape.map(axis => Span { size: axis.size }) }
 
-// All of the part, with "all" in place of each "around".
-pub spec fn whole(part: [Pick]) -> [Pick] {
-  part.map(pick => Pick {
-    start: pick.start,
-    size: pick.size,
-    head: pick.size,
-    kind: if pick.kind is :fixed { :fixed } else { :ends },
+// Picks that show all of the part, with "all" in place of each "around".
+pub spec fn whole(part: [Span]) -> [Pick] {
+  part.map(span => Pick {
+    start: span.start,
+    size: span.size,
+    head: span.size,
+    kind: if span.kind is :fixed { :fixed } else { :ends },
   })
 }
 
 // On an axis that's looked around, that index takes the place of both ends.
-pub spec fn corners(part: [Pick]) -> [Pick] {
-  part.map(pick => if pick.kind is :around(_) {
-    Pick { ..pick, head: 1, tail: 1 }
-  } else {
-    Pick { ..pick, head: min(pick.size, 1), tail: if pick.size > 1 { 1 } else { 0 } }
+pub spec fn corners(part: [Span]) -> [Pick] {
+  part.map(span => Pick {
+    start: span.start,
+    size: span.size,
+    head: min(span.size, 1),
+    tail: if span.size > 1 or span.is_around() { 1 } else { 0 },
+    kind: span.kind,
   })
 }
 
-pub spec fn is_inside(index: [Int], part: [Pick]) -> Bool {
-  index.size == part.size and every axis, pick in part { pick.start <= index[axis] < pick.end() }
+pub spec fn is_inside(index: [Int], part: [Span]) -> Bool {
+  index.size == part.size and every axis, span in part { span.start <= index[axis] < span.end() }
 }
 
 // The picks are of this part. They look around the same indexes, unless they're whole.
-pub spec fn are_of_part(chosen: [Pick], part: [Pick]) -> Bool {
-  chosen.size == part.size and every axis, pick in chosen {
+pub spec fn are_of_part(picks: [Pick], part: [Span]) -> Bool {
+  picks.size == part.size and every axis, pick in picks {
     pick.start == part[axis].start
       and pick.size == part[axis].size
       and (pick.kind == part[axis].kind
@@ -119,62 +136,62 @@ pub spec fn are_of_part(chosen: [Pick], part: [Pick]) -> Bool {
   }
 }
 
-pub fn choose(shape: [Axis], choices: [Choice]) -> List<Pick> fails BadChoice {
+pub fn choose(shape: [Axis], choices: [Choice]) -> List<Span> fails BadChoice {
   claim succeeds == are_good(choices, shape)
   claim if succeeds { is_chosen(result, choices, shape) }
   claim if fails BadChoice(refusal) { refusal.is_true_of(choices, shape) }
 
   if choices.size != shape.size { fail :wrong_count(choices.size, shape.size) }
-  var part = List<Pick>()
-  for at, axis in shape { part.push(pick_for(choices[at], at, axis.size)) }
+  var part = List<Span>()
+  for at, axis in shape { part.push(span_for(choices[at], at, axis.size)) }
 
   part
 }
 
-fn pick_for(choice: Choice, axis: Size, size: Count) -> Pick fails BadChoice {
+fn span_for(choice: Choice, axis: Size, size: Count) -> Span fails BadChoice {
   match choice {
-    :all => Pick.whole(size)
+    :all => Span { size }
     :range(start, end) => {
       if not (0 <= start <= size and 0 <= end <= size) { fail :outside(axis) }
       if end < start { fail :backwards(axis) }
-      Pick { start, size: end - start, head: end - start }
+      Span { start, size: end - start }
     }
     :fixed(index) => {
       if not (0 <= index < size) { fail :outside(axis) }
-      Pick { start: index, size: 1, head: 1, kind: :fixed }
+      Span { start: index, size: 1, kind: :fixed }
     }
     :around(index) => {
       if not (0 <= index < size) { fail :outside(axis) }
-      Pick { size, head: index + 1, tail: size - index, kind: :around(index) }
+      Span { size, kind: :around(index) }
     }
   }
 }
 
 // A part names a cell if every axis is looked around or fixed, and at least one is looked around.
-pub spec fn is_named(index: [Int], part: [Pick]) -> Bool {
+pub spec fn is_named(index: [Int], part: [Span]) -> Bool {
   index.size == part.size
-    and (any pick in part { pick.kind is :around(_) })
-    and every axis, pick in part {
-      if pick.kind is :around(center) {
+    and (any span in part { span.kind is :around(_) })
+    and every axis, span in part {
+      if span.kind is :around(center) {
         index[axis] == center
       } else {
-        pick.kind is :fixed and index[axis] == pick.start
+        span.kind is :fixed and index[axis] == span.start
       }
     }
 }
 
-pub fn named_cell(part: [Pick]) -> List<Int>? {
+pub fn named_cell(part: [Span]) -> List<Int>? {
   claim if result is some(index) { is_named(index, part) }
   claim every index: List<Int> {
     if is_named(index, part) { result == index }
   }
 
-  if not part.any(pick => pick.is_around()) { return none }
+  if not part.any(span => span.is_around()) { return none }
   var index = List<Int>()
-  for pick in part {
-    match pick.kind {
+  for span in part {
+    match span.kind {
       :around(center) => index.push(center)
-      :fixed => index.push(pick.start)
+      :fixed => index.push(span.start)
       :ends => return none
     }
   }

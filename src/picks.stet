@@ -75,6 +75,11 @@ pub spec fn is_picked(index: [Int], picks: [Pick]) -> Bool {
   index.size == picks.size and every axis, pick in picks { pick.has(index[axis]) }
 }
 
+// Says whether the picks either show or omit an index, so that it isn't outside their part.
+pub spec fn is_covered(index: [Int], picks: [Pick]) -> Bool {
+  index.size == picks.size and every axis, pick in picks { pick.start <= index[axis] < pick.end() }
+}
+
 // Lists the shown indexes in order, with a gap where each run of the others would be.
 pub fn Pick.slots(self) -> List<Slot> {
   claim result.size == @place_of(@end())

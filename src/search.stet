@@ -2,8 +2,8 @@
 // grows.
 import ./axes
 import ./drawing { Canvas, Look, Screen, Style, Trial, can_show }
-import ./parts { are_of_part, corners, is_inside, whole }
-import ./picks { Pick, count_picked, has_cells }
+import ./parts { Span, are_of_part, corners, is_inside, whole }
+import ./picks { Pick, count_picked, has_cells, is_covered, is_picked }
 import ./planes { Plane }
 import ./sharing { Start }
 import ./tables
@@ -16,9 +16,9 @@ pub data Plan { picks: List<Pick>, look: Look }
 fn Plan.cell_count(self) -> Int { count_picked(@picks) else panic("they fit on a screen") }
 
 // Grows the first start that fits, or returns none if not even one cell does.
-pub fn best_plan<E>(edit canvas: Canvas, part: [Pick], format: fn([Int]) -> Text fails E) -> Plan?
+pub fn best_plan<E>(edit canvas: Canvas, part: [Span], format: fn([Int]) -> Text fails E) -> Plan?
     fails E {
-  proved require canvas.agrees_with(format), every pick in part { pick.size > 0 }
+  proved require canvas.agrees_with(format), every span in part { span.size > 0 }
   claim if succeeds { canvas.agrees_with(format) }
   claim if succeeds and result is some(plan) {
     has_cells(plan.picks) and are_of_part(plan.picks, part)
@@ -49,7 +49,7 @@ pub fn best_plan<E>(edit canvas: Canvas, part: [Pick], format: fn([Int]) -> Text
     prove if start == :whole { picks == whole(part) }
     prove if start == :corners { picks == corners(part) }
     look = first_look(edit canvas, picks, format)
-      else look_from_smaller_screens(edit canvas, start, picks, format)
+      else look_from_smaller_screens(edit canvas, start, part, format)
       else continue
     return fill_with_best_look(edit canvas, picks, look, format)
   }
@@ -58,23 +58,23 @@ pub fn best_plan<E>(edit canvas: Canvas, part: [Pick], format: fn([Int]) -> Text
 }
 
 // Labels give way before cells do.
-fn first_look<E>(edit canvas: Canvas, chosen: [Pick], format: fn([Int]) -> Text fails E) -> Look?
+fn first_look<E>(edit canvas: Canvas, picks: [Pick], format: fn([Int]) -> Text fails E) -> Look?
     fails E {
   claim if succeeds and (old canvas).agrees_with(format) { canvas.agrees_with(format) }
-  claim if succeeds and (old canvas).agrees_with(format) and has_cells(chosen) and result is none {
-    not can_show(chosen, canvas.shape, canvas.screen, format)
+  claim if succeeds and (old canvas).agrees_with(format) and has_cells(picks) and result is none {
+    not can_show(picks, canvas.shape, canvas.screen, format)
   }
 
-  claim before drawing.formatted(index, _) { is_inside(index, chosen) }
+  claim before drawing.formatted(index, _) { is_covered(index, picks) }
 
   width = canvas.screen.width
   for tries, style in Style.all {
     invariant if (old canvas).agrees_with(format) { canvas.agrees_with(format) }
-    invariant if (old canvas).agrees_with(format) and has_cells(chosen) {
+    invariant if (old canvas).agrees_with(format) and has_cells(picks) {
       every failed in Style.all[..tries] {
         not drawing.fits(
           canvas.shape,
-          chosen,
+          picks,
           Look { style: failed, width },
           none,
           canvas.screen,
@@ -84,7 +84,7 @@ fn first_look<E>(edit canvas: Canvas, chosen: [Pick], format: fn([Int]) -> Text 
     }
 
     look = Look { style, width }
-    if canvas.draw(chosen, look, format) is not none { return look }
+    if canvas.draw(picks, look, format) is not none { return look }
   }
 
   none
@@ -100,7 +100,7 @@ fn fill_with_best_look<E>(
 ) -> Plan fails E {
   claim if succeeds and (old canvas).agrees_with(format) { canvas.agrees_with(format) }
   claim if succeeds { sharing.includes(result.picks, start) }
-  claim before drawing.formatted(index, _) { is_inside(index, start) }
+  claim before drawing.formatted(index, _) { is_covered(index, start) }
 
   full = Plan { picks: fill_screen(edit canvas, start, look, format), look }
   short_look = Look { ..look, style: :short_labels }
@@ -135,7 +135,7 @@ fn fill_screen<E>(
 ) -> List<Pick> fails E {
   claim if succeeds and (old canvas).agrees_with(format) { canvas.agrees_with(format) }
   claim if succeeds { sharing.includes(result, start) }
-  claim before drawing.formatted(index, _) { is_inside(index, start) }
+  claim before drawing.formatted(index, _) { is_covered(index, start) }
 
   if side_by_side_axis(start) is some(columns) {
     return fill_side_by_side(edit canvas, start, columns, look, format)
@@ -166,15 +166,15 @@ fn fill_side_by_side<E>(
 ) -> List<Pick> fails E {
   claim if succeeds and (old canvas).agrees_with(format) { canvas.agrees_with(format) }
   claim if succeeds { sharing.includes(result, start) }
-  claim before drawing.formatted(index, _) { is_inside(index, start) }
+  claim before drawing.formatted(index, _) { is_covered(index, start) }
 
-  var chosen = copy start
+  var picks = copy start
   var panel_count = (canvas.draw(start, look, format) else panic("the start fits")).panel_count
   for holds_columns in [true, false] {
     invariant if (old canvas).agrees_with(format) { canvas.agrees_with(format) }
-    invariant sharing.includes(chosen, start)
+    invariant sharing.includes(picks, start)
 
-    chosen = sharing.grow(chosen, tried => {
+    picks = sharing.grow(picks, tried => {
       invariant if (old canvas).agrees_with(format) { canvas.agrees_with(format) }
 
       if holds_columns and tried[columns] != start[columns] { return false }
@@ -188,12 +188,12 @@ fn fill_side_by_side<E>(
     })
   }
 
-  chosen
+  picks
 }
 
 proof fn growing_stays_inside(tried: [Pick], start: [Pick]) {
   require sharing.includes(tried, start)
   claim every index: List<Int> {
-    if picks.is_picked(index, tried) { is_inside(index, start) }
+    if is_picked(index, tried) { is_covered(index, start) }
   }
 }

@@ -1,30 +1,31 @@
 // Shares the screen among the axes. It knows nothing of drawing, and only asks whether picks fit.
-import ./picks { Count, Kind, Pick, Side }
+import ./parts { Span }
+import ./picks { Count, Pick, Side }
 
 // What a view can start from, best first. The whole part isn't reached by growing, so that it's
 // never missed on the way.
 pub type Start = whole | corners | first_cell | last_cell
 
 // Unless the start is the whole part, an axis that's looked around has just that index.
-pub fn Start.picks_in(self, part: [Pick]) -> List<Pick> {
-  require part.all(pick => pick.size > 0)
+pub fn Start.picks_in(self, part: [Span]) -> List<Pick> {
+  require part.all(span => span.size > 0)
 
-  part.map(pick => match self {
-    :whole => all_of(pick)
-    :corners => least(pick, 1, min(pick.size - 1, 1))
-    :first_cell => least(pick, 1, 0)
-    :last_cell => least(pick, 0, 1)
+  // A part that's whole is shown as if no axis were looked around.
+  part.map(span => match self {
+    :whole => first_pick(span.without_center(), span.size, 0)
+    :corners => first_pick(span, 1, min(span.size - 1, 1))
+    :first_cell => first_pick(span, 1, 0)
+    :last_cell => first_pick(span, 0, 1)
   })
 }
 
-// A part that's whole is shown as if no axis were looked around.
-fn all_of(pick: Pick) -> Pick {
-  kind = if pick.is_around() { Kind.ends } else { pick.kind }
-  Pick { start: pick.start, size: pick.size, head: pick.size, kind }
-}
-
-fn least(pick: Pick, head: Count, tail: Count) -> Pick {
-  if pick.is_around() { Pick { ..pick, head: 1, tail: 1 } } else { Pick { ..pick, head, tail } }
+fn first_pick(span: Span, head: Count, tail: Count) -> Pick {
+  Span { start, size, kind } = span
+  if span.is_around() {
+    Pick { start, size, head: 1, tail: 1, kind }
+  } else {
+    Pick { start, size, head, tail, kind }
+  }
 }
 
 data End { axis: Size, side: Side }

@@ -7,7 +7,7 @@ fn cell_count(picks: [Pick]) -> Int {
 }
 
 fn start_of(sizes: [Count], start: Start) -> List<Pick> {
-  start.picks_in(sizes.map(size => Pick.whole(size)))
+  start.picks_in(sizes.map(size => Span { size }))
 }
 
 fn shared(sizes: [Count], most_cells: Int) -> List<Int> {

@@ -1,6 +1,6 @@
 // Lists the slices that are shown. A slice is the matrix at one index of all the outer axes, which
 // are those that give neither its rows nor its columns.
-import ./picks { Pick, is_picked, picked_count }
+import ./picks { Pick, is_covered, is_picked, picked_count }
 
 part proofs/slices
 
@@ -38,7 +38,7 @@ pub fn entries(outer: [Pick]) -> List<Entry> {
   for done, index in all {
     invariant every slice in all[..done] { listed.has(:shown(slice)) }
     invariant listed.count(entry => entry is :shown(_)) == done
-    invariant is_inside(previous, outer) and listed.is_empty() == (done == 0)
+    invariant is_covered(previous, outer) and listed.is_empty() == (done == 0)
     invariant if done == 0 {
       position(previous, outer) == 0
     } else {
@@ -47,7 +47,7 @@ pub fn entries(outer: [Pick]) -> List<Entry> {
 
     invariant accounts_for(listed, outer, if done == 0 { 0 } else { position(previous, outer) + 1 })
 
-    proof position_is_inside(index, outer)
+    proof position_is_covered(index, outer)
     spec before = listed
     skipped = distance(previous, index, outer)
       .map(steps => if listed.is_empty() { steps } else { steps - 1 })
@@ -148,7 +148,7 @@ fn combination(outer: [Pick], number: Size) -> List<Int> {
 
 // Counts the steps from one slice to a later one, or returns none if an Int can't hold them.
 fn distance(from: [Int], to: [Int], outer: [Pick]) -> Int? {
-  proved require is_inside(from, outer) and is_inside(to, outer)
+  proved require is_covered(from, outer) and is_covered(to, outer)
   spec exact = position(to, outer) - position(from, outer)
   claim if result is some(steps) {
     steps == exact

@@ -99,12 +99,12 @@ proof fn one_excerpt_decides<E>(
   }
 }
 
-proof fn cells_are_picked(entry: Entry, grid: Grid, chosen: [Pick]) {
-  require if entry is :shown(slice) { is_picked(slice, grid.plane.outer(chosen)) }
-  require are_slots_of(grid.rows, pick_at(chosen, grid.plane.rows))
-  require are_slots_of(grid.columns, pick_at(chosen, grid.plane.columns))
+proof fn cells_are_picked(entry: Entry, grid: Grid, picks: [Pick]) {
+  require if entry is :shown(slice) { is_picked(slice, grid.plane.outer(picks)) }
+  require are_slots_of(grid.rows, pick_at(picks, grid.plane.rows))
+  require are_slots_of(grid.columns, pick_at(picks, grid.plane.columns))
   claim every index: List<Int> {
-    if entry is :shown(slice) and grid.has_cell(slice, index) { is_picked(index, chosen) }
+    if entry is :shown(slice) and grid.has_cell(slice, index) { is_picked(index, picks) }
   }
 }
 

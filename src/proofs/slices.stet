@@ -1,10 +1,6 @@
 // Lemmas about counting slices. An index is like a number whose digits each have their own base.
 part of slices
 
-spec fn is_inside(slice: [Int], outer: [Pick]) -> Bool {
-  slice.size == outer.size and every axis, pick in outer { pick.start <= slice[axis] < pick.end() }
-}
-
 // The picked slice that has `number` picked ones before it.
 spec fn nth_slice(outer: [Pick], number: Int) -> [Int] {
   claim result.size == outer.size
@@ -29,12 +25,12 @@ spec fn number_of(slice: [Int], outer: [Pick]) -> Int {
   number_of(slice[..last], outer[..last]) * pick.count() + at
 }
 
-proof fn position_is_inside(slice: [Int], outer: [Pick]) {
-  require is_inside(slice, outer)
+proof fn position_is_covered(slice: [Int], outer: [Pick]) {
+  require is_covered(slice, outer)
   claim 0 <= position(slice, outer) < slice_count(outer)
 
   last = outer.size - 1
-  if last >= 0 { position_is_inside(slice[..last], outer[..last]) }
+  if last >= 0 { position_is_covered(slice[..last], outer[..last]) }
 }
 
 proof fn ends_are_known(first: [Int], final: [Int], outer: [Pick]) {
@@ -76,7 +72,7 @@ proof fn nth_rises(outer: [Pick], low: Int, high: Int) {
 
 // Slices are at least as far apart as the starts of their indexes are.
 proof fn later_axes_keep_distance(from: [Int], to: [Int], outer: [Pick], rank: Int) {
-  require is_inside(from, outer), is_inside(to, outer), 0 <= rank <= outer.size
+  require is_covered(from, outer), is_covered(to, outer), 0 <= rank <= outer.size
 
   spec start = position(to[..rank], outer[..rank]) - position(from[..rank], outer[..rank])
   spec whole = position(to, outer) - position(from, outer)
