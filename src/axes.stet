@@ -2,7 +2,7 @@
 import unicode
 import ./cells
 import ./directions
-import ./picks { Count, Side }
+import ./picks { Count }
 
 type Labeling = numbered | listed(List<Text>) | computed(fn(Int) -> Text)
 
@@ -30,7 +30,7 @@ pub fn labels(axis: Axis, indexes: [Int], limit: Int) -> List<Text> {
   require indexes.all(index => 0 <= index < axis.size)
 
   if not has_labels(axis) { return indexes.map(index => "{index}") }
-  var all = indexes.map(index => Label(index, given_text(axis, index), limit, :head))
+  var all = indexes.map(index => Label(index, given_text(axis, index), limit, :start))
   if all.any(label => label.is_shortened) { keep_apart(edit all, limit) }
   all.map(label => directions.marked(label.shown))
 }
@@ -43,6 +43,9 @@ fn given_text(axis: Axis, index: Int) -> Text {
   }
 }
 
+// The side of a long label that's kept.
+type Side = start | end
+
 type Label { index: Int, given: Text, shown: Text, is_shortened: Bool }
 
 // Keeps one side of a text that's wider than `limit`.
@@ -50,7 +53,7 @@ fn Label.new(index: Int, take given: Text, limit: Int, side: Side) -> Label {
   full = cells.printable(given)
   width = unicode.display_width(full)
   if width > limit {
-    kept = if side == :head { start_of(full, limit) } else { end_of(full, limit) }
+    kept = if side == :start { start_of(full, limit) } else { end_of(full, limit) }
     short = kept else index_label(index)
     if unicode.display_width(short) < width {
       return Label { index, given, shown: short, is_shortened: true }
@@ -65,7 +68,7 @@ fn index_label(index: Int) -> Text { "#{index}" }
 // Labels that could be taken for each other keep their ends, or failing that become their indexes.
 fn keep_apart(edit all: List<Label>, limit: Int) {
   for at in confused(all, by_appearance(all)) {
-    if all[at].is_shortened { all[at] = Label(all[at].index, all[at].given, limit, :tail) }
+    if all[at].is_shortened { all[at] = Label(all[at].index, all[at].given, limit, :end) }
   }
 
   var groups = by_appearance(all), pending = confused(all, groups)

@@ -52,8 +52,8 @@ pub fn Canvas.may_shorten(self, picks: [Pick], look: Look) -> Bool {
   if not @shape.any(axes.has_labels) { return false }
   for axis, pick in picks {
     var tried = pick
-    tried.grow(:head, pick.head + 1)
-    tried.grow(:tail, pick.tail + 1)
+    tried.grow_by_one(:front)
+    tried.grow_by_one(:back)
     indexes: List<Int> = List.filled_by(tried.count(), at => tried.index_at(at))
     in_full = axes.labels(@shape[axis], indexes, Int.max_value())
     if tables.widest(in_full) > look.label_limit() { return true }

@@ -8,7 +8,7 @@ fn drawn(picks: [Pick], width: Count = 80, height: Count = 24) -> Text? {
   (try canvas.draw(picks, in_full, digits)).lines.join("\n")
 }
 
-fn corners(size: Count) -> Pick { Pick { size, head: 1, tail: 1 } }
+fn corners(size: Count) -> Pick { Pick { size, showing: :ends(1, 1) } }
 
 test "a single value has no labels, and a vector is one row" {
   expect drawn([]) == ".5"
@@ -45,7 +45,7 @@ test "no cell is formatted twice, and none if there are plainly too many" {
   shape = List.filled(2, Axis.numbered(Int.max_value()))
   var canvas = Canvas(shape, Screen { width: 80, height: 24 }), calls = 0
   for head in [2, 3, Int.max_value()] {
-    pick = Pick { size: Int.max_value(), head }
+    pick = Pick { size: Int.max_value(), showing: :ends(head, 0) }
     _ = canvas.draw([pick, pick], in_full, index => {
       calls += 1
       digits(index)
@@ -80,7 +80,7 @@ test "each panel of a slice repeats its title" {
 
 test "a narrow screen wraps a title, and leaves out remarks" {
   one = Pick.whole(1)
-  expect drawn([Pick { size: 50, head: 1 }, one, one, one], 9) == """
+  expect drawn([Pick { size: 50, showing: :ends(1, 0) }, one, one, one], 9) == """
     [0, 0, :,
     :]
             0
@@ -108,7 +108,7 @@ test "leaving an index out never takes more room than showing it" (
     if pick.size == 1 { continue }
     for head in 0..pick.size {
       var fewer = copy picks
-      fewer[axis] = Pick { size: pick.size, head, tail: pick.size - 1 - head }
+      fewer[axis] = Pick { size: pick.size, showing: :ends(head, pick.size - 1 - head) }
       expect canvas.draw(fewer, in_full, index => odd_cell(index, columns)) is some(elided)
         and elided.lines.size <= whole.lines.size
     }
@@ -123,7 +123,7 @@ test "the lines that are counted are those that are written" (
   columns: [u8; 4],
   width: u8,
 ) {
-  picks = sizes.first_items(rank).map(size => Pick { size, head: 1, tail: min(size - 1, 1) })
+  picks = sizes.first_items(rank).map(size => Pick { size, showing: :ends(1, min(size - 1, 1)) })
   names: List<Text> = ["north wall", "", "2027-01-07", "north door"]
   shape = picks.map(pick => if columns[pick.size - 1] % 2 == 0 {
     Axis.numbered(pick.size)

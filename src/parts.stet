@@ -1,10 +1,14 @@
 // Turns a caller's choices into a part of the array. A part has a span for each axis, and says
 // nothing of how much of it fits on a screen. That's what picks are for.
 import ./axes { Axis }
-import ./picks { Count, Kind, Pick }
+import ./picks { Count, Pick }
 
 // What to show of one axis. A range goes from its start up to, but not including, its end.
 pub type Choice = all | range(start: Int, end: Int) | fixed(Int) | around(Int)
+
+// An axis is shown from its ends, or outward from one index. If it's fixed at one index, that
+// stands in the title.
+pub type Kind = ends | around(Count) | fixed
 
 // A choice that was accepted: the `size` indexes from `start` on, and the way to show them.
 pub data Span { start: Count = 0, size: Count, kind: Kind = :ends }
@@ -106,8 +110,7 @@ pub spec fn whole(part: [Span]) -> [Pick] {
   part.map(span => Pick {
     start: span.start,
     size: span.size,
-    head: span.size,
-    kind: if span.kind is :fixed { :fixed } else { :ends },
+    showing: if span.kind is :fixed { :fixed } else { :ends(span.size, 0) },
   })
 }
 
@@ -116,9 +119,11 @@ pub spec fn corners(part: [Span]) -> [Pick] {
   part.map(span => Pick {
     start: span.start,
     size: span.size,
-    head: min(span.size, 1),
-    tail: if span.size > 1 or span.is_around() { 1 } else { 0 },
-    kind: span.kind,
+    showing: match span.kind {
+      :ends => :ends(min(span.size, 1), if span.size > 1 { 1 } else { 0 })
+      :around(center) => :around(center, 0, 0)
+      :fixed => :fixed
+    },
   })
 }
 
@@ -126,13 +131,16 @@ pub spec fn is_inside(index: [Int], part: [Span]) -> Bool {
   index.size == part.size and every axis, span in part { span.start <= index[axis] < span.end() }
 }
 
-// The picks are of this part. They look around the same indexes, unless they're whole.
 pub spec fn are_of_part(picks: [Pick], part: [Span]) -> Bool {
-  picks.size == part.size and every axis, pick in picks {
-    pick.start == part[axis].start
-      and pick.size == part[axis].size
-      and (pick.kind == part[axis].kind
-        or part[axis].is_around() and pick.kind is :ends and pick.is_whole())
+  picks.size == part.size and every axis, pick in picks { is_of_span(pick, part[axis]) }
+}
+
+// A pick shows its span in the way that was chosen, though one that's whole needn't look around.
+spec fn is_of_span(pick: Pick, span: Span) -> Bool {
+  pick.start == span.start and pick.size == span.size and match pick.showing {
+    :ends(_, _) => span.kind is :ends or span.is_around() and pick.is_whole()
+    :around(center, _, _) => span.kind is :around(chosen) and center == chosen
+    :fixed => span.kind is :fixed
   }
 }
 

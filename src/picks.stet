@@ -1,29 +1,25 @@
 // Says which indexes of one axis are shown.
 
 pub type Count = Int where it >= 0
-pub type Side = head | tail
 
-// An axis is shown from its ends, or outward from one index. If it's fixed at one index, that
-// stands in the title.
-pub type Kind = ends | around(Count) | fixed
+// A pick grows on two sides. The front one is its head, or what's before its center.
+pub type Side = front | back
 
-// Of the `size` indexes from `start` on, the first `head` and the last `tail` are shown, and the
-// rest are omitted. The axis's other indexes are outside the part, and count as neither.
-//
-// Around an index, `head` counts back from it and `tail` counts on from it, and both include it.
-pub data Pick {
-  start: Count = 0,
-  size: Count,
-  head: Count = 0,
-  tail: Count = 0,
-  kind: Kind = :ends,
-}
-  where start <= Int.max_value() - size
-    and if kind is :around(center) {
-      0 <= head - 1 <= center - start and 1 <= tail <= start + size - center
-    } else {
-      head <= size - tail
-    }
+// An axis shows its first `head` and last `tail` indexes, or a center with neighbors `before` and
+// `after` it, or one fixed index, which stands in the title.
+pub type Showing =
+  | ends(head: Count, tail: Count)
+  | around(center: Count, before: Count, after: Count)
+  | fixed
+
+// What's shown of the `size` indexes from `start` on. The rest of those are omitted. The axis's
+// other indexes are outside the part, and count as neither.
+pub data Pick { start: Count = 0, size: Count, showing: Showing }
+  where start <= Int.max_value() - size and match showing {
+    :ends(head, tail) => head <= size - tail
+    :around(center, before, after) => before <= center - start and after < start + size - center
+    :fixed => size == 1
+  }
 
 // The omitted indexes from `start` up to, but not including, `end`.
 pub data Gap { start: Count, end: Count }
@@ -34,13 +30,17 @@ pub fn Gap.is_empty(self) -> Bool { @start == @end }
 // One place in the output, which holds an index or the mark for a run of omitted ones.
 pub type Slot = index(Count) | gap
 
-pub fn Pick.whole(size: Count) -> Pick { Pick { size, head: size } }
+pub fn Pick.whole(size: Count) -> Pick { Pick { size, showing: :ends(size, 0) } }
 
 pub fn Pick.end(self) -> Count { @start + @size }
-pub fn Pick.is_around(self) -> Bool { @kind is :around(_) }
+pub fn Pick.is_around(self) -> Bool { @showing is :around(_, _, _) }
 
 pub fn Pick.count(self) -> Count {
-  @head + if @is_around() { @tail - 1 } else { @tail }
+  match @showing {
+    :ends(head, tail) => head + tail
+    :around(_, before, after) => before + 1 + after
+    :fixed => 1
+  }
 }
 
 pub fn Pick.is_whole(self) -> Bool { @count() == @size }
@@ -48,14 +48,15 @@ pub fn Pick.is_whole(self) -> Bool { @count() == @size }
 // The omitted indexes are in two gaps, before and after the first run of shown ones. Either may be
 // empty, and the one before always is, unless an index is looked around.
 pub fn Pick.gap_before(self) -> Gap {
-  Gap { start: @start, end: if @kind is :around(center) { center - (@head - 1) } else { @start } }
+  end = if @showing is :around(center, before, _) { center - before } else { @start }
+  Gap { start: @start, end }
 }
 
 pub fn Pick.gap_after(self) -> Gap {
-  if @kind is :around(center) {
-    Gap { start: center + @tail, end: @end() }
-  } else {
-    Gap { start: @start + @head, end: @end() - @tail }
+  match @showing {
+    :ends(head, tail) => Gap { start: @start + head, end: @end() - tail }
+    :around(center, _, after) => Gap { start: center + 1 + after, end: @end() }
+    :fixed => Gap { start: @end(), end: @end() }
   }
 }
 
@@ -119,8 +120,11 @@ pub fn Pick.index_at(self, at: Count) -> Count {
   require at < @count()
   claim result == @nth(at)
 
-  (index, gap) = (@gap_before().end + at, @gap_after())
-  if index < gap.start { index } else { index + gap.size() }
+  match @showing {
+    :ends(head, tail) => if at < head { @start + at } else { @end() - tail + (at - head) }
+    :around(center, before, _) => center - before + at
+    :fixed => @start
+  }
 }
 
 pub spec fn Pick.nth(self, at: Int) -> Int {
@@ -128,22 +132,47 @@ pub spec fn Pick.nth(self, at: Int) -> Int {
   if index < @gap_after().start { index } else { @end() - @count() + at }
 }
 
-// Grows one side until it shows `count` indexes, or has no more to show.
-pub fn Pick.grow(edit self, side: Side, count: Count) {
-  // Growing never hides an index.
-  claim @start == old @start and @size == old @size and @kind == old @kind
-  claim @head >= old @head and @tail >= old @tail
-  claim @room(side) == 0 or count <= if side == :head { @head } else { @tail }
-
-  match side {
-    :head => @head = max(@head, min(count, @head + @room(side)))
-    :tail => @tail = max(@tail, min(count, @tail + @room(side)))
+// Counts the indexes that one side shows. A center or a fixed index belongs to neither side.
+pub fn Pick.count_on(self, side: Side) -> Count {
+  match @showing {
+    :ends(front, back) | :around(_, front, back) => if side == :front { front } else { back }
+    :fixed => 0
   }
 }
 
 // Counts the omitted indexes that one side can grow into.
 pub fn Pick.room(self, side: Side) -> Count {
-  if @is_around() and side == :head { @gap_before().size() } else { @gap_after().size() }
+  if @is_around() and side == :front { @gap_before().size() } else { @gap_after().size() }
+}
+
+// Grows one side until it shows `count` indexes, or has no more to show.
+pub fn Pick.grow(edit self, side: Side, count: Count) {
+  // Growing never hides an index.
+  claim @includes(old self)
+  claim @room(side) == 0 or count <= @count_on(side)
+
+  more = min(max(count - @count_on(side), 0), @room(side))
+  (front, back) = if side == :front { (more, 0) } else { (0, more) }
+  @showing = match @showing {
+    :ends(head, tail) => :ends(head + front, tail + back)
+    :around(center, before, after) => :around(center, before + front, after + back)
+    :fixed => :fixed
+  }
+}
+
+pub fn Pick.grow_by_one(edit self, side: Side) { @grow(side, @count_on(side) + 1) }
+
+// Both picks show the same span in the same way, and this one has every index that `fewer` has.
+pub spec fn Pick.includes(self, fewer: Pick) -> Bool {
+  @start == fewer.start and @size == fewer.size and match @showing {
+    :ends(head, tail) =>
+      fewer.showing is :ends(least_head, least_tail) and head >= least_head and tail >= least_tail
+    :around(center, before, after) => fewer.showing is :around(same, least_before, least_after)
+      and center == same
+      and before >= least_before
+      and after >= least_after
+    :fixed => fewer.showing is :fixed
+  }
 }
 
 pub spec fn picked_count(picks: [Pick]) -> Int {

@@ -15,12 +15,12 @@ pub fn Plane.new(picks: [Pick]) -> Plane {
 
 // These are -1 if there's no such axis.
 pub spec fn columns_axis(picks: [Pick]) -> Int {
-  picks.find_last_where(pick => pick.kind is not :fixed) else -1
+  picks.find_last_where(pick => pick.showing is not :fixed) else -1
 }
 
 pub spec fn rows_axis(picks: [Pick]) -> Int { columns_axis(picks[..max(columns_axis(picks), 0)]) }
 
-fn last_free(picks: [Pick]) -> Size? { picks.find_last_where(pick => pick.kind is not :fixed) }
+fn last_free(picks: [Pick]) -> Size? { picks.find_last_where(pick => pick.showing is not :fixed) }
 
 pub fn Plane.has(self, axis: Size) -> Bool { @rows == axis or @columns == axis }
 

@@ -1,7 +1,7 @@
 // Each "f" is a fixed axis.
 fn plane_of(kinds: Str) -> (Size?, Size?) {
   plane = Plane(kinds.char_list().map(kind => {
-    Pick { size: 1, head: 1, kind: if kind == 'f' { :fixed } else { :ends } }
+    Pick { size: 1, showing: if kind == 'f' { :fixed } else { :ends(1, 0) } }
   }))
 
   (plane.rows, plane.columns)

@@ -1,6 +1,6 @@
 // Shares the screen among the axes. It knows nothing of drawing, and only asks whether picks fit.
 import ./parts { Span }
-import ./picks { Count, Pick, Side }
+import ./picks { Count, Pick, Showing, Side }
 
 // What a view can start from, best first. The whole part isn't reached by growing, so that it's
 // never missed on the way.
@@ -19,13 +19,15 @@ pub fn Start.picks_in(self, part: [Span]) -> List<Pick> {
   })
 }
 
+// `head` and `tail` are for a span that's shown from its ends.
 fn first_pick(span: Span, head: Count, tail: Count) -> Pick {
-  Span { start, size, kind } = span
-  if span.is_around() {
-    Pick { start, size, head: 1, tail: 1, kind }
-  } else {
-    Pick { start, size, head, tail, kind }
+  showing: Showing = match span.kind {
+    :ends => :ends(head, tail)
+    :around(center) => :around(center, 0, 0)
+    :fixed => :fixed
   }
+
+  Pick { start: span.start, size: span.size, showing }
 }
 
 data End { axis: Size, side: Side }
@@ -52,13 +54,7 @@ pub fn grow<E>(take start: List<Pick>, fits: fn([Pick]) -> Bool fails E) -> List
 
 // The picks are of the same part as `fewer`, and show every index that those do.
 pub spec fn includes(picks: [Pick], fewer: [Pick]) -> Bool {
-  picks.size == fewer.size and every axis, pick in picks {
-    pick.start == fewer[axis].start
-      and pick.size == fewer[axis].size
-      and pick.kind == fewer[axis].kind
-      and pick.head >= fewer[axis].head
-      and pick.tail >= fewer[axis].tail
-  }
+  picks.size == fewer.size and every axis, pick in picks { pick.includes(fewer[axis]) }
 }
 
 spec fn omitted_count(picks: [Pick]) -> Int {
@@ -81,7 +77,7 @@ proof fn fewer_are_omitted(picks: [Pick], fewer: [Pick]) {
 fn ends(rank: Size) -> List<End> {
   var all = List<End>()
   for axis in reverse 0..rank {
-    all.extend([End { axis, side: :head }, End { axis, side: :tail }])
+    all.extend([End { axis, side: :front }, End { axis, side: :back }])
   }
 
   all
@@ -92,8 +88,8 @@ fn one_more<E>(picks: [Pick], fits: fn([Pick]) -> Bool fails E) -> List<Pick>? f
   claim if succeeds and result is some(next) { includes(next, picks) and next != picks }
 
   for end in ends(picks.size) {
-    pick = picks[end.axis]
-    next = grown(picks, [end], 1 + if end.side == :head { pick.head } else { pick.tail })
+    var next = copy picks
+    next[end.axis].grow_by_one(end.side)
     if next != picks and fits(next) { return next }
   }
 
@@ -101,8 +97,7 @@ fn one_more<E>(picks: [Pick], fits: fn([Pick]) -> Bool fails E) -> List<Pick>? f
 }
 
 // In each round, both ends of every axis get one more index. An end whose next index doesn't fit
-// drops out, and the others go on. The first round only completes the corners, so an index that's
-// looked around gets its first neighbors in the second.
+// drops out, and the others go on.
 fn grow_in_rounds<E>(edit picks: List<Pick>, fits: fn([Pick]) -> Bool fails E) fails E {
   claim includes(picks, old picks)
 
@@ -137,9 +132,15 @@ fn grown(picks: [Pick], ends: [End], round: Count) -> List<Pick> {
   claim includes(result, picks)
 
   var next = copy picks
-  for end in ends { next[end.axis].grow(end.side, round) }
+  for end in ends { next[end.axis].grow(end.side, share(picks[end.axis], round)) }
 
   next
+}
+
+// Counts the indexes that a side is due after a round. The first round only completes the corners,
+// so an index that's looked around gets its first neighbors in the second.
+fn share(pick: Pick, round: Count) -> Count {
+  if pick.is_around() and round > 0 { round - 1 } else { round }
 }
 
 // Returns the last number from `low` to `high` that passes a test. `low` is taken to pass, and so

@@ -21,8 +21,11 @@ test "long axes get equal shares, and a short one leaves the rest to the others"
 }
 
 test "one end goes on when the other is stuck" {
-  picks = grow(start_of([100], :corners), tried => tried[0].head <= 2 and tried[0].count() <= 90)
-  expect picks == [Pick { size: 100, head: 2, tail: 88 }]
+  picks = grow(
+    start_of([100], :corners),
+    tried => tried[0].count_on(:front) <= 2 and tried[0].count() <= 90,
+  )
+  expect picks == [Pick { size: 100, showing: :ends(2, 88) }]
 }
 
 test "an end that stopped goes on if a later index makes room for it" {
@@ -49,16 +52,17 @@ fn grow_slowly(start: [Pick], fits: fn([Pick]) -> Bool) -> List<Pick> {
   for round in 1..=(start.map(pick => pick.size).max() else 0) {
     for axis in reverse 0..picks.size {
       for side in Side.all {
-        Pick { size, head, tail, .. } = picks[axis]
-        if head + tail == size or (if side == :head { head } else { tail }) != round - 1 {
+        size = picks[axis].size
+        :ends(head, tail) = picks[axis].showing else panic("no axis is fixed or looked around")
+        if head + tail == size or (if side == :front { head } else { tail }) != round - 1 {
           continue
         }
 
         var next = copy picks
-        next[axis] = if side == :head {
-          Pick { size, head: round, tail }
+        next[axis] = if side == :front {
+          Pick { size, showing: :ends(round, tail) }
         } else {
-          Pick { size, head, tail: round }
+          Pick { size, showing: :ends(head, round) }
         }
 
         if fits(next) { picks = next }

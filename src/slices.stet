@@ -139,8 +139,9 @@ fn combination(outer: [Pick], number: Size) -> List<Int> {
       nth_slice(outer, number) == nth_slice(outer[..axis], rest) + index[axis..]
     }
 
-    index[axis] = pick.index_at(rest % pick.count())
-    rest /= pick.count()
+    count = pick.count()
+    index[axis] = pick.index_at(rest % count)
+    rest /= count
   }
 
   index
