@@ -9,7 +9,8 @@ pub module
 
 import unicode
 import ./src/axes
-import ./src/drawing { Canvas, Look, can_show }
+import ./src/drawing { Canvas, can_show }
+import ./src/looks { Look }
 import ./src/parts { Span, all_of, are_of_part, corners, is_inside, whole }
 import ./src/picks { Gap, Pick, is_picked }
 import ./src/planes

@@ -45,24 +45,12 @@ pub fn Canvas.draw<E>(
   if @screen.has_room_for(drawn.lines) { drawn } else { none }
 }
 
-// Returns false if this look would have shortened no label while the picks grew. That spares short
-// labels a second search. The index that stopped each end counts too, and so do all the cells that
-// were tried, since a wide column leaves less room for the rows' labels.
-pub fn Canvas.may_shorten(self, picks: [Pick], look: Look) -> Bool {
-  if not @shape.any(axes.has_labels) { return false }
-  for axis, pick in picks {
-    var tried = pick
-    tried.grow_by_one(:front)
-    tried.grow_by_one(:back)
-    indexes: List<Int> = List.filled_by(tried.count(), at => tried.index_at(at))
-    in_full = axes.labels(@shape[axis], indexes, Int.max_value())
-    if tables.widest(in_full) > look.label_limit() { return true }
-  }
-
+// Returns the width of a column that has all the cells that were fetched so far.
+pub fn Canvas.width_of_known_cells(self) -> Size {
   var column = Column {}
   for _, cell in @known { column.make_room_for(cell) }
 
-  column.width() > look.label_limit()
+  column.width()
 }
 
 // Returns false if there are too many cells for the screen, however narrow they are. This is what

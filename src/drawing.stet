@@ -4,6 +4,7 @@ import ./axes { Axis }
 import ./cells { Cell, Column }
 import ./directions
 import ./finding { has_whole }
+import ./looks { Look, Style }
 import ./picks { Count, Pick, Slot, are_slots_of, count_picked, has_cells, is_picked, picked_count }
 import ./planes { Plane, pick_at }
 import ./slices { Entry }
@@ -14,23 +15,6 @@ part canvas, drawn, trials, proofs/drawing
 
 // The room for the output, in a terminal's columns and lines.
 pub data Screen { width: Count, height: Count }
-
-// How much room the labels get. Each style gives up more than the one before, to make room for
-// cells. Labels that the caller gave are never left out, but plain index numbers may be.
-pub table Style  | shortens_labels: Bool | numbers_rows: Bool | numbers_columns: Bool {
-  full           | false                 | true               | true
-  short_labels   | true                  | true               | true
-  no_row_numbers | true                  | false              | true
-  no_numbers     | true                  | false              | false
-}
-
-// Labels in this style, shortened as they are on a screen of this width.
-pub data Look { style: Style, width: Count }
-
-// At this limit, a row's label and a column's fit side by side.
-fn Look.label_limit(self) -> Int {
-  if @style.shortens_labels { (@width - tables.spacing) / 2 } else { Int.max_value() }
-}
 
 pub const columns_mark = "…"
 pub const rows_mark = "⋮"
@@ -221,27 +205,18 @@ fn Grid.can_drop_column_numbers(self, shape: [Axis]) -> Bool {
 }
 
 fn Excerpt.labels(self, shape: [Axis], look: Look) -> Labels {
-  (style, limit) = (look.style, look.label_limit())
   var labels = Labels { rows: none, columns: none }
   if @grid.plane.columns is some(axis)
-      and (style.numbers_columns or not @grid.can_drop_column_numbers(shape)) {
-    labels.columns = slot_labels(shape[axis], @grid.columns, columns_mark, limit)
+      and (look.style.numbers_columns or not @grid.can_drop_column_numbers(shape)) {
+    labels.columns = slot_labels(shape[axis], @grid.columns, columns_mark, look.label_limit())
   }
 
   if @grid.plane.rows is some(axis)
-      and (style.numbers_rows or not @grid.can_drop_row_numbers(shape)) {
-    // Every column has to fit beside the rows' labels, even one that takes over half the screen.
-    row_limit = if style.shortens_labels {
-      min(
-        limit,
-        look.width - tables.spacing - tables.widest_column(@tables, labels, @grid.columns.size),
-      )
-    } else {
-      limit
-    }
+      and (look.style.numbers_rows or not @grid.can_drop_row_numbers(shape)) {
+    limit = look.row_label_limit(() => tables.widest_column(@tables, labels, @grid.columns.size))
 
     // Blank labels have no room for a mark, but the rest of its line is all marks.
-    var texts = slot_labels(shape[axis], @grid.rows, "", row_limit)
+    var texts = slot_labels(shape[axis], @grid.rows, "", limit)
     has_room = texts.any(text => unicode.display_width(text) > 0)
     for at, slot in @grid.rows {
       if has_room and slot is :gap { texts[at] = rows_mark }

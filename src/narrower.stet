@@ -31,8 +31,8 @@ fn look_from_smaller_screens<E>(
 
 // Returns the look that the picks have on the widest narrower screen that has room for them.
 fn narrower_look(trial: Trial, real: Screen) -> Look? {
-  // From twice the widest label or column up, no label is shortened, so wider is only better.
-  widest = min(real.width - 1, 2 * trial.widest() + tables.spacing)
+  // Once no label is shortened, wider is only better.
+  widest = min(real.width - 1, looks.width_for_full_labels(trial.widest()))
   styles = trial.shortening_styles()
   for width in reverse 1..=widest {
     screen = Screen { ..real, width }

@@ -1,9 +1,10 @@
 // Searches for the view to show: which indexes it starts from, how its labels look, and how far it
 // grows.
-import ./axes
-import ./drawing { Canvas, Look, Screen, Style, Trial, can_show }
+import ./axes { Axis }
+import ./drawing { Canvas, Screen, Trial, can_show }
+import ./looks { Look, Style }
 import ./parts { Span, are_of_part, corners, is_inside, whole }
-import ./picks { Pick, count_picked, has_cells, is_covered, is_picked }
+import ./picks { Pick, Side, count_picked, has_cells, is_covered, is_picked }
 import ./planes { Plane }
 import ./sharing { Start }
 import ./tables
@@ -105,7 +106,7 @@ fn fill_with_best_look<E>(
   full = Plan { picks: fill_screen(edit canvas, start, look, format), look }
   short_look = Look { ..look, style: :short_labels }
   is_whole = full.picks.all(pick => pick.is_whole())
-  if is_whole or look.style != :full or not canvas.may_shorten(full.picks, short_look) {
+  if is_whole or look.style != :full or not may_have_shortened(short_look, canvas, full.picks) {
     return full
   }
 
@@ -124,6 +125,26 @@ fn fill_with_best_look<E>(
   proof growing_stays_inside(short.picks, start)
   shortened = canvas.draw(short.picks, short_look, format) else panic("the picks fit")
   if shortened.panel_count < in_full.panel_count { short } else { full }
+}
+
+// Returns false if this look would have shortened no label while the picks grew. That spares short
+// labels a second search. All the cells that were tried count, even those that didn't fit.
+fn may_have_shortened(look: Look, canvas: Canvas, picks: [Pick]) -> Bool {
+  if not canvas.shape.any(axes.has_labels) { return false }
+  for axis, pick in picks {
+    if look.may_shorten(widest_label_tried(canvas.shape[axis], pick)) { return true }
+  }
+
+  look.may_shorten(canvas.width_of_known_cells())
+}
+
+// The index that stopped each side was tried too.
+fn widest_label_tried(axis: Axis, pick: Pick) -> Size {
+  var tried = pick
+  for side in Side.all { tried.grow_by_one(side) }
+
+  indexes: List<Int> = List.filled_by(tried.count(), at => tried.index_at(at))
+  tables.widest(axes.labels(axis, indexes, Int.max_value()))
 }
 
 // Adds as many indexes as there's room for.

@@ -52,7 +52,7 @@ pub fn Trial.fits_with_blank_labels(self, screen: Screen) -> Bool {
 fn blank(_index: Int) -> Text { "" }
 
 // Returns the width of the widest column or label, when none is shortened.
-pub fn Trial.widest(self) -> Int {
+pub fn Trial.widest(self) -> Size {
   look = Look { style: :full, width: Int.max_value() }
   labels = @excerpt.labels(@shape, look)
   others = @excerpt.title_labels(@shape, look) + [labels.rows else []]
