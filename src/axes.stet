@@ -30,9 +30,9 @@ pub fn labels(axis: Axis, indexes: [Int], limit: Int) -> List<Text> {
   require indexes.all(index => 0 <= index < axis.size)
 
   if not has_labels(axis) { return indexes.map(index => "{index}") }
-  var all = indexes.map(index => Label(index, given_text(axis, index), limit, :start))
-  if all.any(label => label.is_shortened) { keep_apart(edit all, limit) }
-  all.map(label => directions.marked(label.shown))
+  var all = indexes.map(index => Label(index, given_text(axis, index), limit))
+  if all.any(label => label.is_shortened()) { keep_apart(edit all, limit) }
+  all.map(label => directions.marked(label.shown()))
 }
 
 fn given_text(axis: Axis, index: Int) -> Text {
@@ -46,21 +46,29 @@ fn given_text(axis: Axis, index: Int) -> Text {
 // The side of a long label that's kept.
 type Side = start | end
 
-type Label { index: Int, given: Text, shown: Text, is_shortened: Bool }
+// `full` is the given text made printable, and `short` is what stands for it, if anything does.
+type Label { index: Int, given: Text, full: Text, short: Text? = none }
 
-// Keeps one side of a text that's wider than `limit`.
-fn Label.new(index: Int, take given: Text, limit: Int, side: Side) -> Label {
+fn Label.new(index: Int, take given: Text, limit: Int) -> Label {
   full = cells.printable(given)
-  width = unicode.display_width(full)
-  if width > limit {
-    kept = if side == :start { start_of(full, limit) } else { end_of(full, limit) }
-    short = kept else index_label(index)
-    if unicode.display_width(short) < width {
-      return Label { index, given, shown: short, is_shortened: true }
-    }
-  }
+  var label = Label { index, given, full }
+  label.shorten(limit, :start)
+  label
+}
 
-  Label { index, given, shown: full, is_shortened: false }
+fn Label.is_shortened(self) -> Bool { @short is not none }
+
+fn Label.shown(self) -> Str {
+  if @short is some(short) { short } else { @full }
+}
+
+// Keeps one side of a text that's wider than `limit`, or else its index, unless that's no narrower.
+fn Label.shorten(edit self, limit: Int, side: Side) {
+  width = unicode.display_width(@full)
+  if width <= limit { return }
+  kept = if side == :start { start_of(@full, limit) } else { end_of(@full, limit) }
+  short = kept else index_label(@index)
+  @short = if unicode.display_width(short) < width { short } else { none }
 }
 
 fn index_label(index: Int) -> Text { "#{index}" }
@@ -68,17 +76,18 @@ fn index_label(index: Int) -> Text { "#{index}" }
 // Labels that could be taken for each other keep their ends, or failing that become their indexes.
 fn keep_apart(edit all: List<Label>, limit: Int) {
   for at in confused(all, by_appearance(all)) {
-    if all[at].is_shortened { all[at] = Label(all[at].index, all[at].given, limit, :end) }
+    if all[at].is_shortened() { all[at].shorten(limit, :end) }
   }
 
   var groups = by_appearance(all), pending = confused(all, groups)
   while pending.pop() is some(at) {
     decreases (groups.size, pending.size)
 
-    all[at].shown = index_label(all[at].index)
+    number = index_label(all[at].index)
+    all[at].short = number
 
     // The caller may have given another label just that text.
-    alike = groups.swap_remove(all[at].shown) else continue
+    alike = groups.swap_remove(number) else continue
     pending.extend(alike.filter(other => all[other].given != all[at].given))
   }
 }
@@ -86,7 +95,7 @@ fn keep_apart(edit all: List<Label>, limit: Int) {
 // Groups the positions of the labels that look the same.
 fn by_appearance(all: [Label]) -> Map<Text, List<Size>> {
   var groups = Map<Text, List<Size>>()
-  for at, label in all { groups.get_or_insert(appearance(label.shown), []).push(at) }
+  for at, label in all { groups.get_or_insert(appearance(label.shown()), []).push(at) }
 
   groups
 }
@@ -117,7 +126,7 @@ fn confused(all: [Label], groups: Map<Text, List<Size>>) -> List<Size> {
   var positions = List<Size>()
   for _, group in groups {
     has_different = group.any(at => all[at].given != all[group[0]].given)
-    if has_different and group.any(at => all[at].is_shortened) { positions.extend(group) }
+    if has_different and group.any(at => all[at].is_shortened()) { positions.extend(group) }
   }
 
   positions
