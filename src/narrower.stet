@@ -32,9 +32,9 @@ fn look_from_smaller_screens<E>(
 // Returns the look that the picks have on the widest narrower screen that has room for them.
 fn narrower_look(trial: Trial, real: Screen) -> Look? {
   // Once no label is shortened, wider is only better.
-  widest = min(real.width - 1, looks.width_for_full_labels(trial.widest()))
+  max_width = min(real.width - 1, looks.width_for_full_labels(trial.widest_label_or_column()))
   styles = trial.shortening_styles()
-  for width in reverse 1..=widest {
+  for width in reverse 1..=max_width {
     screen = Screen { ..real, width }
     if not trial.fits_with_blank_labels(screen) { break }
     if trial.first_fit(styles, screen) is some(fit) { return fit.look }
@@ -47,30 +47,48 @@ fn narrower_look(trial: Trial, real: Screen) -> Look? {
 // has to stay whole on every larger screen. Returns the look with which that happens on this screen
 // or a smaller one: the tallest, and of those the narrowest.
 fn grown_look(all: Trial, ends: Trial, real: Screen) -> Look? {
-  // A line of the corners has at most four columns, counting the rows' labels, and a title has a
-  // part for each axis. Where neither is wrapped, the corners need no look but their own.
-  widest = min(real.width, max(ends.picks.size, 4) * (ends.widest() + tables.spacing))
-  styles = [Style.full] + ends.shortening_styles()
-  var height = real.height
-  while height > 0 and all.fits_with_blank_labels(Screen { width: widest, height }) {
-    decreases height
+  var screen = Screen { ..real, width: min(real.width, unwrapped_width(ends)) }
+  while screen.height > 0 and all.fits_with_blank_labels(screen) {
+    decreases screen.height
 
-    // No corners change their look until the screen is too short for the tallest of them.
-    var narrower: Look? = none, shorter = 0
-    for width in 1..=widest {
-      screen = Screen { width, height }
-      if ends.first_fit(styles, screen) is some(fit) {
-        narrower = fit.look
-        shorter = max(shorter, fit.height - 1)
-      } else if narrower is some(look) and all.fit(look, screen) is not none {
-        return look
-      }
+    match widen_up_to(screen, all, ends) {
+      :whole(look) => return look
+
+      // No corners change their look until the screen is too short for the tallest of them.
+      :not_whole(tallest_corners) => screen.height = max(tallest_corners - 1, 0)
     }
-
-    height = shorter
   }
 
   none
+}
+
+// Returns a width at which the corners aren't wrapped, and so need no look but their own. A line of
+// them has at most four columns, counting the rows' labels, and a title has a part for each axis.
+fn unwrapped_width(ends: Trial) -> Int {
+  max(ends.picks.size, 4) * (ends.widest_label_or_column() + tables.spacing)
+}
+
+// `tallest_corners` is the most lines that the corners took at any width.
+type Widening = whole(Look) | not_whole(tallest_corners: Int)
+
+// Widens a screen a column at a time, until the corners no longer fit with that width's labels, and
+// the whole array fits with those that the corners last had.
+fn widen_up_to(largest: Screen, all: Trial, ends: Trial) -> Widening {
+  claim if result is :not_whole(tallest_corners) { tallest_corners <= largest.height }
+
+  styles = [Style.full] + ends.shortening_styles()
+  var last_look: Look? = none, tallest_corners = 0
+  for width in 1..=largest.width {
+    screen = Screen { ..largest, width }
+    if ends.first_fit(styles, screen) is some(fit) {
+      last_look = fit.look
+      tallest_corners = max(tallest_corners, fit.height)
+    } else if last_look is some(look) and all.fit(look, screen) is not none {
+      return :whole(look)
+    }
+  }
+
+  :not_whole(tallest_corners)
 }
 
 // Index numbers are never shortened, so they fit no better on a narrower screen.

@@ -144,7 +144,7 @@ fn widest_label_tried(axis: Axis, pick: Pick) -> Size {
   for side in Side.all { tried.grow_by_one(side) }
 
   indexes: List<Int> = List.filled_by(tried.count(), at => tried.index_at(at))
-  tables.widest(axes.labels(axis, indexes, Int.max_value()))
+  tables.widest_text(axes.labels(axis, indexes, Int.max_value()))
 }
 
 // Adds as many indexes as there's room for.

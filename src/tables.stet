@@ -35,7 +35,7 @@ pub fn Layout.new(tables: [Table], take labels: Labels, column_count: Size, widt
   }
 
   columns = shared_columns(tables, labels, column_count)
-  margin = if labels.rows is some(texts) { widest(texts) + spacing } else { 0 }
+  margin = if labels.rows is some(texts) { widest_text(texts) + spacing } else { 0 }
   panels = try wrapping.wrap(columns.map(column => Size(column.width())), spacing, width - margin)
 
   // Without a line of labels, one panel couldn't be told from the next.
@@ -81,7 +81,9 @@ spec fn has_room_for(columns: [Column], row: [Cell]) -> Bool {
   row.size <= columns.size and every at, cell in row { columns[at].has_room_for(cell) }
 }
 
-pub fn widest(texts: [Text]) -> Size { texts.map(text => unicode.display_width(text)).max() else 0 }
+pub fn widest_text(texts: [Text]) -> Size {
+  texts.map(text => unicode.display_width(text)).max() else 0
+}
 
 // Counts the lines that `draw_panel` adds for a table.
 pub fn Layout.panel_height(self, source: Table) -> Int {

@@ -52,12 +52,12 @@ pub fn Trial.fits_with_blank_labels(self, screen: Screen) -> Bool {
 fn blank(_index: Int) -> Text { "" }
 
 // Returns the width of the widest column or label, when none is shortened.
-pub fn Trial.widest(self) -> Size {
+pub fn Trial.widest_label_or_column(self) -> Size {
   look = Look { style: :full, width: Int.max_value() }
   labels = @excerpt.labels(@shape, look)
   others = @excerpt.title_labels(@shape, look) + [labels.rows else []]
   max(
     tables.widest_column(@excerpt.tables, labels, @excerpt.grid.columns.size),
-    tables.widest(others.flat_map(texts => texts)),
+    tables.widest_text(others.flat_map(texts => texts)),
   )
 }
