@@ -1,5 +1,6 @@
 // What a user sees of arrays with labels.
 import glance { Axis, Screen }
+import ./helpers { uniform_view }
 
 fn year(index: Int, first: Int) -> Text { "{first + index}" }
 
@@ -108,28 +109,25 @@ test "a row's label gives up more than half the screen if a number needs it" {
     """
 }
 
-fn glimpse(shape: [Axis], width: Int, height: Int) -> Text {
-  "{glance.show_labeled(shape, Screen { width, height }, _ => "1.5")}"
-}
-
 test "rows whose labels start alike keep their ends" {
   places = ["front desk", "restaurant", "pool"]
   questions = places.map(place => "How satisfied were you with the service at the {place}")
-  expect glimpse([Axis.labeled(questions), Axis.labeled(["mean", "median"])], 50, 24) == """
-                              mean  median
-    …rvice at the front desk   1.5     1.5
-    …rvice at the restaurant   1.5     1.5
-    …the service at the pool   1.5     1.5
-    """
+  expect "{uniform_view([Axis.labeled(questions), Axis.labeled(["mean", "median"])], 50, 24)}"
+    == """
+                                mean  median
+      …rvice at the front desk   1.5     1.5
+      …rvice at the restaurant   1.5     1.5
+      …the service at the pool   1.5     1.5
+      """
 }
 
 test "so do columns, unless they were given the same text" {
-  expect glimpse([Axis.labeled(["temperature min", "temperature max"])], 24, 2) == """
+  expect "{uniform_view([Axis.labeled(["temperature min", "temperature max"])], 24, 2)}" == """
     …rature min  …rature max
             1.5          1.5
     """
 
-  expect glimpse([Axis.labeled(["temperature min", "temperature min"])], 24, 2) == """
+  expect "{uniform_view([Axis.labeled(["temperature min", "temperature min"])], 24, 2)}" == """
     temperatur…  temperatur…
             1.5          1.5
     """
@@ -137,7 +135,7 @@ test "so do columns, unless they were given the same text" {
 
 test "so do the titles of slices" {
   sensors = Axis.labeled(["temperature sensor north wall", "temperature sensor south wall"])
-  expect glimpse([sensors, Axis.numbered(1), Axis.numbered(2)], 30, 24) == """
+  expect "{uniform_view([sensors, Axis.numbered(1), Axis.numbered(2)], 30, 24)}" == """
     […or north wall, :, :]
          0    1
     0  1.5  1.5
@@ -153,11 +151,12 @@ test "an unseen character doesn't let rows look the same" {
     "How satisfied were you with the service at the restaurant",
   ]
 
-  expect glimpse([Axis.labeled(questions), Axis.labeled(["mean", "median"])], 50, 24) == """
-                              mean  median
-    …rvice at the front desk   1.5     1.5
-    …rvice at the restaurant   1.5     1.5
-    """
+  expect "{uniform_view([Axis.labeled(questions), Axis.labeled(["mean", "median"])], 50, 24)}"
+    == """
+                                mean  median
+      …rvice at the front desk   1.5     1.5
+      …rvice at the restaurant   1.5     1.5
+      """
 }
 
 test "nor columns" {
@@ -171,7 +170,7 @@ test "nor titles, and it's still shown as I gave it" {
     "air\u{2009}sensor high on the north\u{a0}wall",
     "air sensor high on the south wall",
   ])
-  expect glimpse([sensors, Axis.numbered(1), Axis.numbered(1)], 30, 24) == """
+  expect "{uniform_view([sensors, Axis.numbered(1), Axis.numbered(1)], 30, 24)}" == """
     […he north\u{a0}wall, :, :]
          0
     0  1.5
@@ -182,10 +181,11 @@ test "nor titles, and it's still shown as I gave it" {
 }
 
 test "a Cyrillic letter is different from the Latin one that it resembles" {
-  expect glimpse([Axis.labeled(["temper\u{430}ture min", "temperature max"])], 24, 2) == """
-    temper\u{430}tur…  temperatur…
-            1.5          1.5
-    """
+  expect "{uniform_view([Axis.labeled(["temper\u{430}ture min", "temperature max"])], 24, 2)}"
+    == """
+      temper\u{430}tur…  temperatur…
+              1.5          1.5
+      """
 }
 
 test "labels that start and end alike become their indexes, and the others stay" {
@@ -195,7 +195,7 @@ test "labels that start and end alike become their indexes, and the others stay"
     "humidity in the cellar",
   ])
 
-  expect glimpse([rows, Axis.labeled(["a"])], 20, 24) == """
+  expect "{uniform_view([rows, Axis.labeled(["a"])], 20, 24)}" == """
                  a
            #0  1.5
            #1  1.5

@@ -1,9 +1,9 @@
 // What a user sees around an index.
 import glance { Axis, Choice, Screen, View }
-import ./parts { date, january, ranges, shown, sum }
+import ./helpers { date, january, ranges, sum, view_of_sums }
 
 test "a cell is shown among its neighbors, and each side has its mark and its range" {
-  view = shown([10_000, 512], [:around(5000), :around(200)], 40, 8)
+  view = view_of_sums([10_000, 512], [:around(5000), :around(200)], 40, 8)
   expect ranges(view) == [(0, 0, 4998), (0, 5003, 10_000), (1, 0, 198), (1, 203, 512)]
   expect "{view}" == """
           …   198   199   200   201   202  …
@@ -47,7 +47,7 @@ test "a longer axis goes on when both sides of a short one have stopped" {
 }
 
 test "slices are counted on each side" {
-  view = shown([100, 4, 1, 2], [:around(50), :fixed(3), :all, :all], 30, 11)
+  view = view_of_sums([100, 4, 1, 2], [:around(50), :fixed(3), :all, :all], 30, 11)
   expect ranges(view) == [(0, 0, 49), (0, 52, 100)]
   expect "{view}" == """
     ⋮ 49 slices omitted
@@ -65,7 +65,7 @@ test "slices are counted on each side" {
 }
 
 test "a vector wraps" {
-  view = shown([10_000, 512], [:fixed(5000), :around(200)], 30, 7)
+  view = view_of_sums([10_000, 512], [:fixed(5000), :around(200)], 30, 7)
   expect ranges(view) == [(1, 0, 196), (1, 204, 512)]
   expect "{view}" == """
     [5000, :] panel 1 of 2
@@ -78,10 +78,10 @@ test "a vector wraps" {
 }
 
 test "index numbers are only dropped if the view is then whole" {
-  all = shown([10], [:around(5)], 28, 1)
+  all = view_of_sums([10], [:around(5)], 28, 1)
   expect all.is_whole and all.lines == ["0  1  2  3  4  5◄ 6  7  8  9"]
 
-  cramped = shown([10], [:around(each(0, 5))], 27, 1)
+  cramped = view_of_sums([10], [:around(each(0, 5))], 27, 1)
   expect cramped.lines == ["…"] and ranges(cramped) == [(0, 0, 10)] and not cramped.is_whole
 }
 
@@ -103,7 +103,7 @@ test "so corners that only a narrower screen has room for aren't kept" {
 
 // There's room for one more slice at first, but the rows' turn comes before it.
 test "a neighbor has its turn in the same round as the index after a corner" {
-  expect ranges(shown([100, 100, 1], [:around(50), :all, :all], 30, 12))
+  expect ranges(view_of_sums([100, 100, 1], [:around(50), :all, :all], 30, 12))
     == [(0, 0, 50), (0, 51, 100), (1, 4, 97)]
 }
 
@@ -129,12 +129,12 @@ test "an index can be anywhere on an axis that's as long as an Int allows" {
 }
 
 test "around a column, the rows take all the lines, and the neighbors stay side by side" {
-  view = shown([10_000, 512], [:around(5000), :around(200)], 40, 24)
+  view = view_of_sums([10_000, 512], [:around(5000), :around(200)], 40, 24)
   expect ranges(view) == [(0, 0, 4990), (0, 5011, 10_000), (1, 0, 198), (1, 203, 512)]
 }
 
 test "no panel is opened even if there are lines to spare" {
-  expect "{shown([2, 512], [:all, :around(200)], 24, 99)}" == """
+  expect "{view_of_sums([2, 512], [:all, :around(200)], 24, 99)}" == """
        …  199  200  201  …
     0  …  199  200  201  …
     1  …  200  201  202  …
@@ -160,7 +160,7 @@ test "a row's wide number comes before a neighbor, unless it would open a panel"
 }
 
 test "a start that needs two panels keeps them, and gets no third" {
-  expect "{shown([1, 512], [:all, :around(200)], 11, 99)}" == """
+  expect "{view_of_sums([1, 512], [:all, :around(200)], 11, 99)}" == """
        …  199
     0  …  199
 
@@ -183,7 +183,7 @@ test "a panel that a row closes, by shortening labels, isn't opened again by a c
 }
 
 test "with only the rows looked around, the columns still wrap" {
-  expect shown([1, 512], [:around(0), :all], 24, 9).lines.has("")
+  expect view_of_sums([1, 512], [:around(0), :all], 24, 9).lines.has("")
 }
 
 fn day_of_2027(index: Int) -> Text {

@@ -1,29 +1,13 @@
 // What a user sees of a part of an array.
-import glance { Axis, BadChoice, Choice, Omission, Screen, View }
-
-pub fn sum(index: [Int]) -> Text { "{index.sum()}" }
-
-pub fn shown(shape: [Int], choices: [Choice], width: Int, height: Int) -> View {
-  glance.show_part(shape, choices, Screen { width, height }, sum)
-}
-
-pub fn ranges(view: View) -> List<(Int, Int, Int)> {
-  view.omitted.map(range => (Int(range.axis), range.start, range.end))
-}
-
-pub fn date(index: Int) -> Text { "2027-01-{(index + 1).zero_pad(2)}" }
-
-pub fn january(rows: Choice, width: Int, height: Int) -> View {
-  shape = [Axis.labeled_by(31, date), Axis.numbered(2)]
-  glance.show_labeled_part(shape, [rows, :all], Screen { width, height }, sum)
-}
+import glance { BadChoice, Choice, Omission, Screen }
+import ./helpers { Unreadable, january, ranges, sum, view_of_sums }
 
 test "an omitted range can be handed back, to see into it" {
-  first = shown([1000], [:all], 30, 2)
+  first = view_of_sums([1000], [:all], 30, 2)
   expect first == glance.show([1000], Screen { width: 30, height: 2 }, sum)
   expect first.omitted == [Omission { axis: 0, start: 4, end: 997 }]
 
-  second = shown([1000], [:range(first.omitted[0].start, first.omitted[0].end)], 30, 2)
+  second = view_of_sums([1000], [:range(first.omitted[0].start, first.omitted[0].end)], 30, 2)
   expect second.lines == ["4  5  6  7  …  994  995  996", "4  5  6  7  …  994  995  996"]
   expect ranges(second) == [(0, 8, 994)]
 }
@@ -40,19 +24,19 @@ test "a label that becomes its index has the whole array's" {
 }
 
 test "only a range that starts at 0 can do without its index numbers" {
-  start = shown([10], [:range(0, 3)], 30, 1)
+  start = view_of_sums([10], [:range(0, 3)], 30, 1)
   expect start.is_whole and start.lines == ["0  1  2"]
 
-  middle = shown([10], [:range(5, 8)], 30, 1)
+  middle = view_of_sums([10], [:range(5, 8)], 30, 1)
   expect middle.lines == ["…"] and ranges(middle) == [(0, 5, 8)] and not middle.is_whole
 }
 
 test "rows keep their numbers when the columns lose theirs" {
-  expect shown([10, 10], [:range(5, 7), :range(0, 2)], 30, 2).lines == ["5  5  6", "6  6  7"]
+  expect view_of_sums([10, 10], [:range(5, 7), :range(0, 2)], 30, 2).lines == ["5  5  6", "6  6  7"]
 }
 
 test "slices outside a range aren't marked or counted" {
-  view = shown([100, 1, 1], [:range(10, 20), :all, :all], 30, 7)
+  view = view_of_sums([100, 1, 1], [:range(10, 20), :all, :all], 30, 7)
   expect ranges(view) == [(0, 11, 19)]
   expect "{view}" == """
     [10, :, :]
@@ -67,12 +51,12 @@ test "slices outside a range aren't marked or counted" {
 
 test "an empty range gives an empty array" {
   start = each(0, 7, 10)
-  view = shown([10, 512], [:range(start, start), :range(2, 5)], 30, 1)
+  view = view_of_sums([10, 512], [:range(start, start), :range(2, 5)], 30, 1)
   expect view.lines == ["empty array of shape [0, 3]"] and view.is_whole and view.omitted.is_empty()
 }
 
 test "a fixed axis stands in the title, in its own place" {
-  view = shown([1080, 1920, 3], [:all, :all, :fixed(1)], 34, 7)
+  view = view_of_sums([1080, 1920, 3], [:all, :all, :fixed(1)], 34, 7)
   expect ranges(view) == [(0, 2, 1078), (1, 2, 1918)]
   expect "{view}" == """
     [:, :, 1]
@@ -104,11 +88,11 @@ test "so it does between the rows and the columns, and slices are counted within
 }
 
 test "a single value has a title, which it can't be shown without" {
-  view = shown([10_000, 512], [:fixed(5000), :fixed(200)], 30, each(2, 7))
+  view = view_of_sums([10_000, 512], [:fixed(5000), :fixed(200)], 30, each(2, 7))
   expect view.is_whole and view.omitted.is_empty() and view.lines == ["[5000, 200]", "5200"]
-  expect shown([9], [:fixed(4)], 30, 7).lines == ["[4]", "4"]
+  expect view_of_sums([9], [:fixed(4)], 30, 7).lines == ["[4]", "4"]
 
-  cramped = shown([10_000, 512], [:fixed(5000), :fixed(200)], 30, 1)
+  cramped = view_of_sums([10_000, 512], [:fixed(5000), :fixed(200)], 30, 1)
   expect cramped.lines == ["…"] and not cramped.is_whole
   expect ranges(cramped) == [(0, 5000, 5001), (1, 200, 201)]
 }
@@ -119,7 +103,7 @@ test "a fixed axis has its label in the title, or else its index" {
 }
 
 test "an empty part's shape leaves out its fixed axes" {
-  view = shown([10_000, 512, 3], [:range(7, 7), :all, :fixed(1)], 30, 1)
+  view = view_of_sums([10_000, 512, 3], [:range(7, 7), :all, :fixed(1)], 30, 1)
   expect view.lines == ["empty array of shape [0, 512]"] and view.is_whole
 }
 
@@ -153,8 +137,6 @@ test "a refusal says what's wrong" {
   expect "{BadChoice.outside(1)}" == "the choice for axis 1 reaches outside it"
   expect "{BadChoice.backwards(0)}" == "the range for axis 0 ends before it starts"
 }
-
-data Unreadable { index: List<Int> }
 
 test "the caller's failure is passed on" {
   expect glance.show_part([9], [:range(4, 5)], Screen { width: 9, height: 9 }, index => {

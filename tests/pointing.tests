@@ -1,11 +1,11 @@
 // What a user sees of the cell that their choices name.
 import glance { Axis, Choice, Screen, View }
 import unicode
-import ./parts { ranges, shown }
+import ./helpers { ranges, view_of_sums }
 import ./samples
 
 test "the cell that I look around is pointed out, and others with its text aren't" {
-  view = shown([10_000, 512], [:around(5000), :around(200)], 40, 6)
+  view = view_of_sums([10_000, 512], [:around(5000), :around(200)], 40, 6)
   expect ranges(view) == [(0, 0, 4999), (0, 5002, 10_000), (1, 0, 198), (1, 203, 512)]
   expect "{view}" == """
           …   198   199   200   201   202  …
@@ -18,7 +18,7 @@ test "the cell that I look around is pointed out, and others with its text aren'
 }
 
 test "the pointer is only in my cell's panel" {
-  expect "{shown([10_000, 512], [:fixed(5000), :around(200)], 30, 7)}" == """
+  expect "{view_of_sums([10_000, 512], [:fixed(5000), :around(200)], 30, 7)}" == """
     [5000, :] panel 1 of 2
     …   196   197   198   199
     …  5196  5197  5198  5199
@@ -29,7 +29,7 @@ test "the pointer is only in my cell's panel" {
 }
 
 test "and only in its slice" {
-  expect "{shown([100, 1, 2], [:around(50), :around(0), :around(0)], 30, 11)}" == """
+  expect "{view_of_sums([100, 1, 2], [:around(50), :around(0), :around(0)], 30, 11)}" == """
     ⋮ 49 slices omitted
     [49, :, :]
         0   1
@@ -45,23 +45,23 @@ test "and only in its slice" {
 }
 
 test "a whole view has it too" {
-  view = shown([2, 3], [:around(1), :around(2)], each(11, 20), 4)
+  view = view_of_sums([2, 3], [:around(1), :around(2)], each(11, 20), 4)
   expect view.is_whole and view.lines == ["   0  1  2", "0  0  1  2", "1  1  2  3◄"]
 
-  vector = shown([10], [:around(0)], 30, 1)
+  vector = view_of_sums([10], [:around(0)], 30, 1)
   expect vector.is_whole and vector.lines == ["0◄ 1  2  3  4  5  6  7  8  9"]
 }
 
 test "there's none with all of an axis, with a range, or with every axis fixed" {
-  expect shown([2, 3], [:around(1), :all], 20, 4).lines
+  expect view_of_sums([2, 3], [:around(1), :all], 20, 4).lines
     == ["   0  1  2", "0  0  1  2", "1  1  2  3"]
-  expect shown([2, 3], [:around(1), :range(2, 3)], 20, 4).lines == ["   2", "0  2", "1  3"]
-  expect shown([2, 3], [:fixed(1), :fixed(2)], 20, 4).lines == ["[1, 2]", "3"]
-  expect shown([], [], 20, 4).lines == ["0"]
+  expect view_of_sums([2, 3], [:around(1), :range(2, 3)], 20, 4).lines == ["   2", "0  2", "1  3"]
+  expect view_of_sums([2, 3], [:fixed(1), :fixed(2)], 20, 4).lines == ["[1, 2]", "3"]
+  expect view_of_sums([], [], 20, 4).lines == ["0"]
 }
 
 test "the lone mark has none" {
-  view = shown([10], [:around(5)], 20, 1)
+  view = view_of_sums([10], [:around(5)], 20, 1)
   expect view.lines == ["…"] and ranges(view) == [(0, 0, 10)]
 }
 
@@ -80,19 +80,19 @@ test "it follows my text, or stands at a blank cell's decimal point" {
 }
 
 test "it comes before my text where it would be past the screen's edge, and nothing moves" {
-  view = shown([2, 3], [:around(1), :around(2)], 10, 4)
+  view = view_of_sums([2, 3], [:around(1), :around(2)], 10, 4)
   expect view.is_whole and view.lines == ["   0  1  2", "0  0  1  2", "1  1  2 ►3"]
   expect weather(1, 1, 16).lines == ["        min  max", "Oslo  1.5     20", "Lyon  2.125    ►"]
 
   // Only my own cell's text has to end before the edge.
-  expect shown([2, 3], [:around(1), :around(1)], 10, 4).lines[2] == "1  1  2◄ 3"
+  expect view_of_sums([2, 3], [:around(1), :around(1)], 10, 4).lines[2] == "1  1  2◄ 3"
 }
 
 test "so a roomy screen has one too" {
-  var lines = shown([100], [:all], 80, 24).lines
+  var lines = view_of_sums([100], [:all], 80, 24).lines
   expect lines[1].ends_with("20  21  22")
   lines[1] = lines[1].replace(" 22", "►22")
-  expect shown([100], [:around(22)], 80, 24).lines == lines
+  expect view_of_sums([100], [:around(22)], 80, 24).lines == lines
 }
 
 test "a blank cell at the edge has it in the last column" {

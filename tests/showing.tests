@@ -1,5 +1,6 @@
 // What a user sees of arrays without labels.
 import glance { Axis, Omission, Screen }
+import ./helpers { Unreadable }
 
 const terminal = Screen { width: 80, height: 24 }
 
@@ -105,8 +106,6 @@ test "an empty array is whole however little of that there's room to say" {
   view = glance.show([3, 0], Screen { width, height: 1 }, product)
   expect view.lines == lines and view.is_whole and view.omitted.is_empty()
 }
-
-data Unreadable { index: List<Int> }
 
 test "the caller's failure is passed on" {
   expect glance.show([9], terminal, index => if index == [8] {

@@ -1,6 +1,6 @@
 // What a user sees when long labels fit, but would waste the screen.
 import glance { Axis, Choice, Screen, View }
-import ./parts { ranges }
+import ./helpers { ranges, uniform_view }
 
 // Labels an axis of 1,000, on which two indexes have 76 characters.
 fn two_long(first: Int, second: Int) -> Axis {
@@ -10,15 +10,11 @@ fn two_long(first: Int, second: Int) -> Axis {
   Axis.labeled(labels)
 }
 
-fn shown(shape: [Axis], width: Int, height: Int) -> View {
-  glance.show_labeled(shape, Screen { width, height }, _ => "1.5")
-}
-
 test "long labels are shortened if they'd leave half of my lines empty" {
   shape = [two_long(1, 998), Axis.numbered(3)]
-  expect ranges(shown(shape, 80, 24)) == [(0, 11, 989)]
-  expect ranges(shown(shape, 80, 8)) == [(0, 3, 997)]
-  expect "{shown(shape, 80, 8)}" == """
+  expect ranges(uniform_view(shape, 80, 24)) == [(0, 11, 989)]
+  expect ranges(uniform_view(shape, 80, 8)) == [(0, 3, 997)]
+  expect "{uniform_view(shape, 80, 8)}" == """
                                                0    1    2
                                       row 0  1.5  1.5  1.5
     aaaaaaaaaaaaaaaaaaaaaaaaaaaaaaaaaaaaaa…  1.5  1.5  1.5
@@ -31,7 +27,7 @@ test "long labels are shortened if they'd leave half of my lines empty" {
 }
 
 test "a view with more than half of my lines stays" {
-  view = shown([two_long(1, 998), Axis.numbered(3)], 80, 7)
+  view = uniform_view([two_long(1, 998), Axis.numbered(3)], 80, 7)
   expect ranges(view) == [(0, 1, 999)] and view.lines.size == 4
 }
 
@@ -43,7 +39,7 @@ test "they're shortened beside a row that I look around" {
 }
 
 test "so are those of columns and of slices" {
-  expect "{shown([two_long(1, 998)], 30, 5)}" == """
+  expect "{uniform_view([two_long(1, 998)], 30, 5)}" == """
     row 0  aaaaaaaaaaaaa…  row 2
       1.5             1.5    1.5
 
@@ -51,7 +47,7 @@ test "so are those of columns and of slices" {
     …             1.5      1.5
     """
 
-  slices = shown([two_long(1, 998), Axis.numbered(1), Axis.numbered(1)], 30, 14)
+  slices = uniform_view([two_long(1, 998), Axis.numbered(1), Axis.numbered(1)], 30, 14)
   expect ranges(slices) == [(0, 2, 998)] and slices.lines[3] == "[aaaaaaaaaaaaa…, :, :]"
 }
 
@@ -67,7 +63,7 @@ test "so is a row's label that's only too long beside a wide number" {
 test "labels stay in full if the view is whole, or if shortening would show no more" {
   name = "a".repeat(70)
   shape = [Axis.labeled([name, "b", "c"]), Axis.numbered(2)]
-  whole = shown(shape, 80, 24)
+  whole = uniform_view(shape, 80, 24)
   expect whole.is_whole and "{whole}".contains(name)
 
   view = glance.show_labeled(shape, Screen { width: 80, height: 24 }, index => {

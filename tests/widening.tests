@@ -1,23 +1,19 @@
 // Checks that a larger screen never loses what a smaller one shows. This asks nothing of the model.
-import glance { Axis, Omission, Screen, View }
+import glance { Axis, Omission, Screen }
+import ./helpers { date, uniform_view }
 import ./samples { Sample }
-
-fn date(index: Int) -> Text { "2027-01-{(index + 1).zero_pad(2)}" }
 
 fn dates(count: Int) -> Axis { Axis.labeled_by(count, date) }
 
-fn shown(shape: [Axis], width: Int, height: Int) -> View {
-  glance.show_labeled(shape, Screen { width, height }, _ => "1.5")
-}
-
 test "an array stays whole until there's room for its labels too" {
-  view = shown([dates(4)], each(21..=45), 2)
+  view = uniform_view([dates(4)], each(21..=45), 2)
   expect view.is_whole and view.lines == [" #0   #1   #2   #3", "1.5  1.5  1.5  1.5"]
-  expect shown([dates(4)], 46, 2).lines[0] == "2027-01-01  2027-01-02  2027-01-03  2027-01-04"
+  expect uniform_view([dates(4)], 46, 2).lines[0]
+    == "2027-01-01  2027-01-02  2027-01-03  2027-01-04"
 }
 
 test "its panels use the real width" {
-  view = shown([dates(8)], 30, 5)
+  view = uniform_view([dates(8)], 30, 5)
   expect view.is_whole
   expect "{view}" == """
      #0   #1   #2   #3   #4   #5
@@ -29,29 +25,29 @@ test "its panels use the real width" {
 }
 
 test "corners that a narrower screen has room for are kept, until their labels fit too" {
-  narrow = shown([dates(31)], 22, 2)
+  narrow = uniform_view([dates(31)], 22, 2)
   expect narrow.omitted == [Omission { axis: 0, start: 2, end: 29 }]
   expect narrow.lines == [" #0   #1  …  #29  #30", "1.5  1.5  …  1.5  1.5"]
 
-  wide = shown([dates(31)], 26, 2)
+  wide = uniform_view([dates(31)], 26, 2)
   expect wide.omitted == [Omission { axis: 0, start: 1, end: 30 }]
   expect wide.lines == ["2027-01-01  …  2027-01-31", "       1.5  …         1.5"]
 }
 
 test "corners that grow to be the whole array keep it whole on wider screens" {
-  expect shown([dates(5)], 22, 2).lines[0] == " #0   #1  …   #3   #4"
-  expect shown([dates(5)], each(23..=57), 2).lines[0] == " #0   #1   #2   #3   #4"
-  expect shown([dates(5)], 58, 2).lines[0].ends_with("2027-01-04  2027-01-05")
+  expect uniform_view([dates(5)], 22, 2).lines[0] == " #0   #1  …   #3   #4"
+  expect uniform_view([dates(5)], each(23..=57), 2).lines[0] == " #0   #1   #2   #3   #4"
+  expect uniform_view([dates(5)], 58, 2).lines[0].ends_with("2027-01-04  2027-01-05")
 }
 
 // From 9 lines up the corners have room for their dates, and up to 12 no narrower screen is whole.
 test "and on taller ones" {
-  view = shown([dates(5), dates(5)], 27, each(6..=12))
+  view = uniform_view([dates(5), dates(5)], 27, each(6..=12))
   expect view.is_whole and view.lines[0] == "     #0   #1   #2   #3   #4"
 }
 
 test "a screen with no limit on its width is answered at once" {
-  view = shown([Axis.numbered(3), dates(4)], Int.max_value(), 3)
+  view = uniform_view([Axis.numbered(3), dates(4)], Int.max_value(), 3)
   expect view.omitted == [Omission { axis: 0, start: 1, end: 3 }]
   expect "{view}" == """
        2027-01-01  2027-01-02  2027-01-03  2027-01-04
@@ -107,7 +103,7 @@ test "and of every small table of dates" {
   rows = each(Axis.numbered(1), Axis.numbered(5), dates(2), dates(5))
   shape = [rows, dates(each(2..=7))]
   expect_stays_whole(Screen { width: 48, height: 14 }, (width, height) => {
-    shown(shape, width, height).is_whole
+    uniform_view(shape, width, height).is_whole
   })
 }
 
