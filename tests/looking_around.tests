@@ -64,7 +64,7 @@ test "slices are counted on each side" {
     """
 }
 
-test "a vector wraps" {
+test "around an index a vector wraps, and the pointer is only in my cell's panel" {
   view = view_of_sums([10_000, 512], [:fixed(5000), :around(200)], 30, 7)
   expect ranges(view) == [(1, 0, 196), (1, 204, 512)]
   expect "{view}" == """

@@ -17,17 +17,6 @@ test "the cell that I look around is pointed out, and others with its text aren'
     """
 }
 
-test "the pointer is only in my cell's panel" {
-  expect "{view_of_sums([10_000, 512], [:fixed(5000), :around(200)], 30, 7)}" == """
-    [5000, :] panel 1 of 2
-    …   196   197   198   199
-    …  5196  5197  5198  5199
-    [5000, :] panel 2 of 2
-     200   201   202   203  …
-    5200◄ 5201  5202  5203  …
-    """
-}
-
 test "and only in its slice" {
   expect "{view_of_sums([100, 1, 2], [:around(50), :around(0), :around(0)], 30, 11)}" == """
     ⋮ 49 slices omitted

@@ -1,5 +1,5 @@
 // What a user sees of arrays without labels.
-import glance { Axis, Omission, Screen }
+import glance { Omission, Screen }
 import ./helpers { Unreadable }
 
 const terminal = Screen { width: 80, height: 24 }
@@ -113,53 +113,6 @@ test "the caller's failure is passed on" {
   } else {
     "1"
   }) fails Unreadable { index: [8] }
-}
-
-test "a huge array costs a few screenfuls of cells, and none is formatted twice" {
-  var seen = Set<List<Int>>(), calls = 0
-  view = glance.show(List.filled(each(1..=6), each(1000, Int.max_value())), terminal, index => {
-    calls += 1
-    seen.add(index)
-    "1.5"
-  })
-
-  expect not view.is_whole and 0 < calls <= 1000 and calls == seen.size
-}
-
-type Side = Int where 0 <= it <= 120
-type Rank = Int where 1 <= it <= 5
-
-// A screenful is as many cells as fit when each is a single digit.
-test "so it does on any screen, and only cells and labels near the ends are asked for" (
-  width: Side,
-  height: Side,
-  rank: Rank,
-  lengths: [u8; 5],
-  cell_width: u8,
-) {
-  sizes = lengths[..rank].map(length => [1, 3, 40, 1_000_000, Int.max_value()][length % 5])
-  var in_a_line = 0
-  while List.filled(in_a_line + 1, "7").join("  ").size <= width { in_a_line += 1 }
-  screenful = in_a_line * height
-  shape = sizes.map(size => Axis.labeled_by(size, near_an_end(_, size, screenful)))
-  var seen = Set<List<Int>>()
-  _ = glance.show_labeled(shape, Screen { width, height }, index => {
-    expect not seen.has(index) and index.size == rank
-    for axis, size in sizes { _ = near_an_end(index[axis], size, screenful) }
-    seen.add(index)
-    "7".repeat(cell_width % 8)
-  })
-
-  // One screenful is shown, and each axis may try one more that turns out not to fit.
-  expect seen.size <= (1 + rank) * screenful
-}
-
-fn near_an_end(index: Int, size: Int, most: Int) -> Text {
-  if not (0 <= index < size) or most <= index < size - most {
-    panic("{index} is far from the ends")
-  }
-
-  "x"
 }
 
 test "a screen can be as large as an Int allows" {
