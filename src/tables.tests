@@ -65,7 +65,7 @@ test "the pointer takes the place of a space between two columns" {
     """
 }
 
-test "it follows the text, and not the column's edge" {
+test "the pointer follows the text, and not the column's edge" {
   expect pointed_at(1, 0) == """
            a      b
      x   1.5  20
@@ -76,7 +76,7 @@ test "it follows the text, and not the column's edge" {
     """
 }
 
-test "it's only in its cell's panel, and moves nothing in the next" {
+test "the pointer is only in its cell's panel, and moves nothing in the next" {
   expect pointed_at(1, 1) == """
            a      b
      x   1.5  20

@@ -36,34 +36,22 @@ test "the whole array is shown if it fits, or else its corners and all that can 
   expect_full(sample.uncut())
 }
 
-test "the same holds of an even spread of arrays and screens" {
+test "as much as fits is shown, on an even spread of arrays and screens" {
   for sample in samples.spread(2, 300) { expect_full(sample) }
 }
 
-test "and of arrays with every kind of label and cell" {
+test "as much as fits is shown of arrays with every kind of label and cell" {
   for sample in samples.varied(3, 2000) { expect_full(sample) }
 }
 
-test "and of a part of an array" (sample: Sample) { expect_full(sample) }
+test "as much as fits is shown of a part of an array" (sample: Sample) { expect_full(sample) }
 
-test "and of parts with every kind of label and cell" {
+test "as much as fits is shown of parts with every kind of label and cell" {
   for sample in samples.cut(8, samples.varied(8, 2000)) { expect_full(sample) }
 }
 
-// Labels that are shortened can get narrower as indexes are added, so these samples have none.
-test "the axes of a part take their turns as they would one index at a time" {
-  for sample in samples.cut(9, samples.varied(9, 1500)) {
-    (least, look) = model.start(sample) else continue
-    if look.style != :full and sample.labelings.any(each => each is not :numbered | :short) {
-      continue
-    }
-
-    expect samples.kept(sample.part(), sample.view()) == model.grown(sample, least, look)
-  }
-}
-
 // Drawn samples seldom have a screen on which labels come from a smaller one.
-test "and of small arrays with long labels, on every small screen" {
+test "as much as fits is shown of small arrays with long labels, on every small screen" {
   (lengths, rank): ([samples.Length; 5], samples.Rank) =
     each(([5, 1, 1, 1, 1], 1), ([5, 5, 1, 1, 1], 2), ([3, 2, 4, 1, 1], 3))
 
@@ -80,7 +68,7 @@ test "and of small arrays with long labels, on every small screen" {
   }
 }
 
-test "and of their parts" {
+test "as much as fits is shown of small parts with long labels, on every small screen" {
   cuts: [Cut; 5] = each(
     [:fixed(2), :uncut, :fixed(1), :range(1, 5), :uncut],
     [:range(1, 2), :fixed(0), :fixed(3), :around(2), :uncut],
@@ -100,6 +88,18 @@ test "and of their parts" {
       numbers: :digits,
       cuts,
     })
+  }
+}
+
+// Labels that are shortened can get narrower as indexes are added, so these samples have none.
+test "the axes of a part take their turns as they would one index at a time" {
+  for sample in samples.cut(9, samples.varied(9, 1500)) {
+    (least, look) = model.start(sample) else continue
+    if look.style != :full and sample.labelings.any(each => each is not :numbered | :short) {
+      continue
+    }
+
+    expect samples.kept(sample.part(), sample.view()) == model.grown(sample, least, look)
   }
 }
 

@@ -33,7 +33,7 @@ test "an index that I look around is shown if any cell is, and a whole view is t
   expect_looks_around(sample)
 }
 
-test "the same holds of parts with every kind of label and cell" {
+test "looking around keeps my index, and a whole view, with every kind of label and cell" {
   for sample in samples.cut(12, samples.varied(12, 2000)) { expect_looks_around(sample) }
 }
 

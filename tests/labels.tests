@@ -39,6 +39,14 @@ test "a label can't start a line" {
     == ["a\u{fffd}b", "  5"]
 }
 
+test "a label that comes from a function can't start a line" {
+  shape = [Axis.labeled_by(1, two_lines)]
+  expect glance.show_labeled(shape, Screen { width: 9, height: 9 }, _ => "5").lines
+    == ["0\u{fffd}b", "  5"]
+}
+
+fn two_lines(index: Int) -> Text { "{index}\nb" }
+
 fn countries(width: Int) -> Text {
   shape = [Axis.labeled(["United Kingdom of Great Britain", "Peru"]), Axis.labeled(["area"])]
   "{glance.show_labeled(shape, Screen { width, height: 3 }, index => ["244.4", "1285.2"][index[0]])}"
@@ -57,14 +65,6 @@ test "labels that were given are never left out" {
   screen = Screen { width: 80, height: 1 }
   expect glance.show_labeled([Axis.labeled(["x", "y"])], screen, _ => "5").lines == ["…"]
 }
-
-test "nor can a label that comes from a function" {
-  shape = [Axis.labeled_by(1, two_lines)]
-  expect glance.show_labeled(shape, Screen { width: 9, height: 9 }, _ => "5").lines
-    == ["0\u{fffd}b", "  5"]
-}
-
-fn two_lines(index: Int) -> Text { "{index}\nb" }
 
 test "a column's label is shortened if that lets the whole array fit" {
   shape = [Axis.labeled(["temperature", "precipitation"])]
@@ -121,7 +121,7 @@ test "rows whose labels start alike keep their ends" {
       """
 }
 
-test "so do columns, unless they were given the same text" {
+test "columns whose labels start alike keep their ends, unless they were given the same text" {
   expect "{uniform_view([Axis.labeled(["temperature min", "temperature max"])], 24, 2)}" == """
     …rature min  …rature max
             1.5          1.5
@@ -133,7 +133,7 @@ test "so do columns, unless they were given the same text" {
     """
 }
 
-test "so do the titles of slices" {
+test "titles whose labels start alike keep their ends" {
   sensors = Axis.labeled(["temperature sensor north wall", "temperature sensor south wall"])
   expect "{uniform_view([sensors, Axis.numbered(1), Axis.numbered(2)], 30, 24)}" == """
     […or north wall, :, :]
@@ -159,13 +159,13 @@ test "an unseen character doesn't let rows look the same" {
       """
 }
 
-test "nor columns" {
+test "an unseen character doesn't let columns look the same" {
   shape = [Axis.labeled(["\u{feff}temperature min", "temperature max"])]
   expect glance.show_labeled(shape, Screen { width: 24, height: 2 }, _ => "1").lines
     == ["…rature min  …rature max", "          1            1"]
 }
 
-test "nor titles, and it's still shown as I gave it" {
+test "an odd space doesn't let titles look the same, and is still shown as I gave it" {
   sensors = Axis.labeled([
     "air\u{2009}sensor high on the north\u{a0}wall",
     "air sensor high on the south wall",

@@ -30,7 +30,7 @@ test "a side stops at the edge, and the other goes on" {
     """
 }
 
-test "so it does at an index that doesn't fit" {
+test "a side stops at an index that doesn't fit, and the other goes on" {
   view = glance.show_part([100], [:around(50)], Screen { width: 20, height: 2 }, index => {
     "7".repeat(if index == [49] { 30 } else { 1 })
   })
@@ -46,7 +46,7 @@ test "a longer axis goes on when both sides of a short one have stopped" {
   expect ranges(view) == [(0, 5, 95), (1, 1, 2)]
 }
 
-test "slices are counted on each side" {
+test "omitted slices are counted on each side of the one that I look around" {
   view = view_of_sums([100, 4, 1, 2], [:around(50), :fixed(3), :all, :all], 30, 11)
   expect ranges(view) == [(0, 0, 49), (0, 52, 100)]
   expect "{view}" == """
@@ -77,7 +77,7 @@ test "around an index a vector wraps, and the pointer is only in my cell's panel
     """
 }
 
-test "index numbers are only dropped if the view is then whole" {
+test "around an index, index numbers are only dropped if the view is then whole" {
   all = view_of_sums([10], [:around(5)], 28, 1)
   expect all.is_whole and all.lines == ["0  1  2  3  4  5◄ 6  7  8  9"]
 
@@ -94,7 +94,7 @@ test "labels give way as on a narrower screen only if the view is then whole" {
   expect view == View { ..all, lines: [all.lines[0], "1.5  1.5  1.5◄ 1.5  1.5"] }
 }
 
-test "so corners that only a narrower screen has room for aren't kept" {
+test "around an index, corners that only a narrower screen has room for aren't kept" {
   shape = [Axis.numbered(9), Axis.labeled_by(31, date)]
   narrow = glance.show_labeled_part(shape, [:around(4), :all], Screen { width: 21, height: 4 }, sum)
   wide = glance.show_labeled_part(shape, [:around(4), :all], Screen { width: 24, height: 4 }, sum)
@@ -107,7 +107,7 @@ test "a neighbor has its turn in the same round as the index after a corner" {
     == [(0, 0, 50), (0, 51, 100), (1, 4, 97)]
 }
 
-test "the other axes start from their first indexes, or else their last" {
+test "axes that aren't looked around start from their first indexes, or else their last" {
   (wide_at, header) = each((9, "   0  1  …"), (0, "   …  8  9"))
   screen = Screen { width: 10, height: 4 }
   view = glance.show_part([9, 10], [:around(4), :all], screen, index => {
@@ -133,7 +133,7 @@ test "around a column, the rows take all the lines, and the neighbors stay side 
   expect ranges(view) == [(0, 0, 4990), (0, 5011, 10_000), (1, 0, 198), (1, 203, 512)]
 }
 
-test "no panel is opened even if there are lines to spare" {
+test "around a column, no panel is opened even if there are lines to spare" {
   expect "{view_of_sums([2, 512], [:all, :around(200)], 24, 99)}" == """
        …  199  200  201  …
     0  …  199  200  201  …

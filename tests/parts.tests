@@ -69,7 +69,7 @@ test "a fixed axis stands in the title, in its own place" {
     """
 }
 
-test "so it does between the rows and the columns, and slices are counted within the part" {
+test "a fixed axis can be between the rows and the columns, and slices are counted within the part" {
   choices: List<Choice> = [:all, :range(4, 5), :fixed(7), :all]
   view = glance.show_part([9, 9, 9, 2], choices, Screen { width: 30, height: 7 }, index => {
     index.map(each => "{each}").join("")
@@ -138,7 +138,7 @@ test "a refusal says what's wrong" {
   expect "{BadChoice.backwards(0)}" == "the range for axis 0 ends before it starts"
 }
 
-test "the caller's failure is passed on" {
+test "the caller's failure is passed on from a part" {
   expect glance.show_part([9], [:range(4, 5)], Screen { width: 9, height: 9 }, index => {
     fail Unreadable { index }
   }) fails Unreadable { index: [4] }

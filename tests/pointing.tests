@@ -17,7 +17,7 @@ test "the cell that I look around is pointed out, and others with its text aren'
     """
 }
 
-test "and only in its slice" {
+test "the pointer is only in my cell's slice" {
   expect "{view_of_sums([100, 1, 2], [:around(50), :around(0), :around(0)], 30, 11)}" == """
     ⋮ 49 slices omitted
     [49, :, :]
@@ -33,7 +33,7 @@ test "and only in its slice" {
     """
 }
 
-test "a whole view has it too" {
+test "a whole view has the pointer too" {
   view = view_of_sums([2, 3], [:around(1), :around(2)], each(11, 20), 4)
   expect view.is_whole and view.lines == ["   0  1  2", "0  0  1  2", "1  1  2  3◄"]
 
@@ -41,7 +41,7 @@ test "a whole view has it too" {
   expect vector.is_whole and vector.lines == ["0◄ 1  2  3  4  5  6  7  8  9"]
 }
 
-test "there's none with all of an axis, with a range, or with every axis fixed" {
+test "there's no pointer with all of an axis, with a range, or with every axis fixed" {
   expect view_of_sums([2, 3], [:around(1), :all], 20, 4).lines
     == ["   0  1  2", "0  0  1  2", "1  1  2  3"]
   expect view_of_sums([2, 3], [:around(1), :range(2, 3)], 20, 4).lines == ["   2", "0  2", "1  3"]
@@ -49,7 +49,7 @@ test "there's none with all of an axis, with a range, or with every axis fixed" 
   expect view_of_sums([], [], 20, 4).lines == ["0"]
 }
 
-test "the lone mark has none" {
+test "the lone mark has no pointer" {
   view = view_of_sums([10], [:around(5)], 20, 1)
   expect view.lines == ["…"] and ranges(view) == [(0, 0, 10)]
 }
@@ -63,12 +63,12 @@ fn weather(row: Int, column: Int, width: Int) -> View {
   })
 }
 
-test "it follows my text, or stands at a blank cell's decimal point" {
+test "the pointer follows my text, or stands at a blank cell's decimal point" {
   expect weather(0, 0, 30).lines == ["        min  max", "Oslo  1.5◄    20", "Lyon  2.125"]
   expect weather(1, 1, 30).lines == ["        min  max", "Oslo  1.5     20", "Lyon  2.125     ◄"]
 }
 
-test "it comes before my text where it would be past the screen's edge, and nothing moves" {
+test "the pointer comes before my text where it would be past the screen's edge, and nothing moves" {
   view = view_of_sums([2, 3], [:around(1), :around(2)], 10, 4)
   expect view.is_whole and view.lines == ["   0  1  2", "0  0  1  2", "1  1  2 ►3"]
   expect weather(1, 1, 16).lines == ["        min  max", "Oslo  1.5     20", "Lyon  2.125    ►"]
@@ -77,14 +77,14 @@ test "it comes before my text where it would be past the screen's edge, and noth
   expect view_of_sums([2, 3], [:around(1), :around(1)], 10, 4).lines[2] == "1  1  2◄ 3"
 }
 
-test "so a roomy screen has one too" {
+test "a cell that ends in a roomy screen's last column has a pointer" {
   var lines = view_of_sums([100], [:all], 80, 24).lines
   expect lines[1].ends_with("20  21  22")
   lines[1] = lines[1].replace(" 22", "►22")
   expect view_of_sums([100], [:around(22)], 80, 24).lines == lines
 }
 
-test "a blank cell at the edge has it in the last column" {
+test "a blank cell at the edge has the pointer in the last column" {
   shape = [Axis.labeled(["Oslo", "Lyon"]), Axis.labeled(["min", "max"])]
   screen = Screen { width: 14, height: 3 }
   view = glance.show_labeled_part(shape, [:around(1), :around(1)], screen, index => {
@@ -111,7 +111,7 @@ test only_cell {
   "a", " 12"       => " 12"
 }
 
-test "there's none if there's no room on either side" {
+test "there's no pointer if there's no room on either side" {
   view = glance.show_part([1], [:around(0)], Screen { width: 3, height: 2 }, _ => "123")
   expect view.lines == ["  0", "123"]
 }
@@ -137,7 +137,7 @@ test first_row {
   "◄", "1.25"   => "0  ◄◄    7"
 }
 
-test "it's found however far along the axes my cell is, with a fixed axis in any place" {
+test "my cell is pointed out however far along the axes it is, with a fixed axis in any place" {
   center = each(0, Int.max_value() / 2, Int.max_value() - 1)
   var choices = List<Choice>.filled(4, :around(center))
   choices[each(0..4)] = :fixed(center)

@@ -219,17 +219,17 @@ test "every cell is whole and in its place, or omitted and marked" (sample: Samp
   expect_faithful(sample.uncut())
 }
 
-test "the same holds of an even spread of arrays and screens" {
+test "every cell is in its place or marked, on an even spread of arrays and screens" {
   for sample in samples.spread(1, 400) { expect_faithful(sample) }
 }
 
-test "and of arrays with every kind of label and cell" {
+test "every cell is in its place or marked, in arrays with every kind of label and cell" {
   for sample in samples.varied(4, 1000) { expect_faithful(sample) }
 }
 
-test "and of a part of an array" (sample: Sample) { expect_faithful(sample) }
+test "every cell of a part is in its place or marked" (sample: Sample) { expect_faithful(sample) }
 
-test "and of parts with every kind of label and cell" {
+test "every cell is in its place or marked, in parts with every kind of label and cell" {
   for sample in samples.cut(10, samples.varied(10, 1000)) { expect_faithful(sample) }
 }
 

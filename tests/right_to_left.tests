@@ -10,19 +10,19 @@ const roomy = Screen { width: 40, height: 5 }
 
 fn temperature(index: [Int]) -> Text { ["11", "29", "15", "40"][2 * index[0] + index[1]] }
 
-test "a row's label has a mark on each side, and nothing moves" {
+test "a row's right-to-left label has a mark on each side, and nothing moves" {
   shape = [Axis.labeled([haifa, eilat]), Axis.labeled(["min", "max"])]
   expect stored(glance.show_labeled(shape, roomy, temperature))
     == ["      min  max", "^{haifa}^   11   29", "^{eilat}^   15   40"]
 }
 
-test "so has a column's" {
+test "a column's right-to-left label has a mark on each side" {
   shape = [Axis.labeled(["min", "max"]), Axis.labeled([haifa, eilat])]
   expect stored(glance.show_labeled(shape, roomy, temperature))
     == ["     ^{haifa}^  ^{eilat}^", "min    11    29", "max    15    40"]
 }
 
-test "and each label in a title" {
+test "each right-to-left label in a title has a mark on each side" {
   shape = [Axis.labeled([haifa]), Axis.labeled([eilat]), Axis.numbered(1), Axis.numbered(1)]
   expect stored(glance.show_labeled(shape, roomy, _ => "1"))
     == ["[^{haifa}^, ^{eilat}^, :, :]", "   0", "0  1"]
@@ -30,7 +30,7 @@ test "and each label in a title" {
 
 const arabic: List<Text> = ["١١", "٢٢", "٣٣"]
 
-test "so has a cell in Arabic digits, and the pointer is outside them" {
+test "a cell in Arabic digits has a mark on each side, and the pointer is outside them" {
   expect stored(glance.show_part([3], [:around(1)], roomy, index => arabic[index[0]]))
     == [" 0   1   2", "^{arabic[0]}^  ^{arabic[1]}^◄ ^{arabic[2]}^"]
 }
@@ -44,7 +44,7 @@ test "a shortened label's ellipsis is inside its marks" {
   expect headings(["north {haifa}", "north {eilat}"]) == "^…{haifa}^  ^…{eilat}^"
 }
 
-test "a label that's shortened to other text has none" {
+test "a label that loses its right-to-left text by being shortened has no marks" {
   expect headings(["north {haifa}", "south {eilat}"]) == "nort…  sout…"
   expect headings(["{haifa}2027", "{eilat}2027"]) == "#0  #1"
 }

@@ -101,7 +101,7 @@ test "an empty array says so, and has nothing to format or omit" {
   expect glance.show([3, 0], Screen { width: 9, height: 1 }, product).lines == ["[]"]
 }
 
-test "an empty array is whole however little of that there's room to say" {
+test "an empty array is whole however narrow the screen is" {
   (width, lines): (Int, List<Text>) = each((2, ["[]"]), (1, ["∅"]), (0, []))
   view = glance.show([3, 0], Screen { width, height: 1 }, product)
   expect view.lines == lines and view.is_whole and view.omitted.is_empty()

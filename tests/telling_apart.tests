@@ -108,7 +108,7 @@ test "shortening never makes two different labels look the same" (
   expect_apart(names, each(Place.all), Screen { width, height: each(4, 11, 99) })
 }
 
-test "nor does it on an even spread of labels and screens" {
+test "shortened labels stay apart on an even spread of labels and screens" {
   var rng = random.new(5)
   for _ in 0..3000 {
     names = List.filled_by(2 + rng.below(7), _ => {
@@ -120,7 +120,7 @@ test "nor does it on an even spread of labels and screens" {
   }
 }
 
-test "nor does it whatever unseen characters they have" {
+test "shortened labels stay apart whatever unseen characters they have" {
   var rng = random.new(6)
   for _ in 0..3000 {
     // The labels all start alike, so that only a disguise or their ends could tell them apart.

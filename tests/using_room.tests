@@ -26,19 +26,19 @@ test "long labels are shortened if they'd leave half of my lines empty" {
     """
 }
 
-test "a view with more than half of my lines stays" {
+test "long labels stay in full in a view that uses more than half of my lines" {
   view = uniform_view([two_long(1, 998), Axis.numbered(3)], 80, 7)
   expect ranges(view) == [(0, 1, 999)] and view.lines.size == 4
 }
 
-test "they're shortened beside a row that I look around" {
+test "long labels are shortened beside a row that I look around" {
   choices: List<Choice> = [:around(500), :all]
   shape = [two_long(499, 501), Axis.numbered(3)]
   view = glance.show_labeled_part(shape, choices, Screen { width: 80, height: 24 }, _ => "1.5")
   expect ranges(view) == [(0, 0, 490), (0, 511, 1000)]
 }
 
-test "so are those of columns and of slices" {
+test "long labels of columns and of slices are shortened if they'd leave half of my lines empty" {
   expect "{uniform_view([two_long(1, 998)], 30, 5)}" == """
     row 0  aaaaaaaaaaaaa…  row 2
       1.5             1.5    1.5
@@ -51,7 +51,7 @@ test "so are those of columns and of slices" {
   expect ranges(slices) == [(0, 2, 998)] and slices.lines[3] == "[aaaaaaaaaaaaa…, :, :]"
 }
 
-test "so is a row's label that's only too long beside a wide number" {
+test "a row's label that's only too long beside a wide number is shortened to make room for it" {
   shape = [Axis.labeled(["Oslo", "Lyon Bron", "Rome"]), Axis.numbered(3)]
   view = glance.show_labeled(shape, Screen { width: 30, height: 99 }, index => {
     "7".repeat([1, 22, 40][index[1]])
@@ -102,7 +102,7 @@ test "long labels of rows are shortened if they'd part my cell from its neighbor
   expect view == around_with_labels_of(75)
 }
 
-test "they stay in full if there's one panel with them" {
+test "around a column, long labels stay in full if there's one panel with them" {
   view = around_with_labels_of(68)
   expect view.lines.size == 24 and view.lines[12] == "500 {"x".repeat(64)}  …  12.5◄ …"
 }

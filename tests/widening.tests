@@ -12,7 +12,7 @@ test "an array stays whole until there's room for its labels too" {
     == "2027-01-01  2027-01-02  2027-01-03  2027-01-04"
 }
 
-test "its panels use the real width" {
+test "a view with a narrower screen's labels wraps its panels at the real width" {
   view = uniform_view([dates(8)], 30, 5)
   expect view.is_whole
   expect "{view}" == """
@@ -41,7 +41,7 @@ test "corners that grow to be the whole array keep it whole on wider screens" {
 }
 
 // From 9 lines up the corners have room for their dates, and up to 12 no narrower screen is whole.
-test "and on taller ones" {
+test "corners that grow to be the whole array keep it whole on taller screens" {
   view = uniform_view([dates(5), dates(5)], 27, each(6..=12))
   expect view.is_whole and view.lines[0] == "     #0   #1   #2   #3   #4"
 }
@@ -56,7 +56,7 @@ test "a screen with no limit on its width is answered at once" {
     """
 }
 
-test "so it is however wide the labels and cells are" {
+test "a screen with no limit on its width is answered at once, however wide the labels and cells" {
   name = "north wall ".repeat(20_000)
   shape = [Axis.labeled([name, "a", "b"]), Axis.labeled([name + "inside", name + "outside"])]
   screen = Screen { width: Int.max_value(), height: each(1..=3) }
@@ -89,17 +89,17 @@ test "an array that's whole is whole on every screen that's at least as wide and
   expect_sample_stays_whole(sample.uncut())
 }
 
-test "the same holds of arrays with every kind of label and cell" {
+test "arrays with every kind of label and cell stay whole on larger screens" {
   set_time_limit(120s)
   for sample in samples.varied(6, 60) { expect_sample_stays_whole(sample) }
 }
 
-test "and of their parts" {
+test "parts with every kind of label and cell stay whole on larger screens" {
   set_time_limit(120s)
   for sample in samples.cut(11, samples.varied(11, 60)) { expect_sample_stays_whole(sample) }
 }
 
-test "and of every small table of dates" {
+test "every small table of dates stays whole on larger screens" {
   rows = each(Axis.numbered(1), Axis.numbered(5), dates(2), dates(5))
   shape = [rows, dates(each(2..=7))]
   expect_stays_whole(Screen { width: 48, height: 14 }, (width, height) => {
