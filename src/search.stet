@@ -47,8 +47,6 @@ pub fn best_plan<E>(edit canvas: Canvas, part: [Span], format: fn([Int]) -> Text
     }
 
     picks = start.picks_in(part)
-    prove if start == :whole { picks == whole(part) }
-    prove if start == :corners { picks == corners(part) }
     look = first_look(edit canvas, picks, format)
       else look_from_smaller_screens(edit canvas, start, part, format)
       else continue

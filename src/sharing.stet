@@ -1,6 +1,6 @@
 // Shares the screen among the axes. It knows nothing of drawing, and only asks whether picks fit.
 import ./parts { Span }
-import ./picks { Count, Pick, Showing, Side }
+import ./picks { Count, Pick, Showing, Side, has_cells }
 
 // What a view can start from, best first. The whole part isn't reached by growing, so that it's
 // never missed on the way.
@@ -9,6 +9,9 @@ pub type Start = whole | corners | first_cell | last_cell
 // Unless the start is the whole part, an axis that's looked around has just that index.
 pub fn Start.picks_in(self, part: [Span]) -> List<Pick> {
   require part.all(span => span.size > 0)
+  claim has_cells(result) and parts.are_of_part(result, part)
+  claim if self == :whole { result == parts.whole(part) }
+  claim if self == :corners { result == parts.corners(part) }
 
   // A part that's whole is shown as if no axis were looked around.
   part.map(span => match self {
