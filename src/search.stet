@@ -1,7 +1,7 @@
 // Searches for the view to show: which indexes it starts from, how its labels look, and how far it
 // grows.
 import ./axes { Axis }
-import ./drawing { Canvas, Screen, Trial, can_show }
+import ./drawing { Canvas, Drawing, Screen, Trial, can_show }
 import ./looks { Look, Style }
 import ./parts { Span, are_of_part, corners, is_inside, whole }
 import ./picks { Pick, Side, count_picked, has_cells, is_covered, is_picked }
@@ -108,8 +108,7 @@ fn fill_with_best_look<E>(
     return full
   }
 
-  proof growing_stays_inside(full.picks, start)
-  in_full = canvas.draw(full.picks, look, format) else panic("the picks fit")
+  in_full = draw_plan(edit canvas, full, start, format)
   is_half_empty = in_full.lines.size <= canvas.screen.height / 2
   is_parted = in_full.panel_count > 1 and side_by_side_axis(start) is not none
   if not (is_half_empty or is_parted) { return full }
@@ -118,11 +117,26 @@ fn fill_with_best_look<E>(
   if canvas.draw(start, short_look, format) is none { return full }
   short = Plan { picks: fill_screen(edit canvas, start, short_look, format), look: short_look }
   if is_half_empty and short.cell_count() > full.cell_count() { return short }
-  if not is_parted { return full }
+  if is_parted and draw_plan(edit canvas, short, start, format).panel_count < in_full.panel_count {
+    return short
+  }
 
-  proof growing_stays_inside(short.picks, start)
-  shortened = canvas.draw(short.picks, short_look, format) else panic("the picks fit")
-  if shortened.panel_count < in_full.panel_count { short } else { full }
+  full
+}
+
+// Draws a plan that grew from `start`, and so fits.
+fn draw_plan<E>(
+  edit canvas: Canvas,
+  plan: Plan,
+  start: [Pick],
+  format: fn([Int]) -> Text fails E,
+) -> Drawing fails E {
+  proved require sharing.includes(plan.picks, start)
+  claim if succeeds and (old canvas).agrees_with(format) { canvas.agrees_with(format) }
+  claim before drawing.formatted(index, _) { is_covered(index, start) }
+
+  proof growing_stays_inside(plan.picks, start)
+  canvas.draw(plan.picks, plan.look, format) else panic("the plan fits")
 }
 
 // Returns false if this look would have shortened no label while the picks grew. That spares short
