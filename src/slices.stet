@@ -139,9 +139,14 @@ fn combination(outer: [Pick], number: Size) -> List<Int> {
       nth_slice(outer, number) == nth_slice(outer[..axis], rest) + index[axis..]
     }
 
+    // In an array of many dimensions, most axes show one index, and need no division.
     count = pick.count()
-    index[axis] = pick.index_at(rest % count)
-    rest /= count
+    if count == 1 {
+      index[axis] = pick.index_at(0)
+    } else {
+      index[axis] = pick.index_at(rest % count)
+      rest /= count
+    }
   }
 
   index
