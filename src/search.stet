@@ -89,8 +89,7 @@ fn first_look<E>(edit canvas: Canvas, picks: [Pick], format: fn([Int]) -> Text f
   none
 }
 
-// Long labels can fit in full, and still leave the screen half empty or part a column from its
-// neighbors. It's then filled again with them shortened, and that's kept if it helps.
+// Fills the screen with this look, or with its labels shortened if that gives a better view.
 fn fill_with_best_look<E>(
   edit canvas: Canvas,
   start: [Pick],
@@ -108,20 +107,37 @@ fn fill_with_best_look<E>(
     return full
   }
 
+  refill_if_wasteful(edit canvas, full, start, short_look, format) else full
+}
+
+// Long labels can fit in full, and still leave the screen half empty or part a column from its
+// neighbors. It's then filled again with them shortened. Returns none unless that helps.
+fn refill_if_wasteful<E>(
+  edit canvas: Canvas,
+  full: Plan,
+  start: [Pick],
+  short_look: Look,
+  format: fn([Int]) -> Text fails E,
+) -> Plan? fails E {
+  proved require sharing.includes(full.picks, start)
+  claim if succeeds and (old canvas).agrees_with(format) { canvas.agrees_with(format) }
+  claim if succeeds and result is some(plan) { sharing.includes(plan.picks, start) }
+  claim before drawing.formatted(index, _) { is_covered(index, start) }
+
   in_full = draw_plan(edit canvas, full, start, format)
   is_half_empty = in_full.lines.size <= canvas.screen.height / 2
   is_parted = in_full.panel_count > 1 and side_by_side_axis(start) is not none
-  if not (is_half_empty or is_parted) { return full }
+  if not (is_half_empty or is_parted) { return none }
 
   // A label that becomes its index, to be told from another, can get wider.
-  if canvas.draw(start, short_look, format) is none { return full }
+  if canvas.draw(start, short_look, format) is none { return none }
   short = Plan { picks: fill_screen(edit canvas, start, short_look, format), look: short_look }
   if is_half_empty and short.cell_count() > full.cell_count() { return short }
   if is_parted and draw_plan(edit canvas, short, start, format).panel_count < in_full.panel_count {
     return short
   }
 
-  full
+  none
 }
 
 // Draws a plan that grew from `start`, and so fits.
